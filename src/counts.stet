@@ -1,0 +1,62 @@
+// A node's blocks, each with its reference count. A block is freed when its count reaches zero.
+import ./ids { BlockId }
+
+pub type Counts { by_block: Map<BlockId, Int> = Map() }
+  claim every _, count in @by_block { count > 0 }
+
+pub fn Counts.new() -> Counts { Counts {} }
+
+pub fn Counts.of(self, block: BlockId) -> Int { @by_block.get(block) else 0 }
+
+pub fn Counts.has(self, block: BlockId) -> Bool {
+  claim result == (@of(block) > 0)
+
+  @by_block.has(block)
+}
+
+pub fn Counts.block_count(self) -> Size { @by_block.size }
+
+pub fn Counts.blocks(self) -> List<BlockId> { @by_block.keys() }
+
+// Adds a reference to the slot's block, if it has one.
+pub fn Counts.add(edit self, slot: BlockId?) {
+  claim every other: BlockId {
+    @of(other) == (old self).of(other) + if slot == other { 1 } else { 0 }
+  }
+
+  if slot is some(block) { @by_block.get_or_insert(block, 0) += 1 }
+}
+
+pub fn Counts.drop(edit self, slot: BlockId?) {
+  require if slot is some(block) { @has(block) }
+  claim every other: BlockId {
+    @of(other) == (old self).of(other) - if slot == other { 1 } else { 0 }
+  }
+
+  block = slot else return
+  if @by_block[block] == 1 { @by_block.swap_remove(block) } else { @by_block[block] -= 1 }
+}
+
+pub fn Counts.add_all(edit self, slots: [BlockId?]) {
+  claim every block: BlockId { @of(block) == (old self).of(block) + slots.count_of(block) }
+
+  for at, slot in slots {
+    invariant every block: BlockId {
+      @of(block) == (old self).of(block) + slots[..at].count_of(block)
+    }
+
+    @add(slot)
+  }
+}
+
+pub fn Counts.drop_all(edit self, slots: [BlockId?]) {
+  claim every block: BlockId { @of(block) == (old self).of(block) - slots.count_of(block) }
+
+  for at, slot in slots {
+    invariant every block: BlockId {
+      @of(block) == (old self).of(block) - slots[..at].count_of(block)
+    }
+
+    @drop(slot)
+  }
+}

@@ -1,0 +1,92 @@
+// One node's storage, which keeps each block once, however many volumes use it.
+import ./counts { Counts }
+import ./ids { BlockId, MoveId, VolumeName }
+
+// The block in each of a volume's slots. A slot that was discarded has none.
+pub type Layout = List<BlockId?>
+
+// A pin is a reference that an incoming move holds, so a pinned block outlives its volumes.
+pub type Store {
+  pub readonly counts: Counts = Counts.new(),
+  pub readonly volumes: Map<VolumeName, Layout> = Map(),
+  pub readonly pins: Map<MoveId, Set<BlockId>> = Map(),
+}
+  // Every reference count equals the actual number of references.
+  claim every block: BlockId {
+    @counts.of(block)
+      == @volumes.values().sum(layout => layout.count_of(block))
+        + @pins.values().count(pinned => pinned.has(block))
+  }
+
+pub fn Store.new() -> Store { Store {} }
+
+pub fn Store.has(self, block: BlockId) -> Bool { @counts.has(block) }
+
+// The space in use, in blocks.
+pub fn Store.used(self) -> Size { @counts.block_count() }
+
+pub fn Store.is_pinned(self, move: MoveId, block: BlockId) -> Bool {
+  @pins.get(move) is some(pinned) and pinned.has(block)
+}
+
+// No block is freed while something needs it, and none takes up space once nothing does.
+pub proof fn keeps_just_what_is_needed(store: Store, block: BlockId) {
+  claim store.has(block)
+    == ((any _, layout in store.volumes { layout.has(block) })
+      or (any _, pinned in store.pins { pinned.has(block) }))
+}
+
+// Stores the volume, along with any of its blocks that are new here.
+pub fn Store.add_volume(edit self, name: VolumeName, take layout: Layout) {
+  require not @volumes.has(name)
+  claim identical(@pins, old @pins)
+
+  @counts.add_all(layout)
+  @volumes[name] = layout
+}
+
+pub fn Store.remove_volume(edit self, name: VolumeName) {
+  require @volumes.has(name)
+  claim identical(@pins, old @pins)
+
+  @counts.drop_all(@volumes[name])
+  @volumes.swap_remove(name)
+}
+
+// Puts a block in a volume's slot, or with none, discards what's there.
+pub fn Store.write(edit self, name: VolumeName, slot: Size, block: BlockId?) {
+  require @volumes.has(name) and slot < @volumes[name].size
+  claim identical(@pins, old @pins)
+
+  @counts.add(block)
+  @counts.drop(@volumes[name][slot])
+  @volumes[name][slot] = block
+}
+
+// Pins the block for the move, and stores it if it's new here. Pinning it again changes nothing.
+pub fn Store.pin(edit self, move: MoveId, block: BlockId) {
+  claim every holder: MoveId, other: BlockId {
+    @is_pinned(holder, other)
+      == ((old self).is_pinned(holder, other) or (holder == move and other == block))
+  }
+
+  if @pins.get_or_insert(move, Set()).add(block) { @counts.add(block) }
+}
+
+// Releases all of the move's pins, and frees the blocks that only they kept.
+pub fn Store.unpin(edit self, move: MoveId) {
+  claim not @pins.has(move)
+  claim every holder: MoveId, block: BlockId {
+    holder == move or @is_pinned(holder, block) == (old self).is_pinned(holder, block)
+  }
+
+  pinned = @pins.swap_remove(move) else return
+  for block in pinned {
+    invariant every other: BlockId {
+      @counts.of(other)
+        == (old @counts).of(other) - if pinned.has(other) and not _rest.has(other) { 1 } else { 0 }
+    }
+
+    @counts.drop(block)
+  }
+}
