@@ -10,6 +10,15 @@ pub fn volume(number: Int) -> VolumeName { VolumeName("v{number}") }
 
 pub fn volumes(numbers: [Int]) -> List<VolumeName> { numbers.map(volume) }
 
+// A volume's blocks, drawn from so few that volumes often share them.
+pub type SmallBlock = Int where 0 <= it <= 9
+pub type SmallVolume = List<SmallBlock> where it.size <= 8
+pub type SmallVolumes = List<SmallVolume> where it.size <= 6
+
+pub fn small_store(layouts: SmallVolumes) -> Store {
+  store_of(layouts.map(layout => layout.map(block => Int(block))))
+}
+
 pub fn move_id(number: Int) -> MoveId { MoveId { source: NodeName("a"), number } }
 
 // The volumes are named v0, v1 and so on.

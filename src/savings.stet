@@ -1,0 +1,58 @@
+// What moving a group of volumes off a node would free, and what it would leave behind.
+import ./ids { BlockId, VolumeName }
+import ./store { Store }
+
+pub type Group = Set<VolumeName>
+
+// The blocks that the group's volumes use.
+pub fn blocks_inside(store: Store, group: Group) -> Set<BlockId> {
+  claim every block: BlockId {
+    result.has(block) == any name, layout in store.volumes { group.has(name) and layout.has(block) }
+  }
+
+  var blocks = Set<BlockId>()
+  for name, layout in store.volumes {
+    if group.has(name) { collect(edit blocks, layout) }
+  }
+
+  blocks
+}
+
+// The blocks that the remaining volumes use.
+pub fn blocks_outside(store: Store, group: Group) -> Set<BlockId> {
+  claim every block: BlockId {
+    result.has(block)
+      == any name, layout in store.volumes { not group.has(name) and layout.has(block) }
+  }
+
+  blocks_inside(store, Set.of(store.volumes.keys()).difference(group))
+}
+
+fn collect(edit blocks: Set<BlockId>, layout: [BlockId?]) {
+  claim every block: BlockId {
+    blocks.has(block) == ((old blocks).has(block) or layout.has(block))
+  }
+
+  for slot in layout {
+    if slot is some(block) { blocks.add(block) }
+  }
+}
+
+// The blocks that would be freed if the group left now.
+pub fn predicted(store: Store, group: Group) -> Set<BlockId> {
+  // No remaining volume uses any of them.
+  claim every name, layout in store.volumes {
+    group.has(name) or every block in result { not layout.has(block) }
+  }
+
+  // They're all the blocks that only the group keeps here, and no others.
+  claim every block: BlockId {
+    result.has(block)
+      == ((any name, layout in store.volumes { group.has(name) and layout.has(block) })
+        and (every name, layout in store.volumes { group.has(name) or not layout.has(block) })
+        and (every _, pinned in store.pins { not pinned.has(block) }))
+  }
+
+  staying = blocks_outside(store, group)
+  blocks_inside(store, group).filter(block => not staying.has(block) and not store.has_pin(block))
+}
