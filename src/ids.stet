@@ -9,3 +9,5 @@ pub type VolumeName = distinct Text
 
 // Each source numbers its own moves, and never uses a number twice.
 pub data MoveId { source: NodeName, number: Int }
+
+pub type Percent = Int where 0 <= it <= 100

@@ -1,0 +1,154 @@
+// Chooses which volumes to move together, and where.
+//
+// Adding the best single volume each time would miss a family of clones, since none of them frees
+// much until the last one goes. So each greedy step adds a volume together with some number of its
+// closest relatives, taking the choice that frees the most needed space for each block sent.
+import ./ids { BlockId, NodeName, Percent }
+import ./savings { Group }
+import ./sharing { Sharing }
+import ./store { Store }
+
+// What a node said when it was asked to compare identifiers.
+pub data Candidate { node: NodeName, blocks: Set<BlockId>, room: Size }
+
+pub data Goal {
+  blocks: Size,        // how many to free
+  min_yield: Percent,  // how many a move has to free for every 100 that it sends
+}
+
+pub data Plan {
+  destination: NodeName,
+  group: Group,
+  savings: Size,
+  savings_alone: Int,  // the total of what each volume would free if it were the only one to move
+  to_send: Size,
+}
+
+// Returns none if no group that's worth moving was found to fit anywhere.
+pub fn plan(store: Store, candidates: [Candidate], goal: Goal) -> Plan? {
+  claim if result is some(chosen) {
+    chosen.savings == savings.predicted(store, chosen.group).size
+  }
+
+  sharing = Sharing.of(store)
+  choices = candidates.map(candidate => choose(sharing, candidate, goal))
+  best = try choices.find_min_by(choice => (-min(choice.freed, goal.blocks), choice.sent))
+  choice = choices[best]
+  if choice.freed == 0 { return none }
+
+  // The search only proposes a group. The prediction comes from proved code.
+  group = Set.of(choice.members.keys().sorted().map(member => sharing.volumes[member].name))
+  Plan {
+    destination: candidates[best].node,
+    group,
+    savings: savings.predicted(store, group).size,
+    savings_alone: choice.freed_alone(sharing),
+    to_send: choice.sent,
+  }
+}
+
+// A group that's being put together for one destination, with its running totals in blocks.
+type Choice {
+  lacking: List<Int>,       // for each bundle, how many of its blocks the destination lacks
+  users_inside: List<Int>,  // for each bundle, how many of its users are members
+  room: Size,
+  members: Set<Int> = Set(),
+  freed: Int = 0,
+  sent: Int = 0,
+}
+
+// Some volumes to add to a choice. Space that they free beyond the goal isn't `useful`.
+type Step { volumes: List<Int>, useful: Int, sent: Int }
+
+fn choose(sharing: Sharing, candidate: Candidate, goal: Goal) -> Choice {
+  var choice = Choice {
+    lacking: sharing.bundles.map(bundle => bundle.blocks.count(id => not candidate.blocks.has(id))),
+    users_inside: List.filled(sharing.bundles.size, 0),
+    room: candidate.room,
+  }
+
+  while choice.freed < goal.blocks {
+    var best: Step? = none
+    for first in 0..sharing.volumes.size {
+      if not choice.members.has(first) { choice.try_steps_from(first, sharing, goal, edit best) }
+    }
+
+    step = best else break
+    for volume in step.volumes { choice.add(volume, sharing) }
+    choice.drop_useless(step.volumes, sharing)
+  }
+
+  choice
+}
+
+// Tries `first` with more and more of its relatives, passing over those that don't fit, and updates
+// `best`. The choice is left as it was.
+fn Choice.try_steps_from(edit self, first: Int, sharing: Sharing, goal: Goal, edit best: Step?) {
+  freed_before = @freed
+  sent_before = @sent
+  var added = List<Int>()
+  for volume in [first] + sharing.volumes[first].relatives {
+    if @members.has(volume) { continue }
+    @add(volume, sharing)
+    if @sent > @room {
+      @remove(volume, sharing)
+      if volume == first { break }
+      continue
+    }
+
+    added.push(volume)
+    sent = @sent - sent_before
+    if not goal.is_worthwhile(@freed - freed_before, sent) { continue }
+    useful = min(@freed, goal.blocks) - freed_before
+    if beats(useful, sent, best) { best = Step { volumes: added, useful, sent } }
+    if @freed >= goal.blocks { break }
+  }
+
+  for volume in added { @remove(volume, sharing) }
+}
+
+fn Goal.is_worthwhile(self, freed: Int, sent: Int) -> Bool {
+  freed > 0 and freed * 100 >= sent * @min_yield
+}
+
+// Compares the space freed for each block sent, without dividing. A tie goes to the larger step.
+fn beats(useful: Int, sent: Int, best: Step?) -> Bool {
+  rival = best else return true
+  (useful * rival.sent, useful) > (rival.useful * sent, rival.useful)
+}
+
+// A relative may have come along whose blocks all stay for other volumes anyway.
+fn Choice.drop_useless(edit self, volumes: [Int], sharing: Sharing) {
+  for volume in volumes {
+    freed_with = @freed
+    @remove(volume, sharing)
+    if @freed < freed_with { @add(volume, sharing) }
+  }
+}
+
+// A bundle is sent for its first user to join, and freed by its last.
+fn Choice.add(edit self, volume: Int, sharing: Sharing) {
+  @members.add(volume)
+  for number in sharing.volumes[volume].bundles {
+    bundle = sharing.bundles[number]
+    if @users_inside[number] == 0 { @sent += @lacking[number] }
+    @users_inside[number] += 1
+    if @users_inside[number] == bundle.users.size { @freed += bundle.freeable }
+  }
+}
+
+fn Choice.remove(edit self, volume: Int, sharing: Sharing) {
+  @members.swap_remove(volume)
+  for number in sharing.volumes[volume].bundles {
+    bundle = sharing.bundles[number]
+    if @users_inside[number] == bundle.users.size { @freed -= bundle.freeable }
+    @users_inside[number] -= 1
+    if @users_inside[number] == 0 { @sent -= @lacking[number] }
+  }
+}
+
+fn Choice.freed_alone(self, sharing: Sharing) -> Int {
+  sharing.bundles.sum(bundle => {
+    if bundle.users is [only] and @members.has(only) { bundle.freeable } else { 0 }
+  })
+}

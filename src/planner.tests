@@ -1,0 +1,101 @@
+import ./helpers {
+  SmallVolume, SmallVolumes, blocks, move_id, small_store, store_of, volume, volumes,
+}
+
+fn candidate(name: Str, room: Size, has: [Int] = []) -> Candidate {
+  Candidate { node: NodeName(name), blocks: Set.of(blocks(has)), room }
+}
+
+fn to_free(blocks: Size, min_yield: Percent = 0) -> Goal { Goal { blocks, min_yield } }
+
+// v0 and v1 are clones. v2 frees more than either of them alone, but shares half its blocks with
+// v3.
+fn clones_and_others() -> Store {
+  store_of([[1, 2, 3, 4, 10], [1, 2, 3, 4, 11], [20, 21, 22, 23], [22, 23, 30, 31, 32, 33, 34, 35]])
+}
+
+test "clones move together, though neither is the best volume alone" {
+  expect plan(clones_and_others(), [candidate("b", 7)], to_free(6)) == Plan {
+    destination: NodeName("b"),
+    group: Set.of(volumes([0, 1])),
+    savings: 6,
+    savings_alone: 2,
+    to_send: 6,
+  }
+}
+
+test "exact copies, which free nothing alone, are found" {
+  store = store_of([[1, 2], [1, 2], [1, 2]])
+  expect plan(store, [candidate("b", 2)], to_free(1))?.group == Set.of(volumes([0, 1, 2]))
+}
+
+test "the destination that already has the shared blocks wins over one with more room" {
+  candidates = [candidate("b", 100), candidate("c", 2, has: [1, 2, 3, 4])]
+  expect plan(clones_and_others(), candidates, to_free(6)) is some(chosen)
+    and chosen.destination == NodeName("c")
+    and chosen.to_send == 2
+}
+
+test "unrelated volumes are added until the goal is met, and no further" {
+  store = store_of([[1, 2], [3, 4], [5, 6]])
+  expect plan(store, [candidate("b", 100)], to_free(3))?.savings == 4
+}
+
+test "a relative that frees nothing stays" {
+  // v1 is the closest relative of v0 and of v2, but v3 keeps its blocks here, and doesn't fit.
+  store = store_of([[1, 2, 9], [1, 2, 3, 4], [3, 4, 9], [1, 2, 3, 4, 20, 21, 22]])
+  expect plan(store, [candidate("b", 5)], to_free(1))?.group == Set.of(volumes([0, 2]))
+}
+
+test "a move that frees too little of what it sends isn't planned" {
+  store = store_of([[1, 2, 3, 4, 10], [1, 2, 3, 4, 11]])
+  expect plan(store, [candidate("b", 5)], to_free(6, min_yield: 20))?.savings == 1
+  expect plan(store, [candidate("b", 5)], to_free(6, min_yield: 21)) is none
+}
+
+test "there's no plan without a destination, room, or a block to free" {
+  var store = store_of([[1]])
+  expect plan(store, [], to_free(1)) is none
+  expect plan(store, [candidate("b", 0)], to_free(1)) is none
+  store.pin(move_id(1), BlockId(1))
+  expect plan(store, [candidate("b", 9)], to_free(1)) is none
+}
+
+type Amount = Int where 1 <= it <= 10
+
+test "a plan fits, is worthwhile, and has the figures that a plain count gives" (
+  layouts: SmallVolumes,
+  there: SmallVolume,
+  room: Amount,
+  wanted: Amount,
+  min_yield: Percent,
+) {
+  destination = candidate("b", room, has: there.map(block => Int(block)))
+  var users = List.filled(10, List<Int>())
+  for number, layout in layouts {
+    for block in layout { users[block].push_unique(number) }
+  }
+
+  chosen = plan(small_store(layouts), [destination], to_free(wanted, min_yield)) else {
+    // Then not even a single volume is both small enough and worth moving.
+    for number, layout in layouts {
+      freed = users.count(each_user => each_user == [number])
+      sent = Set.of(layout).count(block => not there.has(block))
+      expect freed == 0 or sent > room or freed * 100 < sent * min_yield
+    }
+
+    return
+  }
+
+  var freed = 0, alone = 0, sent = 0
+  for block in 0..10 {
+    moving = users[block].count(user => chosen.group.has(volume(user)))
+    if moving == 0 { continue }
+    if moving == users[block].size { freed += 1 }
+    if users[block].size == 1 { alone += 1 }
+    if not there.has(block) { sent += 1 }
+  }
+
+  expect (chosen.savings, chosen.savings_alone, chosen.to_send) == (freed, alone, sent)
+  expect freed > 0 and sent <= room and freed * 100 >= sent * min_yield
+}
