@@ -7,12 +7,13 @@ pub type Group = Set<VolumeName>
 // The blocks that the group's volumes use.
 pub fn blocks_inside(store: Store, group: Group) -> Set<BlockId> {
   claim every block: BlockId {
-    result.has(block) == any name, layout in store.volumes { group.has(name) and layout.has(block) }
+    result.has(block)
+      == any name, volume in store.volumes { group.has(name) and volume.layout.has(block) }
   }
 
   var blocks = Set<BlockId>()
-  for name, layout in store.volumes {
-    if group.has(name) { collect(edit blocks, layout) }
+  for name, volume in store.volumes {
+    if group.has(name) { collect(edit blocks, volume.layout) }
   }
 
   blocks
@@ -22,7 +23,7 @@ pub fn blocks_inside(store: Store, group: Group) -> Set<BlockId> {
 pub fn blocks_outside(store: Store, group: Group) -> Set<BlockId> {
   claim every block: BlockId {
     result.has(block)
-      == any name, layout in store.volumes { not group.has(name) and layout.has(block) }
+      == any name, volume in store.volumes { not group.has(name) and volume.layout.has(block) }
   }
 
   blocks_inside(store, Set.of(store.volumes.keys()).difference(group))
@@ -41,15 +42,17 @@ fn collect(edit blocks: Set<BlockId>, layout: [BlockId?]) {
 // The blocks that would be freed if the group left now.
 pub fn predicted(store: Store, group: Group) -> Set<BlockId> {
   // No remaining volume uses any of them.
-  claim every name, layout in store.volumes {
-    group.has(name) or every block in result { not layout.has(block) }
+  claim every name, volume in store.volumes {
+    group.has(name) or every block in result { not volume.layout.has(block) }
   }
 
   // They're all the blocks that only the group keeps here, and no others.
   claim every block: BlockId {
     result.has(block)
-      == ((any name, layout in store.volumes { group.has(name) and layout.has(block) })
-        and (every name, layout in store.volumes { group.has(name) or not layout.has(block) })
+      == ((any name, volume in store.volumes { group.has(name) and volume.layout.has(block) })
+        and (every name, volume in store.volumes {
+          group.has(name) or not volume.layout.has(block)
+        })
         and (every _, pinned in store.pins { not pinned.has(block) }))
   }
 

@@ -35,7 +35,7 @@ pub fn Sharing.of(store: Store) -> Sharing {
 fn bundles_in(store: Store) -> List<Bundle> {
   var users_of = Map<BlockId, List<Int>>()
   for number in 0..store.volumes.size {
-    for slot in store.volumes.value_at(number) {
+    for slot in store.volumes.value_at(number).layout {
       block = slot else continue
       edit users = users_of.get_or_insert(block, [])
       if users.last() != number { users.push(number) }

@@ -5,16 +5,22 @@ import ./ids { BlockId, MoveId, VolumeName }
 // The block in each of a volume's slots. A slot that was discarded has none.
 pub type Layout = List<BlockId?>
 
+// The latest change that a volume's client asked for. It moves with the volume, so that whichever
+// node gets a repeat of that change can answer it without applying it again.
+pub data Receipt { number: Int = 0, was_refused: Bool = false }
+
+pub data Volume { layout: Layout, receipt: Receipt = Receipt {} }
+
 // A pin is a reference that an incoming move holds, so a pinned block outlives its volumes.
 pub type Store {
   pub readonly counts: Counts = Counts.new(),
-  pub readonly volumes: Map<VolumeName, Layout> = Map(),
+  pub readonly volumes: Map<VolumeName, Volume> = Map(),
   pub readonly pins: Map<MoveId, Set<BlockId>> = Map(),
 }
   // Every reference count equals the actual number of references.
   claim every block: BlockId {
     @counts.of(block)
-      == @volumes.values().sum(layout => layout.count_of(block))
+      == @volumes.values().sum(volume => volume.layout.count_of(block))
         + @pins.values().count(pinned => pinned.has(block))
   }
 
@@ -34,35 +40,42 @@ pub fn Store.has_pin(self, block: BlockId) -> Bool { @pins.any((_, pinned) => pi
 // No block is freed while something needs it, and none takes up space once nothing does.
 pub proof fn keeps_just_what_is_needed(store: Store, block: BlockId) {
   claim store.has(block)
-    == ((any _, layout in store.volumes { layout.has(block) })
+    == ((any _, volume in store.volumes { volume.layout.has(block) })
       or (any _, pinned in store.pins { pinned.has(block) }))
 }
 
 // Stores the volume, along with any of its blocks that are new here.
-pub fn Store.add_volume(edit self, name: VolumeName, take layout: Layout) {
+pub fn Store.add_volume(edit self, name: VolumeName, take volume: Volume) {
   require not @volumes.has(name)
   claim identical(@pins, old @pins)
 
-  @counts.add_all(layout)
-  @volumes[name] = layout
+  @counts.add_all(volume.layout)
+  @volumes[name] = volume
 }
 
 pub fn Store.remove_volume(edit self, name: VolumeName) {
   require @volumes.has(name)
   claim identical(@pins, old @pins)
 
-  @counts.drop_all(@volumes[name])
+  @counts.drop_all(@volumes[name].layout)
   @volumes.swap_remove(name)
 }
 
 // Puts a block in a volume's slot, or with none, discards what's there.
 pub fn Store.write(edit self, name: VolumeName, slot: Size, block: BlockId?) {
-  require @volumes.has(name) and slot < @volumes[name].size
+  require @volumes.has(name) and slot < @volumes[name].layout.size
   claim identical(@pins, old @pins)
 
   @counts.add(block)
-  @counts.drop(@volumes[name][slot])
-  @volumes[name][slot] = block
+  @counts.drop(@volumes[name].layout[slot])
+  @volumes[name].layout[slot] = block
+}
+
+pub fn Store.set_receipt(edit self, name: VolumeName, receipt: Receipt) {
+  require @volumes.has(name)
+  claim identical(@pins, old @pins)
+
+  @volumes[name].receipt = receipt
 }
 
 // Pins the block for the move, and stores it if it's new here. Pinning it again changes nothing.

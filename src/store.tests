@@ -1,4 +1,4 @@
-import ./helpers { blocks, layout_of, move_id, store_of, volume }
+import ./helpers { blocks, layout_of, move_id, store_of, volume, volume_of }
 
 test "a shared block is stored once, and freed with its last volume" {
   var store = store_of([[1, 2, 2], [2, 3]])
@@ -27,7 +27,7 @@ test "the counts agree with a plain model after every step" (steps: List<Step>) 
   for step in steps {
     match step {
       :add(number, [a, b, c]) => if not layouts.has(volume(number)) {
-        store.add_volume(volume(number), layout_of([a, b, c]))
+        store.add_volume(volume(number), volume_of([a, b, c]))
         layouts[volume(number)] = layout_of([a, b, c])
       }
       :remove(number) => if layouts.swap_remove(volume(number)) is not none {
@@ -48,7 +48,7 @@ test "the counts agree with a plain model after every step" (steps: List<Step>) 
       }
     }
 
-    expect store.volumes == layouts
+    expect Map.of_pairs(store.volumes.map((name, stored) => (name, stored.layout))) == layouts
     for number in 0..3 {
       in_volumes = layouts.values().sum(layout => layout.count(slot => slot == BlockId(number)))
       expect store.counts.of(BlockId(number)) == in_volumes + pins.count(pin => pin.1 == number)
