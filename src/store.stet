@@ -88,6 +88,15 @@ pub fn Store.pin(edit self, move: MoveId, block: BlockId) {
   if @pins.get_or_insert(move, Set()).add(block) { @counts.add(block) }
 }
 
+pub fn Store.pin_all(edit self, move: MoveId, blocks: [BlockId]) {
+  claim every holder: MoveId, block: BlockId {
+    @is_pinned(holder, block)
+      == ((old self).is_pinned(holder, block) or (holder == move and blocks.has(block)))
+  }
+
+  for block in blocks { @pin(move, block) }
+}
+
 // Releases all of the move's pins, and frees the blocks that only they kept.
 pub fn Store.unpin(edit self, move: MoveId) {
   claim not @pins.has(move)

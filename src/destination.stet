@@ -1,0 +1,118 @@
+// The rules that a node follows when another wants to move volumes to it.
+//
+// The destination alone decides how a move ends, and never changes its mind. It has no timers,
+// since a pin that expired could be one that the source still relies on.
+import ./ids { BlockId, MoveId, VolumeName }
+import ./marks { Marks }
+import ./protocol { Ending, Reply, Request }
+import ./store { Store, Volume }
+
+pub type Destination {
+  // The room that each move has been promised, and hasn't used yet.
+  pub readonly reserved: Map<MoveId, Size> = Map(),
+
+  // Kept for good, so that a late request can't pin blocks that nobody would release.
+  pub readonly ended: Map<MoveId, Ending> = Map(),
+}
+
+pub fn Destination.new() -> Destination { Destination {} }
+
+// Returns none if the source has to ask again later.
+pub fn Destination.answer(
+  edit self,
+  edit store: Store,
+  marks: Marks,
+  move: MoveId,
+  request: Request,
+) -> Reply? {
+  // Every block that it claims to have is pinned.
+  claim if result is some(:pinned(blocks, _)) {
+    every block in blocks { store.is_pinned(move, block) }
+  }
+
+  // A pin is released only when its own move ends.
+  claim every holder: MoveId, block: BlockId {
+    if (old store).is_pinned(holder, block) and not store.is_pinned(holder, block) {
+      holder == move and @ended.has(move) and result is some(:ended(_))
+    }
+  }
+
+  // A move that has ended gets the same answer for ever, and changes nothing.
+  claim if (old @ended).get(move) is some(ending) {
+    result == :ended(ending) and identical(store, old store)
+  }
+
+  claim every other, ending in old @ended { @ended.get(other) == ending }
+
+  if @ended.get(move) is some(ending) { return :ended(ending) }
+  if not @has_room_for(store, marks, move, request) { return @end(edit store, move, :canceled) }
+
+  match request {
+    :compare(blocks) => {
+      present = blocks.filter(block => store.has(block))
+      store.pin_all(move, present)
+      :pinned(present, @room(store, marks))
+    }
+    :reserve(count) => {
+      if not @reserved.has(move) { @reserved[move] = count }
+      :reserved
+    }
+    :store(blocks) => {
+      // Writes at the source can make a move larger than its reservation.
+      arriving = blocks.count(block => not store.has(block))
+      if edit @reserved.get(move) is some(left) { left = max(left - arriving, 0) }
+      store.pin_all(move, blocks)
+      :pinned(blocks, @room(store, marks))
+    }
+    :commit(volumes) => {
+      // A volume can come back before this node has heard that it arrived elsewhere. The old copy
+      // has to go first, or that news would remove the new one.
+      if volumes.any((name, _) => store.volumes.has(name)) { return none }
+      install(edit store, move, volumes)
+      @end(edit store, move, :committed)
+    }
+    :cancel => @end(edit store, move, :canceled)
+  }
+}
+
+// How many more blocks this node would promise to take.
+fn Destination.room(self, store: Store, marks: Marks) -> Size {
+  max(marks.target - store.used() - @reserved.values().sum(), 0)
+}
+
+fn Destination.has_room_for(
+  self,
+  store: Store,
+  marks: Marks,
+  move: MoveId,
+  request: Request,
+) -> Bool {
+  match request {
+    // A full node turns a new move away at once, since pins would hold the space it has to free.
+    :compare(_) => @reserved.has(move) or store.used() < marks.full
+    :reserve(count) => @reserved.has(move) or count <= @room(store, marks)
+    :store(blocks) => {
+      arriving = blocks.count(block => not store.has(block))
+      arriving == 0 or store.used() + arriving < marks.full
+    }
+    :commit(_) | :cancel => true
+  }
+}
+
+fn Destination.end(edit self, edit store: Store, move: MoveId, ending: Ending) -> Reply {
+  store.unpin(move)
+  @reserved.swap_remove(move)
+  @ended[move] = ending
+  :ended(ending)
+}
+
+fn install(edit store: Store, move: MoveId, volumes: Map<VolumeName, Volume>) {
+  // A commit carries no contents, so a block that isn't already here would be lost.
+  require volumes.all((_, volume) => {
+    volume.layout.all(slot => if slot is some(block) { store.is_pinned(move, block) } else { true })
+  })
+
+  claim identical(store.pins, old store.pins)
+
+  for name, volume in volumes { store.add_volume(name, volume) }
+}

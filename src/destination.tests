@@ -1,0 +1,84 @@
+import ./helpers { blocks, move_id, store_of, volume, volume_of }
+
+// A destination whose only volume, v0, has blocks 1 and 2.
+type Rig { destination: Destination, store: Store }
+
+fn Rig.new() -> Rig {
+  Rig { destination: Destination.new(), store: store_of([[1, 2]]) }
+}
+
+fn Rig.ask(edit self, move: Int, request: Request) -> Reply? {
+  @destination.answer(
+    edit @store,
+    Marks { target: 6, full: 8, capacity: 10 },
+    move_id(move),
+    request,
+  )
+}
+
+fn commit(number: Int, layout: [Int]) -> Request {
+  :commit(Map.of_pairs([(volume(number), volume_of(layout))]))
+}
+
+test "a claimed block survives its volume's deletion, and the move can use it" {
+  var rig = Rig.new()
+  expect rig.ask(1, :compare(blocks([1, 3]))) == :pinned(blocks([1]), 4)
+  rig.store.remove_volume(volume(0))
+  expect rig.store.counts.blocks() == blocks([1])
+  expect rig.ask(1, :store(blocks([3]))) == :pinned(blocks([3]), 4)
+  expect rig.ask(1, commit(1, [1, 3, 3])) == :ended(:committed)
+  expect rig.store.pins.is_empty()
+  expect blocks([1, 2, 3]).map(block => rig.store.counts.of(block)) == [1, 0, 2]
+}
+
+test "a cancel frees what the move brought, and late requests can't bring it back" {
+  var rig = Rig.new()
+  requests: List<Request> = [:compare(blocks([1, 3])), :reserve(1), :store(blocks([3]))]
+  for request in requests { _ = rig.ask(1, request) }
+  expect rig.ask(1, :cancel) == :ended(:canceled)
+  for request in requests + [commit(1, [1, 3])] { expect rig.ask(1, request) == :ended(:canceled) }
+  expect rig.store == Rig.new().store and rig.destination.reserved.is_empty()
+}
+
+test "a repeated commit doesn't bring back a deleted volume, and a cancel can't undo it" {
+  var rig = Rig.new()
+  _ = rig.ask(1, :compare(blocks([1])))
+  expect rig.ask(1, commit(1, [1])) == :ended(:committed)
+  rig.store.remove_volume(volume(1))
+  expect rig.ask(1, each(commit(1, [1]), Request.cancel)) == :ended(:committed)
+  expect not rig.store.volumes.has(volume(1))
+}
+
+test "two moves can't be promised the same room" {
+  var rig = Rig.new()
+  for _ in 0..2 {
+    expect rig.ask(1, :reserve(3)) == :reserved
+    expect rig.ask(1, :store(blocks([3, 4]))) == :pinned(blocks([3, 4]), 1)
+  }
+
+  expect rig.ask(2, :reserve(2)) == :ended(:canceled)
+  expect rig.ask(3, :reserve(1)) == :reserved
+}
+
+test "a move may outgrow its reservation, but is canceled before it fills the node" {
+  var rig = Rig.new()
+  _ = rig.ask(1, :reserve(1))
+  expect rig.ask(1, :store(blocks([3, 4, 5, 6, 7]))) is some(:pinned(_, 0))
+  expect rig.ask(1, :store(blocks([8]))) == :ended(:canceled)
+  expect rig.store.used() == 2
+}
+
+test "a full node pins nothing for a new move" {
+  var rig = Rig.new()
+  rig.store.add_volume(volume(1), volume_of([3, 4, 5, 6, 7, 8]))
+  expect rig.ask(1, :compare(blocks([1]))) == :ended(:canceled)
+  expect rig.store.pins.is_empty()
+}
+
+test "a returning volume waits until its old copy has gone" {
+  var rig = Rig.new()
+  _ = rig.ask(1, :compare(blocks([2])))
+  expect rig.ask(1, commit(0, [2, 2])) is none
+  rig.store.remove_volume(volume(0))
+  expect rig.ask(1, commit(0, [2, 2])) == :ended(:committed)
+}
