@@ -1,0 +1,118 @@
+// What a source asks next while it copies a group to one destination.
+//
+// The volumes stay in use, so the copy takes several passes, each for what was written during the
+// one before. Changes wait only during the last pass and the commit.
+import ./ids { BlockId, VolumeName }
+import ./planner { Plan }
+import ./protocol { Request }
+import ./savings { Group }
+import ./store { Store }
+
+// After this many passes the writers wait, or a busy volume could keep a move going for ever.
+const max_open_passes = 3
+
+pub type BatchSize = Int where it >= 1
+
+type Stage = reserving | copying | last_pass | committing
+
+pub type Transfer {
+  pub readonly plan: Plan,
+  pub readonly group: Group,  // the planned volumes that haven't been deleted
+  batch_size: BatchSize,
+  stage: Stage = :reserving,
+  passes: Int = 0,
+  queue: List<BlockId> = [],  // what's left of this pass, apart from the batch
+  batch: List<BlockId> = [],
+  may_send_batch: Bool = false,  // The destination has just said that it lacks the batch.
+  pinned: Set<BlockId> = Set(),  // what the destination has promised to keep
+  sent: Set<BlockId> = Set(),
+  pub readonly blocks_sent: Int = 0,  // counts a block each time that it's sent
+}
+
+// What a finished move did to its source. The amounts are in blocks.
+pub data Departure { volumes: List<VolumeName>, freed: Int, sharing_lost: Int }
+
+// `pinned` is what the destination claimed to have when the plan was made.
+pub fn Transfer.new(take plan: Plan, take pinned: Set<BlockId>, batch_size: BatchSize) -> Transfer {
+  Transfer { group: plan.group, plan, pinned, batch_size }
+}
+
+// Whether changes to the volume have to wait.
+pub fn Transfer.holds(self, name: VolumeName) -> Bool {
+  @stage is :last_pass | :committing and @group.has(name)
+}
+
+// Once a commit has been sent, the destination may own the volumes, so the source can't give up.
+pub fn Transfer.can_cancel(self) -> Bool { @stage is not :committing }
+
+pub fn Transfer.note_reserved(edit self) { @stage = :copying }
+
+// Takes in the answer to the latest `compare` or `store`.
+pub fn Transfer.note_pinned(edit self, blocks: [BlockId]) {
+  @pinned.extend(blocks)
+  @batch.retain(block => not @pinned.has(block))
+  @may_send_batch = true
+}
+
+// Call this after each answer, and after each timeout. Returns none if every volume has been
+// deleted.
+pub fn Transfer.next_request(edit self, store: Store) -> Request? {
+  // Blocks whose answer was lost may have arrived, so a retry compares them before it sends again.
+  may_send = replace(edit @may_send_batch, false)
+  @forget_deleted(store)
+  if @group.is_empty() { return none }
+  if @stage is :reserving { return :reserve(@plan.to_send) }
+
+  if may_send and not @batch.is_empty() {
+    @sent.extend(@batch)
+    @blocks_sent += @batch.size
+    return :store(@batch)
+  }
+
+  if @batch.is_empty() {
+    if @queue.is_empty() { @start_pass(store) }
+    @batch = @queue.split_off(max(@queue.size - @batch_size, 0))
+  }
+
+  if @stage is :committing {
+    :commit(store.volumes.filter((name, _) => @group.has(name)))
+  } else {
+    :compare(@batch)
+  }
+}
+
+fn Transfer.forget_deleted(edit self, store: Store) {
+  @batch.retain(block => store.has(block))
+  if @group.all(name => store.volumes.has(name)) { return }
+
+  // The pass starts again, so as not to send blocks that only the deleted volumes needed.
+  @group.retain(name => store.volumes.has(name))
+  @queue.clear()
+  @batch.clear()
+}
+
+fn Transfer.start_pass(edit self, store: Store) {
+  @queue = savings.blocks_inside(store, @group).difference(@pinned).into_list()
+  @passes += 1
+  if @queue.is_empty() {
+    @stage = :committing
+  } else if @queue.size <= @batch_size or @passes > max_open_passes {
+    @stage = :last_pass
+  }
+}
+
+// Removes the source's copies, once the destination has said that it committed.
+pub fn Transfer.finish(self, edit store: Store) -> Departure {
+  claim identical(store.pins, old store.pins)
+
+  staying = savings.blocks_outside(store, @group)
+  shared = savings.blocks_inside(store, @group).intersection(staying)
+  used_before = store.used()
+  for name in @group { store.remove_volume(name) }
+
+  Departure {
+    volumes: @group.keys(),
+    freed: used_before - store.used(),
+    sharing_lost: shared.count(block => @sent.has(block)),
+  }
+}
