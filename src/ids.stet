@@ -11,3 +11,6 @@ pub type VolumeName = distinct Text
 pub data MoveId { source: NodeName, number: Int }
 
 pub type Percent = Int where 0 <= it <= 100
+
+// Simulated time, counted from the start of a run.
+pub type Tick = Int

@@ -1,6 +1,7 @@
 // What the two ends of a move say to each other. The source asks, and the destination only answers.
 // Any message may be lost, repeated or overtaken.
-import ./ids { BlockId, VolumeName }
+import ./changes { Change, Outcome }
+import ./ids { BlockId, MoveId, NodeName, VolumeName }
 import ./store { Volume }
 
 pub type Request =
@@ -16,3 +17,14 @@ pub type Reply =
   | ended(Ending)
 
 pub type Ending = committed | canceled
+
+// Each request that a source makes, even a retry, has a new serial number, which its reply repeats.
+pub data Tag { move: MoveId, serial: Int }
+
+// All that crosses the network. Each case names the node at one end. At the other is the move's
+// source, or the volume's client.
+pub type Message =
+  | request(to: NodeName, tag: Tag, request: Request)
+  | reply(from: NodeName, tag: Tag, reply: Reply)
+  | change(to: NodeName, change: Change)
+  | outcome(from: NodeName, change: Change, outcome: Outcome)

@@ -1,0 +1,186 @@
+// The rules that a full node follows to move volumes away. It compares identifiers with every peer,
+// plans a move, and then sees it through lost messages. It makes one move at a time.
+import ./ids { MoveId, NodeName, Percent, Tick, VolumeName }
+import ./marks { Marks }
+import ./planner { Candidate, Goal, Plan }
+import ./protocol { Message, Reply, Request, Tag }
+import ./store { Store }
+import ./transfer { BatchSize, Departure, Transfer }
+
+// A peer that misses this many requests in a row is given up on.
+const max_timeouts = 8
+
+pub data Policy { min_yield: Percent, batch_size: BatchSize, timeout: Tick }
+
+pub type CancelReason = no_room | no_answer | volumes_deleted
+pub type MoveResult = moved(Departure) | canceled(CancelReason)
+
+pub data MoveRecord {
+  move: MoveId,
+  plan: Plan,
+  ended_at: Tick,
+  blocks_sent: Int,
+  result: MoveResult,
+}
+
+type Survey { waiting_for: List<NodeName>, candidates: List<Candidate> = [] }
+type Activity = idle | surveying(Survey) | moving(Transfer)
+
+pub type Source {
+  marks: Marks,
+  policy: Policy,
+  tag: Tag,  // of the latest request, which is the only one whose replies count
+  activity: Activity = :idle,
+  retry_at: Tick = 0,
+  timeouts: Int = 0,
+
+  // When to repeat each cancel that hasn't been answered. Nothing else releases the peer's pins.
+  cancels: Map<(NodeName, Tag), Tick> = Map(),
+  outbox: List<Message> = [],
+  pub readonly history: List<MoveRecord> = [],
+}
+
+pub fn Source.new(name: NodeName, marks: Marks, policy: Policy) -> Source {
+  Source { marks, policy, tag: Tag { move: MoveId { source: name, number: 0 }, serial: 0 } }
+}
+
+pub fn Source.is_idle(self) -> Bool { @activity is :idle }
+
+pub fn Source.is_settled(self) -> Bool { @is_idle() and @cancels.is_empty() }
+
+// Whether changes to the volume have to wait.
+pub fn Source.holds(self, name: VolumeName) -> Bool {
+  @activity is :moving(transfer) and transfer.holds(name)
+}
+
+pub fn Source.start(edit self, store: Store, peers: [NodeName], now: Tick) {
+  require @is_idle()
+
+  @tag.move.number += 1
+  @activity = :surveying(Survey { waiting_for: peers })
+  @timeouts = 0
+  @ask(store, now)
+}
+
+// Acts on any timeouts, and returns what there is to send.
+pub fn Source.tick(edit self, store: Store, now: Tick) -> List<Message> {
+  if not @is_idle() and now >= @retry_at { @time_out(store, now) }
+
+  for (peer, tag), edit due in @cancels {
+    if now < due { continue }
+    @outbox.push(:request(peer, tag, :cancel))
+    due = now + @policy.timeout
+  }
+
+  replace(edit @outbox, [])
+}
+
+pub fn Source.hear(
+  edit self,
+  edit store: Store,
+  peer: NodeName,
+  tag: Tag,
+  reply: Reply,
+  now: Tick,
+) {
+  claim identical(store.pins, old store.pins)
+
+  // A source keeps its volumes until it hears that they've been committed.
+  claim identical(store, old store) or reply == :ended(:committed)
+
+  if @cancels.swap_remove((peer, tag)) is not none or tag != @tag { return }
+  match edit @activity {
+    :idle => {}
+    :surveying(survey) => {
+      survey.note(peer, reply)
+      if survey.waiting_for.is_empty() { @choose(store, now) }
+    }
+    :moving(transfer) => {
+      match reply {
+        :reserved => transfer.note_reserved()
+        :pinned(blocks, _) => transfer.note_pinned(blocks)
+        :ended(:committed) => return @end(:moved(transfer.finish(edit store)), now)
+        :ended(:canceled) => return @end(:canceled(:no_room), now)
+      }
+
+      @timeouts = 0
+      @ask(store, now)
+    }
+  }
+}
+
+fn Survey.note(edit self, peer: NodeName, reply: Reply) {
+  position = @waiting_for.find(peer) else return
+  @waiting_for.remove(position)
+  if reply is :pinned(blocks, room) {
+    @candidates.push(Candidate { node: peer, blocks: Set.of(blocks), room })
+  }
+}
+
+fn Source.ask(edit self, store: Store, now: Tick) {
+  @tag.serial += 1
+  @retry_at = now + @policy.timeout
+  match edit @activity {
+    :idle => {}
+    :surveying(survey) => for peer in survey.waiting_for {
+      @outbox.push(:request(peer, @tag, :compare(store.counts.blocks())))
+    }
+    :moving(transfer) => {
+      request = transfer.next_request(store) else return @end(:canceled(:volumes_deleted), now)
+      @outbox.push(:request(transfer.plan.destination, @tag, request))
+    }
+  }
+}
+
+fn Source.time_out(edit self, store: Store, now: Tick) {
+  @timeouts += 1
+  if @timeouts < max_timeouts { return @ask(store, now) }
+  match @activity {
+    :idle => {}
+    :surveying(_) => @choose(store, now)
+    :moving(transfer) if transfer.can_cancel() => @end(:canceled(:no_answer), now)
+    :moving(_) => @ask(store, now)
+  }
+}
+
+// Ends the survey, and plans with the peers that have answered.
+fn Source.choose(edit self, store: Store, now: Tick) {
+  :surveying(survey) = replace(edit @activity, :idle) else panic("no survey is running")
+
+  // Deletions during the survey may have left nothing to free.
+  goal = Goal { blocks: max(store.used() - @marks.target, 0), min_yield: @policy.min_yield }
+
+  // A tie goes to the first candidate, so their order mustn't depend on who answered first.
+  candidates = survey.candidates.sorted_by(candidate => (-candidate.room, candidate.node))
+  plan = planner.plan(store, candidates, goal)
+
+  // A silent peer may have pinned blocks too.
+  for peer in survey.waiting_for { @cancel(peer, now) }
+  for candidate in candidates {
+    if plan is some(chosen) and chosen.destination == candidate.node {
+      @activity = :moving(Transfer.new(chosen, candidate.blocks, @policy.batch_size))
+    } else {
+      @cancel(candidate.node, now)
+    }
+  }
+
+  @timeouts = 0
+  @ask(store, now)
+}
+
+fn Source.end(edit self, take result: MoveResult, now: Tick) {
+  :moving(transfer) = replace(edit @activity, :idle) else panic("no move is running")
+  if result is :canceled(_) { @cancel(transfer.plan.destination, now) }
+  @history.push(MoveRecord {
+    move: @tag.move,
+    plan: transfer.plan,
+    ended_at: now,
+    blocks_sent: transfer.blocks_sent,
+    result,
+  })
+}
+
+fn Source.cancel(edit self, peer: NodeName, now: Tick) {
+  @tag.serial += 1
+  @cancels[(peer, @tag)] = now
+}

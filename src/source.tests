@@ -1,0 +1,89 @@
+import ./helpers { blocks, store_of, volume, volumes }
+
+// A full source that has started a survey of b and c. Its volumes are clones.
+type Rig { source: Source, store: Store, now: Tick = 0, tags: Map<Text, Tag> = Map() }
+
+fn Rig.new() -> Rig {
+  marks = Marks { target: 1, full: 3, capacity: 4 }
+  source = Source.new(NodeName("a"), marks, Policy { min_yield: 0, batch_size: 8, timeout: 10 })
+  var rig = Rig { source, store: store_of([[1, 2], [1, 3]]) }
+  rig.source.start(rig.store, [NodeName("b"), NodeName("c")], 0)
+  expect rig.sent() == [("b", :compare(blocks([1, 2, 3]))), ("c", :compare(blocks([1, 2, 3])))]
+  rig
+}
+
+// The same, once it has chosen b, which has every block, and asked it for room.
+fn Rig.moving() -> Rig {
+  var rig = Rig.new()
+  rig.answer("b", :pinned(blocks([1, 2, 3]), 9))
+  rig.answer("c", :ended(:canceled))
+  expect rig.sent() == [("b", :reserve(0))]
+  rig
+}
+
+fn Rig.sent(edit self) -> List<(Text, Request)> {
+  @source.tick(@store, @now).map(message => {
+    :request(peer, tag, request) = message else panic("a source sends only requests")
+    @tags["{peer}"] = tag
+    ("{peer}", request)
+  })
+}
+
+fn Rig.sent_after_timeout(edit self) -> List<(Text, Request)> {
+  @now += 10
+  @sent()
+}
+
+// Answers the latest request that the peer was sent.
+fn Rig.answer(edit self, peer: Str, reply: Reply) {
+  @source.hear(edit @store, NodeName(peer), @tags[peer], reply, @now)
+}
+
+test "a peer that isn't chosen is told to release its pins, until it answers" {
+  var rig = Rig.new()
+  for peer in ["b", "b", "c"] { rig.answer(peer, :pinned([], 0)) }
+  expect rig.sent() == [("b", :cancel), ("c", :cancel)]
+  rig.answer("b", :ended(:canceled))
+  for _ in 0..20 { expect rig.sent_after_timeout() == [("c", :cancel)] }
+  rig.answer("c", :ended(:canceled))
+  expect rig.source.is_settled()
+}
+
+test "a silent peer doesn't stop a move" {
+  var rig = Rig.new()
+  rig.answer("b", :pinned(blocks([1]), 9))
+  for _ in 0..7 { expect rig.sent_after_timeout() is [("c", :compare(_))] }
+  expect rig.sent_after_timeout() == [("b", :reserve(2)), ("c", :cancel)]
+}
+
+test "a move is canceled if its destination goes silent" {
+  var rig = Rig.moving()
+  for _ in 0..7 { expect rig.sent_after_timeout() == [("b", :reserve(0))] }
+  expect rig.sent_after_timeout() == [("b", :cancel)]
+  expect rig.source.history[0].result == :canceled(:no_answer) and rig.store.volumes.size == 2
+}
+
+test "a commit is repeated for as long as it takes, and the volumes wait" {
+  var rig = Rig.moving()
+  for _ in 0..2 { rig.answer("b", :reserved) }
+  expect rig.sent() is [("b", :commit(_))]
+  for _ in 0..20 { expect rig.sent_after_timeout() is [("b", :commit(_))] }
+  expect rig.source.holds(volume(0)) and rig.store.used() == 3
+  for _ in 0..2 { rig.answer("b", :ended(:committed)) }
+  expect rig.source.history is [record]
+    and record.result == :moved(Departure { volumes: volumes([0, 1]), freed: 3, sharing_lost: 0 })
+}
+
+test "a move is canceled if there's no room after all" {
+  var rig = Rig.moving()
+  rig.answer("b", :ended(:canceled))
+  expect rig.source.history[0].result == :canceled(:no_room) and rig.store.volumes.size == 2
+}
+
+test "a move is canceled if all its volumes are deleted" {
+  var rig = Rig.moving()
+  for name in volumes([0, 1]) { rig.store.remove_volume(name) }
+  rig.answer("b", :reserved)
+  expect rig.sent() == [("b", :cancel)]
+  expect rig.source.history[0].result == :canceled(:volumes_deleted)
+}
