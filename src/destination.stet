@@ -37,6 +37,14 @@ pub fn Destination.answer(
     }
   }
 
+  // Only this move gains pins or ends, and if it ends now, it keeps none.
+  claim every holder: MoveId, block: BlockId {
+    if store.is_pinned(holder, block) {
+      (holder == move or (old store).is_pinned(holder, block))
+        and @ended.has(holder) == (old @ended).has(holder)
+    }
+  }
+
   // A move that has ended gets the same answer for ever, and changes nothing.
   claim if (old @ended).get(move) is some(ending) {
     result == :ended(ending) and identical(store, old store)

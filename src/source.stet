@@ -53,6 +53,13 @@ pub fn Source.holds(self, name: VolumeName) -> Bool {
   @activity is :moving(transfer) and transfer.holds(name)
 }
 
+// Where this node last moved the volume to, if it ever did.
+pub fn Source.last_destination(self, name: VolumeName) -> NodeName? {
+  record =
+    try @history.last_where(record => record.result is :moved(left) and left.volumes.has(name))
+  record.plan.destination
+}
+
 pub fn Source.start(edit self, store: Store, peers: [NodeName], now: Tick) {
   require @is_idle()
 

@@ -1,0 +1,128 @@
+// A storage node: its blocks, its clients' changes, and its parts as a source and a destination.
+// It learns about the rest of the cluster only through messages.
+import ./changes { Change, Outcome }
+import ./destination { Destination }
+import ./ids { BlockId, MoveId, NodeName, Tick, VolumeName }
+import ./marks { Marks }
+import ./protocol { Message }
+import ./source { Policy, Source }
+import ./store { Store }
+
+// A survey sends every identifier to every peer, so a node that stays full doubles the time between
+// its tries. These are in timeouts.
+const shortest_rest = 8
+const longest_rest = 128
+
+pub type Node {
+  pub readonly name: NodeName,
+  pub readonly marks: Marks,
+  pub readonly store: Store,
+  pub readonly source: Source,
+  pub readonly destination: Destination = Destination.new(),
+  peers: List<NodeName>,
+  timeout: Tick,
+  rest: Int = shortest_rest,
+  rest_until: Tick = 0,
+  deleted: Set<VolumeName> = Set(),
+}
+  // A move that has ended leaves no pin behind.
+  claim every move: MoveId, block: BlockId {
+    not (@destination.ended.has(move) and @store.is_pinned(move, block))
+  }
+
+pub fn Node.new(
+  name: NodeName,
+  take peers: List<NodeName>,
+  take store: Store,
+  marks: Marks,
+  policy: Policy,
+) -> Node {
+  Node {
+    name,
+    marks,
+    store,
+    source: Source.new(name, marks, policy),
+    peers,
+    timeout: policy.timeout,
+  }
+}
+
+pub fn Node.is_full(self) -> Bool { @store.used() >= @marks.full }
+
+// Starts a move if the node is full, and hasn't tried too recently.
+pub fn Node.watch_space(edit self, now: Tick) {
+  claim identical(@store, old @store)
+
+  if not @is_full() {
+    @rest = shortest_rest
+    @rest_until = now
+  } else if @source.is_idle() and now >= @rest_until {
+    @rest_until = now + @rest * @timeout
+    @rest = min(@rest * 2, longest_rest)
+    @start_move(now)
+  }
+}
+
+pub fn Node.start_move(edit self, now: Tick) {
+  require @source.is_idle()
+  claim identical(@store, old @store)
+
+  @source.start(@store, @peers, now)
+}
+
+// Returns the requests that are due.
+pub fn Node.tick(edit self, now: Tick) -> List<Message> {
+  claim identical(@store, old @store)
+
+  @source.tick(@store, now)
+}
+
+// Returns the answer, if there is one.
+pub fn Node.receive(edit self, message: Message, now: Tick) -> Message? {
+  // A block that the node claims to have is pinned,
+  claim if result is some(:reply(_, tag, :pinned(blocks, _))) {
+    every block in blocks { @store.is_pinned(tag.move, block) }
+  }
+
+  // and whatever arrives, it stays pinned until the node tells the source that the move has ended.
+  claim every move: MoveId, block: BlockId {
+    if (old @store).is_pinned(move, block) and not @store.is_pinned(move, block) {
+      result is some(:reply(_, tag, :ended(_))) and tag.move == move
+    }
+  }
+
+  match message {
+    :request(_, tag, request) => {
+      reply = try @destination.answer(edit @store, @marks, tag.move, request)
+      :reply(@name, tag, reply)
+    }
+    :reply(peer, tag, reply) => {
+      @source.hear(edit @store, peer, tag, reply, now)
+      none
+    }
+    :change(_, change) => {
+      outcome = try @serve(change)
+      :outcome(@name, change, outcome)
+    }
+    :outcome(_, _, _) => panic("outcomes go to clients")
+  }
+}
+
+// Returns none if the client gets no answer, and so will ask again.
+fn Node.serve(edit self, change: Change) -> Outcome? {
+  claim identical(@store.pins, old @store.pins)
+
+  name = change.volume
+  if @source.holds(name) { return none }
+
+  // A deletion is its volume's last change, so it's the only one that a client can be waiting for.
+  if @deleted.has(name) {
+    return if change.action is :delete_volume { :done } else { none }
+  }
+
+  if not @store.volumes.has(name) { return :moved_to(try @source.last_destination(name)) }
+
+  outcome = changes.apply(edit @store, @marks.capacity, change)
+  if not @store.volumes.has(name) { @deleted.add(name) }
+  outcome
+}
