@@ -1,7 +1,7 @@
 // The levels of use, in blocks, at which a node acts.
 import ./ids { Percent }
 
-pub type Capacity = Int where 1 <= it <= 1 << 56
+pub type Capacity = Int where 1 <= it <= 1 << 40  // Sizes in bytes then fit an Int.
 
 pub data Marks {
   target: Size,  // A source tries to get down to this, and a destination offers room up to it.
