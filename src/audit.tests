@@ -1,0 +1,35 @@
+import ./helpers { blocks, layout_of, move_id, store_of, volume }
+import ./marks { Capacity, Marks }
+import ./protocol { Request, Tag }
+import ./source { Policy }
+
+// Every node has v0, with blocks 1 and 2.
+fn nodes_named(names: [Str], capacity: Capacity = 10) -> Map<NodeName, Node> {
+  policy = Policy { min_yield: 0, batch_size: 1, timeout: 1 }
+  Map.of(names, text => {
+    name = NodeName(text)
+    (name, Node.new(name, [], store_of([[1, 2]]), Marks.of(capacity, 70, 85), policy))
+  })
+}
+
+fn record(layouts: [List<Int>]) -> Map<VolumeName, Layout> {
+  Map.of_pairs(List.filled_by(layouts.size, at => (volume(at), layout_of(layouts[at]))))
+}
+
+expect findings(nodes_named(["b"]), record([[1, 2]])).is_empty()
+expect findings(nodes_named(["b"]), record([[2, 1]])) == [:wrong_contents(volume(0))]
+expect findings(nodes_named(["b"]), record([[1, 2], [3]])) == [:lost(volume(1))]
+expect findings(nodes_named(["b"]), record([])) == [:not_deleted(volume(0))]
+expect findings(nodes_named(["b", "c"]), record([[1, 2]])) == [:on_two_nodes(volume(0))]
+expect findings(nodes_named(["b"], 1), record([[1, 2]])) == [:over_capacity(NodeName("b"))]
+
+test "a move that never ended is found" {
+  var nodes = nodes_named(["b"])
+  name = NodeName("b")
+  for request in [Request.compare(blocks([1])), :reserve(1)] {
+    _ = nodes[name].receive(:request(name, Tag { move: move_id(1), serial: 1 }, request), 0)
+  }
+
+  expect findings(nodes, record([[1, 2]]))
+    == [:wrong_counts(name), :pins_left(name), :room_still_reserved(name)]
+}
