@@ -67,7 +67,7 @@ pub fn Node.start_move(edit self, now: Tick) {
   require @source.is_idle()
   claim identical(@store, old @store)
 
-  @source.start(@store, @peers, now)
+  @source.start(@peers, now)
 }
 
 // Returns the requests that are due.

@@ -8,7 +8,7 @@ import ./store { Store }
 import ./transfer { BatchSize, Departure, Transfer }
 
 // A peer that misses this many requests in a row is given up on.
-const max_timeouts = 8
+const max_tries = 8
 
 pub data Policy { min_yield: Percent, batch_size: BatchSize, timeout: Tick }
 
@@ -31,12 +31,11 @@ pub type Source {
   policy: Policy,
   tag: Tag,  // of the latest request, which is the only one whose replies count
   activity: Activity = :idle,
-  retry_at: Tick = 0,
-  timeouts: Int = 0,
+  ask_at: Tick = 0,
+  tries: Int = 0,  // since the last answer
 
   // When to repeat each cancel that hasn't been answered. Nothing else releases the peer's pins.
   cancels: Map<(NodeName, Tag), Tick> = Map(),
-  outbox: List<Message> = [],
   pub readonly history: List<MoveRecord> = [],
 }
 
@@ -60,26 +59,30 @@ pub fn Source.last_destination(self, name: VolumeName) -> NodeName? {
   record.plan.destination
 }
 
-pub fn Source.start(edit self, store: Store, peers: [NodeName], now: Tick) {
+pub fn Source.start(edit self, peers: [NodeName], now: Tick) {
   require @is_idle()
 
   @tag.move.number += 1
   @activity = :surveying(Survey { waiting_for: peers })
-  @timeouts = 0
-  @ask(store, now)
+  @move_on(now)
 }
 
-// Acts on any timeouts, and returns what there is to send.
+// Returns the requests that are due. They're made only now, as they leave, so that no change can
+// free a block between its being chosen and its being sent.
 pub fn Source.tick(edit self, store: Store, now: Tick) -> List<Message> {
-  if not @is_idle() and now >= @retry_at { @time_out(store, now) }
+  var requests = List<Message>()
+  if not @is_idle() and now >= @ask_at {
+    if @tries >= max_tries { @stop_waiting(store, now) }
+    requests = @ask(store, now)
+  }
 
   for (peer, tag), edit due in @cancels {
     if now < due { continue }
-    @outbox.push(:request(peer, tag, :cancel))
+    requests.push(:request(peer, tag, :cancel))
     due = now + @policy.timeout
   }
 
-  replace(edit @outbox, [])
+  requests
 }
 
 pub fn Source.hear(
@@ -110,8 +113,7 @@ pub fn Source.hear(
         :ended(:canceled) => return @end(:canceled(:no_room), now)
       }
 
-      @timeouts = 0
-      @ask(store, now)
+      @move_on(now)
     }
   }
 }
@@ -124,29 +126,38 @@ fn Survey.note(edit self, peer: NodeName, reply: Reply) {
   }
 }
 
-fn Source.ask(edit self, store: Store, now: Tick) {
+// Stops listening for replies to the latest request, and makes the next one due.
+fn Source.move_on(edit self, now: Tick) {
   @tag.serial += 1
-  @retry_at = now + @policy.timeout
+  @tries = 0
+  @ask_at = now
+}
+
+fn Source.ask(edit self, store: Store, now: Tick) -> List<Message> {
+  @tag.serial += 1
+  @tries += 1
+  @ask_at = now + @policy.timeout
   match edit @activity {
-    :idle => {}
-    :surveying(survey) => for peer in survey.waiting_for {
-      @outbox.push(:request(peer, @tag, :compare(store.counts.blocks())))
+    :idle => []
+    :surveying(survey) => {
+      survey.waiting_for.map(peer => Message.request(peer, @tag, :compare(store.counts.blocks())))
     }
     :moving(transfer) => {
-      request = transfer.next_request(store) else return @end(:canceled(:volumes_deleted), now)
-      @outbox.push(:request(transfer.plan.destination, @tag, request))
+      request = transfer.next_request(store) else {
+        @end(:canceled(:volumes_deleted), now)
+        return []
+      }
+
+      [:request(transfer.plan.destination, @tag, request)]
     }
   }
 }
 
-fn Source.time_out(edit self, store: Store, now: Tick) {
-  @timeouts += 1
-  if @timeouts < max_timeouts { return @ask(store, now) }
+fn Source.stop_waiting(edit self, store: Store, now: Tick) {
   match @activity {
     :idle => {}
     :surveying(_) => @choose(store, now)
-    :moving(transfer) if transfer.can_cancel() => @end(:canceled(:no_answer), now)
-    :moving(_) => @ask(store, now)
+    :moving(transfer) => if transfer.can_cancel() { @end(:canceled(:no_answer), now) }
   }
 }
 
@@ -171,8 +182,7 @@ fn Source.choose(edit self, store: Store, now: Tick) {
     }
   }
 
-  @timeouts = 0
-  @ask(store, now)
+  @move_on(now)
 }
 
 fn Source.end(edit self, take result: MoveResult, now: Tick) {

@@ -7,7 +7,7 @@ fn Rig.new() -> Rig {
   marks = Marks { target: 1, full: 3, capacity: 4 }
   source = Source.new(NodeName("a"), marks, Policy { min_yield: 0, batch_size: 8, timeout: 10 })
   var rig = Rig { source, store: store_of([[1, 2], [1, 3]]) }
-  rig.source.start(rig.store, [NodeName("b"), NodeName("c")], 0)
+  rig.source.start([NodeName("b"), NodeName("c")], 0)
   expect rig.sent() == [("b", :compare(blocks([1, 2, 3]))), ("c", :compare(blocks([1, 2, 3])))]
   rig
 }

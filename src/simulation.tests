@@ -1,0 +1,148 @@
+import ./generator { Shape }
+import ./ids { BlockId, MoveId }
+import ./protocol { Reply, Request, Tag }
+
+// Watches every message, and checks the rules about what happens during a run.
+type Wiretap {
+  claimed: Map<(NodeName, MoveId), Set<BlockId>> = Map(),  // until the node says the move ended
+  compared: Map<Tag, List<BlockId>> = Map(),
+  lacked: Set<(NodeName, MoveId, BlockId)> = Set(),  // and not sent since
+  used: Map<NodeName, Int> = Map(),
+}
+
+fn Wiretap.see(edit self, simulation: Simulation, message: Message) {
+  match message {
+    :request(_, tag, :compare(blocks)) => @compared[tag] = blocks
+    :request(node, tag, :store(blocks)) => for block in blocks {
+      was_lacked = @lacked.swap_remove((node, tag.move, block))
+      expect was_lacked and simulation.nodes[tag.move.source].store.has(block)
+    }
+    :reply(name, tag, :pinned(blocks, _)) => {
+      @claimed.get_or_insert((name, tag.move), Set()).extend(blocks)
+      if @compared.get(tag) is some(asked) {
+        for block in Set.of(asked).difference(Set.of(blocks)) {
+          @lacked.add((name, tag.move, block))
+        }
+      }
+
+      node = simulation.nodes[name]
+      expect not node.is_full() or node.store.used() <= @used[name]
+    }
+    :reply(node, tag, :ended(_)) => @claimed.swap_remove((node, tag.move))
+    else => {}
+  }
+
+  for (node, _), blocks in @claimed {
+    store = simulation.nodes[node].store
+    expect blocks.all(block => store.has(block))
+  }
+
+  for name, node in simulation.nodes {
+    expect node.store.used() <= node.marks.capacity
+    @used[name] = node.store.used()
+  }
+}
+
+fn watched_run(cluster_text: Str, settings: Settings) -> Simulation {
+  var simulation = Simulation.new(cluster.parse(cluster_text), settings), wiretap = Wiretap {}
+  simulation.run((state, message) => wiretap.see(state, message))
+  expect simulation.findings() == []
+  simulation
+}
+
+const calm = Settings { full: 85, target: 70, min_yield: 10 }
+
+// Generated inputs seldom make runs that are this busy, so it also checks that the hard cases
+// arose.
+test "the rules hold through storms of faults and changes" {
+  set_time_limit(120s)
+  var seen = Set<Text>()
+  for seed in 0..150 {
+    faults = Faults { max_delay: 2, loss: seed % 5 * 10, duplicates: 20, late: 10, outages: 3 }
+    workload = Workload { changes: 200, deletions: u32(seed % 7) }
+    settings = Settings { ..calm, full: 78, batch_size: 3, seed, ticks: 800, workload, faults }
+    simulation =
+      watched_run(generator.generate(Shape { nodes: 4, volumes: 6, blocks: 12, seed }), settings)
+
+    if simulation.clients.tally.refused > 0 { seen.add("refused write") }
+    var moved = Set<ids.VolumeName>()
+    for record in simulation.moves() {
+      match record.result {
+        :canceled(reason) => seen.add(reason.name)
+        :moved(departure) => {
+          if departure.volumes.size < record.plan.group.size { seen.add("group shrank") }
+          if departure.volumes.any(name => moved.has(name)) { seen.add("moved twice") }
+          moved.extend(departure.volumes)
+        }
+      }
+    }
+  }
+
+  expect seen.keys().sorted()
+    == ["group shrank", "moved twice", "no_answer", "no_room", "refused write", "volumes_deleted"]
+}
+
+type Few = u16 where 1 <= it <= 6
+
+test "any settings settle, with the rules intact" (
+  shape: (Few, Few, Few),
+  marks: (Percent, Percent, Percent),
+  chances: (Percent, Percent, Percent),
+  amounts: (Few, Few, Few, u8),
+  seed: Int,
+) {
+  (nodes, volumes, blocks) = shape
+  (loss, duplicates, late) = chances
+  (max_delay, batch_size, events, changes) = amounts
+  target = min(min(marks.0, marks.1), 99)
+  settings = Settings {
+    full: max(max(marks.0, marks.1), target + 1),
+    target,
+    min_yield: marks.2,
+    batch_size,
+    seed,
+    ticks: 150,
+    workload: Workload { changes, deletions: events - 1 },
+    faults: Faults { max_delay, loss, duplicates, late, outages: events - 1 },
+  }
+
+  _ = watched_run(generator.generate(Shape { nodes, volumes, blocks, seed }), settings)
+}
+
+test "undisturbed moves do just what was predicted, and the space adds up" {
+  shape = Shape { nodes: 5, volumes: 9, blocks: 20, seed: each(0..30) }
+  var simulation = Simulation.new(cluster.parse(generator.generate(shape)), calm)
+  simulation.settle((state, message) => {
+    if message is :request(node, _, :store(blocks)) {
+      expect not blocks.any(block => state.nodes[node].store.has(block))
+    }
+  })
+
+  var used = copy simulation.used_at_start
+  expect simulation.moves().size > 0 and simulation.findings() == []
+  for record in simulation.moves() {
+    expect record.result is :moved(departure) and departure.freed == record.plan.savings
+    expect record.blocks_sent == record.plan.to_send
+    used[record.move.source] -= record.plan.savings
+    used[record.plan.destination] += record.blocks_sent
+  }
+
+  for name, node in simulation.nodes { expect node.store.used() == used[name] }
+}
+
+test "of two sources that choose the same room at once, one gets it and the other goes elsewhere" {
+  simulation = watched_run(
+    """
+      node a 10
+      volume x 1-9
+      node b 10
+      volume y 11-19
+      node c 20
+      node d 15
+      """,
+    calm,
+  )
+
+  expect simulation.moves().map(record => ("{record.plan.destination}", record.result is :moved(_)))
+    == [("c", false), ("c", true), ("d", true)]
+}
