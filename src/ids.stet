@@ -4,6 +4,8 @@
 // contents themselves aren't simulated.
 pub type BlockId = distinct Int
 
+pub const block_bytes = 4096
+
 pub type NodeName = distinct Text
 pub type VolumeName = distinct Text
 

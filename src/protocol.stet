@@ -28,3 +28,19 @@ pub type Message =
   | reply(from: NodeName, tag: Tag, reply: Reply)
   | change(to: NodeName, change: Change)
   | outcome(from: NodeName, change: Change, outcome: Outcome)
+
+const header_bytes = 64
+const identifier_bytes = 32
+
+// What the message costs a move, apart from the contents of blocks.
+pub fn Message.overhead_bytes(self) -> Int {
+  identifiers = match self {
+    :request(_, _, :compare(blocks) | :store(blocks)) | :reply(_, _, :pinned(blocks, _)) =>
+      blocks.size
+    :request(_, _, :commit(volumes)) => volumes.map((_, volume) => volume.layout.size).sum()
+    :request(_, _, :reserve(_) | :cancel) | :reply(_, _, :reserved | :ended(_)) => 0
+    :change(_, _) | :outcome(_, _, _) => return 0
+  }
+
+  header_bytes + identifiers * identifier_bytes
+}

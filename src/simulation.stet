@@ -31,6 +31,7 @@ pub type Simulation {
   pub readonly network: Network,
   pub readonly clients: Clients,
   pub readonly now: Tick = 0,
+  pub readonly overhead_bytes: Int = 0,
   timeout: Tick,
 }
 
@@ -126,5 +127,6 @@ fn Simulation.deliver(edit self, message: Message) -> Message? {
 
 fn Simulation.send(edit self, take message: Message, observe: fn(Simulation, Message)) {
   observe(self, message)
+  @overhead_bytes += message.overhead_bytes()
   @network.send(message, @now)
 }
