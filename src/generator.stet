@@ -1,4 +1,5 @@
 // Makes up a cluster in which volumes are clones of a few images, and some nodes are nearly full.
+import cli
 import random
 
 pub type Count = u16 where it >= 1, "has to be at least 1"
@@ -10,6 +11,8 @@ pub data Shape {
   blocks: VolumeSize = 500,  // about how many blocks in a volume
   seed: Int = 1,             // the same seed gives the same cluster
 }
+
+pub Shape is cli.Cli
 
 const clones_per_image = 4
 

@@ -1,0 +1,88 @@
+// These tests run the real main on a simulated machine.
+import server/scenarios { CommandResult, run_command }
+
+const clones: Str = embed "../examples/clones.txt"
+
+fn with_tool(scene: fn()) {
+  scenarios.run(main, autostart: false, files: [("clones.txt", clones)], scene)
+}
+
+// The web volumes have the image's 200 blocks and 30 more to themselves, and share 50 with the
+// databases. Of those 280, gamma has 100. There are 22 headers, and 3,220 identifiers: 1,900 in the
+// survey, three for each block that's sent, and 780 in the commit.
+const clones_report = """
+  alpha -> gamma at tick 18: web-1, web-2, web-3
+    predicted 920.0 KiB together, against 120.0 KiB counting each alone
+    freed 920.0 KiB, sent 720.0 KiB, sharing lost 200.0 KiB
+
+  node   capacity  before  after  volumes
+  alpha   3.9 MiB     90%    67%        2
+  beta    3.9 MiB     20%    20%        1
+  gamma   3.9 MiB     40%    58%        4
+
+  Space freed:   942,080 bytes in 230 blocks
+  Bytes sent:    737,280 bytes in 180 blocks, and 104,448 in identifiers and headers
+  Sharing lost:  204,800 bytes in 50 blocks
+
+  Clients:  0 writes, 0 discards, 0 volumes deleted, 0 writes refused for lack of space
+  Network:  22 messages, 0 lost, 0 duplicated, 0 late
+  Audit:    passed: reference counts are exact, no pins remain, and every volume is intact
+
+  """
+
+test "plan moves the example's clones together" with scenarios {
+  with_tool(() => {
+    expect run_command("plan clones.txt") == CommandResult { stdout: clones_report }
+    expect run_command("plan -", input: clones) == CommandResult { stdout: clones_report }
+    expect run_command("plan clones.txt --full 91").stdout.starts_with("No volumes were moved.\n")
+  })
+}
+
+test "a node with nowhere to go is reported as still full" with scenarios {
+  with_tool(() => {
+    result =
+      run_command(each("plan -", "run - --changes 0 --deletions 0"), input: "node a 1\nvolume v 7")
+    expect result.exit_code == 0 and result.stdout.contains("100%        1  still full")
+  })
+}
+
+test "a seed repeats a run" with scenarios {
+  with_tool(() => {
+    input = run_command("generate --blocks 50").stdout
+    result = run_command("run - --seed 5", input: input)
+    expect result.exit_code == 0 and result.stdout.contains("Audit:    passed")
+    expect run_command("run - --seed 5", input: input) == result
+    expect run_command("run - --seed 6", input: input) != result
+  })
+}
+
+test "a move is made once a dead network heals" with scenarios {
+  with_tool(() => {
+    result = run_command("run clones.txt --loss 100 --changes 0 --deletions 0")
+    expect result.exit_code == 0 and result.stdout.contains("942,080 bytes in 230 blocks")
+  })
+}
+
+test "a cluster with no volumes runs" with scenarios {
+  with_tool(() => {
+    expect run_command("run -", input: "node a 1").exit_code == 0
+  })
+}
+
+test "bad input and bad options exit with 2" with scenarios {
+  with_tool(() => {
+    expect run_command("plan x")
+      == CommandResult { exit_code: 2, stderr: "volmove: \"x\": no such file or folder\n" }
+    expect run_command("plan -", input: "node a 1\nvolume v 1-2") == CommandResult {
+      exit_code: 2,
+      stderr: "volmove: line 2: the node's blocks don't fit its capacity\n",
+    }
+
+    for option in ["--loss 101", "--target 85", "--ticks 0", "--delay 0", "--batch 0"] {
+      result = run_command("run clones.txt {option}")
+      expect result.exit_code == 2 and result.stderr.contains(option.cut(' ').0)
+    }
+
+    expect run_command("generate --nodes 0").exit_code == 2
+  })
+}
