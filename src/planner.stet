@@ -58,7 +58,8 @@ type Choice {
 }
 
 // Some volumes to add to a choice. Space that they free beyond the goal isn't `useful`.
-type Step { volumes: List<Int>, useful: Int, sent: Int }
+type Step { volumes: List<Int>, gain: Gain }
+type Gain { useful: Int, sent: Int }
 
 fn choose(sharing: Sharing, candidate: Candidate, goal: Goal) -> Choice {
   var choice = Choice {
@@ -67,26 +68,42 @@ fn choose(sharing: Sharing, candidate: Candidate, goal: Goal) -> Choice {
     room: candidate.room,
   }
 
+  // Weighing every volume again after each step would take minutes with thousands of them. So steps
+  // queue by what they were last worth, and are weighed again when they reach the front.
+  var queue = Heap<Step>()
   while choice.freed < goal.blocks {
-    var best: Step? = none
-    for first in 0..sharing.volumes.size {
-      if not choice.members.has(first) { choice.try_steps_from(first, sharing, goal, edit best) }
+    if queue.is_empty() {
+      for first in 0..sharing.volumes.size {
+        if choice.best_step_from(first, sharing, goal) is some(step) { queue.push(step, beats) }
+      }
     }
 
-    step = best else break
+    stale = queue.pop(beats) else break
+    step = choice.best_step_from(stale.volumes[0], sharing, goal) else continue
+    if queue.peek() is some(rival) and beats(rival, step) {
+      queue.push(step, beats)
+      continue
+    }
+
     for volume in step.volumes { choice.add(volume, sharing) }
     choice.drop_useless(step.volumes, sharing)
+
+    // These have just become cheaper to add, so their places in the queue are too far back.
+    for first in choice.closest_left_behind(step.volumes, sharing) {
+      if choice.best_step_from(first, sharing, goal) is some(next) { queue.push(next, beats) }
+    }
   }
 
   choice
 }
 
-// Tries `first` with more and more of its relatives, passing over those that don't fit, and updates
-// `best`. The choice is left as it was.
-fn Choice.try_steps_from(edit self, first: Int, sharing: Sharing, goal: Goal, edit best: Step?) {
+// Tries `first` with more and more of its relatives, passing over those that don't fit. The choice
+// is left as it was.
+fn Choice.best_step_from(edit self, first: Int, sharing: Sharing, goal: Goal) -> Step? {
+  if @members.has(first) { return none }
   freed_before = @freed
   sent_before = @sent
-  var added = List<Int>()
+  var added = List<Int>(), best: Gain? = none, best_count = 0
   for volume in [first] + sharing.volumes[first].relatives {
     if @members.has(volume) { continue }
     @add(volume, sharing)
@@ -97,24 +114,32 @@ fn Choice.try_steps_from(edit self, first: Int, sharing: Sharing, goal: Goal, ed
     }
 
     added.push(volume)
-    sent = @sent - sent_before
-    if not goal.is_worthwhile(@freed - freed_before, sent) { continue }
-    useful = min(@freed, goal.blocks) - freed_before
-    if beats(useful, sent, best) { best = Step { volumes: added, useful, sent } }
+    gain = Gain { useful: min(@freed, goal.blocks) - freed_before, sent: @sent - sent_before }
+    if not goal.is_worthwhile(@freed - freed_before, gain.sent) { continue }
+    is_best = if best is some(rival) { gain.beats(rival) } else { true }
+    if is_best { (best, best_count) = (gain, added.size) }
     if @freed >= goal.blocks { break }
   }
 
   for volume in added { @remove(volume, sharing) }
+  Step { volumes: added[..best_count], gain: try best }
 }
 
 fn Goal.is_worthwhile(self, freed: Int, sent: Int) -> Bool {
   freed > 0 and freed * 100 >= sent * @min_yield
 }
 
-// Compares the space freed for each block sent, without dividing. A tie goes to the larger step.
-fn beats(useful: Int, sent: Int, best: Step?) -> Bool {
-  rival = best else return true
-  (useful * rival.sent, useful) > (rival.useful * sent, rival.useful)
+// Compares the space freed for each block sent, without dividing. A tie goes to the larger gain.
+fn Gain.beats(self, rival: Gain) -> Bool {
+  (@useful * rival.sent, @useful) > (rival.useful * @sent, rival.useful)
+}
+
+fn beats(step: Step, rival: Step) -> Bool { step.gain.beats(rival.gain) }
+
+fn Choice.closest_left_behind(self, volumes: [Int], sharing: Sharing) -> Set<Int> {
+  Set.of(volumes.filter_map(volume => {
+    sharing.volumes[volume].relatives.first_where(relative => not @members.has(relative))
+  }))
 }
 
 // A relative may have come along whose blocks all stay for other volumes anyway.

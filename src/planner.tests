@@ -99,3 +99,12 @@ test "a plan fits, is worthwhile, and has the figures that a plain count gives" 
   expect (chosen.savings, chosen.savings_alone, chosen.to_send) == (freed, alone, sent)
   expect freed > 0 and sent <= room and freed * 100 >= sent * min_yield
 }
+
+test "a volume that an earlier step made cheap is preferred to one that looked better at first" {
+  // v0 goes first, and takes along blocks 1 to 3, which v3 keeps here. v1 then needs only its own
+  // two sent, where v2 needs three. v3 is too large to go.
+  own = List.filled_by(9, at => 10 + at)
+  large = List.filled_by(30, at => 100 + at)
+  store = store_of([own + [1, 2, 3], [1, 2, 3, 20, 21], [4, 30, 31], large + [1, 2, 3, 4]])
+  expect plan(store, [candidate("b", 20)], to_free(10))?.group == Set.of(volumes([0, 1]))
+}
