@@ -8,6 +8,7 @@ import ./ids { Percent }
 import ./network { Delay, Faults }
 import ./report
 import ./simulation { Settings, Simulation, Ticks }
+import ./transcript
 import ./transfer { BatchSize }
 
 // Simulates storage nodes that move groups of volumes by the blocks they share.
@@ -33,6 +34,7 @@ data Conditions {
   outages: u16 = 1,         // how many times a node is cut off for a while
   delay: Delay = 5,         // the most ticks that a message takes, unless it's late
   batch: BatchSize = 64,    // the most blocks in one message
+  trace: Bool,              // print each message as it's sent, even if it's then lost
 }
 
 Command is cli.Cli
@@ -51,7 +53,12 @@ fn execute(command: Command) -> u8 {
     }
     :run(file, levels, conditions) => {
       var simulation = Simulation.new(read_cluster(file), conditions.settings(levels))
-      simulation.run((_, _) => {})
+      simulation.run((state, message) => {
+        if conditions.trace {
+          Console.print("[{state.now}] {transcript.describe(message)}")
+        }
+      })
+
       print_report(simulation)
     }
     :generate(shape) => {

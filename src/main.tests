@@ -63,6 +63,29 @@ test "a move is made once a dead network heals" with scenarios {
   })
 }
 
+test "--trace shows each message of a move" with scenarios {
+  with_tool(() => {
+    calm = "--changes 0 --deletions 0 --loss 0 --duplicates 0 --late 0 --outages 0 --delay 1"
+    input = "node a 3\nvolume v 1-3\nnode b 10\nvolume w 1"
+    expect run_command("run - --trace {calm}", input: input).stdout.lines()[..11] == [
+      "[0] a -> b: move a/1: compare 3 blocks",
+      "[1] b -> a: move a/1: pinned 1 block, with room for 6 more",
+      "[2] a -> b: move a/1: reserve room for 2",
+      "[3] b -> a: move a/1: reserved",
+      "[4] a -> b: move a/1: compare 2 blocks",
+      "[5] b -> a: move a/1: pinned 0 blocks, with room for 4 more",
+      "[6] a -> b: move a/1: store 2 blocks",
+      "[7] b -> a: move a/1: pinned 2 blocks, with room for 4 more",
+      "[8] a -> b: move a/1: commit 1 volume",
+      "[9] b -> a: move a/1: committed",
+      "a -> b at tick 10: v",
+    ]
+
+    lines = run_command("run clones.txt --trace").stdout.lines()
+    expect lines.any(line => line.contains("client -> ") and line.ends_with("delete the volume"))
+  })
+}
+
 test "a cluster with no volumes runs" with scenarios {
   with_tool(() => {
     expect run_command("run -", input: "node a 1").exit_code == 0
