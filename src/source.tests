@@ -49,6 +49,16 @@ test "a peer that isn't chosen is told to release its pins, until it answers" {
   expect rig.source.is_settled()
 }
 
+test "a copy of another peer's answer to the survey isn't taken for the destination's" {
+  var rig = Rig.new()
+  rig.answer("b", :pinned([], 9))
+  from_c = each(Reply.pinned(blocks([1]), 0), Reply.ended(:canceled))
+  for _ in 0..2 { rig.answer("c", from_c) }
+  expect rig.sent().has(("b", :reserve(3)))
+  rig.answer("b", :reserved)
+  expect rig.sent() == [("b", :compare(blocks([1, 2, 3])))]
+}
+
 test "a silent peer doesn't stop a move" {
   var rig = Rig.new()
   rig.answer("b", :pinned(blocks([1]), 9))
