@@ -53,7 +53,7 @@ pub fn predicted(store: Store, group: Group) -> Set<BlockId> {
         and (every name, volume in store.volumes {
           group.has(name) or not volume.layout.has(block)
         })
-        and (every _, pinned in store.pins { not pinned.has(block) }))
+        and not store.has_pin(block))
   }
 
   staying = blocks_outside(store, group)

@@ -35,7 +35,11 @@ pub fn Store.is_pinned(self, move: MoveId, block: BlockId) -> Bool {
   @pins.get(move) is some(pinned) and pinned.has(block)
 }
 
-pub fn Store.has_pin(self, block: BlockId) -> Bool { @pins.any((_, pinned) => pinned.has(block)) }
+pub fn Store.has_pin(self, block: BlockId) -> Bool {
+  claim result == any _, pinned in @pins { pinned.has(block) }
+
+  @pins.any((_, pinned) => pinned.has(block))
+}
 
 // No block is freed while something needs it, and none takes up space once nothing does.
 pub proof fn keeps_just_what_is_needed(store: Store, block: BlockId) {
