@@ -40,23 +40,11 @@ pub fn Counts.drop(edit self, slot: BlockId?) {
 pub fn Counts.add_all(edit self, slots: [BlockId?]) {
   claim every block: BlockId { @of(block) == (old self).of(block) + slots.count_of(block) }
 
-  for at, slot in slots {
-    invariant every block: BlockId {
-      @of(block) == (old self).of(block) + slots[..at].count_of(block)
-    }
-
-    @add(slot)
-  }
+  for slot in slots { @add(slot) }
 }
 
 pub fn Counts.drop_all(edit self, slots: [BlockId?]) {
   claim every block: BlockId { @of(block) == (old self).of(block) - slots.count_of(block) }
 
-  for at, slot in slots {
-    invariant every block: BlockId {
-      @of(block) == (old self).of(block) - slots[..at].count_of(block)
-    }
-
-    @drop(slot)
-  }
+  for slot in slots { @drop(slot) }
 }
