@@ -19,3 +19,25 @@
    acknowledged, and a deleted volume never comes back.
 5. A block is sent only after the destination has said that it lacks it.
 6. No node holds more than its capacity, and a move never fills its destination.
+
+## Other rules
+- A node makes one move at a time, but can receive several. It starts one only while it's at or above
+  `--full`, so it may stop short of `--target`.
+- A full node turns every new move away, even one whose blocks it already has.
+- No move is planned that frees nothing, or less than `--min-yield` percent of what it sends. A node
+  that stays full is marked in the report, and the exit code is still 0.
+- The best destination is the one that lets most of the needed space be freed. Ties go to fewer
+  blocks sent, then to more room, and then to the first name.
+- A source gives up on a peer after eight unanswered requests in a row, but repeats a commit or a
+  cancel until it's answered. Pins never expire.
+- A canceled move's blocks are dropped, unless a later move has pinned them by then. Those count as
+  blocks that the destination already had.
+- Reserved room holds off other moves, but not clients. A write is refused only if it needs a new
+  block on a node that's at its capacity.
+- Faults stop after `--ticks`. Clients finish the changes that they've queued, and then the full
+  nodes take turns until none can free any more. `plan` is only that last stage.
+- Clients make fewer changes or deletions than were asked for if they run out of volumes.
+- An identifier stands for its block's contents, and two different blocks never have the same one.
+  Newly written blocks have negative identifiers. On the wire, an identifier counts as 32 bytes and a
+  header as 64, and clients' messages aren't counted in the bytes sent.
+- A volume's name is unique in the whole cluster. Percentages in the report are rounded down.
