@@ -1,6 +1,6 @@
 // A client's writes and deletions, which a node applies at most once however often they arrive.
 import ./ids { BlockId, NodeName, VolumeName }
-import ./store { Receipt, Store }
+import ./store { Layout, Receipt, Store, Volume }
 
 pub type Action = write(slot: Size, block: BlockId) | discard(slot: Size) | delete_volume
 
@@ -9,10 +9,55 @@ pub data Change { volume: VolumeName, number: Int, action: Action }
 
 pub type Outcome = done | no_space | moved_to(NodeName)
 
+// Whether a volume went from `before` to `after` by just this change. A deleted volume is none.
+spec fn was_made(change: Change, before: Volume, after: Volume?) -> Bool {
+  volume = after else return change.action is :delete_volume
+  volume.receipt == Receipt { number: change.number } and match change.action {
+    :write(slot, block) => is_overwritten(before.layout, volume.layout, slot, block)
+    :discard(slot) => is_overwritten(before.layout, volume.layout, slot, none)
+    :delete_volume => false
+  }
+}
+
+spec fn is_overwritten(before: Layout, after: Layout, slot: Size, contents: BlockId?) -> Bool {
+  slot < before.size and after == before.with_item_at(slot, contents)
+}
+
+// Whether a volume kept its contents, and only noted that this change was refused.
+spec fn was_refused(change: Change, before: Volume, after: Volume?) -> Bool {
+  after is some(volume)
+    and volume.layout == before.layout
+    and volume.receipt == Receipt { number: change.number, was_refused: true }
+}
+
+// Whether the outcome tells the client the truth about what the change did to its volume.
+pub spec fn is_true_outcome(
+  outcome: Outcome?,
+  change: Change,
+  before: Volume,
+  after: Volume?,
+) -> Bool {
+  last = before.receipt
+  if change.number < last.number { return after == before and outcome is none }
+  if change.number == last.number {
+    return after == before and outcome == if last.was_refused { Outcome.no_space } else { :done }
+  }
+
+  (outcome == :done and was_made(change, before, after))
+    or (outcome == :no_space and was_refused(change, before, after))
+}
+
 // Returns none for a late copy of a change whose client has gone on to another.
 pub fn apply(edit store: Store, capacity: Size, change: Change) -> Outcome? {
   require store.volumes.has(change.volume)
   claim identical(store.pins, old store.pins)
+  claim store.differs_only_in(old store, change.volume)
+  claim is_true_outcome(
+    result,
+    change,
+    (old store).volumes[change.volume],
+    store.volumes.get(change.volume),
+  )
 
   // A change that has been seen before does nothing.
   claim if change.number <= (old store).volumes[change.volume].receipt.number {

@@ -91,6 +91,16 @@ pub fn Node.receive(edit self, message: Message, now: Tick) -> Message? {
     }
   }
 
+  // A client is told the truth about its own change.
+  claim if message is :change(_, change) {
+    match result {
+      none => @has_served(old self, change, none)
+      some(:outcome(from, answered, outcome)) =>
+        from == @name and answered == change and @has_served(old self, change, outcome)
+      else => false
+    }
+  }
+
   match message {
     :request(_, tag, request) => {
       reply = try @destination.answer(edit @store, @marks, tag.move, request)
@@ -108,9 +118,28 @@ pub fn Node.receive(edit self, message: Message, now: Tick) -> Message? {
   }
 }
 
+// Whether the node's volumes have changed since `before` just as the outcome says. Away from its
+// volume, or during a handover, the only change that's `done` is a deletion that was made here.
+spec fn Node.has_served(self, before: Node, change: Change, outcome: Outcome?) -> Bool {
+  name = change.volume
+  if before.store.volumes.get(name) is some(volume)
+      and not before.source.holds(name)
+      and not before.deleted.has(name) {
+    return @store.differs_only_in(before.store, name)
+      and changes.is_true_outcome(outcome, change, volume, @store.volumes.get(name))
+  }
+
+  identical(@store, before.store)
+    and (outcome != :done or (change.action is :delete_volume and before.deleted.has(name)))
+}
+
 // Returns none if the client gets no answer, and so will ask again.
 fn Node.serve(edit self, change: Change) -> Outcome? {
   claim identical(@store.pins, old @store.pins)
+  claim @has_served(old self, change, result)
+  claim every name in @deleted {
+    (old @deleted).has(name) or ((old @store).volumes.has(name) and not @store.volumes.has(name))
+  }
 
   name = change.volume
   if @source.holds(name) { return none }

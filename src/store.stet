@@ -48,10 +48,18 @@ pub proof fn keeps_just_what_is_needed(store: Store, block: BlockId) {
       or (any _, pinned in store.pins { pinned.has(block) }))
 }
 
+// Whether every volume but this one is as it was, with none added or removed.
+pub spec fn Store.differs_only_in(self, before: Store, name: VolumeName) -> Bool {
+  every other: VolumeName {
+    other == name or @volumes.get(other) == before.volumes.get(other)
+  }
+}
+
 // Stores the volume, along with any of its blocks that are new here.
 pub fn Store.add_volume(edit self, name: VolumeName, take volume: Volume) {
   require not @volumes.has(name)
   claim identical(@pins, old @pins)
+  claim @volumes.get(name) == old volume and @differs_only_in(old self, name)
 
   @counts.add_all(volume.layout)
   @volumes[name] = volume
@@ -60,6 +68,7 @@ pub fn Store.add_volume(edit self, name: VolumeName, take volume: Volume) {
 pub fn Store.remove_volume(edit self, name: VolumeName) {
   require @volumes.has(name)
   claim identical(@pins, old @pins)
+  claim not @volumes.has(name) and @differs_only_in(old self, name)
 
   @counts.drop_all(@volumes[name].layout)
   @volumes.swap_remove(name)
@@ -69,6 +78,10 @@ pub fn Store.remove_volume(edit self, name: VolumeName) {
 pub fn Store.write(edit self, name: VolumeName, slot: Size, block: BlockId?) {
   require @volumes.has(name) and slot < @volumes[name].layout.size
   claim identical(@pins, old @pins)
+  claim @differs_only_in(old self, name)
+  claim @volumes.get(name) is some(volume)
+    and volume.layout == (old @volumes)[name].layout.with_item_at(slot, block)
+    and volume.receipt == (old @volumes)[name].receipt
 
   @counts.add(block)
   @counts.drop(@volumes[name].layout[slot])
@@ -78,12 +91,15 @@ pub fn Store.write(edit self, name: VolumeName, slot: Size, block: BlockId?) {
 pub fn Store.set_receipt(edit self, name: VolumeName, receipt: Receipt) {
   require @volumes.has(name)
   claim identical(@pins, old @pins)
+  claim @differs_only_in(old self, name)
+  claim @volumes.get(name) == Volume { layout: (old @volumes)[name].layout, receipt }
 
   @volumes[name].receipt = receipt
 }
 
 // Pins the block for the move, and stores it if it's new here. Pinning it again changes nothing.
 pub fn Store.pin(edit self, move: MoveId, block: BlockId) {
+  claim identical(@volumes, old @volumes)
   claim every holder: MoveId, other: BlockId {
     @is_pinned(holder, other)
       == ((old self).is_pinned(holder, other) or (holder == move and other == block))
@@ -93,6 +109,7 @@ pub fn Store.pin(edit self, move: MoveId, block: BlockId) {
 }
 
 pub fn Store.pin_all(edit self, move: MoveId, blocks: [BlockId]) {
+  claim identical(@volumes, old @volumes)
   claim every holder: MoveId, block: BlockId {
     @is_pinned(holder, block)
       == ((old self).is_pinned(holder, block) or (holder == move and blocks.has(block)))
@@ -103,6 +120,7 @@ pub fn Store.pin_all(edit self, move: MoveId, blocks: [BlockId]) {
 
 // Releases all of the move's pins, and frees the blocks that only they kept.
 pub fn Store.unpin(edit self, move: MoveId) {
+  claim identical(@volumes, old @volumes)
   claim not @pins.has(move)
   claim every holder: MoveId, block: BlockId {
     holder == move or @is_pinned(holder, block) == (old self).is_pinned(holder, block)
