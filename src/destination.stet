@@ -52,6 +52,33 @@ pub fn Destination.answer(
 
   claim every other, ending in old @ended { @ended.get(other) == ending }
 
+  // A move ends just when its source is told so, and in the way that it's told.
+  claim @ended.get(move) == if result is some(:ended(ending)) { some(ending) } else { none }
+  claim every other: MoveId {
+    other == move or @ended.get(other) == (old @ended).get(other)
+  }
+
+  // The source frees its copies on hearing `committed`, so the volumes have to be here as they were
+  // sent. No other answer changes a volume.
+  claim if result == :ended(:committed) and not (old @ended).has(move) {
+    request is :commit(volumes) and store.has_gained(old store, volumes)
+  } else {
+    identical(store.volumes, old store.volumes)
+  }
+
+  // A commit waits only for an old copy to go, and a cancel is always obeyed.
+  claim if not (old @ended).has(move) {
+    match request {
+      :commit(volumes) => if any name, _ in volumes { (old store).volumes.has(name) } {
+        result is none
+      } else {
+        result == :ended(:committed)
+      }
+      :cancel => result == :ended(:canceled)
+      else => result is not none
+    }
+  }
+
   if @ended.get(move) is some(ending) { return :ended(ending) }
   if not @has_room_for(store, marks, move, request) { return @end(edit store, move, :canceled) }
 
@@ -121,6 +148,7 @@ fn install(edit store: Store, move: MoveId, volumes: Map<VolumeName, Volume>) {
   })
 
   claim identical(store.pins, old store.pins)
+  claim store.has_gained(old store, volumes)
 
   for name, volume in volumes { store.add_volume(name, volume) }
 }

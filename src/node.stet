@@ -91,6 +91,17 @@ pub fn Node.receive(edit self, message: Message, now: Tick) -> Message? {
     }
   }
 
+  // When the node first says `committed`, it has the volumes as they were sent. No other request
+  // changes a volume.
+  claim if message is :request(_, tag, request) {
+    if result is some(:reply(_, _, :ended(:committed)))
+        and (old @destination).ended.get(tag.move) != :committed {
+      request is :commit(volumes) and @store.has_gained(old @store, volumes)
+    } else {
+      identical(@store.volumes, old @store.volumes)
+    }
+  }
+
   // A client is told the truth about its own change.
   claim if message is :change(_, change) {
     match result {

@@ -55,6 +55,17 @@ pub spec fn Store.differs_only_in(self, before: Store, name: VolumeName) -> Bool
   }
 }
 
+// Whether these volumes have been added just as they are, and none that was here has changed.
+pub spec fn Store.has_gained(self, before: Store, added: Map<VolumeName, Volume>) -> Bool {
+  every name: VolumeName {
+    if added.has(name) {
+      @volumes.get(name) == added.get(name) and not before.volumes.has(name)
+    } else {
+      @volumes.get(name) == before.volumes.get(name)
+    }
+  }
+}
+
 // Stores the volume, along with any of its blocks that are new here.
 pub fn Store.add_volume(edit self, name: VolumeName, take volume: Volume) {
   require not @volumes.has(name)
