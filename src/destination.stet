@@ -30,6 +30,15 @@ pub fn Destination.answer(
     every block in blocks { store.is_pinned(move, block) }
   }
 
+  // It owns up to every block that it has, or it would be sent them again, and to no others.
+  claim if request is :compare(asked) and result is some(:pinned(blocks, _)) {
+    every block: BlockId {
+      blocks.has(block) == (asked.has(block) and (old store).has(block))
+    }
+  }
+
+  claim if request is :store(sent) and result is some(:pinned(blocks, _)) { blocks == sent }
+
   // A pin is released only when its own move ends.
   claim every holder: MoveId, block: BlockId {
     if (old store).is_pinned(holder, block) and not store.is_pinned(holder, block) {
@@ -66,7 +75,8 @@ pub fn Destination.answer(
     identical(store.volumes, old store.volumes)
   }
 
-  // A commit waits only for an old copy to go, and a cancel is always obeyed.
+  // Only a full node won't compare, a commit waits only for an old copy to go, and a cancel is
+  // always obeyed.
   claim if not (old @ended).has(move) {
     match request {
       :commit(volumes) => if any name, _ in volumes { (old store).volumes.has(name) } {
@@ -74,6 +84,8 @@ pub fn Destination.answer(
       } else {
         result == :ended(:committed)
       }
+      :compare(_) => result is some(:pinned(_, _))
+        or (result == :ended(:canceled) and (old store).used() >= marks.full)
       :cancel => result == :ended(:canceled)
       else => result is not none
     }

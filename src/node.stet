@@ -91,6 +91,14 @@ pub fn Node.receive(edit self, message: Message, now: Tick) -> Message? {
     }
   }
 
+  // Of the blocks that it's asked about, it claims exactly those that it has.
+  claim if message is :request(_, _, :compare(asked))
+      and result is some(:reply(_, _, :pinned(blocks, _))) {
+    every block: BlockId {
+      blocks.has(block) == (asked.has(block) and (old @store).has(block))
+    }
+  }
+
   // When the node first says `committed`, it has the volumes as they were sent. No other request
   // changes a volume.
   claim if message is :request(_, tag, request) {
