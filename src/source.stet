@@ -98,7 +98,8 @@ pub fn Source.hear(
   // A source keeps its volumes until it hears that they've been committed.
   claim identical(store, old store) or reply == :ended(:committed)
 
-  if @cancels.swap_remove((peer, tag)) is not none or tag != @tag { return }
+  if reply is :ended(_) { @cancels.swap_remove((peer, tag)) }
+  if tag != @tag { return }
   match edit @activity {
     :idle => {}
     :surveying(survey) => {
@@ -106,6 +107,7 @@ pub fn Source.hear(
       if survey.waiting_for.is_empty() { @choose(store, now) }
     }
     :moving(transfer) => {
+      if not transfer.expects(peer, reply) { return }
       match reply {
         :reserved => transfer.note_reserved()
         :pinned(blocks, _) => transfer.note_pinned(blocks)
@@ -120,10 +122,14 @@ pub fn Source.hear(
 
 fn Survey.note(edit self, peer: NodeName, reply: Reply) {
   position = @waiting_for.find(peer) else return
-  @waiting_for.remove(position)
-  if reply is :pinned(blocks, room) {
-    @candidates.push(Candidate { node: peer, blocks: Set.of(blocks), room })
+  match reply {
+    :pinned(blocks, room) =>
+      @candidates.push(Candidate { node: peer, blocks: Set.of(blocks), room })
+    :ended(_) => {}
+    :reserved => return
   }
+
+  @waiting_for.remove(position)
 }
 
 // Stops listening for replies to the latest request, and makes the next one due.

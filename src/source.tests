@@ -97,3 +97,25 @@ test "a move is canceled if all its volumes are deleted" {
   expect rig.sent() == [("b", :cancel)]
   expect rig.source.history[0].result == :canceled(:volumes_deleted)
 }
+
+test "a source keeps its volumes unless its destination answers its commit" {
+  var rig = Rig.moving()
+  rig.answer("b", :ended(:committed))
+  rig.answer("b", :reserved)
+  expect rig.sent() is [("b", :commit(_))]
+  rig.tags["c"] = rig.tags["b"]
+  rig.answer("c", :ended(each(:committed, :canceled)))
+  rig.answer("b", each(Reply.reserved, Reply.pinned([], 0)))
+  expect rig.store.volumes.size == 2 and rig.source.holds(volume(0))
+}
+
+test "only news that the move has ended lets a source forget a peer" {
+  var rig = Rig.new()
+  rig.answer("b", :reserved)
+  rig.answer("c", :ended(:canceled))
+  expect rig.sent_after_timeout() is [("b", :compare(_))]
+  rig.answer("b", :pinned([], 0))
+  expect rig.sent() == [("b", :cancel)]
+  rig.answer("b", :pinned([], 0))
+  expect rig.sent_after_timeout() == [("b", :cancel)]
+}

@@ -2,9 +2,9 @@
 //
 // The volumes stay in use, so the copy takes several passes, each for what was written during the
 // one before. Changes wait only during the last pass and the commit.
-import ./ids { BlockId, VolumeName }
+import ./ids { BlockId, NodeName, VolumeName }
 import ./planner { Plan }
-import ./protocol { Request }
+import ./protocol { Reply, Request }
 import ./savings { Group }
 import ./store { Store }
 
@@ -45,6 +45,16 @@ pub fn Transfer.holds(self, name: VolumeName) -> Bool {
 // Once a commit has been sent, the destination may own the volumes, so the source can't give up.
 pub fn Transfer.can_cancel(self) -> Bool { @stage is not :committing }
 
+// Whether the reply could be an answer to what the transfer is asking.
+pub fn Transfer.expects(self, peer: NodeName, reply: Reply) -> Bool {
+  peer == @plan.destination and match reply {
+    :reserved => @stage is :reserving
+    :pinned(_, _) => @stage is :copying | :last_pass
+    :ended(:committed) => @stage is :committing
+    :ended(:canceled) => true
+  }
+}
+
 pub fn Transfer.note_reserved(edit self) { @stage = :copying }
 
 // Takes in the answer to the latest `compare` or `store`.
@@ -59,6 +69,8 @@ pub fn Transfer.note_pinned(edit self, blocks: [BlockId]) {
 pub fn Transfer.next_request(edit self, store: Store) -> Request? {
   // Blocks whose answer was lost may have arrived, so a retry compares them before it sends again.
   may_send = replace(edit @may_send_batch, false)
+  if @stage is :committing { return @commit(store) }
+
   @forget_deleted(store)
   if @group.is_empty() { return none }
   if @stage is :reserving { return :reserve(@plan.to_send) }
@@ -74,11 +86,11 @@ pub fn Transfer.next_request(edit self, store: Store) -> Request? {
     @batch = @queue.split_off(max(@queue.size - @batch_size, 0))
   }
 
-  if @stage is :committing {
-    :commit(store.volumes.filter((name, _) => @group.has(name)))
-  } else {
-    :compare(@batch)
-  }
+  if @stage is :committing { @commit(store) } else { :compare(@batch) }
+}
+
+fn Transfer.commit(self, store: Store) -> Request {
+  :commit(store.volumes.filter((name, _) => @group.has(name)))
 }
 
 fn Transfer.forget_deleted(edit self, store: Store) {
