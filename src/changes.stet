@@ -59,6 +59,15 @@ pub fn apply(edit store: Store, capacity: Size, change: Change) -> Outcome? {
     store.volumes.get(change.volume),
   )
 
+  // No change takes a node over its capacity, and only one that needs a new block there is refused.
+  claim store.used() <= max(capacity, (old store).used())
+  claim if result == :no_space
+      and change.number > (old store).volumes[change.volume].receipt.number {
+    (old store).used() >= capacity
+      and change.action is :write(_, block)
+      and not (old store).has(block)
+  }
+
   // A change that has been seen before does nothing.
   claim if change.number <= (old store).volumes[change.volume].receipt.number {
     identical(store, old store)

@@ -48,3 +48,14 @@ pub fn Counts.drop_all(edit self, slots: [BlockId?]) {
 
   for slot in slots { @drop(slot) }
 }
+
+// The space in use grows by no more than the blocks that are new.
+pub proof fn grows_by_at_most(before: Counts, after: Counts, added: [BlockId]) {
+  require every block: BlockId {
+    not after.has(block) or before.has(block) or added.has(block)
+  }
+
+  claim after.block_count() <= before.block_count() + added.size
+
+  pigeonhole(after.by_block.keys(), block => block, before.by_block.keys() + added)
+}

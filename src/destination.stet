@@ -2,6 +2,7 @@
 //
 // The destination alone decides how a move ends, and never changes its mind. It has no timers,
 // since a pin that expired could be one that the source still relies on.
+import ./counts
 import ./ids { BlockId, MoveId, VolumeName }
 import ./marks { Marks }
 import ./protocol { Ending, Reply, Request }
@@ -91,6 +92,9 @@ pub fn Destination.answer(
     }
   }
 
+  // A move never fills its destination.
+  claim store.used() <= (old store).used() or store.used() < marks.full
+
   if @ended.get(move) is some(ending) { return :ended(ending) }
   if not @has_room_for(store, marks, move, request) { return @end(edit store, move, :canceled) }
 
@@ -161,6 +165,8 @@ fn install(edit store: Store, move: MoveId, volumes: Map<VolumeName, Volume>) {
 
   claim identical(store.pins, old store.pins)
   claim store.has_gained(old store, volumes)
+  claim store.used() <= (old store).used()
 
   for name, volume in volumes { store.add_volume(name, volume) }
+  proof counts.grows_by_at_most((old store).counts, store.counts, [])
 }

@@ -30,6 +30,11 @@ pub type Node {
     not (@destination.ended.has(move) and @store.is_pinned(move, block))
   }
 
+  // Nothing takes a node over its capacity.
+  claim every method {
+    @marks == old @marks and @store.used() <= max(@marks.capacity, (old @store).used())
+  }
+
 pub fn Node.new(
   name: NodeName,
   take peers: List<NodeName>,
@@ -109,6 +114,11 @@ pub fn Node.receive(edit self, message: Message, now: Tick) -> Message? {
       identical(@store.volumes, old @store.volumes)
     }
   }
+
+  // Only a client can fill a node, and never a move.
+  claim message is :change(_, _)
+    or @store.used() <= (old @store).used()
+    or @store.used() < @marks.full
 
   // A client is told the truth about its own change.
   claim if message is :change(_, change) {

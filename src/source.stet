@@ -94,6 +94,7 @@ pub fn Source.hear(
   now: Tick,
 ) {
   claim identical(store.pins, old store.pins)
+  claim store.used() <= (old store).used()
 
   // A source keeps its volumes until it hears that they've been committed.
   claim identical(store, old store) or reply == :ended(:committed)

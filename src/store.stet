@@ -71,6 +71,9 @@ pub fn Store.add_volume(edit self, name: VolumeName, take volume: Volume) {
   require not @volumes.has(name)
   claim identical(@pins, old @pins)
   claim @volumes.get(name) == old volume and @differs_only_in(old self, name)
+  claim every block: BlockId {
+    @has(block) == ((old self).has(block) or (old volume).layout.has(block))
+  }
 
   @counts.add_all(volume.layout)
   @volumes[name] = volume
@@ -80,9 +83,11 @@ pub fn Store.remove_volume(edit self, name: VolumeName) {
   require @volumes.has(name)
   claim identical(@pins, old @pins)
   claim not @volumes.has(name) and @differs_only_in(old self, name)
+  claim @used() <= (old self).used()
 
   @counts.drop_all(@volumes[name].layout)
   @volumes.swap_remove(name)
+  proof counts.grows_by_at_most(old @counts, @counts, [])
 }
 
 // Puts a block in a volume's slot, or with none, discards what's there.
@@ -93,6 +98,14 @@ pub fn Store.write(edit self, name: VolumeName, slot: Size, block: BlockId?) {
   claim @volumes.get(name) is some(volume)
     and volume.layout == (old @volumes)[name].layout.with_item_at(slot, block)
     and volume.receipt == (old @volumes)[name].receipt
+
+  // It takes space only for a new block, and then only if the one it replaces isn't freed.
+  spec replaced = (old @volumes)[name].layout[slot]
+  claim (@used() > (old self).used())
+    == (block is some(written)
+      and not (old self).has(written)
+      and not (replaced is some(gone) and (old @counts).of(gone) == 1))
+  claim @used() <= (old self).used() + 1
 
   @counts.add(block)
   @counts.drop(@volumes[name].layout[slot])
@@ -116,6 +129,9 @@ pub fn Store.pin(edit self, move: MoveId, block: BlockId) {
       == ((old self).is_pinned(holder, other) or (holder == move and other == block))
   }
 
+  claim every other: BlockId { @has(other) == ((old self).has(other) or other == block) }
+  claim @used() == (old self).used() + if (old self).has(block) { 0 } else { 1 }
+
   if @pins.get_or_insert(move, Set()).add(block) { @counts.add(block) }
 }
 
@@ -126,13 +142,21 @@ pub fn Store.pin_all(edit self, move: MoveId, blocks: [BlockId]) {
       == ((old self).is_pinned(holder, block) or (holder == move and blocks.has(block)))
   }
 
+  claim @used() <= (old self).used() + blocks.count(block => not (old self).has(block))
+
   for block in blocks { @pin(move, block) }
+  proof counts.grows_by_at_most(
+    old @counts,
+    @counts,
+    blocks.filter(block => not (old self).has(block)),
+  )
 }
 
 // Releases all of the move's pins, and frees the blocks that only they kept.
 pub fn Store.unpin(edit self, move: MoveId) {
   claim identical(@volumes, old @volumes)
   claim not @pins.has(move)
+  claim @used() <= (old self).used()
   claim every holder: MoveId, block: BlockId {
     holder == move or @is_pinned(holder, block) == (old self).is_pinned(holder, block)
   }
@@ -146,4 +170,6 @@ pub fn Store.unpin(edit self, move: MoveId) {
 
     @counts.drop(block)
   }
+
+  proof counts.grows_by_at_most(old @counts, @counts, [])
 }

@@ -116,6 +116,7 @@ fn Transfer.start_pass(edit self, store: Store) {
 // Removes the source's copies, once the destination has said that it committed.
 pub fn Transfer.finish(self, edit store: Store) -> Departure {
   claim identical(store.pins, old store.pins)
+  claim store.used() <= (old store).used()
 
   staying = savings.blocks_outside(store, @group)
   shared = savings.blocks_inside(store, @group).intersection(staying)
