@@ -59,3 +59,16 @@ pub proof fn grows_by_at_most(before: Counts, after: Counts, added: [BlockId]) {
 
   pigeonhole(after.by_block.keys(), block => block, before.by_block.keys() + added)
 }
+
+// The space in use falls by one for each block that's freed.
+pub proof fn shrinks_by(before: Counts, after: Counts, freed: Set<BlockId>) {
+  require every block: BlockId {
+    after.has(block) == (before.has(block) and not freed.has(block))
+  }
+
+  require every block in freed { before.has(block) }
+  claim before.block_count() - after.block_count() == freed.size
+
+  grows_by_at_most(after, before, freed.keys())
+  pigeonhole(after.by_block.keys() + freed.keys(), block => block, before.by_block.keys())
+}

@@ -1,4 +1,5 @@
 // What moving a group of volumes off a node would free, and what it would leave behind.
+import ./counts
 import ./ids { BlockId, VolumeName }
 import ./store { Store }
 
@@ -58,4 +59,24 @@ pub fn predicted(store: Store, group: Group) -> Set<BlockId> {
 
   staying = blocks_outside(store, group)
   blocks_inside(store, group).filter(block => not staying.has(block) and not store.has_pin(block))
+}
+
+// Removing a group frees exactly the blocks that were predicted.
+pub proof fn prediction_comes_true(before: Store, after: Store, group: Group) {
+  require after.has_lost(before, group) and identical(after.pins, before.pins)
+  claim every block: BlockId {
+    predicted(before, group).has(block) == (before.has(block) and not after.has(block))
+  }
+
+  claim before.used() - after.used() == predicted(before, group).size
+
+  prove every block: BlockId {
+    predicted(before, group).has(block) == (before.has(block) and not after.has(block))
+      and (before.has(block) or not after.has(block))
+  } by {
+    store.keeps_just_what_is_needed(before, block)
+    store.keeps_just_what_is_needed(after, block)
+  }
+
+  counts.shrinks_by(before.counts, after.counts, predicted(before, group))
 }

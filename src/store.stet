@@ -66,6 +66,17 @@ pub spec fn Store.has_gained(self, before: Store, added: Map<VolumeName, Volume>
   }
 }
 
+// Whether just these volumes have gone, and none of the others has changed.
+pub spec fn Store.has_lost(self, before: Store, removed: Set<VolumeName>) -> Bool {
+  every name: VolumeName {
+    if removed.has(name) {
+      not @volumes.has(name)
+    } else {
+      @volumes.get(name) == before.volumes.get(name)
+    }
+  }
+}
+
 // Stores the volume, along with any of its blocks that are new here.
 pub fn Store.add_volume(edit self, name: VolumeName, take volume: Volume) {
   require not @volumes.has(name)

@@ -117,11 +117,17 @@ fn Transfer.start_pass(edit self, store: Store) {
 pub fn Transfer.finish(self, edit store: Store) -> Departure {
   claim identical(store.pins, old store.pins)
   claim store.used() <= (old store).used()
+  claim store.has_lost(old store, @group) and result.volumes == @group.keys()
+
+  // The space that's reported is what was really freed, and what a plan made now would predict.
+  claim result.freed == (old store).used() - store.used()
+  claim result.freed == savings.predicted(old store, @group).size
 
   staying = savings.blocks_outside(store, @group)
   shared = savings.blocks_inside(store, @group).intersection(staying)
   used_before = store.used()
   for name in @group { store.remove_volume(name) }
+  proof savings.prediction_comes_true(old store, store, @group)
 
   Departure {
     volumes: @group.keys(),
