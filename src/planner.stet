@@ -30,19 +30,23 @@ pub fn plan(store: Store, candidates: [Candidate], goal: Goal) -> Plan? {
     chosen.savings == savings.predicted(store, chosen.group).size
   }
 
+  claim if result is some(chosen) {
+    chosen.savings_alone == chosen.group.keys().sum(name => savings.alone(store, name).size)
+  }
+
   sharing = Sharing.of(store)
   choices = candidates.map(candidate => choose(sharing, candidate, goal))
   best = try choices.find_min_by(choice => (-min(choice.freed, goal.blocks), choice.sent))
   choice = choices[best]
   if choice.freed == 0 { return none }
 
-  // The search only proposes a group. The prediction comes from proved code.
+  // The search only proposes a group. The predictions come from proved code.
   group = Set.of(choice.members.keys().sorted().map(member => sharing.volumes[member].name))
   Plan {
     destination: candidates[best].node,
     group,
     savings: savings.predicted(store, group).size,
-    savings_alone: choice.freed_alone(sharing),
+    savings_alone: group.keys().sum(name => savings.alone(store, name).size),
     to_send: choice.sent,
   }
 }
@@ -170,10 +174,4 @@ fn Choice.remove(edit self, volume: Int, sharing: Sharing) {
     @users_inside[number] -= 1
     if @users_inside[number] == 0 { @sent -= @lacking[number] }
   }
-}
-
-fn Choice.freed_alone(self, sharing: Sharing) -> Int {
-  sharing.bundles.sum(bundle => {
-    if bundle.users is [only] and @members.has(only) { bundle.freeable } else { 0 }
-  })
 }

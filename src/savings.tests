@@ -25,3 +25,9 @@ test "removing the group frees just the predicted blocks" (
   for name in group { store.remove_volume(name) }
   expect before.filter(block => not store.has(block)) == prediction
 }
+
+test "a volume alone frees a block that it repeats, but not one that's shared or pinned" {
+  var store = store_of([[1, 1, 2, 3, 4], [2]])
+  store.pin(move_id(1), BlockId(3))
+  expect alone(store, volume(0)) == Set.of(blocks([1, 4]))
+}
