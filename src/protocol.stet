@@ -11,6 +11,11 @@ pub type Request =
   | commit(Map<VolumeName, Volume>)  // These volumes are now yours.
   | cancel
 
+// Whether a `pinned` answer to the request says if the destination has this block.
+pub spec fn Request.names(self, block: BlockId) -> Bool {
+  self is :compare(blocks) | :store(blocks) and blocks.has(block)
+}
+
 pub type Reply =
   | pinned(blocks: List<BlockId>, room: Size)  // I have these, and will keep them for this move.
   | reserved

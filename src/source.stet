@@ -1,6 +1,6 @@
 // The rules that a full node follows to move volumes away. It compares identifiers with every peer,
 // plans a move, and then sees it through lost messages. It makes one move at a time.
-import ./ids { MoveId, NodeName, Percent, Tick, VolumeName }
+import ./ids { BlockId, MoveId, NodeName, Percent, Tick, VolumeName }
 import ./marks { Marks }
 import ./planner { Candidate, Goal, Plan }
 import ./protocol { Message, Reply, Request, Tag }
@@ -38,6 +38,7 @@ pub type Source {
   cancels: Map<(NodeName, Tag), Tick> = Map(),
   pub readonly history: List<MoveRecord> = [],
 }
+  claim every method { @tag.serial >= old @tag.serial }
 
 pub fn Source.new(name: NodeName, marks: Marks, policy: Policy) -> Source {
   Source { marks, policy, tag: Tag { move: MoveId { source: name, number: 0 }, serial: 0 } }
@@ -59,6 +60,19 @@ pub fn Source.last_destination(self, name: VolumeName) -> NodeName? {
   record.plan.destination
 }
 
+// Whether the request with this tag named the block, and is still waiting for the peer's answer.
+spec fn Source.is_asking_about(self, peer: NodeName, tag: Tag, block: BlockId) -> Bool {
+  @activity is :moving(transfer)
+    and peer == transfer.plan.destination
+    and tag == @tag
+    and transfer.is_asking_about(block)
+}
+
+// Whether the peer has said that it lacks the block, and it hasn't been sent since.
+spec fn Source.may_send(self, peer: NodeName, block: BlockId) -> Bool {
+  @activity is :moving(transfer) and peer == transfer.plan.destination and transfer.may_send(block)
+}
+
 pub fn Source.start(edit self, peers: [NodeName], now: Tick) {
   require @is_idle()
 
@@ -70,6 +84,30 @@ pub fn Source.start(edit self, peers: [NodeName], now: Tick) {
 // Returns the requests that are due. They're made only now, as they leave, so that no change can
 // free a block between its being chosen and its being sent.
 pub fn Source.tick(edit self, store: Store, now: Tick) -> List<Message> {
+  // A block is sent only after its destination has said that it lacks it, and once for each time.
+  claim every message in result {
+    if message is :request(peer, _, :store(blocks)) {
+      every block in blocks {
+        (old self).may_send(peer, block) and not @may_send(peer, block)
+      }
+    }
+  }
+
+  claim every peer: NodeName, block: BlockId {
+    if @may_send(peer, block) { (old self).may_send(peer, block) }
+  }
+
+  // A question really is sent, under a new tag, so no answer to another can be taken for its own.
+  claim every peer: NodeName, tag: Tag, block: BlockId {
+    if @is_asking_about(peer, tag, block) and not (old self).is_asking_about(peer, tag, block) {
+      tag.serial > old @tag.serial
+        and result.first() is some(:request(to, sent_tag, request))
+        and to == peer
+        and sent_tag == tag
+        and request.names(block)
+    }
+  }
+
   var requests = List<Message>()
   if not @is_idle() and now >= @ask_at {
     if @tries >= max_tries { @stop_waiting(store, now) }
@@ -98,6 +136,20 @@ pub fn Source.hear(
 
   // A source keeps its volumes until it hears that they've been committed.
   claim identical(store, old store) or reply == :ended(:committed)
+
+  // A block counts as lacking only if the answer to a question about it leaves it out.
+  claim every to: NodeName, block: BlockId {
+    if @may_send(to, block) and not (old self).may_send(to, block) {
+      to == peer
+        and (old self).is_asking_about(peer, tag, block)
+        and reply is :pinned(blocks, _)
+        and not blocks.has(block)
+    }
+  }
+
+  claim every to: NodeName, asked: Tag, block: BlockId {
+    if @is_asking_about(to, asked, block) { (old self).is_asking_about(to, asked, block) }
+  }
 
   if reply is :ended(_) { @cancels.swap_remove((peer, tag)) }
   if tag != @tag { return }

@@ -28,6 +28,7 @@ pub type Transfer {
   sent: Set<BlockId> = Set(),
   pub readonly blocks_sent: Int = 0,  // counts a block each time that it's sent
 }
+  claim @stage is :copying | :last_pass or @batch.is_empty()
 
 // What a finished move did to its source. The amounts are in blocks.
 pub data Departure { volumes: List<VolumeName>, freed: Int, sharing_lost: Int }
@@ -45,6 +46,16 @@ pub fn Transfer.holds(self, name: VolumeName) -> Bool {
 // Once a commit has been sent, the destination may own the volumes, so the source can't give up.
 pub fn Transfer.can_cancel(self) -> Bool { @stage is not :committing }
 
+// Whether the latest request named the block, and hasn't been answered.
+pub spec fn Transfer.is_asking_about(self, block: BlockId) -> Bool {
+  not @may_send_batch and @batch.has(block)
+}
+
+// Whether the destination has said that it lacks the block, and it hasn't been sent since.
+pub spec fn Transfer.may_send(self, block: BlockId) -> Bool {
+  @may_send_batch and @batch.has(block)
+}
+
 // Whether the reply could be an answer to what the transfer is asking.
 pub fn Transfer.expects(self, peer: NodeName, reply: Reply) -> Bool {
   peer == @plan.destination and match reply {
@@ -59,6 +70,12 @@ pub fn Transfer.note_reserved(edit self) { @stage = :copying }
 
 // Takes in the answer to the latest `compare` or `store`.
 pub fn Transfer.note_pinned(edit self, blocks: [BlockId]) {
+  claim every block: BlockId {
+    if @may_send(block) {
+      ((old self).is_asking_about(block) or (old self).may_send(block)) and not blocks.has(block)
+    }
+  }
+
   @pinned.extend(blocks)
   @batch.retain(block => not @pinned.has(block))
   @may_send_batch = true
@@ -67,6 +84,20 @@ pub fn Transfer.note_pinned(edit self, blocks: [BlockId]) {
 // Call this after each answer, and after each timeout. Returns none if every volume has been
 // deleted.
 pub fn Transfer.next_request(edit self, store: Store) -> Request? {
+  claim if result is some(:store(blocks)) {
+    every block in blocks { (old self).may_send(block) and store.has(block) }
+  }
+
+  claim every block: BlockId { not @may_send(block) }
+  claim every block: BlockId {
+    if result is some(request) and @is_asking_about(block) { request.names(block) }
+  }
+
+  // Each block that's sent is counted, and no others.
+  claim @blocks_sent
+    == old @blocks_sent + if result is some(:store(blocks)) { blocks.size } else { 0 }
+  claim identical(@plan, old @plan)
+
   // Blocks whose answer was lost may have arrived, so a retry compares them before it sends again.
   may_send = replace(edit @may_send_batch, false)
   if @stage is :committing { return @commit(store) }
@@ -104,6 +135,8 @@ fn Transfer.forget_deleted(edit self, store: Store) {
 }
 
 fn Transfer.start_pass(edit self, store: Store) {
+  require @batch.is_empty()
+
   @queue = savings.blocks_inside(store, @group).difference(@pinned).into_list()
   @passes += 1
   if @queue.is_empty() {
