@@ -46,7 +46,47 @@ pub fn Source.new(name: NodeName, marks: Marks, policy: Policy) -> Source {
 
 pub fn Source.is_idle(self) -> Bool { @activity is :idle }
 
-pub fn Source.is_settled(self) -> Bool { @is_idle() and @cancels.is_empty() }
+pub fn Source.is_settled(self) -> Bool {
+  claim if result {
+    every peer: NodeName, move: MoveId { not @has_to_end(peer, move) }
+  }
+
+  @is_idle() and @cancels.is_empty()
+}
+
+// Whether the source still means to end the move at this peer, by a commit or a cancel.
+pub spec fn Source.has_to_end(self, peer: NodeName, move: MoveId) -> Bool {
+  @is_canceling(peer, move) or (move == @tag.move and @activity.involves(peer))
+}
+
+spec fn Source.is_canceling(self, peer: NodeName, move: MoveId) -> Bool {
+  any tag: Tag { tag.move == move and @cancels.has((peer, tag)) }
+}
+
+spec fn Source.keeps_cancels_of(self, before: Source) -> Bool {
+  every peer: NodeName, move: MoveId {
+    @is_canceling(peer, move) or not before.is_canceling(peer, move)
+  }
+}
+
+spec fn Activity.involves(self, peer: NodeName) -> Bool {
+  match self {
+    :idle => false
+    :surveying(survey) => survey.involves(peer)
+    :moving(transfer) => peer == transfer.plan.destination
+  }
+}
+
+spec fn Survey.involves(self, peer: NodeName) -> Bool {
+  @waiting_for.has(peer) or any candidate in @candidates { candidate.node == peer }
+}
+
+// Whether it still has to end every move that it had to before.
+pub spec fn Source.forgets_nothing_of(self, before: Source) -> Bool {
+  every peer: NodeName, move: MoveId {
+    @has_to_end(peer, move) or not before.has_to_end(peer, move)
+  }
+}
 
 // Whether changes to the volume have to wait.
 pub fn Source.holds(self, name: VolumeName) -> Bool {
@@ -75,6 +115,7 @@ spec fn Source.may_send(self, peer: NodeName, block: BlockId) -> Bool {
 
 pub fn Source.start(edit self, peers: [NodeName], now: Tick) {
   require @is_idle()
+  claim @forgets_nothing_of(old self)
 
   @tag.move.number += 1
   @activity = :surveying(Survey { waiting_for: peers })
@@ -107,6 +148,13 @@ pub fn Source.tick(edit self, store: Store, now: Tick) -> List<Message> {
         and request.names(block)
     }
   }
+
+  // Any request may leave pins, so the source has to end the move at every peer that it asks.
+  claim every message in result {
+    message is :request(peer, tag, _) and @has_to_end(peer, tag.move)
+  }
+
+  claim @forgets_nothing_of(old self)
 
   var requests = List<Message>()
   if not @is_idle() and now >= @ask_at {
@@ -151,6 +199,13 @@ pub fn Source.hear(
     if @is_asking_about(to, asked, block) { (old self).is_asking_about(to, asked, block) }
   }
 
+  // It forgets a peer only when that peer says that the move has ended.
+  claim every other: NodeName, move: MoveId {
+    if (old self).has_to_end(other, move) and not @has_to_end(other, move) {
+      other == peer and move == tag.move and reply is :ended(_)
+    }
+  }
+
   if reply is :ended(_) { @cancels.swap_remove((peer, tag)) }
   if tag != @tag { return }
   match edit @activity {
@@ -174,6 +229,10 @@ pub fn Source.hear(
 }
 
 fn Survey.note(edit self, peer: NodeName, reply: Reply) {
+  claim every other: NodeName {
+    if (old self).involves(other) and not @involves(other) { other == peer and reply is :ended(_) }
+  }
+
   position = @waiting_for.find(peer) else return
   match reply {
     :pinned(blocks, room) =>
@@ -222,6 +281,8 @@ fn Source.stop_waiting(edit self, store: Store, now: Tick) {
 
 // Ends the survey, and plans with the peers that have answered.
 fn Source.choose(edit self, store: Store, now: Tick) {
+  claim @forgets_nothing_of(old self)
+
   :surveying(survey) = replace(edit @activity, :idle) else panic("no survey is running")
 
   // Deletions during the survey may have left nothing to free.
@@ -232,8 +293,22 @@ fn Source.choose(edit self, store: Store, now: Tick) {
   plan = planner.plan(store, candidates, goal)
 
   // A silent peer may have pinned blocks too.
-  for peer in survey.waiting_for { @cancel(peer, now) }
-  for candidate in candidates {
+  silent = survey.waiting_for
+  for at, peer in silent {
+    invariant @tag.move == old @tag.move and @keeps_cancels_of(old self)
+    invariant every done in silent[..at] { @is_canceling(done, @tag.move) }
+
+    @cancel(peer, now)
+  }
+
+  spec surveyed = self
+  for at, candidate in candidates {
+    invariant @tag.move == old @tag.move and @keeps_cancels_of(surveyed)
+    invariant every done in candidates[..at] {
+      @is_canceling(done.node, @tag.move)
+        or (plan?.destination == done.node and @activity.involves(done.node))
+    }
+
     if plan is some(chosen) and chosen.destination == candidate.node {
       @activity = :moving(Transfer.new(chosen, candidate.blocks, @policy.batch_size))
     } else {
@@ -257,6 +332,9 @@ fn Source.end(edit self, take result: MoveResult, now: Tick) {
 }
 
 fn Source.cancel(edit self, peer: NodeName, now: Tick) {
+  claim @is_canceling(peer, @tag.move)
+  claim @keeps_cancels_of(old self)
+
   @tag.serial += 1
   @cancels[(peer, @tag)] = now
 }
