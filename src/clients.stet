@@ -63,6 +63,8 @@ pub fn Clients.expected(self) -> Map<VolumeName, Layout> {
 
 // Returns the changes to send now, both new ones and retries.
 pub fn Clients.tick(edit self, now: Tick, timeout: Tick) -> List<Message> {
+  claim every message in result { message is :change(_, _) }
+
   if now < @stops_at { @issue(now) }
 
   var messages = List<Message>()

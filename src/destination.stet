@@ -92,6 +92,14 @@ pub fn Destination.answer(
     }
   }
 
+  // Only this move gains room, and it keeps none if it ends now.
+  claim every holder: MoveId {
+    if @reserved.has(holder) {
+      ((old @reserved).has(holder) or (holder == move and not @ended.has(move)))
+        and @ended.has(holder) == (old @ended).has(holder)
+    }
+  }
+
   // A move never fills its destination.
   claim store.used() <= (old store).used() or store.used() < marks.full
 

@@ -53,7 +53,20 @@ pub fn Network.new(
 
 pub fn Network.is_empty(self) -> Bool { @in_flight.is_empty() }
 
+pub spec fn Network.carries(self, message: Message) -> Bool {
+  any flight in @in_flight.items() { identical(flight.message, message) }
+}
+
+// The network may lose or repeat a message, but never makes one up or alters it.
+spec fn Network.has_gained_only(self, before: Network, sent: Message) -> Bool {
+  every message: Message {
+    if @carries(message) { before.carries(message) or identical(message, sent) }
+  }
+}
+
 pub fn Network.send(edit self, take message: Message, now: Tick) {
+  claim @has_gained_only(old self, old message)
+
   @traffic.messages += 1
   if now >= @heals_at { return @launch(message, now) }
 
@@ -72,6 +85,11 @@ pub fn Network.send(edit self, take message: Message, now: Tick) {
 
 // Returns the next message that has arrived.
 pub fn Network.receive(edit self, now: Tick) -> Message? {
+  claim if result is some(message) { (old self).carries(message) }
+  claim every message: Message {
+    if @carries(message) { (old self).carries(message) }
+  }
+
   next = try @in_flight.peek()
   if next.due > now { return none }
   @in_flight.pop(arrives_before)?.message
@@ -98,6 +116,8 @@ fn Network.launch_maybe_late(edit self, take message: Message, now: Tick) {
 }
 
 fn Network.launch(edit self, take message: Message, from: Tick) {
+  claim @has_gained_only(old self, old message)
+
   due = from + @rng.between(1, @faults.max_delay)
   @in_flight.push(Flight { due, serial: @traffic.messages, message }, arrives_before)
 }

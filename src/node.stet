@@ -4,7 +4,7 @@ import ./changes { Change, Outcome }
 import ./destination { Destination }
 import ./ids { BlockId, MoveId, NodeName, Tick, VolumeName }
 import ./marks { Marks }
-import ./protocol { Message }
+import ./protocol { Message, Tag }
 import ./source { Policy, Source }
 import ./store { Store }
 
@@ -30,6 +30,11 @@ pub type Node {
     not (@destination.ended.has(move) and @store.is_pinned(move, block))
   }
 
+  claim every move: MoveId {
+    not (@destination.ended.has(move) and @destination.reserved.has(move))
+  }
+  claim @source.name() == @name
+
   // Nothing takes a node over its capacity.
   claim every method {
     @marks == old @marks and @store.used() <= max(@marks.capacity, (old @store).used())
@@ -42,6 +47,10 @@ pub fn Node.new(
   marks: Marks,
   policy: Policy,
 ) -> Node {
+  claim result.name == name
+    and identical(result.store, old store)
+    and result.destination.reserved.is_empty()
+
   Node {
     name,
     marks,
@@ -54,9 +63,30 @@ pub fn Node.new(
 
 pub fn Node.is_full(self) -> Bool { @store.used() >= @marks.full }
 
+pub spec fn Node.keeps_space_for(self, move: MoveId) -> Bool {
+  @destination.reserved.has(move) or any block: BlockId { @store.is_pinned(move, block) }
+}
+
+// No pin or reserved room is left, and each reference count is the block's uses in the volumes. So
+// a block that nothing uses has been freed.
+pub spec fn Node.is_tidy(self) -> Bool {
+  (every move: MoveId { not @keeps_space_for(move) }) and every block: BlockId {
+    @store.counts.of(block) == @store.volumes.values().sum(volume => volume.layout.count_of(block))
+  }
+}
+
+// Whether it has only gone on with its own move since `before`, and heard from nobody.
+pub spec fn Node.has_acted_alone(self, before: Node) -> Bool {
+  @name == before.name
+    and identical(@store, before.store)
+    and identical(@destination, before.destination)
+    and @source.forgets_nothing_of(before.source)
+}
+
 // Starts a move if the node is full, and hasn't tried too recently.
 pub fn Node.watch_space(edit self, now: Tick) {
   claim identical(@store, old @store)
+  claim @has_acted_alone(old self)
 
   if not @is_full() {
     @rest = shortest_rest
@@ -71,6 +101,7 @@ pub fn Node.watch_space(edit self, now: Tick) {
 pub fn Node.start_move(edit self, now: Tick) {
   require @source.is_idle()
   claim identical(@store, old @store)
+  claim @has_acted_alone(old self)
 
   @source.start(@peers, now)
 }
@@ -78,6 +109,12 @@ pub fn Node.start_move(edit self, now: Tick) {
 // Returns the requests that are due.
 pub fn Node.tick(edit self, now: Tick) -> List<Message> {
   claim identical(@store, old @store)
+  claim @has_acted_alone(old self)
+  claim every message in result {
+    message is :request(peer, tag, _)
+      and tag.move.source == @name
+      and @source.has_to_end(peer, tag.move)
+  }
 
   @source.tick(@store, now)
 }
@@ -130,6 +167,8 @@ pub fn Node.receive(edit self, message: Message, now: Tick) -> Message? {
     }
   }
 
+  claim @has_received(old self, message, result)
+
   match message {
     :request(_, tag, request) => {
       reply = try @destination.answer(edit @store, @marks, tag.move, request)
@@ -144,6 +183,42 @@ pub fn Node.receive(edit self, message: Message, now: Tick) -> Message? {
       :outcome(@name, change, outcome)
     }
     :outcome(_, _, _) => panic("outcomes go to clients")
+  }
+}
+
+// What the other nodes rely on, when this one has received a message and given this answer.
+pub spec fn Node.has_received(self, before: Node, message: Message, answer: Message?) -> Bool {
+  @name == before.name and match message {
+    :request(_, tag, _) => identical(@source, before.source) and @has_answered(before, tag, answer)
+    :reply(peer, tag, reply) => answer is none
+      and @is_same_destination(before)
+      and @source.forgets_only_what_ended(before.source, peer, tag, reply)
+    :change(_, _) => answer is none | some(:outcome(_, _, _))
+      and @is_same_destination(before)
+      and identical(@source, before.source)
+    :outcome(_, _, _) => false
+  }
+}
+
+spec fn Node.is_same_destination(self, before: Node) -> Bool {
+  identical(@destination, before.destination) and identical(@store.pins, before.store.pins)
+}
+
+// Only the request's own move gains space or ends, and the answer says how that stands.
+spec fn Node.has_answered(self, before: Node, tag: Tag, answer: Message?) -> Bool {
+  is_honest = match answer {
+    none => true
+    some(:reply(from, answered, reply)) => from == @name
+      and answered == tag
+      and if reply is :ended(ending) { @destination.ended.get(tag.move) == ending } else { true }
+    else => false
+  }
+
+  is_honest and every move: MoveId {
+    if move != tag.move or before.destination.ended.has(move) {
+      @destination.ended.get(move) == before.destination.ended.get(move)
+        and (before.keeps_space_for(move) or not @keeps_space_for(move))
+    }
   }
 }
 

@@ -1,5 +1,6 @@
 // Runs the nodes, their clients and the network together, one tick at a time.
 import random
+import ./agreement
 import ./audit { Finding }
 import ./clients { Clients, Workload }
 import ./cluster { Cluster }
@@ -34,6 +35,7 @@ pub type Simulation {
   pub readonly overhead_bytes: Int = 0,
   timeout: Tick,
 }
+  claim agreement.holds(@nodes, @network)
 
 pub fn Simulation.new(cluster: Cluster, settings: Settings) -> Simulation {
   names = cluster.nodes.keys()
@@ -42,6 +44,8 @@ pub fn Simulation.new(cluster: Cluster, settings: Settings) -> Simulation {
 
   var nodes = Map<NodeName, Node>(), used_at_start = Map<NodeName, Int>()
   for name, machine in cluster.nodes {
+    invariant agreement.are_new(nodes)
+
     var store = Store.new()
     for volume, blocks in machine.volumes {
       store.add_volume(volume, Volume { layout: blocks.map(block => some(block)) })
@@ -60,8 +64,10 @@ pub fn Simulation.new(cluster: Cluster, settings: Settings) -> Simulation {
 // Runs until every change has been answered and the moves have settled. `observe` is shown each
 // message as it's sent, before the network can lose it.
 pub fn Simulation.run(edit self, observe: fn(Simulation, Message)) {
+  claim every _, node in @nodes { node.is_tidy() }
+
   while not @clients.are_done(@now) {
-    for _, edit node in @nodes { node.watch_space(@now) }
+    for position in 0..@nodes.size { @watch_space(position) }
     for message in @clients.tick(@now, @timeout) { @send(message, observe) }
     @step(observe)
   }
@@ -72,13 +78,15 @@ pub fn Simulation.run(edit self, observe: fn(Simulation, Message)) {
 // Lets running moves end, and then gives each full node a turn, until none can free any more. That
 // ends, because each move now shrinks a full node and can't fill another.
 pub fn Simulation.settle(edit self, observe: fn(Simulation, Message)) {
+  claim every _, node in @nodes { node.is_tidy() }
+
   @drain(observe)
   loop {
     var has_freed = false
     for name in @nodes.keys() {
       if not @nodes[name].is_full() { continue }
       used = @nodes[name].store.used()
-      @nodes[name].start_move(@now)
+      @start_move(name)
       @drain(observe)
       if @nodes[name].store.used() < used { has_freed = true }
     }
@@ -97,8 +105,14 @@ pub fn Simulation.moves(self) -> List<MoveRecord> {
 pub fn Simulation.findings(self) -> List<Finding> { audit.findings(@nodes, @clients.expected()) }
 
 fn Simulation.drain(edit self, observe: fn(Simulation, Message)) {
+  claim every _, node in @nodes { node.is_tidy() }
+
   while not (@network.is_empty() and @nodes.all((_, node) => node.source.is_settled())) {
     @step(observe)
+  }
+
+  prove every name, node in @nodes { node.is_tidy() } by {
+    agreement.settles_tidily(@nodes, @network, name)
   }
 }
 
@@ -108,13 +122,26 @@ fn Simulation.step(edit self, observe: fn(Simulation, Message)) {
   }
 
   for position in 0..@nodes.size {
-    for request in @nodes.value_at(position).tick(@now) { @send(request, observe) }
+    for request in @tick(position) { @send(request, observe) }
   }
 
   @now += 1
 }
 
+fn Simulation.watch_space(edit self, position: Int) { @nodes.value_at(position).watch_space(@now) }
+
+fn Simulation.start_move(edit self, name: NodeName) { @nodes[name].start_move(@now) }
+
+fn Simulation.tick(edit self, position: Int) -> List<Message> {
+  claim every request in result { agreement.allows(@nodes, request) }
+
+  @nodes.value_at(position).tick(@now)
+}
+
 fn Simulation.deliver(edit self, message: Message) -> Message? {
+  proved require agreement.allows(@nodes, message)
+  claim if result is some(answer) { agreement.allows(@nodes, answer) }
+
   match message {
     :request(node, _, _) | :change(node, _) => @nodes[node].receive(message, @now)
     :reply(_, tag, _) => @nodes[tag.move.source].receive(message, @now)
@@ -126,6 +153,9 @@ fn Simulation.deliver(edit self, message: Message) -> Message? {
 }
 
 fn Simulation.send(edit self, take message: Message, observe: fn(Simulation, Message)) {
+  proved require agreement.allows(@nodes, message)
+  claim identical(@nodes, old @nodes)
+
   observe(self, message)
   @overhead_bytes += message.overhead_bytes()
   @network.send(message, @now)

@@ -38,11 +38,18 @@ pub type Source {
   cancels: Map<(NodeName, Tag), Tick> = Map(),
   pub readonly history: List<MoveRecord> = [],
 }
-  claim every method { @tag.serial >= old @tag.serial }
+  claim every peer: NodeName, tag: Tag {
+    if @cancels.has((peer, tag)) { tag.move.source == @tag.move.source }
+  }
+  claim every method {
+    @name() == (old self).name() and @tag.serial >= old @tag.serial
+  }
 
 pub fn Source.new(name: NodeName, marks: Marks, policy: Policy) -> Source {
   Source { marks, policy, tag: Tag { move: MoveId { source: name, number: 0 }, serial: 0 } }
 }
+
+pub spec fn Source.name(self) -> NodeName { @tag.move.source }
 
 pub fn Source.is_idle(self) -> Bool { @activity is :idle }
 
@@ -88,6 +95,21 @@ pub spec fn Source.forgets_nothing_of(self, before: Source) -> Bool {
   }
 }
 
+// The same, unless this reply says that the move has ended at its sender.
+pub spec fn Source.forgets_only_what_ended(
+  self,
+  before: Source,
+  from: NodeName,
+  tag: Tag,
+  reply: Reply,
+) -> Bool {
+  every peer: NodeName, move: MoveId {
+    if before.has_to_end(peer, move) and not @has_to_end(peer, move) {
+      peer == from and move == tag.move and reply is :ended(_)
+    }
+  }
+}
+
 // Whether changes to the volume have to wait.
 pub fn Source.holds(self, name: VolumeName) -> Bool {
   @activity is :moving(transfer) and transfer.holds(name)
@@ -113,9 +135,19 @@ spec fn Source.may_send(self, peer: NodeName, block: BlockId) -> Bool {
   @activity is :moving(transfer) and peer == transfer.plan.destination and transfer.may_send(block)
 }
 
+// Whether it has neither asked nor been told about any block since `before`.
+spec fn Source.has_compared_nothing(self, before: Source) -> Bool {
+  (every peer: NodeName, block: BlockId {
+    before.may_send(peer, block) or not @may_send(peer, block)
+  })
+    and every peer: NodeName, tag: Tag, block: BlockId {
+      before.is_asking_about(peer, tag, block) or not @is_asking_about(peer, tag, block)
+    }
+}
+
 pub fn Source.start(edit self, peers: [NodeName], now: Tick) {
   require @is_idle()
-  claim @forgets_nothing_of(old self)
+  claim @forgets_nothing_of(old self) and @has_compared_nothing(old self)
 
   @tag.move.number += 1
   @activity = :surveying(Survey { waiting_for: peers })
@@ -151,7 +183,7 @@ pub fn Source.tick(edit self, store: Store, now: Tick) -> List<Message> {
 
   // Any request may leave pins, so the source has to end the move at every peer that it asks.
   claim every message in result {
-    message is :request(peer, tag, _) and @has_to_end(peer, tag.move)
+    message is :request(peer, tag, _) and tag.move.source == @name() and @has_to_end(peer, tag.move)
   }
 
   claim @forgets_nothing_of(old self)
@@ -162,10 +194,25 @@ pub fn Source.tick(edit self, store: Store, now: Tick) -> List<Message> {
     requests = @ask(store, now)
   }
 
-  for (peer, tag), edit due in @cancels {
+  requests + due_cancels(edit @cancels, now, @policy.timeout)
+}
+
+fn due_cancels(
+  edit cancels: Map<(NodeName, Tag), Tick>,
+  now: Tick,
+  timeout: Tick,
+) -> List<Message> {
+  claim every message in result {
+    message is :request(peer, tag, :cancel) and cancels.has((peer, tag))
+  }
+
+  claim every key: (NodeName, Tag) { cancels.has(key) == (old cancels).has(key) }
+
+  var requests = List<Message>()
+  for (peer, tag), edit due in cancels {
     if now < due { continue }
     requests.push(:request(peer, tag, :cancel))
-    due = now + @policy.timeout
+    due = now + timeout
   }
 
   requests
@@ -199,12 +246,7 @@ pub fn Source.hear(
     if @is_asking_about(to, asked, block) { (old self).is_asking_about(to, asked, block) }
   }
 
-  // It forgets a peer only when that peer says that the move has ended.
-  claim every other: NodeName, move: MoveId {
-    if (old self).has_to_end(other, move) and not @has_to_end(other, move) {
-      other == peer and move == tag.move and reply is :ended(_)
-    }
-  }
+  claim @forgets_only_what_ended(old self, peer, tag, reply)
 
   if reply is :ended(_) { @cancels.swap_remove((peer, tag)) }
   if tag != @tag { return }
@@ -272,6 +314,8 @@ fn Source.ask(edit self, store: Store, now: Tick) -> List<Message> {
 }
 
 fn Source.stop_waiting(edit self, store: Store, now: Tick) {
+  claim @forgets_nothing_of(old self) and @has_compared_nothing(old self)
+
   match @activity {
     :idle => {}
     :surveying(_) => @choose(store, now)
@@ -282,6 +326,7 @@ fn Source.stop_waiting(edit self, store: Store, now: Tick) {
 // Ends the survey, and plans with the peers that have answered.
 fn Source.choose(edit self, store: Store, now: Tick) {
   claim @forgets_nothing_of(old self)
+  claim if @activity is :moving(transfer) { transfer.is_reserving() }
 
   :surveying(survey) = replace(edit @activity, :idle) else panic("no survey is running")
 
@@ -304,6 +349,7 @@ fn Source.choose(edit self, store: Store, now: Tick) {
   spec surveyed = self
   for at, candidate in candidates {
     invariant @tag.move == old @tag.move and @keeps_cancels_of(surveyed)
+    invariant if @activity is :moving(transfer) { transfer.is_reserving() }
     invariant every done in candidates[..at] {
       @is_canceling(done.node, @tag.move)
         or (plan?.destination == done.node and @activity.involves(done.node))
@@ -319,15 +365,18 @@ fn Source.choose(edit self, store: Store, now: Tick) {
   @move_on(now)
 }
 
-fn Source.end(edit self, take result: MoveResult, now: Tick) {
+fn Source.end(edit self, take outcome: MoveResult, now: Tick) {
+  claim @is_idle() and @tag.move == old @tag.move and @keeps_cancels_of(old self)
+  claim old outcome is :moved(_) or @forgets_nothing_of(old self)
+
   :moving(transfer) = replace(edit @activity, :idle) else panic("no move is running")
-  if result is :canceled(_) { @cancel(transfer.plan.destination, now) }
+  if outcome is :canceled(_) { @cancel(transfer.plan.destination, now) }
   @history.push(MoveRecord {
     move: @tag.move,
     plan: transfer.plan,
     ended_at: now,
     blocks_sent: transfer.blocks_sent,
-    result,
+    result: outcome,
   })
 }
 

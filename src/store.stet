@@ -48,6 +48,16 @@ pub proof fn keeps_just_what_is_needed(store: Store, block: BlockId) {
       or (any _, pinned in store.pins { pinned.has(block) }))
 }
 
+pub proof fn counts_only_volumes(store: Store, block: BlockId) {
+  require every move: MoveId { not store.is_pinned(move, block) }
+  claim store.counts.of(block)
+    == store.volumes.values().sum(volume => volume.layout.count_of(block))
+
+  prove every move, pinned in store.pins {
+    not store.is_pinned(move, block) and not pinned.has(block)
+  }
+}
+
 // Whether every volume but this one is as it was, with none added or removed.
 pub spec fn Store.differs_only_in(self, before: Store, name: VolumeName) -> Bool {
   every other: VolumeName {

@@ -46,6 +46,8 @@ pub fn Transfer.holds(self, name: VolumeName) -> Bool {
 // Once a commit has been sent, the destination may own the volumes, so the source can't give up.
 pub fn Transfer.can_cancel(self) -> Bool { @stage is not :committing }
 
+pub spec fn Transfer.is_reserving(self) -> Bool { @stage is :reserving }
+
 // Whether the latest request named the block, and hasn't been answered.
 pub spec fn Transfer.is_asking_about(self, block: BlockId) -> Bool {
   not @may_send_batch and @batch.has(block)

@@ -1,0 +1,70 @@
+// What's always true between the nodes and the messages on their way, whatever the network does.
+// The simulation proves its claims about the whole cluster from these. None of it runs.
+import ./ids { BlockId, MoveId, NodeName }
+import ./network { Network }
+import ./node { Node }
+import ./protocol { Ending, Message }
+import ./store
+
+pub type Nodes = Map<NodeName, Node>
+
+pub spec fn holds(nodes: Nodes, network: Network) -> Bool {
+  are_named(nodes)
+    and will_release_all(nodes)
+    and every message: Message { not network.carries(message) or allows(nodes, message) }
+}
+
+pub spec fn are_new(nodes: Nodes) -> Bool {
+  every name: NodeName {
+    if nodes.get(name) is some(node) {
+      node.name == name and node.store.pins.is_empty() and node.destination.reserved.is_empty()
+    }
+  }
+}
+
+spec fn are_named(nodes: Nodes) -> Bool {
+  every name: NodeName {
+    if nodes.get(name) is some(node) { node.name == name }
+  }
+}
+
+// Whatever a node keeps for a move, that move's source still has to end it there.
+spec fn will_release_all(nodes: Nodes) -> Bool {
+  every name: NodeName, move: MoveId {
+    if nodes.get(name) is some(node) and node.keeps_space_for(move) { will_end(nodes, name, move) }
+  }
+}
+
+// Whether the message does no harm, however late or often it arrives.
+pub spec fn allows(nodes: Nodes, message: Message) -> Bool {
+  match message {
+    :request(to, tag, _) =>
+      will_end(nodes, to, tag.move) or ending_at(nodes, to, tag.move) is not none
+    :reply(from, tag, :ended(ending)) => ending_at(nodes, from, tag.move) == ending
+    else => true
+  }
+}
+
+spec fn will_end(nodes: Nodes, peer: NodeName, move: MoveId) -> Bool {
+  nodes.get(move.source) is some(node) and node.source.has_to_end(peer, move)
+}
+
+spec fn ending_at(nodes: Nodes, peer: NodeName, move: MoveId) -> Ending? {
+  if nodes.get(peer) is some(node) { node.destination.ended.get(move) } else { none }
+}
+
+pub proof fn settles_tidily(nodes: Nodes, network: Network, name: NodeName) {
+  require holds(nodes, network) and nodes.has(name)
+  require every _, node in nodes { node.source.is_settled() }
+  claim nodes[name].is_tidy()
+
+  prove every move: MoveId { not will_end(nodes, name, move) }
+  prove every move: MoveId { not nodes[name].keeps_space_for(move) }
+
+  spec stored = nodes[name].store
+  prove every block: BlockId {
+    stored.counts.of(block) == stored.volumes.values().sum(volume => volume.layout.count_of(block))
+  } by {
+    store.counts_only_volumes(stored, block)
+  }
+}
