@@ -35,6 +35,11 @@ pub type Node {
   }
   claim @source.name() == @name
 
+  // A volume that's being handed over stays here until that's done.
+  claim every volume: VolumeName {
+    if @source.holds(volume) { @store.volumes.has(volume) }
+  }
+
   // Nothing takes a node over its capacity.
   claim every method {
     @marks == old @marks and @store.used() <= max(@marks.capacity, (old @store).used())

@@ -4,7 +4,7 @@ import ./ids { BlockId, MoveId, NodeName, Percent, Tick, VolumeName }
 import ./marks { Marks }
 import ./planner { Candidate, Goal, Plan }
 import ./protocol { Message, Reply, Request, Tag }
-import ./store { Store }
+import ./store { Store, Volume }
 import ./transfer { BatchSize, Departure, Transfer }
 
 // A peer that misses this many requests in a row is given up on.
@@ -115,6 +115,70 @@ pub fn Source.holds(self, name: VolumeName) -> Bool {
   @activity is :moving(transfer) and transfer.holds(name)
 }
 
+// Whether it has sent the peer a commit, and is waiting to hear how the move ended.
+pub spec fn Source.is_committing(self, peer: NodeName, move: MoveId) -> Bool {
+  @activity is :moving(transfer)
+    and not transfer.can_cancel()
+    and peer == transfer.plan.destination
+    and move == @tag.move
+}
+
+// Whether the move is one that it may send a first commit for, now or later.
+pub spec fn Source.has_yet_to_commit(self, move: MoveId) -> Bool {
+  is_copying = match @activity {
+    :idle => false
+    :surveying(_) => true
+    :moving(transfer) => transfer.can_cancel()
+  }
+
+  move.number > @tag.move.number or (move.number == @tag.move.number and is_copying)
+}
+
+// Whether these are just the volumes that it holds, as they are in its store.
+pub spec fn Source.offers(self, store: Store, volumes: Map<VolumeName, Volume>) -> Bool {
+  every name: VolumeName {
+    volumes.get(name) == if @holds(name) { store.volumes.get(name) } else { none }
+  }
+}
+
+// Whether it has gone back on no commit since `before`, and has reopened no move.
+pub spec fn Source.stands_by_commits_of(self, before: Source) -> Bool {
+  (every move: MoveId {
+    before.has_yet_to_commit(move) or not @has_yet_to_commit(move)
+  })
+    and every peer: NodeName, move: MoveId {
+      if before.is_committing(peer, move) {
+        @is_committing(peer, move) and every name: VolumeName { @holds(name) == before.holds(name) }
+      } else {
+        before.has_yet_to_commit(move) or not @is_committing(peer, move)
+      }
+    }
+}
+
+// Whether a reply has ended a handover in the way that it said, or else has left the volumes alone.
+pub spec fn Source.has_obeyed(
+  self,
+  before: Source,
+  store: Store,
+  store_before: Store,
+  peer: NodeName,
+  move: MoveId,
+  reply: Reply,
+) -> Bool {
+  if not (before.is_committing(peer, move) and @is_idle()) {
+    return identical(store, store_before) and @stands_by_commits_of(before)
+  }
+
+  @tag.move == move and match reply {
+    :ended(:canceled) => identical(store, store_before)
+    :ended(:committed) => every name: VolumeName {
+      store.volumes.get(name)
+        == if before.holds(name) { none } else { store_before.volumes.get(name) }
+    }
+    else => false
+  }
+}
+
 // Where this node last moved the volume to, if it ever did.
 pub fn Source.last_destination(self, name: VolumeName) -> NodeName? {
   record =
@@ -148,6 +212,7 @@ spec fn Source.has_compared_nothing(self, before: Source) -> Bool {
 pub fn Source.start(edit self, peers: [NodeName], now: Tick) {
   require @is_idle()
   claim @forgets_nothing_of(old self) and @has_compared_nothing(old self)
+  claim @stands_by_commits_of(old self)
 
   @tag.move.number += 1
   @activity = :surveying(Survey { waiting_for: peers })
@@ -187,6 +252,18 @@ pub fn Source.tick(edit self, store: Store, now: Tick) -> List<Message> {
   }
 
   claim @forgets_nothing_of(old self)
+
+  // A commit has just the volumes that are held, and they stay held until it's answered.
+  claim every message in result {
+    if message is :request(peer, tag, :commit(volumes)) {
+      @is_committing(peer, tag.move) and @offers(store, volumes)
+    }
+  }
+
+  claim @stands_by_commits_of(old self)
+  claim every name: VolumeName {
+    if @holds(name) { (old self).holds(name) or store.volumes.has(name) }
+  }
 
   var requests = List<Message>()
   if not @is_idle() and now >= @ask_at {
@@ -231,6 +308,10 @@ pub fn Source.hear(
 
   // A source keeps its volumes until it hears that they've been committed.
   claim identical(store, old store) or reply == :ended(:committed)
+  claim @has_obeyed(old self, store, old store, peer, tag.move, reply)
+  claim every name: VolumeName {
+    if @holds(name) { (old self).holds(name) }
+  }
 
   // A block counts as lacking only if the answer to a question about it leaves it out.
   claim every to: NodeName, block: BlockId {
@@ -315,6 +396,10 @@ fn Source.ask(edit self, store: Store, now: Tick) -> List<Message> {
 
 fn Source.stop_waiting(edit self, store: Store, now: Tick) {
   claim @forgets_nothing_of(old self) and @has_compared_nothing(old self)
+  claim @stands_by_commits_of(old self)
+  claim every name: VolumeName {
+    if @holds(name) { (old self).holds(name) }
+  }
 
   match @activity {
     :idle => {}
@@ -327,6 +412,7 @@ fn Source.stop_waiting(edit self, store: Store, now: Tick) {
 fn Source.choose(edit self, store: Store, now: Tick) {
   claim @forgets_nothing_of(old self)
   claim if @activity is :moving(transfer) { transfer.is_reserving() }
+  claim @tag.move == old @tag.move
 
   :surveying(survey) = replace(edit @activity, :idle) else panic("no survey is running")
 

@@ -78,6 +78,8 @@ pub fn Transfer.note_pinned(edit self, blocks: [BlockId]) {
     }
   }
 
+  claim every block in @pinned { (old @pinned).has(block) or blocks.has(block) }
+
   @pinned.extend(blocks)
   @batch.retain(block => not @pinned.has(block))
   @may_send_batch = true
@@ -99,6 +101,30 @@ pub fn Transfer.next_request(edit self, store: Store) -> Request? {
   claim @blocks_sent
     == old @blocks_sent + if result is some(:store(blocks)) { blocks.size } else { 0 }
   claim identical(@plan, old @plan)
+
+  // A commit has just the volumes that are held, as they are now. Once it's sent, it's only
+  // repeated.
+  claim (result is some(:commit(_))) == not @can_cancel()
+  claim if result is some(:commit(volumes)) {
+    every name: VolumeName {
+      volumes.get(name) == if @holds(name) { store.volumes.get(name) } else { none }
+    }
+  }
+
+  claim if (old self).can_cancel() {
+    every name in @group { store.volumes.has(name) }
+  } else {
+    not @can_cancel() and identical(@group, old @group)
+  }
+
+  // It isn't sent until the destination has promised to keep every block.
+  claim if (old self).can_cancel() and not @can_cancel() {
+    every name, volume in store.volumes {
+      every block: BlockId {
+        if @group.has(name) and volume.layout.has(block) { (old @pinned).has(block) }
+      }
+    }
+  }
 
   // Blocks whose answer was lost may have arrived, so a retry compares them before it sends again.
   may_send = replace(edit @may_send_batch, false)
