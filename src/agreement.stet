@@ -17,12 +17,12 @@ pub spec fn holds(nodes: Nodes, network: Network) -> Bool {
 pub spec fn are_new(nodes: Nodes) -> Bool {
   every name: NodeName {
     if nodes.get(name) is some(node) {
-      node.name == name and node.store.pins.is_empty() and node.destination.reserved.is_empty()
+      node.name == name and node.store.pins.is_empty() and node.is_new()
     }
   }
 }
 
-spec fn are_named(nodes: Nodes) -> Bool {
+pub spec fn are_named(nodes: Nodes) -> Bool {
   every name: NodeName {
     if nodes.get(name) is some(node) { node.name == name }
   }
@@ -49,7 +49,7 @@ spec fn will_end(nodes: Nodes, peer: NodeName, move: MoveId) -> Bool {
   nodes.get(move.source) is some(node) and node.source.has_to_end(peer, move)
 }
 
-spec fn ending_at(nodes: Nodes, peer: NodeName, move: MoveId) -> Ending? {
+pub spec fn ending_at(nodes: Nodes, peer: NodeName, move: MoveId) -> Ending? {
   if nodes.get(peer) is some(node) { node.destination.ended.get(move) } else { none }
 }
 

@@ -8,6 +8,16 @@ import ./marks { Capacity }
 pub data Machine { capacity: Capacity, volumes: Map<VolumeName, List<BlockId>> = Map() }
 pub data Cluster { nodes: Map<NodeName, Machine> = Map() }
 
+pub spec fn Cluster.places(self, volume: VolumeName, node: NodeName) -> Bool {
+  @nodes.get(node) is some(machine) and machine.volumes.has(volume)
+}
+
+pub spec fn Cluster.has_unique_volumes(self) -> Bool {
+  every volume: VolumeName, a: NodeName, b: NodeName {
+    if @places(volume, a) and @places(volume, b) { a == b }
+  }
+}
+
 pub table Problem | message: LogLine {
   unknown_line    | "expected \"node NAME CAPACITY\" or \"volume NAME BLOCKS...\""
   bad_name        | "a name may have only ASCII letters, digits, dots, hyphens and underscores"
@@ -34,8 +44,14 @@ type Parser {
   volume_names: Set<VolumeName> = Set(),
   stored: Set<BlockId> = Set(),  // on the latest node
 }
+  claim @cluster.has_unique_volumes()
+  claim every volume: VolumeName, node: NodeName {
+    if @cluster.places(volume, node) { @volume_names.has(volume) }
+  }
 
 pub fn parse(text: Str) -> Cluster {
+  claim if succeeds { result.has_unique_volumes() }
+
   var parser = Parser {}
   for index, line in text.lines() {
     (statement, _) = line.cut('#')

@@ -4,7 +4,7 @@ import ./changes { Change, Outcome }
 import ./destination { Destination }
 import ./ids { BlockId, MoveId, NodeName, Tick, VolumeName }
 import ./marks { Marks }
-import ./protocol { Message, Tag }
+import ./protocol { Message, Request, Tag }
 import ./source { Policy, Source }
 import ./store { Store }
 
@@ -23,7 +23,7 @@ pub type Node {
   timeout: Tick,
   rest: Int = shortest_rest,
   rest_until: Tick = 0,
-  deleted: Set<VolumeName> = Set(),
+  pub readonly deleted: Set<VolumeName> = Set(),
 }
   // A move that has ended leaves no pin behind.
   claim every move: MoveId, block: BlockId {
@@ -52,9 +52,7 @@ pub fn Node.new(
   marks: Marks,
   policy: Policy,
 ) -> Node {
-  claim result.name == name
-    and identical(result.store, old store)
-    and result.destination.reserved.is_empty()
+  claim result.name == name and identical(result.store, old store) and result.is_new()
 
   Node {
     name,
@@ -67,6 +65,13 @@ pub fn Node.new(
 }
 
 pub fn Node.is_full(self) -> Bool { @store.used() >= @marks.full }
+
+pub spec fn Node.is_new(self) -> Bool {
+  @source.is_idle()
+    and @destination.reserved.is_empty()
+    and @destination.ended.is_empty()
+    and @deleted.is_empty()
+}
 
 pub spec fn Node.keeps_space_for(self, move: MoveId) -> Bool {
   @destination.reserved.has(move) or any block: BlockId { @store.is_pinned(move, block) }
@@ -85,7 +90,9 @@ pub spec fn Node.has_acted_alone(self, before: Node) -> Bool {
   @name == before.name
     and identical(@store, before.store)
     and identical(@destination, before.destination)
+    and identical(@deleted, before.deleted)
     and @source.forgets_nothing_of(before.source)
+    and @source.stands_by_commits_of(before.source)
 }
 
 // Starts a move if the node is full, and hasn't tried too recently.
@@ -121,6 +128,12 @@ pub fn Node.tick(edit self, now: Tick) -> List<Message> {
       and @source.has_to_end(peer, tag.move)
   }
 
+  claim every message in result {
+    if message is :request(peer, tag, :commit(volumes)) {
+      @source.is_committing(peer, tag.move) and @source.offers(@store, volumes)
+    }
+  }
+
   @source.tick(@store, now)
 }
 
@@ -146,31 +159,10 @@ pub fn Node.receive(edit self, message: Message, now: Tick) -> Message? {
     }
   }
 
-  // When the node first says `committed`, it has the volumes as they were sent. No other request
-  // changes a volume.
-  claim if message is :request(_, tag, request) {
-    if result is some(:reply(_, _, :ended(:committed)))
-        and (old @destination).ended.get(tag.move) != :committed {
-      request is :commit(volumes) and @store.has_gained(old @store, volumes)
-    } else {
-      identical(@store.volumes, old @store.volumes)
-    }
-  }
-
   // Only a client can fill a node, and never a move.
   claim message is :change(_, _)
     or @store.used() <= (old @store).used()
     or @store.used() < @marks.full
-
-  // A client is told the truth about its own change.
-  claim if message is :change(_, change) {
-    match result {
-      none => @has_served(old self, change, none)
-      some(:outcome(from, answered, outcome)) =>
-        from == @name and answered == change and @has_served(old self, change, outcome)
-      else => false
-    }
-  }
 
   claim @has_received(old self, message, result)
 
@@ -194,14 +186,44 @@ pub fn Node.receive(edit self, message: Message, now: Tick) -> Message? {
 // What the other nodes rely on, when this one has received a message and given this answer.
 pub spec fn Node.has_received(self, before: Node, message: Message, answer: Message?) -> Bool {
   @name == before.name and match message {
-    :request(_, tag, _) => identical(@source, before.source) and @has_answered(before, tag, answer)
+    :request(_, tag, request) => identical(@source, before.source)
+      and identical(@deleted, before.deleted)
+      and @has_answered(before, tag, answer)
+      and @has_installed_only_a_commit(before, tag.move, request)
     :reply(peer, tag, reply) => answer is none
       and @is_same_destination(before)
+      and identical(@deleted, before.deleted)
       and @source.forgets_only_what_ended(before.source, peer, tag, reply)
-    :change(_, _) => answer is none | some(:outcome(_, _, _))
-      and @is_same_destination(before)
+      and @source.has_obeyed(before.source, @store, before.store, peer, tag.move, reply)
+    :change(_, change) => @is_same_destination(before)
       and identical(@source, before.source)
+      and @has_noted_deletions(before)
+      and @has_told_client(before, change, answer)
     :outcome(_, _, _) => false
+  }
+}
+
+// When the node commits, it has the volumes as they were sent. No other request changes a volume.
+spec fn Node.has_installed_only_a_commit(
+  self,
+  before: Node,
+  move: MoveId,
+  request: Request,
+) -> Bool {
+  if @destination.ended.get(move) == :committed and not before.destination.ended.has(move) {
+    request is :commit(volumes) and @store.has_gained(before.store, volumes)
+  } else {
+    identical(@store.volumes, before.store.volumes)
+  }
+}
+
+// A client is told the truth about its own change.
+spec fn Node.has_told_client(self, before: Node, change: Change, answer: Message?) -> Bool {
+  match answer {
+    none => @has_served(before, change, none)
+    some(:outcome(from, answered, outcome)) =>
+      from == @name and answered == change and @has_served(before, change, outcome)
+    else => false
   }
 }
 
@@ -239,16 +261,23 @@ spec fn Node.has_served(self, before: Node, change: Change, outcome: Outcome?) -
   }
 
   identical(@store, before.store)
+    and outcome != :no_space
     and (outcome != :done or (change.action is :delete_volume and before.deleted.has(name)))
+}
+
+spec fn Node.has_noted_deletions(self, before: Node) -> Bool {
+  every name: VolumeName {
+    @deleted.has(name)
+      == (before.deleted.has(name)
+        or (before.store.volumes.has(name) and not @store.volumes.has(name)))
+  }
 }
 
 // Returns none if the client gets no answer, and so will ask again.
 fn Node.serve(edit self, change: Change) -> Outcome? {
   claim identical(@store.pins, old @store.pins)
   claim @has_served(old self, change, result)
-  claim every name in @deleted {
-    (old @deleted).has(name) or ((old @store).volumes.has(name) and not @store.volumes.has(name))
-  }
+  claim @has_noted_deletions(old self)
 
   name = change.volume
   if @source.holds(name) { return none }

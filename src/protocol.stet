@@ -34,6 +34,15 @@ pub type Message =
   | change(to: NodeName, change: Change)
   | outcome(from: NodeName, change: Change, outcome: Outcome)
 
+// The node that the message goes to, or none if it's for a client.
+pub spec fn Message.receiver(self) -> NodeName? {
+  match self {
+    :request(to, _, _) | :change(to, _) => to
+    :reply(_, tag, _) => tag.move.source
+    :outcome(_, _, _) => none
+  }
+}
+
 const header_bytes = 64
 const identifier_bytes = 32
 

@@ -3,11 +3,12 @@ import random
 import ./agreement
 import ./audit { Finding }
 import ./clients { Clients, Workload }
-import ./cluster { Cluster }
-import ./ids { NodeName, Percent, Tick }
+import ./cluster { Cluster, Machine }
+import ./ids { NodeName, Percent, Tick, VolumeName }
 import ./marks { Marks }
 import ./network { Faults, Network }
 import ./node { Node }
+import ./ownership
 import ./protocol { Message }
 import ./source { MoveRecord, Policy }
 import ./store { Store, Volume }
@@ -36,8 +37,15 @@ pub type Simulation {
   timeout: Tick,
 }
   claim agreement.holds(@nodes, @network)
+  claim ownership.holds(@nodes, @network)
+  claim every method { ownership.accounts_for_all(@nodes, old @nodes) }
 
 pub fn Simulation.new(cluster: Cluster, settings: Settings) -> Simulation {
+  proved require cluster.has_unique_volumes()
+  claim every name: NodeName, volume: VolumeName {
+    (ownership.owned(result.nodes, name, volume) is not none) == cluster.places(volume, name)
+  }
+
   names = cluster.nodes.keys()
   timeout = settings.faults.timeout()
   policy = Policy { min_yield: settings.min_yield, batch_size: settings.batch_size, timeout }
@@ -45,12 +53,17 @@ pub fn Simulation.new(cluster: Cluster, settings: Settings) -> Simulation {
   var nodes = Map<NodeName, Node>(), used_at_start = Map<NodeName, Int>()
   for name, machine in cluster.nodes {
     invariant agreement.are_new(nodes)
-
-    var store = Store.new()
-    for volume, blocks in machine.volumes {
-      store.add_volume(volume, Volume { layout: blocks.map(block => some(block)) })
+    invariant every done: NodeName {
+      nodes.has(done) == (cluster.nodes.has(done) and not _rest.has(done))
     }
 
+    invariant every done: NodeName, volume: VolumeName {
+      if nodes.get(done) is some(node) {
+        node.store.volumes.has(volume) == cluster.places(volume, done)
+      }
+    }
+
+    store = store_of(machine)
     used_at_start[name] = store.used()
     marks = Marks.of(machine.capacity, settings.target, settings.full)
     nodes[name] = Node.new(name, names.filter(peer => peer != name), store, marks, policy)
@@ -61,10 +74,23 @@ pub fn Simulation.new(cluster: Cluster, settings: Settings) -> Simulation {
   Simulation { nodes, used_at_start, network, clients, timeout }
 }
 
+fn store_of(machine: Machine) -> Store {
+  claim result.pins.is_empty()
+  claim every volume: VolumeName { result.volumes.has(volume) == machine.volumes.has(volume) }
+
+  var store = Store.new()
+  for volume, blocks in machine.volumes {
+    store.add_volume(volume, Volume { layout: blocks.map(block => some(block)) })
+  }
+
+  store
+}
+
 // Runs until every change has been answered and the moves have settled. `observe` is shown each
 // message as it's sent, before the network can lose it.
 pub fn Simulation.run(edit self, observe: fn(Simulation, Message)) {
   claim every _, node in @nodes { node.is_tidy() }
+  claim ownership.has_no_stale_copies(@nodes)
 
   while not @clients.are_done(@now) {
     for position in 0..@nodes.size { @watch_space(position) }
@@ -79,6 +105,7 @@ pub fn Simulation.run(edit self, observe: fn(Simulation, Message)) {
 // ends, because each move now shrinks a full node and can't fill another.
 pub fn Simulation.settle(edit self, observe: fn(Simulation, Message)) {
   claim every _, node in @nodes { node.is_tidy() }
+  claim ownership.has_no_stale_copies(@nodes)
 
   @drain(observe)
   loop {
@@ -106,6 +133,7 @@ pub fn Simulation.findings(self) -> List<Finding> { audit.findings(@nodes, @clie
 
 fn Simulation.drain(edit self, observe: fn(Simulation, Message)) {
   claim every _, node in @nodes { node.is_tidy() }
+  claim ownership.has_no_stale_copies(@nodes)
 
   while not (@network.is_empty() and @nodes.all((_, node) => node.source.is_settled())) {
     @step(observe)
@@ -128,21 +156,41 @@ fn Simulation.step(edit self, observe: fn(Simulation, Message)) {
   @now += 1
 }
 
-fn Simulation.watch_space(edit self, position: Int) { @nodes.value_at(position).watch_space(@now) }
+fn Simulation.watch_space(edit self, position: Int) {
+  claim ownership.are_unchanged(@nodes, old @nodes)
 
-fn Simulation.start_move(edit self, name: NodeName) { @nodes[name].start_move(@now) }
+  @nodes.value_at(position).watch_space(@now)
+  proof ownership.after_acting_alone(@nodes, old @nodes, (old @nodes).key_at(position))
+}
+
+fn Simulation.start_move(edit self, name: NodeName) {
+  claim ownership.are_unchanged(@nodes, old @nodes)
+
+  @nodes[name].start_move(@now)
+  proof ownership.after_acting_alone(@nodes, old @nodes, name)
+}
 
 fn Simulation.tick(edit self, position: Int) -> List<Message> {
-  claim every request in result { agreement.allows(@nodes, request) }
+  claim every request in result {
+    agreement.allows(@nodes, request) and ownership.allows(@nodes, request)
+  }
 
-  @nodes.value_at(position).tick(@now)
+  claim ownership.are_unchanged(@nodes, old @nodes)
+
+  requests = @nodes.value_at(position).tick(@now)
+  proof ownership.after_acting_alone(@nodes, old @nodes, (old @nodes).key_at(position))
+  requests
 }
 
 fn Simulation.deliver(edit self, message: Message) -> Message? {
-  proved require agreement.allows(@nodes, message)
-  claim if result is some(answer) { agreement.allows(@nodes, answer) }
+  proved require agreement.allows(@nodes, message) and ownership.allows(@nodes, message)
+  claim if result is some(answer) {
+    agreement.allows(@nodes, answer) and ownership.allows(@nodes, answer)
+  }
 
-  match message {
+  claim ownership.is_faithful(@nodes, old @nodes, message, result)
+
+  answer: Message? = match message {
     :request(node, _, _) | :change(node, _) => @nodes[node].receive(message, @now)
     :reply(_, tag, _) => @nodes[tag.move.source].receive(message, @now)
     :outcome(node, change, outcome) => {
@@ -150,10 +198,16 @@ fn Simulation.deliver(edit self, message: Message) -> Message? {
       none
     }
   }
+
+  proof if message.receiver() is some(name) {
+    ownership.after_receiving(@nodes, old @nodes, name, message, answer)
+  }
+
+  answer
 }
 
 fn Simulation.send(edit self, take message: Message, observe: fn(Simulation, Message)) {
-  proved require agreement.allows(@nodes, message)
+  proved require agreement.allows(@nodes, message) and ownership.allows(@nodes, message)
   claim identical(@nodes, old @nodes)
 
   observe(self, message)
