@@ -8,12 +8,14 @@ type Wiretap {
   compared: Map<Tag, List<BlockId>> = Map(),
   lacked: Set<(NodeName, MoveId, BlockId)> = Set(),  // and not sent since
   used: Map<NodeName, Int> = Map(),
+  blocks_sent: Map<MoveId, Int> = Map(),
 }
 
 fn Wiretap.see(edit self, simulation: Simulation, message: Message) {
   match message {
     :request(_, tag, :compare(blocks)) => @compared[tag] = blocks
     :request(node, tag, :store(blocks)) => for block in blocks {
+      @blocks_sent.increment(tag.move)
       was_lacked = @lacked.swap_remove((node, tag.move, block))
       expect was_lacked and simulation.nodes[tag.move.source].store.has(block)
     }
@@ -47,6 +49,9 @@ fn watched_run(cluster_text: Str, settings: Settings) -> Simulation {
   var simulation = Simulation.new(cluster.parse(cluster_text), settings), wiretap = Wiretap {}
   simulation.run((state, message) => wiretap.see(state, message))
   expect simulation.findings() == []
+
+  senders = simulation.moves().filter(record => record.blocks_sent > 0)
+  expect Map.of(senders, record => (record.move, record.blocks_sent)) == wiretap.blocks_sent
   simulation
 }
 
@@ -128,6 +133,24 @@ test "undisturbed moves do just what was predicted, and the space adds up" {
   }
 
   for name, node in simulation.nodes { expect node.store.used() == used[name] }
+}
+
+fn blocks_on_both(simulation: Simulation) -> Set<BlockId> {
+  [first, second] = simulation.nodes.values() else panic("expected two nodes")
+  Set.of(first.store.counts.blocks().filter(block => second.store.has(block)))
+}
+
+test "sharing lost is the blocks that a move turned from one copy into two" {
+  shape = Shape { nodes: 2, volumes: 9, blocks: 40, seed: each(0..20) }
+  settings = Settings { ..calm, batch_size: 2 }
+  var pair = cluster.parse(generator.generate(shape))
+  pair.nodes.value_at(1).capacity *= 2  // so that there's always room for a move
+  before = Simulation.new(pair, settings)
+  var after = copy before
+  after.settle((_, _) => {})
+  expect after.moves() is [record]
+    and record.result is :moved(departure)
+    and departure.sharing_lost == blocks_on_both(after).difference(blocks_on_both(before)).size
 }
 
 test "of two sources that choose the same room at once, one gets it and the other goes elsewhere" {

@@ -100,6 +100,11 @@ pub fn Transfer.next_request(edit self, store: Store) -> Request? {
   // Each block that's sent is counted, and no others.
   claim @blocks_sent
     == old @blocks_sent + if result is some(:store(blocks)) { blocks.size } else { 0 }
+  claim every block: BlockId {
+    @sent.has(block)
+      == ((old @sent).has(block) or (result is some(:store(blocks)) and blocks.has(block)))
+  }
+
   claim identical(@plan, old @plan)
 
   // A commit has just the volumes that are held, as they are now. Once it's sent, it's only
@@ -184,6 +189,14 @@ pub fn Transfer.finish(self, edit store: Store) -> Departure {
   claim result.freed == (old store).used() - store.used()
   claim result.freed == savings.predicted(old store, @group).size
 
+  // Sharing is lost for each block that was sent, and that both a moved and a remaining volume use.
+  claim result.sharing_lost == @sent.keys().count(block => {
+    (any name, volume in (old store).volumes { @group.has(name) and volume.layout.has(block) })
+      and any name, volume in (old store).volumes {
+        not @group.has(name) and volume.layout.has(block)
+      }
+  })
+
   staying = savings.blocks_outside(store, @group)
   shared = savings.blocks_inside(store, @group).intersection(staying)
   used_before = store.used()
@@ -193,6 +206,6 @@ pub fn Transfer.finish(self, edit store: Store) -> Departure {
   Departure {
     volumes: @group.keys(),
     freed: used_before - store.used(),
-    sharing_lost: shared.count(block => @sent.has(block)),
+    sharing_lost: @sent.count(block => shared.has(block)),
   }
 }
