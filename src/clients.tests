@@ -13,6 +13,7 @@ test "a change is repeated until it's answered, and follows its volume" {
   expect clients.tick(9, 10).is_empty()
   expect clients.sent(10) == (server, change)
   clients.hear(server, change, :moved_to(NodeName("b")), 11)
+  clients.hear(server, change, :moved_to(NodeName("c")), 11)  // It's no longer asking that node.
   expect clients.sent(11) == (NodeName("b"), change) and not clients.are_done(11)
   for _ in 0..2 { clients.hear(NodeName("b"), change, :done, 12) }
   expect clients.are_done(12) and clients.tally.writes + clients.tally.discards == 1

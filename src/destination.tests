@@ -82,3 +82,11 @@ test "a returning volume waits until its old copy has gone" {
   rig.store.remove_volume(volume(0))
   expect rig.ask(1, commit(0, [2, 2])) == :ended(:committed)
 }
+
+test "a move that needs no more space goes on, though clients have filled the node" {
+  var rig = Rig.new()
+  _ = rig.ask(1, :reserve(1))
+  rig.store.add_volume(volume(1), volume_of([3, 4, 5, 6, 7, 8]))
+  expect rig.ask(1, each(Request.compare(blocks([3])), Request.store(blocks([3]))))
+    == :pinned(blocks([3]), 0)
+}

@@ -36,6 +36,19 @@ test "the destination that already has the shared blocks wins over one with more
     and chosen.to_send == 2
 }
 
+test "freeing more of what's needed comes first, but freeing more than that doesn't" {
+  store = store_of([[1, 2], [3, 4, 5, 6]])
+  candidates = [candidate("b", 0, has: [1, 2]), candidate("c", 1, has: [3, 4, 5])]
+  expect plan(store, candidates, to_free(3))?.destination == NodeName("c")
+  expect plan(store, candidates, to_free(2))?.destination == NodeName("b")
+}
+
+test "the closest relative is tried first, before distant ones can spoil the yield" {
+  store = store_of([[1, 2, 3, 4], [1, 2, 3, 4], [1, 5], [1, 6], [5, 6, 10, 11, 12, 13, 14]])
+  expect plan(store, [candidate("b", 6)], to_free(3, min_yield: 75))?.group
+    == Set.of(volumes([0, 1]))
+}
+
 test "unrelated volumes are added until the goal is met, and no further" {
   store = store_of([[1, 2], [3, 4], [5, 6]])
   expect plan(store, [candidate("b", 100)], to_free(3))?.savings == 4
@@ -66,6 +79,7 @@ type Amount = Int where 1 <= it <= 10
 test "a plan fits, is worthwhile, and has the figures that a plain count gives" (
   layouts: SmallVolumes,
   there: SmallVolume,
+  pinned: SmallVolume,
   room: Amount,
   wanted: Amount,
   min_yield: Percent,
@@ -76,10 +90,13 @@ test "a plan fits, is worthwhile, and has the figures that a plain count gives" 
     for block in layout { users[block].push_unique(number) }
   }
 
-  chosen = plan(small_store(layouts), [destination], to_free(wanted, min_yield)) else {
+  var store = small_store(layouts)
+  for block in pinned { store.pin(move_id(1), BlockId(block)) }
+
+  chosen = plan(store, [destination], to_free(wanted, min_yield)) else {
     // Then not even a single volume is both small enough and worth moving.
     for number, layout in layouts {
-      freed = users.count(each_user => each_user == [number])
+      freed = Set.of(layout).count(block => users[block] == [number] and not pinned.has(block))
       sent = Set.of(layout).count(block => not there.has(block))
       expect freed == 0 or sent > room or freed * 100 < sent * min_yield
     }
@@ -91,9 +108,10 @@ test "a plan fits, is worthwhile, and has the figures that a plain count gives" 
   for block in 0..10 {
     moving = users[block].count(user => chosen.group.has(volume(user)))
     if moving == 0 { continue }
+    if not there.has(block) { sent += 1 }
+    if pinned.has(block) { continue }
     if moving == users[block].size { freed += 1 }
     if users[block].size == 1 { alone += 1 }
-    if not there.has(block) { sent += 1 }
   }
 
   expect (chosen.savings, chosen.savings_alone, chosen.to_send) == (freed, alone, sent)

@@ -169,3 +169,10 @@ test "of two sources that choose the same room at once, one gets it and the othe
   expect simulation.moves().map(record => ("{record.plan.destination}", record.result is :moved(_)))
     == [("c", false), ("c", true), ("d", true)]
 }
+
+test "a node that's still full after one move makes another" {
+  text = "node a 100\nvolume x 1-10\nvolume y 11-20\nvolume z 21-100\nnode b 15\nnode c 15"
+  var simulation = Simulation.new(cluster.parse(text), calm)
+  simulation.settle((_, _) => {})
+  expect simulation.nodes.map((_, node) => node.store.used()) == [80, 10, 10]
+}

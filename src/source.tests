@@ -1,4 +1,4 @@
-import ./helpers { blocks, store_of, volume, volumes }
+import ./helpers { blocks, store_of, volume, volume_of, volumes }
 
 // A full source that has started a survey of b and c. Its volumes are clones.
 type Rig { source: Source, store: Store, now: Tick = 0, tags: Map<Text, Tag> = Map() }
@@ -118,4 +118,30 @@ test "only news that the move has ended lets a source forget a peer" {
   expect rig.sent() == [("b", :cancel)]
   rig.answer("b", :pinned([], 0))
   expect rig.sent_after_timeout() == [("b", :cancel)]
+}
+
+test "between equal plans, more room wins and then the first name, whoever answers first" {
+  var rig = Rig.new()
+  (room_on_c, winner) = each((9, "b"), (10, "c"))
+  for peer in each(["b", "c"], ["c", "b"]) {
+    rig.answer(peer, :pinned([], if peer == "c" { room_on_c } else { 9 }))
+  }
+
+  expect rig.sent()[0] == (winner, :reserve(3))
+}
+
+test "a volume that has left twice is looked for where it went last" {
+  var rig = Rig.new()
+  for (winner, loser) in [("b", "c"), ("c", "b")] {
+    rig.answer(loser, :ended(:canceled))
+    for reply in [Reply.pinned(blocks([1, 2, 3]), 9), :reserved, :ended(:committed)] {
+      rig.answer(winner, reply)
+      _ = rig.sent()
+    }
+
+    expect rig.source.last_destination(volume(0)) == NodeName(winner)
+    rig.store.add_volume(volume(0), volume_of([1, 2, 3]))
+    rig.source.start([NodeName("b"), NodeName("c")], 0)
+    _ = rig.sent()
+  }
 }
