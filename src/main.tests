@@ -109,3 +109,54 @@ test "bad input and bad options exit with 2" with scenarios {
     expect run_command("generate --nodes 0").exit_code == 2
   })
 }
+
+// Runs the example with no changes or faults, apart from this option.
+fn run_with(option: Str, value: Int) -> Text {
+  var values =
+    Map.of(["changes", "deletions", "loss", "duplicates", "late", "outages"], name => ("{name}", 0))
+  values["delay"] = 1
+  values[option] = value
+  options = values.map((name, number) => "--{name} {number}").join(" ")
+  result = run_command("run clones.txt --trace --ticks 1 {options}")
+  expect result.exit_code == 0
+  result.stdout
+}
+
+// Only the two requests of the survey are sent in the one tick that has faults.
+test "each option has its own effect" with scenarios {
+  with_tool(() => {
+    expect run_with("loss", 100).contains(" 2 lost, 0 duplicated, 0 late")
+    expect run_with("duplicates", 100).contains(" 0 lost, 2 duplicated, 0 late")
+    expect run_with("late", 100).contains(" 0 lost, 0 duplicated, 2 late")
+    expect run_with("outages", 50).contains(" 2 lost, 0 duplicated, 0 late")
+    expect run_with("deletions", 2).contains(" 0 writes, 0 discards, 2 volumes deleted")
+    expect not run_with("changes", 9).contains("Clients:  0 writes")
+    expect run_with("batch", 7).contains("store 7 blocks")
+    expect run_with("delay", 1).contains("at tick 18:")
+      and not run_with("delay", 9).contains("at tick 18:")
+    expect run_with("target", 20).contains("No volumes were moved.")
+  })
+}
+
+test "--min-yield stops a move that frees too little" with scenarios {
+  with_tool(() => {
+    input = "node a 6\nvolume v 1-4 10\nvolume w 1-4 11\nnode b 8"
+    expect run_command("plan - --min-yield 20", input: input).stdout.starts_with("a -> b")
+    expect run_command("plan - --min-yield 21", input: input).stdout.starts_with("No volumes")
+  })
+}
+
+// No file gives such a cluster, since the parser refuses it.
+fn report_on_overfull_node() -> u8 {
+  var overfull = cluster.parse("node a 2\nvolume v 1-2") catch _ { return 2 }
+  overfull.nodes.value_at(0).capacity = 1
+  print_report(Simulation.new(overfull, Levels {}.settings()))
+}
+
+test "a failed audit exits with 1" with scenarios {
+  scenarios.run(report_on_overfull_node, autostart: false, () => {
+    result = run_command("")
+    expect result.exit_code == 1
+    expect result.stdout.ends_with("Audit:    FAILED: a holds more than its capacity\n")
+  })
+}
