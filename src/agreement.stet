@@ -53,6 +53,38 @@ pub spec fn ending_at(nodes: Nodes, peer: NodeName, move: MoveId) -> Ending? {
   if nodes.get(peer) is some(node) { node.destination.ended.get(move) } else { none }
 }
 
+pub spec fn differs_only_at(nodes: Nodes, before: Nodes, name: NodeName) -> Bool {
+  nodes.has(name) and before.has(name) and every other: NodeName {
+    other == name or identical(nodes.get(other), before.get(other))
+  }
+}
+
+spec fn stays_true(nodes: Nodes, before: Nodes) -> Bool {
+  are_named(nodes)
+    and will_release_all(nodes)
+    and every message: Message { allows(nodes, message) or not allows(before, message) }
+}
+
+pub proof fn after_acting_alone(nodes: Nodes, before: Nodes, name: NodeName) {
+  require are_named(before) and will_release_all(before) and differs_only_at(nodes, before, name)
+  require nodes[name].has_acted_alone(before[name])
+  claim stays_true(nodes, before)
+}
+
+pub proof fn after_receiving(
+  nodes: Nodes,
+  before: Nodes,
+  name: NodeName,
+  message: Message,
+  answer: Message?,
+) {
+  require are_named(before) and will_release_all(before) and differs_only_at(nodes, before, name)
+  require message.receiver() == name and allows(before, message)
+  require nodes[name].has_received(before[name], message, answer)
+  claim stays_true(nodes, before)
+  claim if answer is some(sent) { allows(nodes, sent) }
+}
+
 pub proof fn settles_tidily(nodes: Nodes, network: Network, name: NodeName) {
   require holds(nodes, network) and nodes.has(name)
   require every _, node in nodes { node.source.is_settled() }

@@ -1,7 +1,7 @@
 // Why no volume is lost or doubled. During a handover two nodes may store a volume, but only one
 // owns it: the source until the destination commits, and from then on the destination. None of this
 // runs.
-import ./agreement { Nodes, ending_at }
+import ./agreement { Nodes, differs_only_at, ending_at }
 import ./changes { Change, Outcome }
 import ./ids { MoveId, NodeName, VolumeName }
 import ./network { Network }
@@ -121,12 +121,6 @@ pub spec fn allows(nodes: Nodes, message: Message) -> Bool {
 pub spec fn has_no_stale_copies(nodes: Nodes) -> Bool {
   every name, node in nodes {
     every volume: VolumeName { owned(nodes, name, volume) == node.store.volumes.get(volume) }
-  }
-}
-
-spec fn differs_only_at(nodes: Nodes, before: Nodes, name: NodeName) -> Bool {
-  nodes.has(name) and before.has(name) and every other: NodeName {
-    other == name or identical(nodes.get(other), before.get(other))
   }
 }
 

@@ -160,6 +160,7 @@ fn Simulation.watch_space(edit self, position: Int) {
   claim ownership.are_unchanged(@nodes, old @nodes)
 
   @nodes.value_at(position).watch_space(@now)
+  proof agreement.after_acting_alone(@nodes, old @nodes, (old @nodes).key_at(position))
   proof ownership.after_acting_alone(@nodes, old @nodes, (old @nodes).key_at(position))
 }
 
@@ -167,6 +168,7 @@ fn Simulation.start_move(edit self, name: NodeName) {
   claim ownership.are_unchanged(@nodes, old @nodes)
 
   @nodes[name].start_move(@now)
+  proof agreement.after_acting_alone(@nodes, old @nodes, name)
   proof ownership.after_acting_alone(@nodes, old @nodes, name)
 }
 
@@ -178,6 +180,7 @@ fn Simulation.tick(edit self, position: Int) -> List<Message> {
   claim ownership.are_unchanged(@nodes, old @nodes)
 
   requests = @nodes.value_at(position).tick(@now)
+  proof agreement.after_acting_alone(@nodes, old @nodes, (old @nodes).key_at(position))
   proof ownership.after_acting_alone(@nodes, old @nodes, (old @nodes).key_at(position))
   requests
 }
@@ -200,6 +203,7 @@ fn Simulation.deliver(edit self, message: Message) -> Message? {
   }
 
   proof if message.receiver() is some(name) {
+    agreement.after_receiving(@nodes, old @nodes, name, message, answer)
     ownership.after_receiving(@nodes, old @nodes, name, message, answer)
   }
 
