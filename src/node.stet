@@ -66,35 +66,6 @@ pub fn Node.new(
 
 pub fn Node.is_full(self) -> Bool { @store.used() >= @marks.full }
 
-pub spec fn Node.is_new(self) -> Bool {
-  @source.is_idle()
-    and @destination.reserved.is_empty()
-    and @destination.ended.is_empty()
-    and @deleted.is_empty()
-}
-
-pub spec fn Node.keeps_space_for(self, move: MoveId) -> Bool {
-  @destination.reserved.has(move) or any block: BlockId { @store.is_pinned(move, block) }
-}
-
-// No pin or reserved room is left, and each reference count is the block's uses in the volumes. So
-// a block that nothing uses has been freed.
-pub spec fn Node.is_tidy(self) -> Bool {
-  (every move: MoveId { not @keeps_space_for(move) }) and every block: BlockId {
-    @store.counts.of(block) == @store.volumes.values().sum(volume => volume.layout.count_of(block))
-  }
-}
-
-// Whether it has only gone on with its own move since `before`, and heard from nobody.
-pub spec fn Node.has_acted_alone(self, before: Node) -> Bool {
-  @name == before.name
-    and identical(@store, before.store)
-    and identical(@destination, before.destination)
-    and identical(@deleted, before.deleted)
-    and @source.forgets_nothing_of(before.source)
-    and @source.stands_by_commits_of(before.source)
-}
-
 // Starts a move if the node is full, and hasn't tried too recently.
 pub fn Node.watch_space(edit self, now: Tick) {
   claim identical(@store, old @store)
@@ -183,6 +154,58 @@ pub fn Node.receive(edit self, message: Message, now: Tick) -> Message? {
   }
 }
 
+// Returns none if the client gets no answer, and so will ask again.
+fn Node.serve(edit self, change: Change) -> Outcome? {
+  claim identical(@store.pins, old @store.pins)
+  claim @has_served(old self, change, result)
+  claim @has_noted_deletions(old self)
+
+  name = change.volume
+  if @source.holds(name) { return none }
+
+  // A deletion is its volume's last change, so it's the only one that a client can be waiting for.
+  if @deleted.has(name) {
+    return if change.action is :delete_volume { :done } else { none }
+  }
+
+  if not @store.volumes.has(name) { return :moved_to(try @source.last_destination(name)) }
+
+  outcome = changes.apply(edit @store, @marks.capacity, change)
+  if not @store.volumes.has(name) { @deleted.add(name) }
+  outcome
+}
+
+// The rest of this file defines the terms of the claims.
+
+pub spec fn Node.is_new(self) -> Bool {
+  @source.is_idle()
+    and @destination.reserved.is_empty()
+    and @destination.ended.is_empty()
+    and @deleted.is_empty()
+}
+
+pub spec fn Node.keeps_space_for(self, move: MoveId) -> Bool {
+  @destination.reserved.has(move) or any block: BlockId { @store.is_pinned(move, block) }
+}
+
+// No pin or reserved room is left, and each reference count is the block's uses in the volumes. So
+// a block that nothing uses has been freed.
+pub spec fn Node.is_tidy(self) -> Bool {
+  (every move: MoveId { not @keeps_space_for(move) }) and every block: BlockId {
+    @store.counts.of(block) == @store.volumes.values().sum(volume => volume.layout.count_of(block))
+  }
+}
+
+// Whether it has only gone on with its own move since `before`, and heard from nobody.
+pub spec fn Node.has_acted_alone(self, before: Node) -> Bool {
+  @name == before.name
+    and identical(@store, before.store)
+    and identical(@destination, before.destination)
+    and identical(@deleted, before.deleted)
+    and @source.forgets_nothing_of(before.source)
+    and @source.stands_by_commits_of(before.source)
+}
+
 // What the other nodes rely on, when this one has received a message and given this answer.
 pub spec fn Node.has_received(self, before: Node, message: Message, answer: Message?) -> Bool {
   @name == before.name and match message {
@@ -203,34 +226,6 @@ pub spec fn Node.has_received(self, before: Node, message: Message, answer: Mess
   }
 }
 
-// When the node commits, it has the volumes as they were sent. No other request changes a volume.
-spec fn Node.has_installed_only_a_commit(
-  self,
-  before: Node,
-  move: MoveId,
-  request: Request,
-) -> Bool {
-  if @destination.ended.get(move) == :committed and not before.destination.ended.has(move) {
-    request is :commit(volumes) and @store.has_gained(before.store, volumes)
-  } else {
-    identical(@store.volumes, before.store.volumes)
-  }
-}
-
-// A client is told the truth about its own change.
-spec fn Node.has_told_client(self, before: Node, change: Change, answer: Message?) -> Bool {
-  match answer {
-    none => @has_served(before, change, none)
-    some(:outcome(from, answered, outcome)) =>
-      from == @name and answered == change and @has_served(before, change, outcome)
-    else => false
-  }
-}
-
-spec fn Node.is_same_destination(self, before: Node) -> Bool {
-  identical(@destination, before.destination) and identical(@store.pins, before.store.pins)
-}
-
 // Only the request's own move gains space or ends, and the answer says how that stands.
 spec fn Node.has_answered(self, before: Node, tag: Tag, answer: Message?) -> Bool {
   is_honest = match answer {
@@ -246,6 +241,34 @@ spec fn Node.has_answered(self, before: Node, tag: Tag, answer: Message?) -> Boo
       @destination.ended.get(move) == before.destination.ended.get(move)
         and (before.keeps_space_for(move) or not @keeps_space_for(move))
     }
+  }
+}
+
+// When the node commits, it has the volumes as they were sent. No other request changes a volume.
+spec fn Node.has_installed_only_a_commit(
+  self,
+  before: Node,
+  move: MoveId,
+  request: Request,
+) -> Bool {
+  if @destination.ended.get(move) == :committed and not before.destination.ended.has(move) {
+    request is :commit(volumes) and @store.has_gained(before.store, volumes)
+  } else {
+    identical(@store.volumes, before.store.volumes)
+  }
+}
+
+spec fn Node.is_same_destination(self, before: Node) -> Bool {
+  identical(@destination, before.destination) and identical(@store.pins, before.store.pins)
+}
+
+// A client is told the truth about its own change.
+spec fn Node.has_told_client(self, before: Node, change: Change, answer: Message?) -> Bool {
+  match answer {
+    none => @has_served(before, change, none)
+    some(:outcome(from, answered, outcome)) =>
+      from == @name and answered == change and @has_served(before, change, outcome)
+    else => false
   }
 }
 
@@ -271,25 +294,4 @@ spec fn Node.has_noted_deletions(self, before: Node) -> Bool {
       == (before.deleted.has(name)
         or (before.store.volumes.has(name) and not @store.volumes.has(name)))
   }
-}
-
-// Returns none if the client gets no answer, and so will ask again.
-fn Node.serve(edit self, change: Change) -> Outcome? {
-  claim identical(@store.pins, old @store.pins)
-  claim @has_served(old self, change, result)
-  claim @has_noted_deletions(old self)
-
-  name = change.volume
-  if @source.holds(name) { return none }
-
-  // A deletion is its volume's last change, so it's the only one that a client can be waiting for.
-  if @deleted.has(name) {
-    return if change.action is :delete_volume { :done } else { none }
-  }
-
-  if not @store.volumes.has(name) { return :moved_to(try @source.last_destination(name)) }
-
-  outcome = changes.apply(edit @store, @marks.capacity, change)
-  if not @store.volumes.has(name) { @deleted.add(name) }
-  outcome
 }

@@ -36,7 +36,10 @@ pub type Simulation {
   pub readonly overhead_bytes: Int = 0,
   timeout: Tick,
 }
+  // Every pin has a source that will end its move.
   claim agreement.holds(@nodes, @network)
+
+  // Each volume has exactly one owner until it's deleted, and none after that.
   claim ownership.holds(@nodes, @network)
   claim every method { ownership.accounts_for_all(@nodes, old @nodes) }
 

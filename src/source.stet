@@ -49,8 +49,6 @@ pub fn Source.new(name: NodeName, marks: Marks, policy: Policy) -> Source {
   Source { marks, policy, tag: Tag { move: MoveId { source: name, number: 0 }, serial: 0 } }
 }
 
-pub spec fn Source.name(self) -> NodeName { @tag.move.source }
-
 pub fn Source.is_idle(self) -> Bool { @activity is :idle }
 
 pub fn Source.is_settled(self) -> Bool {
@@ -61,122 +59,9 @@ pub fn Source.is_settled(self) -> Bool {
   @is_idle() and @cancels.is_empty()
 }
 
-// Whether the source still means to end the move at this peer, by a commit or a cancel.
-pub spec fn Source.has_to_end(self, peer: NodeName, move: MoveId) -> Bool {
-  @is_canceling(peer, move) or (move == @tag.move and @activity.involves(peer))
-}
-
-spec fn Source.is_canceling(self, peer: NodeName, move: MoveId) -> Bool {
-  any tag: Tag { tag.move == move and @cancels.has((peer, tag)) }
-}
-
-spec fn Source.keeps_cancels_of(self, before: Source) -> Bool {
-  every peer: NodeName, move: MoveId {
-    @is_canceling(peer, move) or not before.is_canceling(peer, move)
-  }
-}
-
-spec fn Activity.involves(self, peer: NodeName) -> Bool {
-  match self {
-    :idle => false
-    :surveying(survey) => survey.involves(peer)
-    :moving(transfer) => peer == transfer.plan.destination
-  }
-}
-
-spec fn Survey.involves(self, peer: NodeName) -> Bool {
-  @waiting_for.has(peer) or any candidate in @candidates { candidate.node == peer }
-}
-
-// Whether it still has to end every move that it had to before.
-pub spec fn Source.forgets_nothing_of(self, before: Source) -> Bool {
-  every peer: NodeName, move: MoveId {
-    @has_to_end(peer, move) or not before.has_to_end(peer, move)
-  }
-}
-
-// The same, unless this reply says that the move has ended at its sender.
-pub spec fn Source.forgets_only_what_ended(
-  self,
-  before: Source,
-  from: NodeName,
-  tag: Tag,
-  reply: Reply,
-) -> Bool {
-  every peer: NodeName, move: MoveId {
-    if before.has_to_end(peer, move) and not @has_to_end(peer, move) {
-      peer == from and move == tag.move and reply is :ended(_)
-    }
-  }
-}
-
 // Whether changes to the volume have to wait.
 pub fn Source.holds(self, name: VolumeName) -> Bool {
   @activity is :moving(transfer) and transfer.holds(name)
-}
-
-// Whether it has sent the peer a commit, and is waiting to hear how the move ended.
-pub spec fn Source.is_committing(self, peer: NodeName, move: MoveId) -> Bool {
-  @activity is :moving(transfer)
-    and not transfer.can_cancel()
-    and peer == transfer.plan.destination
-    and move == @tag.move
-}
-
-// Whether the move is one that it may send a first commit for, now or later.
-pub spec fn Source.has_yet_to_commit(self, move: MoveId) -> Bool {
-  is_copying = match @activity {
-    :idle => false
-    :surveying(_) => true
-    :moving(transfer) => transfer.can_cancel()
-  }
-
-  move.number > @tag.move.number or (move.number == @tag.move.number and is_copying)
-}
-
-// Whether these are just the volumes that it holds, as they are in its store.
-pub spec fn Source.offers(self, store: Store, volumes: Map<VolumeName, Volume>) -> Bool {
-  every name: VolumeName {
-    volumes.get(name) == if @holds(name) { store.volumes.get(name) } else { none }
-  }
-}
-
-// Whether it has gone back on no commit since `before`, and has reopened no move.
-pub spec fn Source.stands_by_commits_of(self, before: Source) -> Bool {
-  (every move: MoveId {
-    before.has_yet_to_commit(move) or not @has_yet_to_commit(move)
-  })
-    and every peer: NodeName, move: MoveId {
-      if before.is_committing(peer, move) {
-        @is_committing(peer, move) and every name: VolumeName { @holds(name) == before.holds(name) }
-      } else {
-        before.has_yet_to_commit(move) or not @is_committing(peer, move)
-      }
-    }
-}
-
-// Whether a reply has ended a handover in the way that it said, or else has left the volumes alone.
-pub spec fn Source.has_obeyed(
-  self,
-  before: Source,
-  store: Store,
-  store_before: Store,
-  peer: NodeName,
-  move: MoveId,
-  reply: Reply,
-) -> Bool {
-  if not (before.is_committing(peer, move) and @is_idle()) {
-    return identical(store, store_before) and @stands_by_commits_of(before)
-  }
-
-  @tag.move == move and match reply {
-    :ended(:canceled) => identical(store, store_before)
-    :ended(:committed) => every name: VolumeName {
-      store.volumes.get(name)
-        == if before.holds(name) { none } else { store_before.volumes.get(name) }
-    }
-    else => false
-  }
 }
 
 // Where this node last moved the volume to, if it ever did.
@@ -184,29 +69,6 @@ pub fn Source.last_destination(self, name: VolumeName) -> NodeName? {
   record =
     try @history.last_where(record => record.result is :moved(left) and left.volumes.has(name))
   record.plan.destination
-}
-
-// Whether the request with this tag named the block, and is still waiting for the peer's answer.
-spec fn Source.is_asking_about(self, peer: NodeName, tag: Tag, block: BlockId) -> Bool {
-  @activity is :moving(transfer)
-    and peer == transfer.plan.destination
-    and tag == @tag
-    and transfer.is_asking_about(block)
-}
-
-// Whether the peer has said that it lacks the block, and it hasn't been sent since.
-spec fn Source.may_send(self, peer: NodeName, block: BlockId) -> Bool {
-  @activity is :moving(transfer) and peer == transfer.plan.destination and transfer.may_send(block)
-}
-
-// Whether it has neither asked nor been told about any block since `before`.
-spec fn Source.has_compared_nothing(self, before: Source) -> Bool {
-  (every peer: NodeName, block: BlockId {
-    before.may_send(peer, block) or not @may_send(peer, block)
-  })
-    and every peer: NodeName, tag: Tag, block: BlockId {
-      before.is_asking_about(peer, tag, block) or not @is_asking_about(peer, tag, block)
-    }
 }
 
 pub fn Source.start(edit self, peers: [NodeName], now: Tick) {
@@ -472,4 +334,148 @@ fn Source.cancel(edit self, peer: NodeName, now: Tick) {
 
   @tag.serial += 1
   @cancels[(peer, @tag)] = now
+}
+
+// The rest of this file defines the terms of the claims. First, those about ending every move.
+
+pub spec fn Source.name(self) -> NodeName { @tag.move.source }
+
+// Whether the source still means to end the move at this peer, by a commit or a cancel.
+pub spec fn Source.has_to_end(self, peer: NodeName, move: MoveId) -> Bool {
+  @is_canceling(peer, move) or (move == @tag.move and @activity.involves(peer))
+}
+
+spec fn Source.is_canceling(self, peer: NodeName, move: MoveId) -> Bool {
+  any tag: Tag { tag.move == move and @cancels.has((peer, tag)) }
+}
+
+spec fn Source.keeps_cancels_of(self, before: Source) -> Bool {
+  every peer: NodeName, move: MoveId {
+    @is_canceling(peer, move) or not before.is_canceling(peer, move)
+  }
+}
+
+spec fn Activity.involves(self, peer: NodeName) -> Bool {
+  match self {
+    :idle => false
+    :surveying(survey) => survey.involves(peer)
+    :moving(transfer) => peer == transfer.plan.destination
+  }
+}
+
+spec fn Survey.involves(self, peer: NodeName) -> Bool {
+  @waiting_for.has(peer) or any candidate in @candidates { candidate.node == peer }
+}
+
+// Whether it still has to end every move that it had to before.
+pub spec fn Source.forgets_nothing_of(self, before: Source) -> Bool {
+  every peer: NodeName, move: MoveId {
+    @has_to_end(peer, move) or not before.has_to_end(peer, move)
+  }
+}
+
+// The same, unless this reply says that the move has ended at its sender.
+pub spec fn Source.forgets_only_what_ended(
+  self,
+  before: Source,
+  from: NodeName,
+  tag: Tag,
+  reply: Reply,
+) -> Bool {
+  every peer: NodeName, move: MoveId {
+    if before.has_to_end(peer, move) and not @has_to_end(peer, move) {
+      peer == from and move == tag.move and reply is :ended(_)
+    }
+  }
+}
+
+// Those about handing volumes over.
+
+// Whether it has sent the peer a commit, and is waiting to hear how the move ended.
+pub spec fn Source.is_committing(self, peer: NodeName, move: MoveId) -> Bool {
+  @activity is :moving(transfer)
+    and not transfer.can_cancel()
+    and peer == transfer.plan.destination
+    and move == @tag.move
+}
+
+// Whether the move is one that it may send a first commit for, now or later.
+pub spec fn Source.has_yet_to_commit(self, move: MoveId) -> Bool {
+  is_copying = match @activity {
+    :idle => false
+    :surveying(_) => true
+    :moving(transfer) => transfer.can_cancel()
+  }
+
+  move.number > @tag.move.number or (move.number == @tag.move.number and is_copying)
+}
+
+// Whether these are just the volumes that it holds, as they are in its store.
+pub spec fn Source.offers(self, store: Store, volumes: Map<VolumeName, Volume>) -> Bool {
+  every name: VolumeName {
+    volumes.get(name) == if @holds(name) { store.volumes.get(name) } else { none }
+  }
+}
+
+// Whether it has gone back on no commit since `before`, and has reopened no move.
+pub spec fn Source.stands_by_commits_of(self, before: Source) -> Bool {
+  (every move: MoveId {
+    before.has_yet_to_commit(move) or not @has_yet_to_commit(move)
+  })
+    and every peer: NodeName, move: MoveId {
+      if before.is_committing(peer, move) {
+        @is_committing(peer, move) and every name: VolumeName { @holds(name) == before.holds(name) }
+      } else {
+        before.has_yet_to_commit(move) or not @is_committing(peer, move)
+      }
+    }
+}
+
+// Whether a reply has ended a handover in the way that it said, or else has left the volumes alone.
+pub spec fn Source.has_obeyed(
+  self,
+  before: Source,
+  store: Store,
+  store_before: Store,
+  peer: NodeName,
+  move: MoveId,
+  reply: Reply,
+) -> Bool {
+  if not (before.is_committing(peer, move) and @is_idle()) {
+    return identical(store, store_before) and @stands_by_commits_of(before)
+  }
+
+  @tag.move == move and match reply {
+    :ended(:canceled) => identical(store, store_before)
+    :ended(:committed) => every name: VolumeName {
+      store.volumes.get(name)
+        == if before.holds(name) { none } else { store_before.volumes.get(name) }
+    }
+    else => false
+  }
+}
+
+// Those about sending only what the destination lacks.
+
+// Whether the request with this tag named the block, and is still waiting for the peer's answer.
+spec fn Source.is_asking_about(self, peer: NodeName, tag: Tag, block: BlockId) -> Bool {
+  @activity is :moving(transfer)
+    and peer == transfer.plan.destination
+    and tag == @tag
+    and transfer.is_asking_about(block)
+}
+
+// Whether the peer has said that it lacks the block, and it hasn't been sent since.
+spec fn Source.may_send(self, peer: NodeName, block: BlockId) -> Bool {
+  @activity is :moving(transfer) and peer == transfer.plan.destination and transfer.may_send(block)
+}
+
+// Whether it has neither asked nor been told about any block since `before`.
+spec fn Source.has_compared_nothing(self, before: Source) -> Bool {
+  (every peer: NodeName, block: BlockId {
+    before.may_send(peer, block) or not @may_send(peer, block)
+  })
+    and every peer: NodeName, tag: Tag, block: BlockId {
+      before.is_asking_about(peer, tag, block) or not @is_asking_about(peer, tag, block)
+    }
 }
