@@ -40,6 +40,15 @@ pub type Node {
     if @source.holds(volume) { @store.volumes.has(volume) }
   }
 
+  // Nothing releases a pin before its move has ended.
+  claim every method {
+    every move: MoveId, block: BlockId {
+      if (old @store).is_pinned(move, block) {
+        @store.is_pinned(move, block) or @destination.ended.has(move)
+      }
+    }
+  }
+
   // Nothing takes a node over its capacity.
   claim every method {
     @marks == old @marks and @store.used() <= max(@marks.capacity, (old @store).used())
@@ -102,6 +111,12 @@ pub fn Node.tick(edit self, now: Tick) -> List<Message> {
   claim every message in result {
     if message is :request(peer, tag, :commit(volumes)) {
       @source.is_committing(peer, tag.move) and @source.offers(@store, volumes)
+    }
+  }
+
+  claim every message in result {
+    if message is :request(peer, _, :store(blocks)) {
+      every block in blocks { (old @source).may_send(peer, block) }
     }
   }
 

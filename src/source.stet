@@ -466,7 +466,7 @@ spec fn Source.is_asking_about(self, peer: NodeName, tag: Tag, block: BlockId) -
 }
 
 // Whether the peer has said that it lacks the block, and it hasn't been sent since.
-spec fn Source.may_send(self, peer: NodeName, block: BlockId) -> Bool {
+pub spec fn Source.may_send(self, peer: NodeName, block: BlockId) -> Bool {
   @activity is :moving(transfer) and peer == transfer.plan.destination and transfer.may_send(block)
 }
 
