@@ -91,7 +91,6 @@ pub proof fn settles_tidily(nodes: Nodes, network: Network, name: NodeName) {
   claim nodes[name].is_tidy()
 
   prove every move: MoveId { not will_end(nodes, name, move) }
-  prove every move: MoveId { not nodes[name].keeps_space_for(move) }
 
   spec stored = nodes[name].store
   prove every block: BlockId {

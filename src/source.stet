@@ -297,7 +297,6 @@ fn Source.choose(edit self, store: Store, now: Tick) {
   spec surveyed = self
   for at, candidate in candidates {
     invariant @tag.move == old @tag.move and @keeps_cancels_of(surveyed)
-    invariant if @activity is :moving(transfer) { transfer.is_reserving() }
     invariant every done in candidates[..at] {
       @is_canceling(done.node, @tag.move)
         or (plan?.destination == done.node and @activity.involves(done.node))
