@@ -63,24 +63,58 @@ volumes on a node: about 4 s for 2,000, and 30 s for 6,000.
 
 ## What's proved, and what's tested
 
-Proved, for every call that returns:
+The proofs cover every call that returns. They don't show that a run ends, or that it never panics.
+
+Proved of the whole cluster, however its messages are lost, repeated or delayed
+(src/simulation.stet, with the reasons in src/agreement.stet and src/ownership.stet):
+
+- Once moves have settled, no pin or reserved room is left, and every reference count equals the
+  block's uses in its node's volumes.
+- Each volume has exactly one owner until it's deleted, and never comes back after that. Once moves
+  have settled, no other node has a copy.
+- A move doesn't alter a volume. Only its client's changes do, and each at most once. A new change
+  is answered "done" just if it was made, and a repeat gets the same answer or none, or is
+  redirected.
+
+Proved of each node:
 
 - Each block's reference count equals its uses in the node's volumes plus its pins, and a block is
   stored exactly when a volume uses it or a move has pinned it.
+- Of the blocks that it's asked about, a node claims exactly those that it has. It declines to
+  compare only if it's full, or the move has ended.
 - A block that a node claims to have is pinned. No message or timeout releases that pin, except as
   the node answers that the move has been committed or canceled.
 - A move that has ended at a node has no pins there, and no late request can revive it.
+- A source sends a block only after it has asked about it, and the answer to that very request has
+  left it out. It has to ask again before it sends again. The block may reach the destination some
+  other way in between.
+- When a destination first answers "committed", it holds the volumes as they were sent. The source
+  frees just those, and only on that answer.
+- A node that starts within its capacity stays within it, and no move fills its destination. A write
+  is refused only if its block is new to a node that's at its capacity.
+
+Proved of the figures:
+
 - A plan's predicted savings are exactly the group's blocks that no remaining volume uses and no
-  incoming move has pinned, when the plan is made.
+  incoming move has pinned, when the plan is made. "Counting each alone" adds up the same for each
+  volume by itself.
+- Removing a group frees exactly the blocks that would be predicted at that moment, and that's the
+  move's space freed. So it differs from the plan only if the source's volumes or pins have changed.
+- A transfer counts each block that it sends. Its sharing lost is the blocks that it sent, and that
+  both a moved and a remaining volume use.
 
 Only tested, by examples and by simulations with generated clusters and faults:
 
-- Moves do settle once the faults stop, and end at every node that took part.
-- Each volume ends up on one node, with every acknowledged change, and deleted ones stay deleted.
-- A block is sent only after the destination has said that it lacks it.
-- No node goes over its capacity, and no move fills its destination.
-- The choice of group and destination, which is greedy and so not always the best, and the figures
-  in the report.
+- Full nodes do make moves, those settle once the faults stop, and every change gets an answer.
+- A file's blocks are loaded as they're written, and a node that starts over its capacity is
+  refused.
+- The simulated clients number and repeat their changes, follow their volumes, and keep a true
+  record.
+- The choice of group and destination, which is greedy and so not always the best, `--min-yield`,
+  and how much room is offered and reserved.
+- Each option has its effect, and the figures reach the report and are added up and printed
+  correctly.
 
-Checked on every run: a destination verifies that it has pinned every block of a commit, and the
-closing audit counts all references again and compares each volume with its client's own record.
+Checked on every run: a destination verifies that it has pinned every block of a commit, and would
+panic if it hadn't. The proof that a commit takes no more space rests on that check. The closing
+audit counts all references again, and compares each volume with its client's own record.
