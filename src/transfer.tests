@@ -84,3 +84,15 @@ test "a deleted volume drops out of the move, which ends when none is left" {
   var other = transfer_of([1])
   expect other.next_request(store) is none
 }
+
+test "deleting some of a group doesn't make the rest wait for the whole copy" {
+  var store = store_of([[1], [2], [3], List.filled_by(20, at => 10 + at)])
+  var transfer = transfer_of([0, 1, 2, 3])
+  for deleted in volumes([0, 1, 2]) {
+    _ = transfer.deliver_batch(store)
+    store.remove_volume(deleted)
+  }
+
+  _ = transfer.deliver_batch(store)
+  expect not transfer.holds(volume(3))
+}
