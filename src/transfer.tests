@@ -1,4 +1,4 @@
-import ./helpers { blocks, store_of, volume, volume_of, volumes }
+import ./helpers { SmallBlock, blocks, store_of, volume, volume_of, volumes }
 import ./ids { NodeName }
 
 // A transfer that sends two blocks at a time, and whose room has been reserved.
@@ -95,4 +95,51 @@ test "deleting some of a group doesn't make the rest wait for the whole copy" {
 
   _ = transfer.deliver_batch(store)
   expect not transfer.holds(volume(3))
+}
+
+type Few = Int where 0 <= it <= 5
+
+type Event =
+  | answer
+  | timeout
+  | write(member: Few, slot: Few, block: SmallBlock)
+  | delete(member: Few)
+
+test "writers wait only for one batch, or for what they themselves wrote" (events: List<Event>) {
+  // Six volumes move. Each has five blocks of its own, and one that's shared with v6, which stays.
+  layouts = List.filled_by(7, number => List.filled_by(5, at => 5 * number + at) + [99])
+  var store = store_of(layouts), transfer = transfer_of([0, 1, 2, 3, 4, 5])
+  var arrived = Set<BlockId>(), written = Set<BlockId>()
+
+  // Enough answers follow the events for any move to end.
+  for event in events + List.filled(100, Event.answer) {
+    request = transfer.next_request(store) else return
+    if request is :commit(_) { return }
+
+    waiting = store.volumes.filter((name, _) => transfer.holds(name)).values()
+    needed = Set.of(waiting.flat_map(held => held.layout.filter_map(slot => slot)))
+    left = needed.difference(arrived)
+    expect left.size <= 2 or written.has_all(left)
+
+    if event is :timeout { continue }
+    if request is :store(batch) { arrived.extend(batch) }
+    transfer.note_pinned(arrived.keys())
+
+    match event {
+      :write(member, slot, block) => if transfer.allows_change(store, volume(member)) {
+        store.write(volume(member), slot, BlockId(block))
+        written.add(BlockId(block))
+      }
+      :delete(member) => if transfer.allows_change(store, volume(member)) {
+        store.remove_volume(volume(member))
+      }
+      :answer | :timeout => {}
+    }
+  }
+
+  panic("the move never ended")
+}
+
+fn Transfer.allows_change(self, store: Store, name: VolumeName) -> Bool {
+  store.volumes.has(name) and not @holds(name)
 }
