@@ -161,10 +161,11 @@ fn Transfer.forget_deleted(edit self, store: Store) {
   @batch.retain(block => store.has(block))
   if @group.all(name => store.volumes.has(name)) { return }
 
-  // The pass starts again, so as not to send blocks that only the deleted volumes needed.
+  // The pass goes on, without the blocks that only the deleted volumes needed.
   @group.retain(name => store.volumes.has(name))
-  @queue.clear()
-  @batch.clear()
+  needed = savings.blocks_inside(store, @group)
+  @queue.retain(block => needed.has(block))
+  @batch.retain(block => needed.has(block))
 }
 
 fn Transfer.start_pass(edit self, store: Store) {
