@@ -90,3 +90,12 @@ test "a move that needs no more space goes on, though clients have filled the no
   expect rig.ask(1, each(Request.compare(blocks([3])), Request.store(blocks([3]))))
     == :pinned(blocks([3]), 0)
 }
+
+test "a move that outgrows its reservation can't take the room of another" {
+  var rig = Rig.new()
+  expect rig.ask(1, :reserve(1)) == :reserved and rig.ask(2, :reserve(3)) == :reserved
+  expect rig.ask(1, :store(blocks([3, 4]))) is some(:pinned(_, _))
+  outgrown = rig.ask(1, :store(blocks([5])))
+  expect rig.ask(2, :store(blocks([6, 7, 8]))) is some(:pinned(_, _))
+  expect outgrown == :ended(:canceled)
+}
