@@ -103,6 +103,18 @@ pub fn Destination.answer(
   // A move never fills its destination.
   claim store.used() <= (old store).used() or store.used() < marks.full
 
+  // No move takes the room that has been promised to others, so only clients can use it up.
+  claim if (old self).can_keep_promises(old store, marks) { @can_keep_promises(store, marks) }
+
+  // Unless they have, a move that stays within its reservation isn't turned away.
+  claim if (old self).can_keep_promises(old store, marks)
+      and not (old @ended).has(move)
+      and request is :store(sent)
+      and (old @reserved).get(move) is some(left)
+      and sent.count(block => not (old store).has(block)) <= left {
+    result is some(:pinned(_, _))
+  }
+
   if @ended.get(move) is some(ending) { return :ended(ending) }
   if not @has_room_for(store, marks, move, request) { return @end(edit store, move, :canceled) }
 
@@ -132,6 +144,11 @@ pub fn Destination.answer(
     }
     :cancel => @end(edit store, move, :canceled)
   }
+}
+
+// Whether every move could use all of its reserved room without filling the node.
+pub spec fn Destination.can_keep_promises(self, store: Store, marks: Marks) -> Bool {
+  store.used() + @reserved.values().sum() < marks.full
 }
 
 // How many more blocks this node would promise to take.
