@@ -169,7 +169,11 @@ fn Destination.has_room_for(
     :reserve(count) => @reserved.has(move) or count <= @room(store, marks)
     :store(blocks) => {
       arriving = blocks.count(block => not store.has(block))
-      arriving == 0 or store.used() + arriving < marks.full
+      own = @reserved.get(move) else 0
+
+      // Beyond its own reservation, a move may use only room that no other has been promised.
+      spoken_for = if arriving <= own { 0 } else { @reserved.values().sum() - own }
+      arriving == 0 or store.used() + arriving + spoken_for < marks.full
     }
     :commit(_) | :cancel => true
   }
