@@ -103,16 +103,15 @@ pub fn Destination.answer(
   // A move never fills its destination.
   claim store.used() <= (old store).used() or store.used() < marks.full
 
-  // No move takes the room that has been promised to others, so only clients can use it up.
-  claim if (old self).can_keep_promises(old store, marks) { @can_keep_promises(store, marks) }
+  // No move takes the room that has been promised to others, so only clients can use it up. Unless
+  // they have, a move that stays within its reservation isn't turned away.
+  claim every other: MoveId {
+    other == move or @reserved.get(other) == (old @reserved).get(other)
+  }
 
-  // Unless they have, a move that stays within its reservation isn't turned away.
-  claim if (old self).can_keep_promises(old store, marks)
-      and not (old @ended).has(move)
-      and request is :store(sent)
-      and (old @reserved).get(move) is some(left)
-      and sent.count(block => not (old store).has(block)) <= left {
-    result is some(:pinned(_, _))
+  claim if (old self).can_keep_promises(old store, marks) {
+    @can_keep_promises(store, marks)
+      and (result is some(:pinned(_, _)) or not (old self).has_promised(old store, move, request))
   }
 
   if @ended.get(move) is some(ending) { return :ended(ending) }
@@ -144,11 +143,6 @@ pub fn Destination.answer(
     }
     :cancel => @end(edit store, move, :canceled)
   }
-}
-
-// Whether every move could use all of its reserved room without filling the node.
-pub spec fn Destination.can_keep_promises(self, store: Store, marks: Marks) -> Bool {
-  store.used() + @reserved.values().sum() < marks.full
 }
 
 // How many more blocks this node would promise to take.
@@ -198,4 +192,19 @@ fn install(edit store: Store, move: MoveId, volumes: Map<VolumeName, Volume>) {
 
   for name, volume in volumes { store.add_volume(name, volume) }
   proof counts.grows_by_at_most((old store).counts, store.counts, [])
+}
+
+// The rest of this file defines the terms of the claims.
+
+// Whether every move could use all of its reserved room without filling the node.
+pub spec fn Destination.can_keep_promises(self, store: Store, marks: Marks) -> Bool {
+  store.used() + @reserved.values().sum() < marks.full
+}
+
+// Whether the request brings blocks that are within its move's reservation.
+pub spec fn Destination.has_promised(self, store: Store, move: MoveId, request: Request) -> Bool {
+  request is :store(sent)
+    and not @ended.has(move)
+    and @reserved.get(move) is some(left)
+    and sent.count(block => not store.has(block)) <= left
 }

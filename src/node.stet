@@ -145,6 +145,23 @@ pub fn Node.receive(edit self, message: Message, now: Tick) -> Message? {
     }
   }
 
+  // It declines to compare only if it's full, or the move has ended.
+  claim if message is :request(_, tag, :compare(_)) {
+    result is some(:reply(_, _, :pinned(_, _)))
+      or (old self).is_full()
+      or (old @destination).ended.has(tag.move)
+  }
+
+  // Only clients can use up reserved room, and until they do, blocks that are within it are taken.
+  claim if message is :request(_, tag, request)
+      and (old @destination).can_keep_promises(old @store, @marks) {
+    @destination.can_keep_promises(@store, @marks)
+      and (result is some(:reply(_, _, :pinned(_, _)))
+        or not (old @destination).has_promised(old @store, tag.move, request))
+  }
+
+  claim if result is some(:outcome(_, change, :no_space)) { (old self).may_refuse(change) }
+
   // Only a client can fill a node, and never a move.
   claim message is :change(_, _)
     or @store.used() <= (old @store).used()
@@ -173,6 +190,7 @@ pub fn Node.receive(edit self, message: Message, now: Tick) -> Message? {
 fn Node.serve(edit self, change: Change) -> Outcome? {
   claim identical(@store.pins, old @store.pins)
   claim @has_served(old self, change, result)
+  claim if result == :no_space { (old self).may_refuse(change) }
   claim @has_noted_deletions(old self)
 
   name = change.volume
@@ -209,6 +227,13 @@ pub spec fn Node.is_tidy(self) -> Bool {
   (every move: MoveId { not @keeps_space_for(move) }) and every block: BlockId {
     @store.counts.of(block) == @store.volumes.values().sum(volume => volume.layout.count_of(block))
   }
+}
+
+// Whether the change repeats one that was refused, or needs a new block when the node has no space.
+spec fn Node.may_refuse(self, change: Change) -> Bool {
+  volume = @store.volumes.get(change.volume) else return false
+  if change.number == volume.receipt.number { return volume.receipt.was_refused }
+  @store.used() >= @marks.capacity and change.action is :write(_, block) and not @store.has(block)
 }
 
 // Whether it has only gone on with its own move since `before`, and heard from nobody.
