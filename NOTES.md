@@ -9,6 +9,16 @@
   network fails just then, it waits until the two nodes can talk again.
 - **Do nodes crash?** The spec names only message faults, so they don't. A node can be cut off for a
   while, but it keeps its memory, and it never lies.
+- **Should "space freed" count blocks that are freed late?** Here it doesn't. If a peer is comparing
+  with a source just as its move finishes, the pinned blocks go only when that peer cancels, and no
+  move gets the credit. So a move can empty a node and be reported as freeing nothing. The
+  alternative is to add them to the move's figure when their pins are released.
+- **Should a node above `--target` take new blocks?** Here it doesn't, and a full one takes no volume
+  at all. So a node at 95% stays full beside a large one at 70%, and so do two full nodes that hold
+  the same blocks. The alternative is to offer room up to `--full`, and let a full node take a move
+  that sends nothing.
+- **Should two moves to one node avoid sending the same block?** Here they don't, if both ask before
+  either has sent it, and both copies count as bytes sent. The alternative is to make one wait.
 
 ## Rules that must always hold
 1. A block that a destination says it has stays pinned there until the move finishes or is canceled.
@@ -32,8 +42,9 @@
   cancel until it's answered. Pins never expire.
 - A canceled move's blocks are dropped, unless a later move has pinned them by then. Those count as
   blocks that the destination already had.
-- Reserved room holds off other moves, but not clients. A write is refused only if it needs a new
-  block on a node that's at its capacity.
+- Reserved room holds off other moves, but not clients. A move that outgrows its reservation may use
+  room that no other has reserved, and is canceled if that isn't enough.
+- A write is refused only if it needs a new block on a node that's at its capacity.
 - Faults stop after `--ticks`. Clients finish the changes that they've queued, and then the full
   nodes take turns until none can free any more. `plan` is only that last stage.
 - Clients make fewer changes or deletions than were asked for if they run out of volumes.

@@ -28,7 +28,8 @@ cluster makes when nothing disturbs it:
     Audit:    passed: reference counts are exact, no pins remain, and every volume is intact
 
 - **Space freed** is measured on the source as a move finishes. Changes during the move can make it
-  differ from the prediction.
+  differ from the prediction. It leaves out blocks that another move has pinned there just then,
+  even if they're freed a moment later.
 - **Bytes sent** includes blocks that were lost and sent again, and those of canceled moves.
 - **Sharing lost** is the blocks that had to be sent and also stay behind for other volumes, so that
   one copy became two.
@@ -39,14 +40,20 @@ give the same run, and `--help` after a command lists them.
     tmp/main run examples/clones.txt --trace
     tmp/main generate --nodes 9 | tmp/main run - --changes 8000 --loss 30 --outages 6 --seed 3
 
-The exit code is 1 if the closing audit finds a broken rule, and 2 for a bad file or option.
+The exit code is 1 if the closing audit finds a broken rule, 2 for a bad file or option, and 102 if
+the program runs out of memory.
 
 A cluster's file has lines of `node NAME CAPACITY`, with the capacity in 4 KiB blocks. Each is
 followed by its volumes, as `volume NAME BLOCKS...`. A block is a number or part of a range such as
 `1-50`, and equal numbers mean identical contents. `#` starts a comment.
 
-A cluster of several million blocks takes a few seconds. Planning time grows with the square of the
-volumes on a node: about 4 s for 2,000, and 30 s for 6,000.
+A cluster of several million blocks takes a few seconds, and up to about 250 bytes of memory for
+each block, if it has few nodes and volumes. Many of either cost more:
+
+- Each plan takes time for every peer, and that grows with the square of the volumes on the node.
+  With 2,000 on each full node, 6 nodes take about 4 s, and 30 take 70 s. Scattered sharing is slower
+  still: 12 s for one node of 500 volumes that each have 1,000 blocks drawn at random.
+- Every full node compares with every peer, so in `run`, 600 nodes need 1 GB, and 1,200 need 3.5 GB.
 
 ## How a move works
 
@@ -92,6 +99,8 @@ Proved of each node:
   frees just those, and only on that answer.
 - A node that starts within its capacity stays within it, and no move fills its destination. A write
   is refused only if its block is new to a node that's at its capacity.
+- No move takes the room that's reserved for another. Unless clients have used that room up, blocks
+  that are within a move's reservation are accepted.
 
 Proved of the figures:
 
@@ -106,6 +115,8 @@ Proved of the figures:
 Only tested, by examples and by simulations with generated clusters and faults:
 
 - Full nodes do make moves, those settle once the faults stop, and every change gets an answer.
+- When writers start to wait, all that's left to copy is one batch, or blocks that were written
+  during the move.
 - A file's blocks are loaded as they're written, and a node that starts over its capacity is
   refused.
 - The simulated clients number and repeat their changes, follow their volumes, and keep a true
