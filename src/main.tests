@@ -146,6 +146,19 @@ test "--min-yield stops a move that frees too little" with scenarios {
   })
 }
 
+// With this seed t is deleted, and b's comparison has x's blocks pinned on a as x's move finishes.
+test "the report counts space that's freed after its move has finished" with scenarios {
+  with_tool(() => {
+    input = "node a 100\nvolume x 1-30\nvolume t 101-160\n"
+      + "node b 100\nvolume y 1-30 201-260\nnode c 100"
+    faults = "--delay 2 --loss 10 --duplicates 0 --late 0 --outages 0"
+    result =
+      run_command("run - --seed 29 --changes 0 --deletions 1 --batch 1 {faults}", input: input)
+    expect result.stdout.contains("  freed 120.0 KiB, ")
+    expect result.stdout.contains("Space freed:   122,880 bytes in 30 blocks")
+  })
+}
+
 // No file gives such a cluster, since the parser refuses it.
 fn report_on_overfull_node() -> u8 {
   var overfull = cluster.parse("node a 2\nvolume v 1-2") catch _ { return 2 }

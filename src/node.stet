@@ -5,7 +5,7 @@ import ./destination { Destination }
 import ./ids { BlockId, MoveId, NodeName, Tick, VolumeName }
 import ./marks { Marks }
 import ./protocol { Message, Request, Tag }
-import ./source { Policy, Source }
+import ./source { MoveRecord, Policy, Source }
 import ./store { Store }
 
 // A survey sends every identifier to every peer, so a node that stays full doubles the time between
@@ -74,6 +74,9 @@ pub fn Node.new(
 }
 
 pub fn Node.is_full(self) -> Bool { @store.used() >= @marks.full }
+
+// The moves that it has ended as a source.
+pub fn Node.moves(self) -> List<MoveRecord> { @source.history }
 
 // Starts a move if the node is full, and hasn't tried too recently.
 pub fn Node.watch_space(edit self, now: Tick) {

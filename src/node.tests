@@ -1,5 +1,6 @@
 import ./changes { Action }
-import ./helpers { layout_of, store_of, volume, volume_of }
+import ./helpers { blocks, layout_of, store_of, volume, volume_of }
+import ./protocol { Reply }
 
 // Node a is over its target, with v0 and v1. Node b has v2, and just enough room for v0.
 type Pair { a: Node, b: Node, now: Tick = 0 }
@@ -92,4 +93,69 @@ test "only a full node starts moves, and less often while it stays full" {
   } else {
     expect surveys.is_empty()
   }
+}
+
+// Makes a request for one of the moves of a third node.
+fn Node.ask(edit self, number: Int, request: Request) -> Reply {
+  tag = Tag { move: MoveId { source: NodeName("other"), number }, serial: 1 }
+  some(:reply(_, _, reply)) = @receive(:request(@name, tag, request), 0) else panic("no answer")
+  reply
+}
+
+// Makes the next change of the volume's client.
+fn Node.change(edit self, name: VolumeName, action: Action) {
+  number = @store.volumes[name].receipt.number + 1
+  expect @serve(Change { volume: name, number, action }) == :done
+}
+
+fn Node.space_freed(self) -> List<Int> {
+  @moves().filter_map(record => if record.result is :moved(left) { left.freed } else { none })
+}
+
+fn span(first: Int, last: Int) -> List<Int> { List.filled_by(last - first + 1, at => first + at) }
+
+// Node a has these volumes, and b is empty.
+fn Pair.of(layouts: [List<Int>], marks: Marks) -> Pair {
+  policy = Policy { min_yield: 0, batch_size: 8, timeout: 10 }
+  Pair {
+    a: Node.new(NodeName("a"), [NodeName("b")], store_of(layouts), marks, policy),
+    b: Node.new(NodeName("b"), [NodeName("a")], Store.new(), Marks.of(100, 70, 85), policy),
+  }
+}
+
+// While a hands over v0, with blocks 1 to 30, v1 is deleted and a comparison pins those blocks.
+fn Pair.after_pinned_move() -> Pair {
+  var pair = Pair.of([span(1, 30), span(101, 160)], Marks.of(100, 70, 85))
+  pair.a.start_move(0)
+  pair.talk(loses_news: true)
+  pair.a.change(volume(1), :delete_volume)
+  expect pair.a.ask(1, :compare(blocks(span(1, 30)))) is :pinned(_, _)
+  pair.talk()
+  expect pair.a.space_freed() == [0] and pair.a.store.used() == 30
+  pair
+}
+
+test "a move's pinned blocks count as freed once the peer cancels" {
+  var pair = Pair.after_pinned_move()
+  for _ in 0..2 {
+    _ = pair.a.ask(1, :cancel)
+    expect pair.a.space_freed() == [30] and pair.a.store.used() == 0
+  }
+}
+
+test "a pinned block that a write uses again doesn't count, even if it's then discarded" {
+  var pair = Pair.after_pinned_move()
+  pair.a.store.add_volume(volume(2), volume_of([300]))
+  pair.a.change(volume(2), :write(0, BlockId(7)))
+  pair.a.change(volume(2), :discard(0))
+  _ = pair.a.ask(1, :cancel)
+  expect pair.a.space_freed() == [29] and pair.a.store.used() == 0
+}
+
+test "pinned blocks that an arriving volume uses don't count, even if it's then deleted" {
+  var pair = Pair.after_pinned_move()
+  _ = pair.a.ask(1, :commit(Map.of_pairs([(volume(2), volume_of(span(1, 10)))])))
+  expect pair.a.space_freed() == [20]
+  pair.a.change(volume(2), :delete_volume)
+  expect pair.a.space_freed() == [20] and pair.a.store.used() == 0
 }

@@ -128,7 +128,7 @@ pub fn Simulation.settle(edit self, observe: fn(Simulation, Message)) {
 // Every move that was planned, in the order that they ended.
 pub fn Simulation.moves(self) -> List<MoveRecord> {
   var records = List<MoveRecord>()
-  for _, node in @nodes { records.extend(node.source.history) }
+  for _, node in @nodes { records.append(node.moves()) }
   records.sorted_by(record => record.ended_at)
 }
 
