@@ -1,5 +1,5 @@
 import ./changes { Action }
-import ./helpers { blocks, layout_of, store_of, volume, volume_of }
+import ./helpers { SmallBlock, blocks, layout_of, store_of, volume, volume_of }
 import ./protocol { Reply }
 
 // Node a is over its target, with v0 and v1. Node b has v2, and just enough room for v0.
@@ -158,4 +158,79 @@ test "pinned blocks that an arriving volume uses don't count, even if it's then 
   expect pair.a.space_freed() == [20]
   pair.a.change(volume(2), :delete_volume)
   expect pair.a.space_freed() == [20] and pair.a.store.used() == 0
+}
+
+type Few = Int where 0 <= it <= 2
+
+// What can happen to node a. Up to three moves come in at once, each in its own lane.
+type Event =
+  | hand_over
+  | hear_of_commit
+  | compare(lane: Few, first: SmallBlock)
+  | store(lane: Few, block: SmallBlock)
+  | commit(lane: Few, count: Few)
+  | cancel(lane: Few)
+  | write(position: Few, block: SmallBlock)
+  | discard(position: Few)
+  | delete(position: Few)
+
+// The number of the lane's first move that hasn't ended.
+fn Node.move_in(self, lane: Few) -> Int {
+  lane + 3 * @destination.ended.count((move, _) => move.number % 3 == lane)
+}
+
+fn Node.change_at(edit self, position: Few, action: Action) {
+  name = @store.volumes.keys().filter(name => not @source.holds(name)).get(position) else return
+  @change(name, action)
+}
+
+fn Pair.apply(edit self, event: Event) {
+  match event {
+    :hand_over => {
+      if @a.source.is_idle() { @a.start_move(@now) }
+      @talk(loses_news: true)
+    }
+    :hear_of_commit => @talk()
+    :compare(lane, first) => _ = @a.ask(@a.move_in(lane), :compare(blocks(span(first, 9))))
+    :store(lane, block) => _ = @a.ask(@a.move_in(lane), :store(blocks([block])))
+    :commit(lane, count) => {
+      number = @a.move_in(lane)
+      layout = [100 + number] + span(0, count)
+      _ = @a.ask(number, :store(blocks(layout)))
+      _ = @a.ask(number, :commit(Map.of_pairs([(volume(100 + number), volume_of(layout))])))
+    }
+    :cancel(lane) => _ = @a.ask(@a.move_in(lane), :cancel)
+    :write(position, block) => @a.change_at(position, :write(0, BlockId(block)))
+    :discard(position) => @a.change_at(position, :discard(0))
+    :delete(position) => @a.change_at(position, :delete_volume)
+  }
+}
+
+fn blocks_in_use(store: Store) -> Set<BlockId> {
+  Set.of(store.volumes.values().flat_map(stored => stored.layout.filter_map(slot => slot)))
+}
+
+test "a block that goes counts for a move just if that took its last user" (events: List<Event>) {
+  layouts: List<List<Int>> = [[0, 1, 2, 3, 20], [3, 4, 5, 6, 21], [6, 7, 8, 9, 22]]
+  var pair = Pair.of(layouts, Marks { target: each(0, 9), full: 40, capacity: 1000 })
+  var taken_by = Map<BlockId, Int>(), freed = List<Int>()
+
+  // Drawn events alone would seldom pin a group during its handover.
+  opening: List<Event> = each([], [:hand_over, :compare(0, 1), :compare(1, 3), :hear_of_commit])
+  for event in opening + events + [:hear_of_commit, :cancel(0), :cancel(1), :cancel(2)] {
+    before = pair.a.store
+    pair.apply(event)
+
+    if pair.a.space_freed().size > freed.size {
+      for block in blocks_in_use(before) { taken_by[block] = freed.size }
+      freed.push(0)
+    }
+
+    for block in blocks_in_use(pair.a.store) { taken_by.swap_remove(block) }
+    for block in before.counts.blocks() {
+      if not pair.a.store.has(block) and taken_by.swap_remove(block) is some(at) { freed[at] += 1 }
+    }
+
+    expect pair.a.space_freed() == freed
+  }
 }
