@@ -9,10 +9,6 @@
   network fails just then, it waits until the two nodes can talk again.
 - **Do nodes crash?** The spec names only message faults, so they don't. A node can be cut off for a
   while, but it keeps its memory, and it never lies.
-- **Should "space freed" count blocks that are freed late?** Here it doesn't. If a peer is comparing
-  with a source just as its move finishes, the pinned blocks go only when that peer cancels, and no
-  move gets the credit. So a move can empty a node and be reported as freeing nothing. The
-  alternative is to add them to the move's figure when their pins are released.
 - **Should a node above `--target` take new blocks?** Here it doesn't, and a full one takes no volume
   at all. So a node at 95% stays full beside a large one at 70%, and so do two full nodes that hold
   the same blocks. The alternative is to offer room up to `--full`, and let a full node take a move
@@ -29,6 +25,8 @@
    acknowledged, and a deleted volume never comes back.
 5. A block is sent only after the destination has said that it lacks it.
 6. No node holds more than its capacity, and a move never fills its destination.
+7. Once moves settle, a move's space freed is exactly the blocks that left its source because of it,
+   and no freeing is counted twice.
 
 ## Other rules
 - A node makes one move at a time, but can receive several. It starts one only while it's at or above

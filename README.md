@@ -27,9 +27,9 @@ cluster makes when nothing disturbs it:
     Network:  22 messages, 0 lost, 0 duplicated, 0 late
     Audit:    passed: reference counts are exact, no pins remain, and every volume is intact
 
-- **Space freed** is measured on the source as a move finishes. Changes during the move can make it
-  differ from the prediction. It leaves out blocks that another move has pinned there just then,
-  even if they're freed a moment later.
+- **Space freed** is the blocks that left the source because of the move. Changes during the move
+  can make it differ from the prediction. A block that stays only because it's pinned counts once
+  its last pin is released, unless a volume on that node uses it again first.
 - **Bytes sent** includes blocks that were lost and sent again, and those of canceled moves.
 - **Sharing lost** is the blocks that had to be sent and also stay behind for other volumes, so that
   one copy became two.
@@ -107,8 +107,11 @@ Proved of the figures:
 - A plan's predicted savings are exactly the group's blocks that no remaining volume uses and no
   incoming move has pinned, when the plan is made. "Counting each alone" adds up the same for each
   volume by itself.
-- Removing a group frees exactly the blocks that would be predicted at that moment, and that's the
-  move's space freed. So it differs from the plan only if the source's volumes or pins have changed.
+- Removing a group frees exactly the blocks that would be predicted at that moment, and those count
+  at once. They differ from the plan only if the source's volumes or pins have changed.
+- A moved block that only pins keep is noted for its move when it's freed, unless a volume has used
+  it again. No other block is, and no freeing is noted for two moves. Once moves have settled, no
+  block is still waiting to count. Adding these to the move's figure is only tested.
 - A transfer counts each block that it sends. Its sharing lost is the blocks that it sent, and that
   both a moved and a remaining volume use.
 

@@ -52,6 +52,7 @@ pub fn apply(edit store: Store, capacity: Size, change: Change) -> Outcome? {
   require store.volumes.has(change.volume)
   claim identical(store.pins, old store.pins)
   claim store.differs_only_in(old store, change.volume)
+  claim store.keeps_leftovers_of(old store) and store.has_counted_freeing(old store)
   claim is_true_outcome(
     result,
     change,

@@ -114,6 +114,9 @@ pub fn Destination.answer(
       and (result is some(:pinned(_, _)) or not (old self).has_promised(old store, move, request))
   }
 
+  // What its pins kept of a group that has left this node counts for that group's move.
+  claim store.keeps_leftovers_of(old store) and store.has_counted_freeing(old store)
+
   if @ended.get(move) is some(ending) { return :ended(ending) }
   if not @has_room_for(store, marks, move, request) { return @end(edit store, move, :canceled) }
 
@@ -188,6 +191,7 @@ fn install(edit store: Store, move: MoveId, volumes: Map<VolumeName, Volume>) {
 
   claim identical(store.pins, old store.pins)
   claim store.has_gained(old store, volumes)
+  claim store.keeps_leftovers_of(old store) and store.has_counted_freeing(old store)
   claim store.used() <= (old store).used()
 
   for name, volume in volumes { store.add_volume(name, volume) }

@@ -7,6 +7,7 @@ import ./marks { Marks }
 import ./protocol { Message, Request, Tag }
 import ./source { MoveRecord, Policy, Source }
 import ./store { Store }
+import ./transfer { Departure }
 
 // A survey sends every identifier to every peer, so a node that stays full doubles the time between
 // its tries. These are in timeouts.
@@ -75,8 +76,14 @@ pub fn Node.new(
 
 pub fn Node.is_full(self) -> Bool { @store.used() >= @marks.full }
 
-// The moves that it has ended as a source.
-pub fn Node.moves(self) -> List<MoveRecord> { @source.history }
+// The moves that it has ended as a source, each with all the space that it has freed so far.
+pub fn Node.moves(self) -> List<MoveRecord> {
+  @source.history.map(record => {
+    :moved(left) = record.result else return record
+    freed = left.freed + (@store.freed_late.get(record.move)?.size else 0)
+    MoveRecord { ..record, result: :moved(Departure { ..left, freed }) }
+  })
+}
 
 // Starts a move if the node is full, and hasn't tried too recently.
 pub fn Node.watch_space(edit self, now: Tick) {
@@ -170,6 +177,16 @@ pub fn Node.receive(edit self, message: Message, now: Tick) -> Message? {
     or @store.used() <= (old @store).used()
     or @store.used() < @marks.full
 
+  // A moved block that only pins keep is its move's leftover until it's freed or used again. It
+  // counts for that move, once, just if it's freed first.
+  claim if message is :reply(_, tag, _) {
+    @store.has_left_over(old @store, tag.move)
+  } else {
+    @store.keeps_leftovers_of(old @store)
+  }
+
+  claim @store.has_counted_freeing(old @store)
+
   claim @has_received(old self, message, result)
 
   match message {
@@ -225,10 +242,11 @@ pub spec fn Node.keeps_space_for(self, move: MoveId) -> Bool {
 }
 
 // No pin or reserved room is left, and each reference count is the block's uses in the volumes. So
-// a block that nothing uses has been freed.
+// a block that nothing uses has been freed, and no move has more space to come.
 pub spec fn Node.is_tidy(self) -> Bool {
   (every move: MoveId { not @keeps_space_for(move) }) and every block: BlockId {
     @store.counts.of(block) == @store.volumes.values().sum(volume => volume.layout.count_of(block))
+      and not @store.leftovers.has(block)
   }
 }
 

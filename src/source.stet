@@ -204,7 +204,7 @@ pub fn Source.hear(
       match reply {
         :reserved => transfer.note_reserved()
         :pinned(blocks, _) => transfer.note_pinned(blocks)
-        :ended(:committed) => return @end(:moved(transfer.finish(edit store)), now)
+        :ended(:committed) => return @end(:moved(transfer.finish(edit store, tag.move)), now)
         :ended(:canceled) => return @end(:canceled(:no_room), now)
       }
 

@@ -16,12 +16,22 @@ pub type Store {
   pub readonly counts: Counts = Counts.new(),
   pub readonly volumes: Map<VolumeName, Volume> = Map(),
   pub readonly pins: Map<MoveId, Set<BlockId>> = Map(),
+
+  // The blocks that only pins keep here since a move took their last volume away, with that move.
+  pub readonly leftovers: Map<BlockId, MoveId> = Map(),
+  pub readonly freed_late: Map<MoveId, Set<BlockId>> = Map(),  // the leftovers that have gone
 }
   // Every reference count equals the actual number of references.
   claim every block: BlockId {
     @counts.of(block)
       == @volumes.values().sum(volume => volume.layout.count_of(block))
         + @pins.values().count(pinned => pinned.has(block))
+  }
+
+  claim every block: BlockId {
+    if @leftovers.has(block) {
+      @counts.has(block) and every _, volume in @volumes { not volume.layout.has(block) }
+    }
   }
 
 pub fn Store.new() -> Store { Store {} }
@@ -87,13 +97,61 @@ pub spec fn Store.has_lost(self, before: Store, removed: Set<VolumeName>) -> Boo
   }
 }
 
+pub spec fn Store.is_used(self, block: BlockId) -> Bool {
+  any _, volume in @volumes { volume.layout.has(block) }
+}
+
+// Whether the leftovers are those of `before` that have been neither freed nor used again.
+pub spec fn Store.keeps_leftovers_of(self, before: Store) -> Bool {
+  every block: BlockId {
+    @leftovers.get(block)
+      == if @has(block) and not @is_used(block) { before.leftovers.get(block) } else { none }
+  }
+}
+
+// The same, but the blocks that have lost their last volume and stayed are now this move's.
+pub spec fn Store.has_left_over(self, before: Store, move: MoveId) -> Bool {
+  every block: BlockId {
+    @leftovers.get(block)
+      == if before.is_used(block) and @has(block) and not @is_used(block) {
+        some(move)
+      } else {
+        before.leftovers.get(block)
+      }
+  }
+}
+
+// Whether each leftover that has gone since `before` has counted for its move, and nothing else
+// has.
+pub spec fn Store.has_counted_freeing(self, before: Store) -> Bool {
+  every move: MoveId, block: BlockId {
+    @was_freed_late(move, block)
+      == (before.was_freed_late(move, block)
+        or (before.leftovers.get(block) == move and not @has(block)))
+  }
+}
+
+spec fn Store.was_freed_late(self, move: MoveId, block: BlockId) -> Bool {
+  @freed_late.get(move) is some(freed) and freed.has(block)
+}
+
 // Stores the volume, along with any of its blocks that are new here.
 pub fn Store.add_volume(edit self, name: VolumeName, take volume: Volume) {
   require not @volumes.has(name)
   claim identical(@pins, old @pins)
   claim @volumes.get(name) == old volume and @differs_only_in(old self, name)
+  claim @keeps_leftovers_of(old self) and @has_counted_freeing(old self)
   claim every block: BlockId {
     @has(block) == ((old self).has(block) or (old volume).layout.has(block))
+  }
+
+  for at, slot in volume.layout {
+    invariant every block: BlockId {
+      @leftovers.get(block)
+        == if volume.layout[..at].has(block) { none } else { (old @leftovers).get(block) }
+    }
+
+    if slot is some(block) { @leftovers.swap_remove(block) }
   }
 
   @counts.add_all(volume.layout)
@@ -104,6 +162,7 @@ pub fn Store.remove_volume(edit self, name: VolumeName) {
   require @volumes.has(name)
   claim identical(@pins, old @pins)
   claim not @volumes.has(name) and @differs_only_in(old self, name)
+  claim @keeps_leftovers_of(old self) and @has_counted_freeing(old self)
   claim @used() <= (old self).used()
 
   @counts.drop_all(@volumes[name].layout)
@@ -119,6 +178,7 @@ pub fn Store.write(edit self, name: VolumeName, slot: Size, block: BlockId?) {
   claim @volumes.get(name) is some(volume)
     and volume.layout == (old @volumes)[name].layout.with_item_at(slot, block)
     and volume.receipt == (old @volumes)[name].receipt
+  claim @keeps_leftovers_of(old self) and @has_counted_freeing(old self)
 
   // It takes space only for a new block, and then only if the one it replaces isn't freed.
   spec replaced = (old @volumes)[name].layout[slot]
@@ -128,6 +188,7 @@ pub fn Store.write(edit self, name: VolumeName, slot: Size, block: BlockId?) {
       and not (replaced is some(gone) and (old @counts).of(gone) == 1))
   claim @used() <= (old self).used() + 1
 
+  if block is some(written) { @leftovers.swap_remove(written) }
   @counts.add(block)
   @counts.drop(@volumes[name].layout[slot])
   @volumes[name].layout[slot] = block
@@ -164,6 +225,7 @@ pub fn Store.pin_all(edit self, move: MoveId, blocks: [BlockId]) {
   }
 
   claim @used() <= (old self).used() + blocks.count(block => not (old self).has(block))
+  claim @keeps_leftovers_of(old self) and @has_counted_freeing(old self)
 
   for block in blocks { @pin(move, block) }
   proof counts.grows_by_at_most(
@@ -173,10 +235,22 @@ pub fn Store.pin_all(edit self, move: MoveId, blocks: [BlockId]) {
   )
 }
 
+// Each of these blocks will count for the move when it's freed, unless a volume uses it first.
+pub fn Store.add_leftovers(edit self, move: MoveId, blocks: Set<BlockId>) {
+  proved require every block in blocks { @has(block) and not @is_used(block) }
+  claim every block: BlockId {
+    @leftovers.get(block)
+      == if blocks.has(block) { some(move) } else { (old @leftovers).get(block) }
+  }
+
+  for block in blocks { @leftovers[block] = move }
+}
+
 // Releases all of the move's pins, and frees the blocks that only they kept.
 pub fn Store.unpin(edit self, move: MoveId) {
   claim identical(@volumes, old @volumes)
   claim not @pins.has(move)
+  claim @keeps_leftovers_of(old self) and @has_counted_freeing(old self)
   claim @used() <= (old self).used()
   claim every holder: MoveId, block: BlockId {
     holder == move or @is_pinned(holder, block) == (old self).is_pinned(holder, block)
@@ -192,5 +266,16 @@ pub fn Store.unpin(edit self, move: MoveId) {
     @counts.drop(block)
   }
 
+  for block, departed in @leftovers {
+    invariant every owner: MoveId, other: BlockId {
+      (@freed_late.get(owner) is some(freed) and freed.has(other))
+        == ((old self).was_freed_late(owner, other)
+          or (@leftovers.get(other) == owner and not @counts.has(other) and not _rest.has(other)))
+    }
+
+    if not @counts.has(block) { @freed_late.get_or_insert(departed, Set()).add(block) }
+  }
+
+  @leftovers.retain((block, _) => @counts.has(block))
   proof counts.grows_by_at_most(old @counts, @counts, [])
 }

@@ -2,7 +2,7 @@
 //
 // The volumes stay in use, so the copy takes several passes, each for what was written during the
 // one before. Changes wait only during the last pass and the commit.
-import ./ids { BlockId, NodeName, VolumeName }
+import ./ids { BlockId, MoveId, NodeName, VolumeName }
 import ./planner { Plan }
 import ./protocol { Reply, Request }
 import ./savings { Group }
@@ -30,7 +30,8 @@ pub type Transfer {
 }
   claim @stage is :copying | :last_pass or @batch.is_empty()
 
-// What a finished move did to its source. The amounts are in blocks.
+// What a finished move did to its source. The amounts are in blocks. `Node.moves` adds the space
+// that's freed later.
 pub data Departure { volumes: List<VolumeName>, freed: Int, sharing_lost: Int }
 
 // `pinned` is what the destination claimed to have when the plan was made.
@@ -181,14 +182,17 @@ fn Transfer.start_pass(edit self, store: Store) {
 }
 
 // Removes the source's copies, once the destination has said that it committed.
-pub fn Transfer.finish(self, edit store: Store) -> Departure {
+pub fn Transfer.finish(self, edit store: Store, move: MoveId) -> Departure {
   claim identical(store.pins, old store.pins)
   claim store.used() <= (old store).used()
   claim store.has_lost(old store, @group) and result.volumes == @group.keys()
 
-  // The space that's reported is what was really freed, and what a plan made now would predict.
+  // The space that counts at once is what was really freed, and what a plan made now would predict.
   claim result.freed == (old store).used() - store.used()
   claim result.freed == savings.predicted(old store, @group).size
+
+  // What only pins keep here will count later.
+  claim store.has_left_over(old store, move) and store.has_counted_freeing(old store)
 
   // Sharing is lost for each block that was sent, and that both a moved and a remaining volume use.
   claim result.sharing_lost == @sent.keys().count(block => {
@@ -199,10 +203,12 @@ pub fn Transfer.finish(self, edit store: Store) -> Departure {
   })
 
   staying = savings.blocks_outside(store, @group)
-  shared = savings.blocks_inside(store, @group).intersection(staying)
+  leaving = savings.blocks_inside(store, @group)
+  shared = leaving.intersection(staying)
   used_before = store.used()
   for name in @group { store.remove_volume(name) }
   proof savings.prediction_comes_true(old store, store, @group)
+  store.add_leftovers(move, leaving.filter(block => store.has(block) and not staying.has(block)))
 
   Departure {
     volumes: @group.keys(),

@@ -1,4 +1,4 @@
-import ./helpers { SmallBlock, blocks, store_of, volume, volume_of, volumes }
+import ./helpers { SmallBlock, blocks, move_id, store_of, volume, volume_of, volumes }
 import ./ids { NodeName }
 
 // A transfer that sends two blocks at a time, and whose room has been reserved.
@@ -33,7 +33,7 @@ test "only what the destination lacks is sent, and only a block that's sent lose
   transfer.note_pinned(blocks([4]))
   expect transfer.deliver_batch(store) == blocks([2]) and transfer.can_cancel()
   expect transfer.next_request(store) is some(:commit(_)) and not transfer.can_cancel()
-  expect transfer.finish(edit store)
+  expect transfer.finish(edit store, move_id(1))
     == Departure { volumes: volumes([0]), freed: 2, sharing_lost: 1 }
   expect transfer.blocks_sent == 2
 }
