@@ -26,7 +26,10 @@ expect findings(nodes_named(["b"], 1), record([[1, 2]])) == [:over_capacity(Node
 test "a move that never ended is found" {
   var nodes = nodes_named(["b"])
   name = NodeName("b")
-  for request in [each(Request.compare(blocks([1])), Request.store(blocks([9]))), :reserve(1)] {
+  for request in [
+    each(Request.compare(blocks([1])), Request.store(blocks([9]))),
+    :reserve(1, :target),
+  ] {
     _ = nodes[name].receive(:request(name, Tag { move: move_id(1), serial: 1 }, request), 0)
   }
 

@@ -5,7 +5,7 @@
 import ./counts
 import ./ids { BlockId, MoveId, VolumeName }
 import ./marks { Marks }
-import ./protocol { Ending, Reply, Request }
+import ./protocol { Ending, Reply, Request, Room }
 import ./store { Store, Volume }
 
 pub type Destination {
@@ -126,7 +126,7 @@ pub fn Destination.answer(
       store.pin_all(move, present)
       :pinned(present, @room(store, marks))
     }
-    :reserve(count) => {
+    :reserve(count, _) => {
       if not @reserved.has(move) { @reserved[move] = count }
       :reserved
     }
@@ -148,9 +148,9 @@ pub fn Destination.answer(
   }
 }
 
-// How many more blocks this node would promise to take.
-fn Destination.room(self, store: Store, marks: Marks) -> Size {
-  max(marks.target - store.used() - @reserved.values().sum(), 0)
+fn Destination.room(self, store: Store, marks: Marks) -> Room {
+  taken = store.used() + @reserved.values().sum()
+  Room { target: max(marks.target - taken, 0), last_resort: max(marks.full - 1 - taken, 0) }
 }
 
 fn Destination.has_room_for(
@@ -163,7 +163,7 @@ fn Destination.has_room_for(
   match request {
     // A full node turns a new move away at once, since pins would hold the space it has to free.
     :compare(_) => @reserved.has(move) or store.used() < marks.full
-    :reserve(count) => @reserved.has(move) or count <= @room(store, marks)
+    :reserve(count, limit) => @reserved.has(move) or count <= @room(store, marks).under(limit)
     :store(blocks) => {
       arriving = blocks.count(block => not store.has(block))
       own = @reserved.get(move) else 0

@@ -1,4 +1,4 @@
-import ./helpers { blocks, move_id, store_of, volume, volume_of }
+import ./helpers { blocks, move_id, room_for, store_of, volume, volume_of }
 
 // A destination whose only volume, v0, has blocks 1 and 2.
 type Rig { destination: Destination, store: Store }
@@ -22,10 +22,10 @@ fn commit(number: Int, layout: [Int]) -> Request {
 
 test "a claimed block survives its volume's deletion, and the move can use it" {
   var rig = Rig.new()
-  expect rig.ask(1, :compare(blocks([1, 3]))) == :pinned(blocks([1]), 4)
+  expect rig.ask(1, :compare(blocks([1, 3]))) == :pinned(blocks([1]), room_for(4, 5))
   rig.store.remove_volume(volume(0))
   expect rig.store.counts.blocks() == blocks([1])
-  expect rig.ask(1, :store(blocks([3]))) == :pinned(blocks([3]), 4)
+  expect rig.ask(1, :store(blocks([3]))) == :pinned(blocks([3]), room_for(4, 5))
   expect rig.ask(1, commit(1, [1, 3, 3])) == :ended(:committed)
   expect rig.store.pins.is_empty()
   expect blocks([1, 2, 3]).map(block => rig.store.counts.of(block)) == [1, 0, 2]
@@ -33,7 +33,7 @@ test "a claimed block survives its volume's deletion, and the move can use it" {
 
 test "a cancel frees what the move brought, and late requests can't bring it back" {
   var rig = Rig.new()
-  requests: List<Request> = [:compare(blocks([1, 3])), :reserve(1), :store(blocks([3]))]
+  requests: List<Request> = [:compare(blocks([1, 3])), :reserve(1, :target), :store(blocks([3]))]
   for request in requests { _ = rig.ask(1, request) }
   expect rig.ask(1, :cancel) == :ended(:canceled)
   for request in requests + [commit(1, [1, 3])] { expect rig.ask(1, request) == :ended(:canceled) }
@@ -52,18 +52,19 @@ test "a repeated commit doesn't bring back a deleted volume, and a cancel can't 
 test "two moves can't be promised the same room" {
   var rig = Rig.new()
   for _ in 0..2 {
-    expect rig.ask(1, :reserve(3)) == :reserved
-    expect rig.ask(1, :store(blocks([3, 4]))) == :pinned(blocks([3, 4]), 1)
+    expect rig.ask(1, :reserve(3, :target)) == :reserved
+    expect rig.ask(1, :store(blocks([3, 4]))) == :pinned(blocks([3, 4]), room_for(1, 2))
   }
 
-  expect rig.ask(2, :reserve(2)) == :ended(:canceled)
-  expect rig.ask(3, :reserve(1)) == :reserved
+  expect rig.ask(2, :reserve(2, :target)) == :ended(:canceled)
+  expect rig.ask(3, :reserve(1, :target)) == :reserved
 }
 
 test "a move may outgrow its reservation, but is canceled before it fills the node" {
   var rig = Rig.new()
-  _ = rig.ask(1, :reserve(1))
-  expect rig.ask(1, :store(blocks([3, 4, 5, 6, 7]))) is some(:pinned(_, 0))
+  _ = rig.ask(1, :reserve(1, :target))
+  expect rig.ask(1, :store(blocks([3, 4, 5, 6, 7]))) is some(:pinned(_, room))
+    and room == room_for(0, 0)
   expect rig.ask(1, :store(blocks([8]))) == :ended(:canceled)
   expect rig.store.used() == 2
 }
@@ -85,17 +86,34 @@ test "a returning volume waits until its old copy has gone" {
 
 test "a move that needs no more space goes on, though clients have filled the node" {
   var rig = Rig.new()
-  _ = rig.ask(1, :reserve(1))
+  _ = rig.ask(1, :reserve(1, :target))
   rig.store.add_volume(volume(1), volume_of([3, 4, 5, 6, 7, 8]))
   expect rig.ask(1, each(Request.compare(blocks([3])), Request.store(blocks([3]))))
-    == :pinned(blocks([3]), 0)
+    == :pinned(blocks([3]), room_for(0, 0))
 }
 
 test "a move that outgrows its reservation can't take the room of another" {
   var rig = Rig.new()
-  expect rig.ask(1, :reserve(1)) == :reserved and rig.ask(2, :reserve(3)) == :reserved
+  expect rig.ask(1, :reserve(1, :target)) == :reserved
+    and rig.ask(2, :reserve(3, :target)) == :reserved
   expect rig.ask(1, :store(blocks([3, 4]))) is some(:pinned(_, _))
   outgrown = rig.ask(1, :store(blocks([5])))
   expect rig.ask(2, :store(blocks([6, 7, 8]))) is some(:pinned(_, _))
   expect outgrown == :ended(:canceled)
+}
+
+test "only a last resort gets room above the target, up to one block short of full" {
+  var rig = Rig.new()
+  expect rig.ask(1, each(Request.reserve(5, :target), Request.reserve(6, :last_resort)))
+    == :ended(:canceled)
+  expect rig.ask(2, :reserve(5, :last_resort)) == :reserved
+  expect rig.ask(2, :store(blocks([3, 4, 5, 6, 7]))) is some(:pinned(_, _))
+}
+
+test "a last resort doesn't get the room that's reserved for another move" {
+  var rig = Rig.new()
+  expect rig.ask(1, :reserve(3, each(:target, :last_resort))) == :reserved
+  expect rig.ask(2, :compare([])) == :pinned([], room_for(1, 2))
+  expect rig.ask(2, :reserve(3, :last_resort)) == :ended(:canceled)
+  expect rig.ask(3, :reserve(2, :last_resort)) == :reserved
 }

@@ -1,5 +1,6 @@
 // Short ways for tests to write blocks, volumes and stores.
 import ./ids { BlockId, MoveId, NodeName, VolumeName }
+import ./protocol { Room }
 import ./store { Layout, Store, Volume }
 
 pub fn blocks(numbers: [Int]) -> List<BlockId> { numbers.map(number => BlockId(number)) }
@@ -22,6 +23,8 @@ pub fn small_store(layouts: SmallVolumes) -> Store {
 }
 
 pub fn move_id(number: Int) -> MoveId { MoveId { source: NodeName("a"), number } }
+
+pub fn room_for(target: Size, last_resort: Size) -> Room { Room { target, last_resort } }
 
 // The volumes are named v0, v1 and so on.
 pub fn store_of(layouts: [List<Int>]) -> Store {

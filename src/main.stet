@@ -19,7 +19,7 @@ type Command =
 
 data Levels {
   full: Percent = 85,       // a node moves volumes away from this percentage of its capacity
-  target: Percent = 70,     // it aims for this percentage, and offers others room up to it
+  target: Percent = 70,     // it aims for this percentage, for itself and for its destination
   min_yield: Percent = 10,  // a move has to free this percentage of what it sends
 } where target < full, "--target has to be below --full"
 

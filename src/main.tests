@@ -2,6 +2,7 @@
 import server/scenarios { CommandResult, run_command }
 
 const clones: Str = embed "../examples/clones.txt"
+const calm = "--changes 0 --deletions 0 --loss 0 --duplicates 0 --late 0 --outages 0 --delay 1"
 
 fn with_tool(scene: fn()) {
   scenarios.run(main, autostart: false, files: [("clones.txt", clones)], scene)
@@ -65,7 +66,6 @@ test "a move is made once a dead network heals" with scenarios {
 
 test "--trace shows each message of a move" with scenarios {
   with_tool(() => {
-    calm = "--changes 0 --deletions 0 --loss 0 --duplicates 0 --late 0 --outages 0 --delay 1"
     input = "node a 3\nvolume v 1-3\nnode b 10\nvolume w 1"
     expect run_command("run - --trace {calm}", input: input).stdout.lines()[..11] == [
       "[0] a -> b: move a/1: compare 3 blocks",
@@ -134,15 +134,19 @@ test "each option has its own effect" with scenarios {
     expect run_with("batch", 7).contains("store 7 blocks")
     expect run_with("delay", 1).contains("at tick 18:")
       and not run_with("delay", 9).contains("at tick 18:")
-    expect run_with("target", 20).contains("No volumes were moved.")
+    expect run_with("target", 20).contains("as a last resort")
+      and not run_with("target", 70).contains("as a last resort")
   })
 }
 
 test "--min-yield stops a move that frees too little" with scenarios {
   with_tool(() => {
     input = "node a 6\nvolume v 1-4 10\nvolume w 1-4 11\nnode b 8"
-    expect run_command("plan - --min-yield 20", input: input).stdout.starts_with("a -> b")
-    expect run_command("plan - --min-yield 21", input: input).stdout.starts_with("No volumes")
+
+    // Node b has room for just one of the volumes, either at once or as a last resort.
+    command = "plan - --full 75 --target {each(70, 50)}"
+    expect run_command("{command} --min-yield 20", input: input).stdout.starts_with("a -> b")
+    expect run_command("{command} --min-yield 21", input: input).stdout.starts_with("No volumes")
   })
 }
 
@@ -156,6 +160,54 @@ test "the report counts space that's freed after its move has finished" with sce
       run_command("run - --seed 29 --changes 0 --deletions 1 --batch 1 {faults}", input: input)
     expect result.stdout.contains("  freed 120.0 KiB, ")
     expect result.stdout.contains("Space freed:   122,880 bytes in 30 blocks")
+  })
+}
+
+// Node a is at 95%.
+const crowded = "node a 100\nvolume x 1-30\nvolume y 101-165\n"
+
+// The moves and the nodes in a report, with one space between words.
+fn summary(command: Str, input: Str) -> List<Text> {
+  result = run_command(command, input: input)
+  expect result.exit_code == 0
+  lines = result.stdout.cut_text("Space freed:").0.lines()
+  lines
+    .filter(
+      line => not (line.is_empty() or line.contains("predicted") or line.contains("capacity"))
+    )
+    .map(line => line.words().list().join(" "))
+}
+
+const still_full = "still full: found no move that fits and is worthwhile"
+
+test "a large peer at its target helps a node that would stay full" with scenarios {
+  with_tool(() => {
+    input = crowded + "node b 1000\nvolume z 1001-1700"
+    expect summary(each("plan -", "run - {calm}"), input) == [
+      "a -> b at tick 10: x",
+      "freed 120.0 KiB, sent 120.0 KiB, sharing lost 0 B",
+      "a 400.0 KiB 95% 65% 1",
+      "b 3.9 MiB 70% 73% 2",
+    ]
+
+    expect summary("run - --trace {calm}", input)
+      .has("[2] a -> b: move a/1: reserve room for 30, as a last resort")
+  })
+}
+
+test "a last resort may leave its destination one block short of full" with scenarios {
+  with_tool(() => {
+    expect summary("plan -", crowded + "node b 200\nvolume z 1001-1139")[2..]
+      == ["a 400.0 KiB 95% 65% 1", "b 800.0 KiB 69% 84% 2"]
+    expect summary("plan -", crowded + "node b 200\nvolume z 1001-1140")
+      == ["No volumes were moved.", "a 400.0 KiB 95% 95% 2 {still_full}", "b 800.0 KiB 70% 70% 1"]
+  })
+}
+
+test "a peer with room below its target comes before one that lacks less" with scenarios {
+  with_tool(() => {
+    expect summary("plan -", crowded + "node b 1000\nvolume z 1-29 1001-1671\nnode c 100")[..2]
+      == ["a -> c at tick 10: x", "freed 120.0 KiB, sent 120.0 KiB, sharing lost 0 B"]
   })
 }
 

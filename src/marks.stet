@@ -4,8 +4,8 @@ import ./ids { Percent }
 pub type Capacity = Int where 1 <= it <= 1 << 40  // Sizes in bytes then fit an Int.
 
 pub data Marks {
-  target: Size,  // A source tries to get down to this, and a destination offers room up to it.
-  full: Size,    // From here on, a node moves volumes away and takes none in.
+  target: Size,  // A source tries to get down to this, and prefers to keep its peers within it.
+  full: Size,    // From here on, a node moves volumes away and takes no block from a move.
   capacity: Capacity,
 } where target < full <= capacity
 

@@ -4,12 +4,13 @@
 // much until the last one goes. So each greedy step adds a volume together with some number of its
 // closest relatives, taking the choice that frees the most needed space for each block sent.
 import ./ids { BlockId, NodeName, Percent }
+import ./protocol { Limit, Room }
 import ./savings { Group }
 import ./sharing { Sharing }
 import ./store { Store }
 
 // What a node said when it was asked to compare identifiers.
-pub data Candidate { node: NodeName, blocks: Set<BlockId>, room: Size }
+pub data Candidate { node: NodeName, blocks: Set<BlockId>, room: Room }
 
 pub data Goal {
   blocks: Size,        // how many to free
@@ -22,6 +23,7 @@ pub data Plan {
   savings: Size,
   savings_alone: Int,  // the total of what each volume would free if it were the only one to move
   to_send: Size,
+  limit: Limit,
 }
 
 // Returns none if no group that's worth moving was found to fit anywhere.
@@ -35,24 +37,34 @@ pub fn plan(store: Store, candidates: [Candidate], goal: Goal) -> Plan? {
   }
 
   sharing = Sharing.of(store)
-  choices = candidates.map(candidate => choose(sharing, candidate, goal))
-  best = try choices.find_min_by(choice => (-min(choice.freed, goal.blocks), choice.sent))
-  choice = choices[best]
-  if choice.freed == 0 { return none }
+  choice = try (best_choice(sharing, candidates, goal, :target)
+    else best_choice(sharing, candidates, goal, :last_resort))
 
   // The search only proposes a group. The predictions come from proved code.
   group = Set.of(choice.members.keys().sorted().map(member => sharing.volumes[member].name))
   Plan {
-    destination: candidates[best].node,
+    destination: choice.destination,
     group,
     savings: savings.predicted(store, group).size,
     savings_alone: group.keys().sum(name => savings.alone(store, name).size),
     to_send: choice.sent,
+    limit: choice.limit,
   }
+}
+
+fn best_choice(sharing: Sharing, candidates: [Candidate], goal: Goal, limit: Limit) -> Choice? {
+  choices = candidates.map(candidate => choose(sharing, candidate, goal, limit))
+  best = try choices.min_by(choice => {
+    (-min(choice.freed, goal.blocks), choice.sent, -choice.room, choice.destination)
+  })
+
+  if best.freed > 0 { best } else { none }
 }
 
 // A group that's being put together for one destination, with its running totals in blocks.
 type Choice {
+  destination: NodeName,
+  limit: Limit,
   lacking: List<Int>,       // for each bundle, how many of its blocks the destination lacks
   users_inside: List<Int>,  // for each bundle, how many of its users are members
   room: Size,
@@ -65,11 +77,13 @@ type Choice {
 type Step { volumes: List<Int>, gain: Gain }
 type Gain { useful: Int, sent: Int }
 
-fn choose(sharing: Sharing, candidate: Candidate, goal: Goal) -> Choice {
+fn choose(sharing: Sharing, candidate: Candidate, goal: Goal, limit: Limit) -> Choice {
   var choice = Choice {
+    destination: candidate.node,
+    limit,
     lacking: sharing.bundles.map(bundle => bundle.blocks.count(id => not candidate.blocks.has(id))),
     users_inside: List.filled(sharing.bundles.size, 0),
-    room: candidate.room,
+    room: candidate.room.under(limit),
   }
 
   // Weighing every volume again after each step would take minutes with thousands of them. So steps

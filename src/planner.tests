@@ -1,9 +1,14 @@
 import ./helpers {
-  SmallVolume, SmallVolumes, blocks, move_id, small_store, store_of, volume, volumes,
+  SmallVolume, SmallVolumes, blocks, move_id, room_for, small_store, store_of, volume, volumes,
 }
 
-fn candidate(name: Str, room: Size, has: [Int] = []) -> Candidate {
+fn offer(name: Str, room: Room, has: [Int] = []) -> Candidate {
   Candidate { node: NodeName(name), blocks: Set.of(blocks(has)), room }
+}
+
+// One that has no more room as a last resort.
+fn candidate(name: Str, room: Size, has: [Int] = []) -> Candidate {
+  offer(name, room_for(room, room), has)
 }
 
 fn to_free(blocks: Size, min_yield: Percent = 0) -> Goal { Goal { blocks, min_yield } }
@@ -21,6 +26,7 @@ test "clones move together, though neither is the best volume alone" {
     savings: 6,
     savings_alone: 2,
     to_send: 6,
+    limit: :target,
   }
 }
 
@@ -125,4 +131,42 @@ test "a volume that an earlier step made cheap is preferred to one that looked b
   large = List.filled_by(30, at => 100 + at)
   store = store_of([own + [1, 2, 3], [1, 2, 3, 20, 21], [4, 30, 31], large + [1, 2, 3, 4]])
   expect plan(store, [candidate("b", 20)], to_free(10))?.group == Set.of(volumes([0, 1]))
+}
+
+test "any move within the target is taken before a last resort that would do better" {
+  store = store_of([[1], [2, 3, 4, 5]])
+  candidates = [offer("b", room_for(0, 9), has: [2, 3, 4]), offer("c", room_for(1, 9))]
+  expect plan(store, candidates, to_free(4)) is some(chosen)
+    and (chosen.destination, chosen.savings, chosen.limit) == (NodeName("c"), 1, :target)
+}
+
+test "a tie goes to more of the room that's being chosen by, and then to the first name" {
+  (on_b, on_c, winner) = each(
+    (room_for(3, 9), room_for(4, 5), "c"),
+    (room_for(2, 4), room_for(1, 5), "c"),
+    (room_for(1, 5), room_for(2, 5), "b"),
+  )
+
+  candidates = [offer("c", on_c), offer("b", on_b)]
+  expect plan(store_of([[1, 2, 3]]), candidates, to_free(1))?.destination == NodeName(winner)
+}
+
+test "a last resort is chosen just as a first choice with that room would be" (
+  layouts: SmallVolumes,
+  peers: [(SmallVolume, Amount); 3],
+  wanted: Amount,
+  min_yield: Percent,
+) {
+  var cramped = List<Candidate>(), roomy = List<Candidate>(), both = List<Candidate>()
+  for at, (there, room) in peers {
+    has = there.map(block => Int(block))
+    cramped.push(candidate("n{at}", room / 4, has))
+    roomy.push(candidate("n{at}", room, has))
+    both.push(offer("n{at}", room_for(room / 4, room), has))
+  }
+
+  store = small_store(layouts)
+  goal = to_free(wanted, min_yield)
+  last_resort = plan(store, roomy, goal).map(chosen => Plan { ..chosen, limit: :last_resort })
+  expect plan(store, both, goal) == (plan(store, cramped, goal) else last_resort)
 }

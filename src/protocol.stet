@@ -4,9 +4,22 @@ import ./changes { Change, Outcome }
 import ./ids { BlockId, MoveId, NodeName, VolumeName }
 import ./store { Volume }
 
+// How far a move may fill its destination: up to its target, or to one block short of being full.
+pub type Limit = target | last_resort
+
+// How many more blocks a node would promise to take under each limit.
+pub data Room { target: Size, last_resort: Size }
+
+pub fn Room.under(self, limit: Limit) -> Size {
+  match limit {
+    :target => @target
+    :last_resort => @last_resort
+  }
+}
+
 pub type Request =
   | compare(List<BlockId>)           // Which of these do you have? Only identifiers are sent.
-  | reserve(Size)                    // Keep room for this many blocks.
+  | reserve(Size, Limit)             // Keep room for this many blocks.
   | store(List<BlockId>)             // Here are blocks that you lack, with their contents.
   | commit(Map<VolumeName, Volume>)  // These volumes are now yours.
   | cancel
@@ -17,7 +30,7 @@ pub spec fn Request.names(self, block: BlockId) -> Bool {
 }
 
 pub type Reply =
-  | pinned(blocks: List<BlockId>, room: Size)  // I have these, and will keep them for this move.
+  | pinned(blocks: List<BlockId>, room: Room)  // I have these, and will keep them for this move.
   | reserved
   | ended(Ending)
 
@@ -52,7 +65,7 @@ pub fn Message.overhead_bytes(self) -> Int {
     :request(_, _, :compare(blocks) | :store(blocks)) | :reply(_, _, :pinned(blocks, _)) =>
       blocks.size
     :request(_, _, :commit(volumes)) => volumes.map((_, volume) => volume.layout.size).sum()
-    :request(_, _, :reserve(_) | :cancel) | :reply(_, _, :reserved | :ended(_)) => 0
+    :request(_, _, :reserve(_, _) | :cancel) | :reply(_, _, :reserved | :ended(_)) => 0
     :change(_, _) | :outcome(_, _, _) => return 0
   }
 

@@ -6,7 +6,15 @@ import ./transfer { Departure }
 
 fn record(result: MoveResult) -> MoveRecord {
   group = Set.of(volumes([0, 1]))
-  plan = Plan { destination: NodeName("b"), group, savings: 512, savings_alone: 1, to_send: 9 }
+  plan = Plan {
+    destination: NodeName("b"),
+    group,
+    savings: 512,
+    savings_alone: 1,
+    to_send: 9,
+    limit: :target,
+  }
+
   MoveRecord { move: move_id(1), plan, ended_at: 7, blocks_sent: 5, result }
 }
 

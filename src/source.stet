@@ -281,8 +281,8 @@ fn Source.choose(edit self, store: Store, now: Tick) {
   // Deletions during the survey may have left nothing to free.
   goal = Goal { blocks: max(store.used() - @marks.target, 0), min_yield: @policy.min_yield }
 
-  // A tie goes to the first candidate, so their order mustn't depend on who answered first.
-  candidates = survey.candidates.sorted_by(candidate => (-candidate.room, candidate.node))
+  // The cancels go out in this order, whoever answered first.
+  candidates = survey.candidates.sorted_by(candidate => (-candidate.room.target, candidate.node))
   plan = planner.plan(store, candidates, goal)
 
   // A silent peer may have pinned blocks too.

@@ -1,4 +1,4 @@
-import ./helpers { blocks, store_of, volume, volume_of, volumes }
+import ./helpers { blocks, room_for, store_of, volume, volume_of, volumes }
 
 // A full source that has started a survey of b and c. Its volumes are clones.
 type Rig { source: Source, store: Store, now: Tick = 0, tags: Map<Text, Tag> = Map() }
@@ -15,9 +15,9 @@ fn Rig.new() -> Rig {
 // The same, once it has chosen b, which has every block, and asked it for room.
 fn Rig.moving() -> Rig {
   var rig = Rig.new()
-  rig.answer("b", :pinned(blocks([1, 2, 3]), 9))
+  rig.answer("b", :pinned(blocks([1, 2, 3]), room_for(9, 9)))
   rig.answer("c", :ended(:canceled))
-  expect rig.sent() == [("b", :reserve(0))]
+  expect rig.sent() == [("b", :reserve(0, :target))]
   rig
 }
 
@@ -41,7 +41,7 @@ fn Rig.answer(edit self, peer: Str, reply: Reply) {
 
 test "a peer that isn't chosen is told to release its pins, until it answers" {
   var rig = Rig.new()
-  for peer in ["b", "b", "c"] { rig.answer(peer, :pinned([], 0)) }
+  for peer in ["b", "b", "c"] { rig.answer(peer, :pinned([], room_for(0, 0))) }
   expect rig.sent() == [("b", :cancel), ("c", :cancel)]
   rig.answer("b", :ended(:canceled))
   for _ in 0..20 { expect rig.sent_after_timeout() == [("c", :cancel)] }
@@ -51,24 +51,27 @@ test "a peer that isn't chosen is told to release its pins, until it answers" {
 
 test "a copy of another peer's answer to the survey isn't taken for the destination's" {
   var rig = Rig.new()
-  rig.answer("b", :pinned([], 9))
-  from_c = each(Reply.pinned(blocks([1]), 0), Reply.ended(:canceled))
+  rig.answer("b", :pinned([], room_for(9, 9)))
+  from_c = each(Reply.pinned(blocks([1]), room_for(0, 0)), Reply.ended(:canceled))
   for _ in 0..2 { rig.answer("c", from_c) }
-  expect rig.sent().has(("b", :reserve(3)))
+  expect rig.sent().has(("b", :reserve(3, :target)))
   rig.answer("b", :reserved)
   expect rig.sent() == [("b", :compare(blocks([1, 2, 3])))]
 }
 
 test "a silent peer doesn't stop a move" {
   var rig = Rig.new()
-  rig.answer("b", :pinned(blocks([1]), 9))
+  rig.answer("b", :pinned(blocks([1]), room_for(9, 9)))
   for _ in 0..7 { expect rig.sent_after_timeout() is [("c", :compare(_))] }
-  expect rig.sent_after_timeout() == [("b", :reserve(2)), ("c", :cancel)]
+  expect rig.sent_after_timeout() == [("b", :reserve(2, :target)), ("c", :cancel)]
 }
 
 test "a move is canceled if its destination goes silent" {
   var rig = Rig.moving()
-  for _ in 0..7 { expect rig.sent_after_timeout() == [("b", :reserve(0))] }
+  for _ in 0..7 {
+    expect rig.sent_after_timeout() == [("b", :reserve(0, :target))]
+  }
+
   expect rig.sent_after_timeout() == [("b", :cancel)]
   expect rig.source.history[0].result == :canceled(:no_answer) and rig.store.volumes.size == 2
 }
@@ -105,7 +108,7 @@ test "a source keeps its volumes unless its destination answers its commit" {
   expect rig.sent() is [("b", :commit(_))]
   rig.tags["c"] = rig.tags["b"]
   rig.answer("c", :ended(each(:committed, :canceled)))
-  rig.answer("b", each(Reply.reserved, Reply.pinned([], 0)))
+  rig.answer("b", each(Reply.reserved, Reply.pinned([], room_for(0, 0))))
   expect rig.store.volumes.size == 2 and rig.source.holds(volume(0))
 }
 
@@ -114,9 +117,9 @@ test "only news that the move has ended lets a source forget a peer" {
   rig.answer("b", :reserved)
   rig.answer("c", :ended(:canceled))
   expect rig.sent_after_timeout() is [("b", :compare(_))]
-  rig.answer("b", :pinned([], 0))
+  rig.answer("b", :pinned([], room_for(0, 0)))
   expect rig.sent() == [("b", :cancel)]
-  rig.answer("b", :pinned([], 0))
+  rig.answer("b", :pinned([], room_for(0, 0)))
   expect rig.sent_after_timeout() == [("b", :cancel)]
 }
 
@@ -124,17 +127,17 @@ test "between equal plans, more room wins and then the first name, whoever answe
   var rig = Rig.new()
   (room_on_c, winner) = each((9, "b"), (10, "c"))
   for peer in each(["b", "c"], ["c", "b"]) {
-    rig.answer(peer, :pinned([], if peer == "c" { room_on_c } else { 9 }))
+    rig.answer(peer, :pinned([], room_for(if peer == "c" { room_on_c } else { 9 }, 20)))
   }
 
-  expect rig.sent()[0] == (winner, :reserve(3))
+  expect rig.sent()[0] == (winner, :reserve(3, :target))
 }
 
 test "a volume that has left twice is looked for where it went last" {
   var rig = Rig.new()
   for (winner, loser) in [("b", "c"), ("c", "b")] {
     rig.answer(loser, :ended(:canceled))
-    for reply in [Reply.pinned(blocks([1, 2, 3]), 9), :reserved, :ended(:committed)] {
+    for reply in [Reply.pinned(blocks([1, 2, 3]), room_for(9, 9)), :reserved, :ended(:committed)] {
       rig.answer(winner, reply)
       _ = rig.sent()
     }
@@ -144,4 +147,11 @@ test "a volume that has left twice is looked for where it went last" {
     rig.source.start([NodeName("b"), NodeName("c")], 0)
     _ = rig.sent()
   }
+}
+
+test "a last resort is reserved as one, and the other peers are released" {
+  var rig = Rig.new()
+  rig.answer("b", :pinned([], room_for(1, 2)))
+  rig.answer("c", :pinned([], room_for(0, 3)))
+  expect rig.sent() == [("c", :reserve(3, :last_resort)), ("b", :cancel)]
 }

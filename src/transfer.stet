@@ -138,7 +138,7 @@ pub fn Transfer.next_request(edit self, store: Store) -> Request? {
 
   @forget_deleted(store)
   if @group.is_empty() { return none }
-  if @stage is :reserving { return :reserve(@plan.to_send) }
+  if @stage is :reserving { return :reserve(@plan.to_send, @plan.limit) }
 
   if may_send and not @batch.is_empty() {
     @sent.extend(@batch)

@@ -9,6 +9,7 @@ fn transfer_of(group: [Int], claimed: [Int] = []) -> Transfer {
     savings: 0,
     savings_alone: 0,
     to_send: 0,
+    limit: :target,
   }
 
   var transfer = Transfer.new(plan, Set.of(blocks(claimed)), 2)
