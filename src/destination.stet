@@ -18,11 +18,13 @@ pub type Destination {
 
 pub fn Destination.new() -> Destination { Destination {} }
 
-// Returns none if the source has to ask again later.
+// Returns none if the source has to ask again later. A node `is_busy` while it has a move of its
+// own.
 pub fn Destination.answer(
   edit self,
   edit store: Store,
   marks: Marks,
+  is_busy: Bool,
   move: MoveId,
   request: Request,
 ) -> Reply? {
@@ -76,8 +78,8 @@ pub fn Destination.answer(
     identical(store.volumes, old store.volumes)
   }
 
-  // Only a full node won't compare, a commit waits only for an old copy to go, and a cancel is
-  // always obeyed.
+  // Only a full, busy node won't compare, a commit waits only for an old copy to go, and a cancel
+  // is always obeyed.
   claim if not (old @ended).has(move) {
     match request {
       :commit(volumes) => if any name, _ in volumes { (old store).volumes.has(name) } {
@@ -86,7 +88,7 @@ pub fn Destination.answer(
         result == :ended(:committed)
       }
       :compare(_) => result is some(:pinned(_, _))
-        or (result == :ended(:canceled) and (old store).used() >= marks.full)
+        or (result == :ended(:canceled) and is_busy and (old store).used() >= marks.full)
       :cancel => result == :ended(:canceled)
       else => result is not none
     }
@@ -118,7 +120,9 @@ pub fn Destination.answer(
   claim store.keeps_leftovers_of(old store) and store.has_counted_freeing(old store)
 
   if @ended.get(move) is some(ending) { return :ended(ending) }
-  if not @has_room_for(store, marks, move, request) { return @end(edit store, move, :canceled) }
+  if not @has_room_for(store, marks, is_busy, move, request) {
+    return @end(edit store, move, :canceled)
+  }
 
   match request {
     :compare(blocks) => {
@@ -150,19 +154,24 @@ pub fn Destination.answer(
 
 fn Destination.room(self, store: Store, marks: Marks) -> Room {
   taken = store.used() + @reserved.values().sum()
-  Room { target: max(marks.target - taken, 0), last_resort: max(marks.full - 1 - taken, 0) }
+  Room {
+    target: max(marks.target - taken, 0),
+    last_resort: max(marks.full - 1 - taken, 0),
+    is_full: store.used() >= marks.full,
+  }
 }
 
 fn Destination.has_room_for(
   self,
   store: Store,
   marks: Marks,
+  is_busy: Bool,
   move: MoveId,
   request: Request,
 ) -> Bool {
   match request {
-    // A full node turns a new move away at once, since pins would hold the space it has to free.
-    :compare(_) => @reserved.has(move) or store.used() < marks.full
+    // A full, busy node turns a new move away, since pins would hold the space that it's freeing.
+    :compare(_) => @reserved.has(move) or store.used() < marks.full or not is_busy
     :reserve(count, limit) => @reserved.has(move) or count <= @room(store, marks).under(limit)
     :store(blocks) => {
       arriving = blocks.count(block => not store.has(block))

@@ -1,7 +1,7 @@
-import ./helpers { blocks, move_id, room_for, store_of, volume, volume_of }
+import ./helpers { blocks, full_up, move_id, room_for, store_of, volume, volume_of }
 
 // A destination whose only volume, v0, has blocks 1 and 2.
-type Rig { destination: Destination, store: Store }
+type Rig { destination: Destination, store: Store, is_busy: Bool = false }
 
 fn Rig.new() -> Rig {
   Rig { destination: Destination.new(), store: store_of([[1, 2]]) }
@@ -11,6 +11,7 @@ fn Rig.ask(edit self, move: Int, request: Request) -> Reply? {
   @destination.answer(
     edit @store,
     Marks { target: 6, full: 8, capacity: 10 },
+    @is_busy,
     move_id(move),
     request,
   )
@@ -69,8 +70,8 @@ test "a move may outgrow its reservation, but is canceled before it fills the no
   expect rig.store.used() == 2
 }
 
-test "a full node pins nothing for a new move" {
-  var rig = Rig.new()
+test "a full, busy node pins nothing for a new move" {
+  var rig = Rig { ..Rig.new(), is_busy: true }
   rig.store.add_volume(volume(1), volume_of([3, 4, 5, 6, 7, 8]))
   expect rig.ask(1, :compare(blocks([1]))) == :ended(:canceled)
   expect rig.store.pins.is_empty()
@@ -85,11 +86,11 @@ test "a returning volume waits until its old copy has gone" {
 }
 
 test "a move that needs no more space goes on, though clients have filled the node" {
-  var rig = Rig.new()
+  var rig = Rig { ..Rig.new(), is_busy: each(false, true) }
   _ = rig.ask(1, :reserve(1, :target))
   rig.store.add_volume(volume(1), volume_of([3, 4, 5, 6, 7, 8]))
   expect rig.ask(1, each(Request.compare(blocks([3])), Request.store(blocks([3]))))
-    == :pinned(blocks([3]), room_for(0, 0))
+    == :pinned(blocks([3]), full_up)
 }
 
 test "a move that outgrows its reservation can't take the room of another" {
@@ -116,4 +117,27 @@ test "a last resort doesn't get the room that's reserved for another move" {
   expect rig.ask(2, :compare([])) == :pinned([], room_for(1, 2))
   expect rig.ask(2, :reserve(3, :last_resort)) == :ended(:canceled)
   expect rig.ask(3, :reserve(2, :last_resort)) == :reserved
+}
+
+// A full node that has claimed block 3 for move 1.
+fn Rig.full() -> Rig {
+  var rig = Rig.new()
+  rig.store.add_volume(volume(1), volume_of([3, 4, 5, 6, 7, 8]))
+  expect rig.ask(1, :compare(blocks([3, 9]))) == :pinned(blocks([3]), full_up)
+  rig
+}
+
+test "a full node keeps what it has claimed, and takes a group that needs no more" {
+  var rig = Rig { ..Rig.full(), is_busy: each(false, true) }
+  rig.store.write(volume(1), 0, BlockId(4))
+  expect rig.ask(1, :reserve(0, :last_resort)) == :reserved
+  expect rig.ask(1, commit(2, [3])) == :ended(:committed) and rig.store.used() == 8
+}
+
+test "a full node cancels a move that needs a new block, whether planned or written since" {
+  var rig = Rig.full()
+  request = each(Request.reserve(1, :last_resort), Request.store(blocks([9])))
+  if request is :store(_) { expect rig.ask(1, :reserve(0, :last_resort)) == :reserved }
+  expect rig.ask(1, request) == :ended(:canceled)
+  expect rig.store.pins.is_empty() and rig.store.used() == 8
 }

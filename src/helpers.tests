@@ -24,7 +24,11 @@ pub fn small_store(layouts: SmallVolumes) -> Store {
 
 pub fn move_id(number: Int) -> MoveId { MoveId { source: NodeName("a"), number } }
 
-pub fn room_for(target: Size, last_resort: Size) -> Room { Room { target, last_resort } }
+pub fn room_for(target: Size, last_resort: Size) -> Room {
+  Room { target, last_resort, is_full: false }
+}
+
+pub const full_up = Room { target: 0, last_resort: 0, is_full: true }
 
 // The volumes are named v0, v1 and so on.
 pub fn store_of(layouts: [List<Int>]) -> Store {

@@ -211,6 +211,28 @@ test "a peer with room below its target comes before one that lacks less" with s
   })
 }
 
+test "one of two full nodes takes the other's volume, if it has every block" with scenarios {
+  with_tool(() => {
+    b = "node b 100\nvolume y 1-90"
+    expect summary("plan -", "node a 100\nvolume x 1-90\n{b}") == [
+      "a -> b at tick 6: x",
+      "freed 360.0 KiB, sent 0 B, sharing lost 0 B",
+      "a 400.0 KiB 90% 0% 0",
+      "b 400.0 KiB 90% 90% 2 {still_full}",
+    ]
+
+    expect summary(
+      each("plan -", "run - --changes 0 --deletions 0"),
+      "node a 100\nvolume x 1-89 500\n{b}",
+    )
+      == [
+        "No volumes were moved.",
+        "a 400.0 KiB 90% 90% 1 {still_full}",
+        "b 400.0 KiB 90% 90% 1 {still_full}",
+      ]
+  })
+}
+
 // No file gives such a cluster, since the parser refuses it.
 fn report_on_overfull_node() -> u8 {
   var overfull = cluster.parse("node a 2\nvolume v 1-2") catch _ { return 2 }

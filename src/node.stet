@@ -155,11 +155,13 @@ pub fn Node.receive(edit self, message: Message, now: Tick) -> Message? {
     }
   }
 
-  // It declines to compare only if it's full, or the move has ended.
+  // It declines to compare just if the move has ended, or is new to a node that's full and busy.
   claim if message is :request(_, tag, :compare(_)) {
-    result is some(:reply(_, _, :pinned(_, _)))
-      or (old self).is_full()
-      or (old @destination).ended.has(tag.move)
+    (result is not some(:reply(_, _, :pinned(_, _))))
+      == ((old @destination).ended.has(tag.move)
+        or ((old self).is_full()
+          and not (old @source).is_idle()
+          and not (old @destination).reserved.has(tag.move)))
   }
 
   // Only clients can use up reserved room, and until they do, blocks that are within it are taken.
@@ -191,7 +193,8 @@ pub fn Node.receive(edit self, message: Message, now: Tick) -> Message? {
 
   match message {
     :request(_, tag, request) => {
-      reply = try @destination.answer(edit @store, @marks, tag.move, request)
+      is_busy = not @source.is_idle()
+      reply = try @destination.answer(edit @store, @marks, is_busy, tag.move, request)
       :reply(@name, tag, reply)
     }
     :reply(peer, tag, reply) => {

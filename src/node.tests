@@ -160,6 +160,38 @@ test "pinned blocks that an arriving volume uses don't count, even if it's then 
   expect pair.a.space_freed() == [20] and pair.a.store.used() == 0
 }
 
+// Both nodes are full, and b has every block of a's one volume.
+fn Pair.twins() -> Pair {
+  var pair = Pair.of([span(1, 90)], Marks.of(100, 70, 85))
+  pair.b.store.add_volume(volume(1), volume_of(span(1, 90)))
+  pair
+}
+
+test "a full node turns moves away from its own comparison until its move has ended" {
+  var pair = Pair.twins()
+  pair.a.store.add_volume(volume(2), volume_of(span(2, 91)))
+  expect pair.a.ask(1, :compare([])) is :pinned(_, _)
+  pair.a.start_move(0)
+  expect pair.a.ask(2, :compare([])) == :ended(:canceled)
+  pair.talk(loses_news: true)
+  expect pair.a.ask(3, :compare([])) == :ended(:canceled)
+  pair.talk()
+  expect pair.a.is_full() and pair.a.ask(4, :compare([])) is :pinned(_, _)
+}
+
+test "a move to a full node is canceled if a write gives the group a block that it lacks" {
+  var pair = Pair.twins()
+  pair.a.start_move(0)
+  for request in pair.a.tick(0) {
+    if pair.b.receive(request, 0) is some(reply) { _ = pair.a.receive(reply, 0) }
+  }
+
+  pair.a.change(volume(0), :write(0, BlockId(500)))
+  pair.talk()
+  expect pair.a.moves() is [record] and record.result == :canceled(:no_room)
+  expect pair.a.store.volumes.has(volume(0)) and pair.b.store == Pair.twins().b.store
+}
+
 type Few = Int where 0 <= it <= 2
 
 // What can happen to node a. Up to three moves come in at once, each in its own lane.

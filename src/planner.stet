@@ -53,7 +53,9 @@ pub fn plan(store: Store, candidates: [Candidate], goal: Goal) -> Plan? {
 }
 
 fn best_choice(sharing: Sharing, candidates: [Candidate], goal: Goal, limit: Limit) -> Choice? {
-  choices = candidates.map(candidate => choose(sharing, candidate, goal, limit))
+  choices = candidates
+    .filter(candidate => limit is :last_resort or not candidate.room.is_full)
+    .map(candidate => choose(sharing, candidate, goal, limit))
   best = try choices.min_by(choice => {
     (-min(choice.freed, goal.blocks), choice.sent, -choice.room, choice.destination)
   })

@@ -1,5 +1,6 @@
 import ./helpers {
-  SmallVolume, SmallVolumes, blocks, move_id, room_for, small_store, store_of, volume, volumes,
+  SmallVolume, SmallVolumes, blocks, full_up, move_id, room_for, small_store, store_of, volume,
+  volumes,
 }
 
 fn offer(name: Str, room: Room, has: [Int] = []) -> Candidate {
@@ -169,4 +170,22 @@ test "a last resort is chosen just as a first choice with that room would be" (
   goal = to_free(wanted, min_yield)
   last_resort = plan(store, roomy, goal).map(chosen => Plan { ..chosen, limit: :last_resort })
   expect plan(store, both, goal) == (plan(store, cramped, goal) else last_resort)
+}
+
+test "a full peer is only a last resort, unlike another that has no room" {
+  store = store_of([[1, 2]])
+  full = offer("b", full_up, has: [1, 2])
+  (rival, winner) = each(
+    (candidate("c", 2), "c"),
+    (candidate("c", 0, has: [1, 2]), "c"),
+    (offer("c", room_for(1, 2)), "b"),
+  )
+
+  expect plan(store, [full, rival], to_free(2))?.destination == NodeName(winner)
+}
+
+test "a full peer is offered just the volumes whose blocks it has" {
+  store = store_of([[1, 2], [2, 3], [4, 5]])
+  expect plan(store, [offer("b", full_up, has: [1, 2, 3, 4])], to_free(5))?.group
+    == Set.of(volumes([0, 1]))
 }

@@ -7,8 +7,8 @@ import ./store { Volume }
 // How far a move may fill its destination: up to its target, or to one block short of being full.
 pub type Limit = target | last_resort
 
-// How many more blocks a node would promise to take under each limit.
-pub data Room { target: Size, last_resort: Size }
+// How many more blocks a node would promise to take under each limit. A full one has no room.
+pub data Room { target: Size, last_resort: Size, is_full: Bool }
 
 pub fn Room.under(self, limit: Limit) -> Size {
   match limit {

@@ -176,3 +176,16 @@ test "a node that's still full after one move makes another" {
   simulation.settle((_, _) => {})
   expect simulation.nodes.map((_, node) => node.store.used()) == [80, 10, 10]
 }
+
+test "two full nodes with the same blocks end with one copy, whatever the seed" {
+  faults = Faults { max_delay: 5, loss: each(10, 50), duplicates: 5, late: 2, outages: 1 }
+  simulation = watched_run("node a 100\nvolume x 1-90\nnode b 100\nvolume y 1-90", Settings {
+    ..calm,
+    seed: each(0..50),
+    ticks: 1000,
+    faults,
+  })
+
+  expect simulation.nodes.map((_, node) => node.store.volumes.size).sorted() == [0, 2]
+  expect simulation.moves().all(record => record.blocks_sent == 0)
+}
