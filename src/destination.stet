@@ -102,8 +102,9 @@ pub fn Destination.answer(
     }
   }
 
-  // A move never fills its destination.
+  // A move never fills its destination, and never adds a block to a full one.
   claim store.used() <= (old store).used() or store.used() < marks.full
+  claim (old store).used() < marks.full or store.has_no_new_block(old store)
 
   // No move takes the room that has been promised to others, so only clients can use it up. Unless
   // they have, a move that stays within its reservation isn't turned away.
@@ -201,7 +202,7 @@ fn install(edit store: Store, move: MoveId, volumes: Map<VolumeName, Volume>) {
   claim identical(store.pins, old store.pins)
   claim store.has_gained(old store, volumes)
   claim store.keeps_leftovers_of(old store) and store.has_counted_freeing(old store)
-  claim store.used() <= (old store).used()
+  claim store.used() <= (old store).used() and store.has_no_new_block(old store)
 
   for name, volume in volumes { store.add_volume(name, volume) }
   proof counts.grows_by_at_most((old store).counts, store.counts, [])

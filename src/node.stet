@@ -4,7 +4,7 @@ import ./changes { Change, Outcome }
 import ./destination { Destination }
 import ./ids { BlockId, MoveId, NodeName, Tick, VolumeName }
 import ./marks { Marks }
-import ./protocol { Message, Request, Tag }
+import ./protocol { Limit, Message, Request, Tag }
 import ./source { MoveRecord, Policy, Source }
 import ./store { Store }
 import ./transfer { Departure }
@@ -179,6 +179,25 @@ pub fn Node.receive(edit self, message: Message, now: Tick) -> Message? {
     or @store.used() <= (old @store).used()
     or @store.used() < @marks.full
 
+  // A full node gains no block from a move, even in place of another.
+  claim if (old self).is_full() and message is not :change(_, _) {
+    @store.has_no_new_block(old @store)
+  }
+
+  // It says whether it's full, and offers just the room that it would reserve.
+  claim if result is some(:reply(_, _, :pinned(_, room))) {
+    room.is_full == @is_full() and every count: Size, limit: Limit {
+      (count <= room.under(limit)) == @can_promise(count, limit)
+    }
+  }
+
+  claim if message is :request(_, tag, :reserve(count, limit))
+      and not (old @destination).ended.has(tag.move)
+      and not (old @destination).reserved.has(tag.move) {
+    @destination.reserved.get(tag.move)
+      == if (old self).can_promise(count, limit) { some(count) } else { none }
+  }
+
   // A moved block that only pins keep is its move's leftover until it's freed or used again. It
   // counts for that move, once, just if it's freed first.
   claim if message is :reply(_, tag, _) {
@@ -215,6 +234,7 @@ fn Node.serve(edit self, change: Change) -> Outcome? {
   claim @has_served(old self, change, result)
   claim if result == :no_space { (old self).may_refuse(change) }
   claim @has_noted_deletions(old self)
+  claim @store.keeps_leftovers_of(old @store) and @store.has_counted_freeing(old @store)
 
   name = change.volume
   if @source.holds(name) { return none }
@@ -250,6 +270,15 @@ pub spec fn Node.is_tidy(self) -> Bool {
   (every move: MoveId { not @keeps_space_for(move) }) and every block: BlockId {
     @store.counts.of(block) == @store.volumes.values().sum(volume => volume.layout.count_of(block))
       and not @store.leftovers.has(block)
+  }
+}
+
+// Whether this many more blocks would keep within the limit, on top of all that's reserved.
+spec fn Node.can_promise(self, count: Int, limit: Limit) -> Bool {
+  total = @store.used() + @destination.reserved.values().sum() + count
+  count == 0 or match limit {
+    :target => total <= @marks.target
+    :last_resort => total < @marks.full
   }
 }
 

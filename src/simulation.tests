@@ -189,3 +189,43 @@ test "two full nodes with the same blocks end with one copy, whatever the seed" 
   expect simulation.nodes.map((_, node) => node.store.volumes.size).sorted() == [0, 2]
   expect simulation.moves().all(record => record.blocks_sent == 0)
 }
+
+// Nodes a, b and c are full, and have many blocks in common. The others are at their targets.
+const crowded = """
+  node a 40
+  volume a1 1-6
+  volume a2 7-12
+  volume a3 101-124
+  node b 40
+  volume b1 1-6
+  volume b2 13-18
+  volume b3 201-224
+  node c 40
+  volume c1 7-12
+  volume c2 13-18
+  volume c3 301-324
+  node d 60
+  volume d1 401-442
+  node e 60
+  volume e1 1-3 501-539
+  """
+
+test "the rules hold through storms when several sources need a last resort at once" {
+  set_time_limit(120s)
+  var seen = Set<Text>()
+  for seed in 0..100 {
+    faults = Faults { max_delay: 3, loss: seed % 4 * 10, duplicates: 20, late: 10, outages: 2 }
+    workload = Workload { changes: u32(seed % 5 * 10), deletions: u32(seed % 3) }
+    simulation =
+      watched_run(crowded, Settings { ..calm, batch_size: 2, seed, ticks: 600, workload, faults })
+    for record in simulation.moves() {
+      if record.plan.limit is :target { continue }
+      match record.result {
+        :canceled(reason) => seen.add(reason.name)
+        :moved(_) => seen.add(if record.blocks_sent == 0 { "nothing sent" } else { "sent" })
+      }
+    }
+  }
+
+  expect seen.keys().sorted() == ["no_answer", "no_room", "nothing sent", "sent", "volumes_deleted"]
+}

@@ -166,7 +166,7 @@ pub fn Source.hear(
   now: Tick,
 ) {
   claim identical(store.pins, old store.pins)
-  claim store.used() <= (old store).used()
+  claim store.used() <= (old store).used() and store.has_no_new_block(old store)
 
   // A source keeps its volumes until it hears that they've been committed.
   claim identical(store, old store) or reply == :ended(:committed)

@@ -97,6 +97,10 @@ pub spec fn Store.has_lost(self, before: Store, removed: Set<VolumeName>) -> Boo
   }
 }
 
+pub spec fn Store.has_no_new_block(self, before: Store) -> Bool {
+  every block: BlockId { before.has(block) or not @has(block) }
+}
+
 pub spec fn Store.is_used(self, block: BlockId) -> Bool {
   any _, volume in @volumes { volume.layout.has(block) }
 }
@@ -163,7 +167,7 @@ pub fn Store.remove_volume(edit self, name: VolumeName) {
   claim identical(@pins, old @pins)
   claim not @volumes.has(name) and @differs_only_in(old self, name)
   claim @keeps_leftovers_of(old self) and @has_counted_freeing(old self)
-  claim @used() <= (old self).used()
+  claim @used() <= (old self).used() and @has_no_new_block(old self)
 
   @counts.drop_all(@volumes[name].layout)
   @volumes.swap_remove(name)
@@ -224,6 +228,7 @@ pub fn Store.pin_all(edit self, move: MoveId, blocks: [BlockId]) {
       == ((old self).is_pinned(holder, block) or (holder == move and blocks.has(block)))
   }
 
+  claim every block: BlockId { @has(block) == ((old self).has(block) or blocks.has(block)) }
   claim @used() <= (old self).used() + blocks.count(block => not (old self).has(block))
   claim @keeps_leftovers_of(old self) and @has_counted_freeing(old self)
 
@@ -251,7 +256,7 @@ pub fn Store.unpin(edit self, move: MoveId) {
   claim identical(@volumes, old @volumes)
   claim not @pins.has(move)
   claim @keeps_leftovers_of(old self) and @has_counted_freeing(old self)
-  claim @used() <= (old self).used()
+  claim @used() <= (old self).used() and @has_no_new_block(old self)
   claim every holder: MoveId, block: BlockId {
     holder == move or @is_pinned(holder, block) == (old self).is_pinned(holder, block)
   }

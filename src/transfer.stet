@@ -184,7 +184,7 @@ fn Transfer.start_pass(edit self, store: Store) {
 // Removes the source's copies, once the destination has said that it committed.
 pub fn Transfer.finish(self, edit store: Store, move: MoveId) -> Departure {
   claim identical(store.pins, old store.pins)
-  claim store.used() <= (old store).used()
+  claim store.used() <= (old store).used() and store.has_no_new_block(old store)
   claim store.has_lost(old store, @group) and result.volumes == @group.keys()
 
   // The space that counts at once is what was really freed, and what a plan made now would predict.
