@@ -23,8 +23,12 @@
 - A full peer takes part in the last resort with no room, so it can take only a group whose blocks
   it already has. If writes make the group need another block, the move is canceled.
 - A full node turns new moves away while it's busy with one of its own, from its comparison until
-  it has found no move or the move has ended. It does so by refusing to compare, so a move that it
-  compared with earlier can go on.
+  it has found no move or the move has ended. It does so by refusing any comparison, even a repeat,
+  for a move that has no reservation there. One that compared earlier can still reserve and finish.
+- A node that has turned away one with an earlier name puts off its own next try by two timeouts, so
+  that full nodes which start together don't keep refusing each other.
+- A source goes through with its choice, including the last resort, even if deletions have taken it
+  below `--full` since it started.
 - No move is planned that frees nothing, or less than `--min-yield` percent of what it sends. A node
   that stays full is marked in the report, and the exit code is still 0.
 - The best destination is the one that lets most of the needed space be freed. Ties go to fewer

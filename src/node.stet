@@ -14,6 +14,10 @@ import ./transfer { Departure }
 const shortest_rest = 8
 const longest_rest = 128
 
+// Full nodes that try in step would turn each other away every time, so the one with the later name
+// gives way. This many more timeouts are enough for the other's comparison and its cancel.
+const extra_rest = 2
+
 pub type Node {
   pub readonly name: NodeName,
   pub readonly marks: Marks,
@@ -24,6 +28,7 @@ pub type Node {
   timeout: Tick,
   rest: Int = shortest_rest,
   rest_until: Tick = 0,
+  gives_way: Bool = false,
   pub readonly deleted: Set<VolumeName> = Set(),
 }
   // A move that has ended leaves no pin behind.
@@ -90,12 +95,15 @@ pub fn Node.watch_space(edit self, now: Tick) {
   claim identical(@store, old @store)
   claim @has_acted_alone(old self)
 
+  next_try = @rest_until + if @gives_way { extra_rest * @timeout } else { 0 }
   if not @is_full() {
     @rest = shortest_rest
     @rest_until = now
-  } else if @source.is_idle() and now >= @rest_until {
+    @gives_way = false
+  } else if @source.is_idle() and now >= next_try {
     @rest_until = now + @rest * @timeout
     @rest = min(@rest * 2, longest_rest)
+    @gives_way = false
     @start_move(now)
   }
 }
@@ -214,6 +222,8 @@ pub fn Node.receive(edit self, message: Message, now: Tick) -> Message? {
     :request(_, tag, request) => {
       is_busy = not @source.is_idle()
       reply = try @destination.answer(edit @store, @marks, is_busy, tag.move, request)
+      was_turned_away = is_busy and request is :compare(_) and reply == :ended(:canceled)
+      if was_turned_away and tag.move.source < @name { @gives_way = true }
       :reply(@name, tag, reply)
     }
     :reply(peer, tag, reply) => {

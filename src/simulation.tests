@@ -229,3 +229,22 @@ test "the rules hold through storms when several sources need a last resort at o
 
   expect seen.keys().sorted() == ["no_answer", "no_room", "nothing sent", "sent", "volumes_deleted"]
 }
+
+test "full nodes that start together don't turn each other away until the clients stop" {
+  text = "node b 100\nvolume x 1-90\nnode c 100\nvolume y 1-90"
+  bystander = each("", "\nnode a 100\nvolume z 501-590", "\nnode d 100\nvolume z 501-590")
+  simulation = watched_run(text + bystander, Settings { ..calm, ticks: 1000 })
+  expect simulation.moves() is [record] and record.result is :moved(_) and record.ended_at < 100
+}
+
+// main.tests reads this run's report. If the timing changes, both need a seed that still does this.
+test "with seed 29, a peer has a group pinned just as its move finishes" {
+  faults = Faults { max_delay: 2, loss: 10 }
+  workload = Workload { deletions: 1 }
+  simulation = watched_run(
+    "node a 100\nvolume x 1-30\nvolume t 101-160\nnode b 100\nvolume y 1-30 201-260\nnode c 100",
+    Settings { ..calm, batch_size: 1, seed: 29, ticks: 1000, workload, faults },
+  )
+
+  expect simulation.nodes[NodeName("a")].store.freed_late.map((_, freed) => freed.size) == [30]
+}
