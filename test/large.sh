@@ -5,8 +5,9 @@ set -e
 check() {
   "$PROGRAM" generate "$@" > cluster.txt
   "$PROGRAM" plan cluster.txt > plan.txt
+  "$PROGRAM" plan cluster.txt --target 1 > last-resort.txt
   "$PROGRAM" run - --changes 20000 --deletions 10 --loss 20 --outages 5 < cluster.txt > run.txt
-  for report in plan.txt run.txt; do
+  for report in plan.txt last-resort.txt run.txt; do
     if ! grep -q '^  freed ' $report || ! grep -q '^Audit: *passed' $report; then
       echo "generate $*: expected a move and a clean audit in $report:"
       cat $report
