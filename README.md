@@ -40,6 +40,9 @@ give the same run, and `--help` after a command lists them.
     tmp/main run examples/clones.txt --trace
     tmp/main generate --nodes 9 | tmp/main run - --changes 8000 --loss 30 --outages 6 --seed 3
 
+The room that `--trace` shows in an answer is the room up to `--target`. A reservation that may go
+beyond it is marked "as a last resort".
+
 The exit code is 1 if the closing audit finds a broken rule, 2 for a bad file or option, and 102 if
 the program runs out of memory.
 
@@ -54,14 +57,19 @@ each block, if it has few nodes and volumes. Many of either cost more:
   With 2,000 on each full node, 6 nodes take about 4 s, and 30 take 70 s. Scattered sharing is slower
   still: 12 s for one node of 500 volumes that each have 1,000 blocks drawn at random.
 - Every full node compares with every peer, so in `run`, 600 nodes need 1 GB, and 1,200 need 3.5 GB.
+  That includes full peers, so `plan` takes about 4 s for 300 nodes that are all full.
 
 ## How a move works
 
 1. **Compare.** A node that's 85% full sends its block identifiers to every peer. Each pins the ones
-   that it has, and answers with those and its room (src/source.stet, src/destination.stet).
+   that it has, and answers with those and its room (src/source.stet, src/destination.stet). A full
+   peer refuses while it's busy with a move of its own.
 2. **Choose.** For each peer, the source greedily builds a group that would bring it down to 70%.
    Each step adds a volume along with its closest relatives, whichever frees most for each block
-   sent (src/planner.stet). The best peer reserves room, and the others release their pins.
+   sent (src/planner.stet). It first tries the peers that aren't full, with room up to 70%. If that
+   finds no move, its last resort is to try them all, with room up to one block short of full. A
+   full peer has none, so it can take only a group whose blocks it already has. The best peer
+   reserves room, and the others release their pins.
 3. **Copy.** Each batch is compared again, and what's lacking is sent and pinned. Later passes catch
    up with writes (src/transfer.stet). A timeout or a lack of room cancels the move.
 4. **Commit.** Changes to the group wait during the last pass. The destination takes over the
@@ -88,7 +96,10 @@ Proved of each node:
 - Each block's reference count equals its uses in the node's volumes plus its pins, and a block is
   stored exactly when a volume uses it or a move has pinned it.
 - Of the blocks that it's asked about, a node claims exactly those that it has. It declines to
-  compare only if it's full, or the move has ended.
+  compare just if the move has ended, or if it's full, is busy with its own move, and has no
+  reservation for this one.
+- A node says truly whether it's full. It offers and reserves exactly the room that's neither used
+  nor reserved, up to its target or, for a last resort, to one block short of full.
 - A block that a node claims to have is pinned. No message or timeout releases that pin, except as
   the node answers that the move has been committed or canceled.
 - A move that has ended at a node has no pins there, and no late request can revive it.
@@ -97,8 +108,9 @@ Proved of each node:
   other way in between.
 - When a destination first answers "committed", it holds the volumes as they were sent. The source
   frees just those, and only on that answer.
-- A node that starts within its capacity stays within it, and no move fills its destination. A write
-  is refused only if its block is new to a node that's at its capacity.
+- A node that starts within its capacity stays within it, and no move fills its destination or adds
+  a block to a full one. A write is refused only if its block is new to a node that's at its
+  capacity.
 - No move takes the room that's reserved for another. Unless clients have used that room up, blocks
   that are within a move's reservation are accepted.
 
@@ -125,7 +137,8 @@ Only tested, by examples and by simulations with generated clusters and faults:
 - The simulated clients number and repeat their changes, follow their volumes, and keep a true
   record.
 - The choice of group and destination, which is greedy and so not always the best, `--min-yield`,
-  and how much room is offered and reserved.
+  when a source turns to the last resort, and how much room it asks for.
+- Full nodes that start together come to take turns.
 - Each option has its effect, and the figures reach the report and are added up and printed
   correctly.
 
