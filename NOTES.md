@@ -13,6 +13,12 @@
    to a full one, and never takes room that's reserved for another.
 7. Once moves settle, a move's space freed is exactly the blocks that left its source because of it,
    and no freeing is counted twice.
+8. Two volumes that are kept apart are never on one node at any moment, however messages are lost,
+   repeated or delayed.
+9. A volume that has to stay never moves, and no move takes only some of a joined set's remaining
+   volumes.
+10. A move that a rule cancels leaves no pin or reserved room behind, and afterward keeps no volume
+    off that node.
 
 ## Other rules
 - A node makes one move at a time, but can receive several. It starts one only while it's at or above
@@ -33,6 +39,16 @@
   that stays full is marked in the report, and the exit code is still 0.
 - The best destination is the one that lets most of the needed space be freed. Ties go to fewer
   blocks sent, then to more room, and then to the first name.
+- Both choices consider only groups and peers that keep the placement rules, and weigh a joined set
+  as one volume. A node never ends full while one volume or one set could make an allowed move.
+- For `apart`, a moving volume counts on its source until that has dropped its copy, and on its
+  destination from the reservation until the move ends there, even if it's deleted meanwhile. A
+  source learns what counts on a peer from the answer to its comparison.
+- Of two moves that clash at a node, the later to reserve is canceled as breaking a placement rule,
+  even if it also lacks room. If all eight refusals are lost, the destination "stopped answering".
+- A joined set may move once all of its volumes that a `stay` line names have been deleted.
+- A `together` line is broken at the start if its volumes are on different nodes. Rules are checked
+  in the file's order, but after its other lines, so a mistake in one of those is reported first.
 - A source gives up on a peer after eight unanswered requests in a row, but repeats a commit or a
   cancel until it's answered. Pins never expire.
 - A canceled move's blocks are dropped, unless a later move has pinned them by then. Those count as
@@ -51,5 +67,5 @@
 - Clients make fewer changes or deletions than were asked for if they run out of volumes.
 - An identifier stands for its block's contents, and two different blocks never have the same one.
   Newly written blocks have negative identifiers. On the wire, an identifier counts as 32 bytes and a
-  header as 64, and clients' messages aren't counted in the bytes sent.
+  header as 64. Volumes' names and clients' messages aren't counted in the bytes sent.
 - A volume's name is unique in the whole cluster. Percentages in the report are rounded down.
