@@ -13,9 +13,12 @@ import ./transfer { BatchSize }
 
 // Simulates storage nodes that move groups of volumes by the blocks they share.
 type Command =
-  | plan(file: cli.FileOrDash, Levels)  // show the moves that an undisturbed cluster makes
-  | run(file: cli.FileOrDash, Levels, Conditions)  // make moves amid writes, deletions and faults
-  | generate(Shape)  // print a made-up cluster
+  // show the moves that an undisturbed cluster makes
+  | plan(file: cli.FileOrDash, Levels, Output)
+  // make moves amid writes, deletions and faults
+  | run(file: cli.FileOrDash, Levels, Conditions, Output)
+  // print a made-up cluster
+  | generate(Shape)
 
 data Levels {
   full: Percent = 85,       // a node moves volumes away from this percentage of its capacity
@@ -37,6 +40,10 @@ data Conditions {
   trace: Bool,              // print each message as it's sent, even if it's then lost
 }
 
+data Output {
+  placement: Bool,  // print where the volumes ended up
+}
+
 Command is cli.Cli
 
 fn main() -> u8 {
@@ -46,12 +53,12 @@ fn main() -> u8 {
 
 fn execute(command: Command) -> u8 {
   match command {
-    :plan(file, levels) => {
+    :plan(file, levels, output) => {
       var simulation = Simulation.new(read_cluster(file), levels.settings())
       simulation.settle((_, _) => {})
-      print_report(simulation)
+      print_report(simulation, output)
     }
-    :run(file, levels, conditions) => {
+    :run(file, levels, conditions, output) => {
       var simulation = Simulation.new(read_cluster(file), conditions.settings(levels))
       simulation.run((state, message) => {
         if conditions.trace {
@@ -59,7 +66,7 @@ fn execute(command: Command) -> u8 {
         }
       })
 
-      print_report(simulation)
+      print_report(simulation, output)
     }
     :generate(shape) => {
       Console.print(generator.generate(shape).trim_end())
@@ -95,8 +102,8 @@ fn Conditions.settings(self, levels: Levels) -> Settings {
 }
 
 // Returns the exit code.
-fn print_report(simulation: Simulation) -> u8 {
+fn print_report(simulation: Simulation, output: Output) -> u8 {
   findings = simulation.findings()
-  Console.print(report.report(simulation, findings).trim_end())
+  Console.print(report.report(simulation, findings, output.placement).trim_end())
   if findings.is_empty() { 0 } else { 1 }
 }

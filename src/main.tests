@@ -237,7 +237,7 @@ test "one of two full nodes takes the other's volume, if it has every block" wit
 fn report_on_overfull_node() -> u8 {
   var overfull = cluster.parse("node a 2\nvolume v 1-2") catch _ { return 2 }
   overfull.nodes.value_at(0).capacity = 1
-  print_report(Simulation.new(overfull, Levels {}.settings()))
+  print_report(Simulation.new(overfull, Levels {}.settings()), Output { placement: false })
 }
 
 test "a failed audit exits with 1" with scenarios {
@@ -245,5 +245,39 @@ test "a failed audit exits with 1" with scenarios {
     result = run_command("")
     expect result.exit_code == 1
     expect result.stdout.ends_with("Audit:    FAILED: a holds more than its capacity\n")
+  })
+}
+
+const placement_report = """
+  b -> a at tick 6: web-2
+    predicted 120.0 KiB together, against 120.0 KiB counting each alone
+    freed 120.0 KiB, sent 0 B, sharing lost 0 B
+
+  node   capacity  before  after  volumes
+  b     400.0 KiB     90%    60%        1
+  a     400.0 KiB     30%    30%        4
+  c     400.0 KiB      0%     0%        0
+
+  b: logs
+  a: Z, web-10, web-2, web-3
+  c: (no volumes)
+
+  Space freed:   122,880 bytes in 30 blocks
+  Bytes sent:    0 bytes in 0 blocks, and 8,320 in identifiers and headers
+  Sharing lost:  0 bytes in 0 blocks
+
+  Clients:  0 writes, 0 discards, 0 volumes deleted, 0 writes refused for lack of space
+  Network:  10 messages, 0 lost, 0 duplicated, 0 late
+  Audit:    passed: reference counts are exact, no pins remain, and every volume is intact
+
+  """
+
+test "--placement lists the nodes in the file's order, and their volumes in byte order"
+    with scenarios {
+  with_tool(() => {
+    input = "node b 100\nvolume web-2 1-30\nvolume logs 101-160\n"
+      + "node a 100\nvolume web-3 1-30\nvolume web-10 1-5\nvolume Z 1\nnode c 100\n"
+    expect run_command(each("plan - --placement", "run - --placement {calm}"), input: input)
+      == CommandResult { stdout: placement_report }
   })
 }

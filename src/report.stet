@@ -6,14 +6,13 @@ import ./ids { block_bytes }
 import ./simulation { Simulation }
 import ./source { CancelReason, MoveRecord }
 
-pub fn report(simulation: Simulation, findings: [Finding]) -> Text {
+pub fn report(simulation: Simulation, findings: [Finding], shows_placement: Bool) -> Text {
   moves = simulation.moves()
-  [
-    moves_section(moves),
-    nodes_section(simulation),
-    totals_section(moves, simulation.overhead_bytes),
-    activity_section(simulation) + audit_section(findings),
-  ].join("\n")
+  var sections: List<Text> = [moves_section(moves), nodes_section(simulation)]
+  if shows_placement { sections.push(placement_section(simulation)) }
+  sections.push(totals_section(moves, simulation.overhead_bytes))
+  sections.push(activity_section(simulation) + audit_section(findings))
+  sections.join("\n")
 }
 
 fn size(blocks: Int) -> Text { printf.format_size(blocks * block_bytes, :binary) }
@@ -66,6 +65,15 @@ fn nodes_section(simulation: Simulation) -> Text {
   }
 
   unicode.format_table(rows, [:left, :right, :right, :right, :right])
+}
+
+fn placement_section(simulation: Simulation) -> Text {
+  lines = simulation.nodes.map((name, node) => {
+    volumes = node.store.volumes.map((volume, _) => "{volume}").sorted()
+    if volumes.is_empty() { "{name}: (no volumes)\n" } else { "{name}: {volumes.join(", ")}\n" }
+  })
+
+  lines.join("")
 }
 
 fn totals_section(moves: [MoveRecord], overhead_bytes: Int) -> Text {
