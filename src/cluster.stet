@@ -2,11 +2,23 @@
 //
 //     node alpha 100
 //     volume web-1 1-60 101 102  # on the node above
+//     stay web-1                 # a placement rule, which may come anywhere
 import ./ids { BlockId, NodeName, VolumeName }
 import ./marks { Capacity }
+import ./placement { Kind, Rule, Rules }
 
 pub data Machine { capacity: Capacity, volumes: Map<VolumeName, List<BlockId>> = Map() }
-pub data Cluster { nodes: Map<NodeName, Machine> = Map() }
+pub data Cluster { nodes: Map<NodeName, Machine> = Map(), rules: Rules = Rules.of([]) }
+
+// The node that each volume starts on.
+pub fn Cluster.homes(self) -> Map<VolumeName, NodeName> {
+  var homes = Map<VolumeName, NodeName>()
+  for node, machine in @nodes {
+    for volume, _ in machine.volumes { homes[volume] = node }
+  }
+
+  homes
+}
 
 pub spec fn Cluster.places(self, volume: VolumeName, node: NodeName) -> Bool {
   @nodes.get(node) is some(machine) and machine.volumes.has(volume)
@@ -19,7 +31,7 @@ pub spec fn Cluster.has_unique_volumes(self) -> Bool {
 }
 
 pub table Problem | message: LogLine {
-  unknown_line    | "expected \"node NAME CAPACITY\" or \"volume NAME BLOCKS...\""
+  unknown_line    | "expected \"node NAME CAPACITY\" or \"volume NAME BLOCKS...\", or a placement rule"
   bad_name        | "a name may have only ASCII letters, digits, dots, hyphens and underscores"
   bad_capacity    | "a capacity is a number of blocks, from 1 to 2^40"
   bad_blocks      | "expected a block's number, or a rising range such as 1-60"
@@ -28,12 +40,30 @@ pub table Problem | message: LogLine {
   over_capacity   | "the node's blocks don't fit its capacity"
 }
 
-pub type Invalid = line(number: Int, problem: Problem) | no_nodes
+pub type BadRule =
+  | too_few_names(Kind)
+  | repeated(VolumeName)
+  | unknown(VolumeName)
+  | not_together(VolumeName, VolumeName)
+  | not_apart(VolumeName, VolumeName)
+
+fn BadRule.message(self) -> LogLine {
+  match self {
+    :too_few_names(kind) => "too few names: {kind.name} needs at least {kind.fewest_names}"
+    :repeated(name) => "the rule repeats the name {name}"
+    :unknown(name) => "no volume is named {name}"
+    :not_together(a, b) => "the rule is already broken: {a} and {b} start on different nodes"
+    :not_apart(a, b) => "the rule is already broken: {a} and {b} start on the same node"
+  }
+}
+
+pub type Invalid = line(number: Int, problem: Problem) | rule(number: Int, BadRule) | no_nodes
 
 pub Invalid is Shown {
   fn text(self) -> LogLine {
     match self {
       :line(number, problem) => "line {number}: {problem.message}"
+      :rule(number, mistake) => "line {number}: {mistake.message()}"
       :no_nodes => "the cluster has no nodes"
     }
   }
@@ -42,7 +72,8 @@ pub Invalid is Shown {
 type Parser {
   cluster: Cluster = Cluster {},
   volume_names: Set<VolumeName> = Set(),
-  stored: Set<BlockId> = Set(),  // on the latest node
+  stored: Set<BlockId> = Set(),   // on the latest node
+  rules: Map<Int, Rule> = Map(),  // by line number, unchecked until every volume is known
 }
   claim @cluster.has_unique_volumes()
   claim every volume: VolumeName, node: NodeName {
@@ -55,19 +86,48 @@ pub fn parse(text: Str) -> Cluster {
   var parser = Parser {}
   for index, line in text.lines() {
     (statement, _) = line.cut('#')
-    parser.add(statement.words().list()) catch problem { fail Invalid.line(index + 1, problem) }
+    parser.add(index + 1, statement.words().list()) catch problem {
+      fail Invalid.line(index + 1, problem)
+    }
+  }
+
+  homes = parser.cluster.homes()
+  for number, rule in parser.rules {
+    check(rule, homes) catch mistake { fail Invalid.rule(number, mistake) }
   }
 
   if parser.cluster.nodes.is_empty() { fail Invalid.no_nodes }
-  parser.cluster
+  Cluster { nodes: parser.cluster.nodes, rules: Rules.of(parser.rules.values()) }
 }
 
-fn Parser.add(edit self, words: [Str]) {
+fn check(rule: Rule, homes: Map<VolumeName, NodeName>) {
+  if rule.names.size < rule.kind.fewest_names { fail BadRule.too_few_names(rule.kind) }
+
+  var seen = Set<VolumeName>(), found_on = Map<NodeName, VolumeName>()
+  for name in rule.names {
+    if not seen.add(name) { fail BadRule.repeated(name) }
+    home = homes.get(name) else fail BadRule.unknown(name)
+    match rule.kind {
+      :stay => {}
+      :together => if home != homes[rule.names[0]] {
+        fail BadRule.not_together(rule.names[0], name)
+      }
+      :apart => if found_on.get(home) is some(other) { fail BadRule.not_apart(other, name) }
+    }
+
+    found_on[home] = name
+  }
+}
+
+fn Parser.add(edit self, line_number: Int, words: [Str]) {
   match words {
     [] => {}
     ["node", name, capacity] => @add_node(NodeName(checked_name(name)), capacity)
     ["volume", name, _, ..] => @add_volume(VolumeName(checked_name(name)), words[2..])
-    else => fail Problem.unknown_line
+    [word, ..] => {
+      kind = Kind.from_name(word) else fail Problem.unknown_line
+      @rules[line_number] = Rule { kind, names: words[1..].map(name => VolumeName(name)) }
+    }
   }
 }
 

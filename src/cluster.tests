@@ -42,3 +42,32 @@ test "each mistake is named" {
   expect problem_in("volume w 4-5") == :over_capacity
   expect problem_in("volume w 0-9223372036854775807") == :over_capacity
 }
+
+test "a rule may come anywhere, and a volume after one is still on the node above" {
+  cluster = parse("stay x # comes later\nnode a 9\nvolume y 1\ntogether x y\nvolume x 2")
+  expect cluster.homes().values() == [NodeName("a"), NodeName("a")]
+  expect cluster.rules.stays(VolumeName("x"))
+  expect cluster.rules.leader(VolumeName("x")) == cluster.rules.leader(VolumeName("y"))
+}
+
+fn refusal_of(line: Str) -> Text {
+  _ = parse("node a 9\nvolume x 1\n{line}\nvolume y 2\nnode b 9\nvolume z 3") catch e {
+    return "{e}"
+  }
+
+  "accepted"
+}
+
+test refusal_of {
+  "stay"           => "line 3: too few names: stay needs at least 1"
+  "together x"     => "line 3: too few names: together needs at least 2"
+  "apart x # z"    => "line 3: too few names: apart needs at least 2"
+  "stay x z x"     => "line 3: the rule repeats the name x"
+  "together x x"   => "line 3: the rule repeats the name x"
+  "apart x x"      => "line 3: the rule repeats the name x"
+  "together b x"   => "line 3: no volume is named b"
+  "together x y z" => "line 3: the rule is already broken: x and z start on different nodes"
+  "apart x z y"    => "line 3: the rule is already broken: x and y start on the same node"
+  "stay w\nstay"   => "line 3: no volume is named w"
+  "stay x z\nstay x\ntogether y x\napart x z\napart z y" => "accepted"
+}

@@ -1,5 +1,6 @@
 // Short ways for tests to write blocks, volumes and stores.
 import ./ids { BlockId, MoveId, NodeName, VolumeName }
+import ./placement { Kind, Rule }
 import ./protocol { Room }
 import ./store { Layout, Store, Volume }
 
@@ -35,4 +36,16 @@ pub fn store_of(layouts: [List<Int>]) -> Store {
   var store = Store.new()
   for number, layout in layouts { store.add_volume(volume(number), volume_of(layout)) }
   store
+}
+
+pub fn rule(kind: Kind, numbers: [Int]) -> Rule { Rule { kind, names: volumes(numbers) } }
+
+// Rules about the volumes of a small store.
+pub type SmallNumber = Int where 0 <= it <= 5
+pub type SmallRules = List<(Kind, SmallNumber, SmallNumber, SmallNumber?)> where it.size <= 5
+
+pub fn small_rules(drawn: SmallRules) -> List<Rule> {
+  drawn.map(((kind, first, second, third)) => {
+    if kind is :stay { rule(kind, [first]) } else { rule(kind, [first, second, third else second]) }
+  })
 }

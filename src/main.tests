@@ -281,3 +281,17 @@ test "--placement lists the nodes in the file's order, and their volumes in byte
       == CommandResult { stdout: placement_report }
   })
 }
+
+test "a bad rule exits with 2, and gives its line" with scenarios {
+  with_tool(() => {
+    expect run_command("plan -", input: "node a 100\nvolume x 1-10\nstay x a\nvolume y 11-20\n")
+      == CommandResult { exit_code: 2, stderr: "volmove: line 3: no volume is named a\n" }
+
+    input = "node a 100\nvolume x 1-10\nvolume z 11-20\nnode b 100\nvolume y 1-10\n"
+      + "apart x y\napart y z\napart x y z\n"
+    expect run_command("run -", input: input) == CommandResult {
+      exit_code: 2,
+      stderr: "volmove: line 8: the rule is already broken: x and z start on the same node\n",
+    }
+  })
+}
