@@ -295,3 +295,22 @@ test "a bad rule exits with 2, and gives its line" with scenarios {
     }
   })
 }
+
+const joined = "node a 100\nvolume data 1-20\nvolume log 101-110\nvolume base 101-170\n"
+  + "together data log\nstay base\n"
+
+test "a volume that comes along for together is part of the group in every way" with scenarios {
+  with_tool(() => {
+    (capacity, is_last_resort) = each((100, false), (36, true))
+    input = joined + "node b {capacity}"
+    expect run_command("plan -", input: input).stdout.lines()[..4] == [
+      "a -> b at tick 10: data, log",
+      "  predicted 80.0 KiB together, against 80.0 KiB counting each alone",
+      "  freed 80.0 KiB, sent 120.0 KiB, sharing lost 40.0 KiB",
+      "",
+    ]
+
+    expect run_command("run - --trace {calm}", input: input).stdout.contains("as a last resort")
+      == is_last_resort
+  })
+}

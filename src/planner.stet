@@ -2,8 +2,10 @@
 //
 // Adding the best single volume each time would miss a family of clones, since none of them frees
 // much until the last one goes. So each greedy step adds a volume together with some number of its
-// closest relatives, taking the choice that frees the most needed space for each block sent.
+// closest relatives, taking the choice that frees the most needed space for each block sent. A set
+// that the placement rules join is weighed as if it were one volume.
 import ./ids { BlockId, NodeName, Percent }
+import ./placement { Rules }
 import ./protocol { Limit, Room }
 import ./savings { Group }
 import ./sharing { Sharing }
@@ -26,8 +28,13 @@ pub data Plan {
   limit: Limit,
 }
 
-// Returns none if no group that's worth moving was found to fit anywhere.
-pub fn plan(store: Store, candidates: [Candidate], goal: Goal) -> Plan? {
+// Returns none if no group that's allowed and worth moving was found to fit anywhere.
+pub fn plan(
+  store: Store,
+  candidates: [Candidate],
+  goal: Goal,
+  rules: Rules = Rules.of([]),
+) -> Plan? {
   claim if result is some(chosen) {
     chosen.savings == savings.predicted(store, chosen.group).size
   }
@@ -36,12 +43,13 @@ pub fn plan(store: Store, candidates: [Candidate], goal: Goal) -> Plan? {
     chosen.savings_alone == chosen.group.keys().sum(name => savings.alone(store, name).size)
   }
 
-  sharing = Sharing.of(store)
-  choice = try (best_choice(sharing, candidates, goal, :target)
-    else best_choice(sharing, candidates, goal, :last_resort))
+  sharing = Sharing.of(store, rules)
+  choice = try (best_choice(sharing, candidates, goal, rules, :target)
+    else best_choice(sharing, candidates, goal, rules, :last_resort))
 
   // The search only proposes a group. The predictions come from proved code.
-  group = Set.of(choice.members.keys().sorted().map(member => sharing.volumes[member].name))
+  leaders = Set.of(choice.members.map(member => rules.leader(sharing.units[member].names[0])))
+  group = Set.of(store.volumes.keys().filter(name => leaders.has(rules.leader(name))))
   Plan {
     destination: choice.destination,
     group,
@@ -52,10 +60,16 @@ pub fn plan(store: Store, candidates: [Candidate], goal: Goal) -> Plan? {
   }
 }
 
-fn best_choice(sharing: Sharing, candidates: [Candidate], goal: Goal, limit: Limit) -> Choice? {
+fn best_choice(
+  sharing: Sharing,
+  candidates: [Candidate],
+  goal: Goal,
+  rules: Rules,
+  limit: Limit,
+) -> Choice? {
   choices = candidates
     .filter(candidate => limit is :last_resort or not candidate.room.is_full)
-    .map(candidate => choose(sharing, candidate, goal, limit))
+    .map(candidate => choose(sharing, candidate, goal, rules, limit))
   best = try choices.min_by(choice => {
     (-min(choice.freed, goal.blocks), choice.sent, -choice.room, choice.destination)
   })
@@ -67,6 +81,7 @@ fn best_choice(sharing: Sharing, candidates: [Candidate], goal: Goal, limit: Lim
 type Choice {
   destination: NodeName,
   limit: Limit,
+  is_allowed: List<Bool>,   // for each unit, whether the rules let it go to this destination
   lacking: List<Int>,       // for each bundle, how many of its blocks the destination lacks
   users_inside: List<Int>,  // for each bundle, how many of its users are members
   room: Size,
@@ -75,41 +90,48 @@ type Choice {
   sent: Int = 0,
 }
 
-// Some volumes to add to a choice. Space that they free beyond the goal isn't `useful`.
-type Step { volumes: List<Int>, gain: Gain }
+// Some units to add to a choice. Space that they free beyond the goal isn't `useful`.
+type Step { units: List<Int>, gain: Gain }
 type Gain { useful: Int, sent: Int }
 
-fn choose(sharing: Sharing, candidate: Candidate, goal: Goal, limit: Limit) -> Choice {
+fn choose(
+  sharing: Sharing,
+  candidate: Candidate,
+  goal: Goal,
+  rules: Rules,
+  limit: Limit,
+) -> Choice {
   var choice = Choice {
     destination: candidate.node,
     limit,
+    is_allowed: sharing.units.map(unit => not unit.names.any(name => rules.stays(name))),
     lacking: sharing.bundles.map(bundle => bundle.blocks.count(id => not candidate.blocks.has(id))),
     users_inside: List.filled(sharing.bundles.size, 0),
     room: candidate.room.under(limit),
   }
 
-  // Weighing every volume again after each step would take minutes with thousands of them. So steps
+  // Weighing every unit again after each step would take minutes with thousands of them. So steps
   // queue by what they were last worth, and are weighed again when they reach the front.
   var queue = Heap<Step>()
   while choice.freed < goal.blocks {
     if queue.is_empty() {
-      for first in 0..sharing.volumes.size {
+      for first in 0..sharing.units.size {
         if choice.best_step_from(first, sharing, goal) is some(step) { queue.push(step, beats) }
       }
     }
 
     stale = queue.pop(beats) else break
-    step = choice.best_step_from(stale.volumes[0], sharing, goal) else continue
+    step = choice.best_step_from(stale.units[0], sharing, goal) else continue
     if queue.peek() is some(rival) and beats(rival, step) {
       queue.push(step, beats)
       continue
     }
 
-    for volume in step.volumes { choice.add(volume, sharing) }
-    choice.drop_useless(step.volumes, sharing)
+    for unit in step.units { choice.add(unit, sharing) }
+    choice.drop_useless(step.units, sharing)
 
     // These have just become cheaper to add, so their places in the queue are too far back.
-    for first in choice.closest_left_behind(step.volumes, sharing) {
+    for first in choice.closest_left_behind(step.units, sharing) {
       if choice.best_step_from(first, sharing, goal) is some(next) { queue.push(next, beats) }
     }
   }
@@ -120,20 +142,20 @@ fn choose(sharing: Sharing, candidate: Candidate, goal: Goal, limit: Limit) -> C
 // Tries `first` with more and more of its relatives, passing over those that don't fit. The choice
 // is left as it was.
 fn Choice.best_step_from(edit self, first: Int, sharing: Sharing, goal: Goal) -> Step? {
-  if @members.has(first) { return none }
+  if not @can_add(first) { return none }
   freed_before = @freed
   sent_before = @sent
   var added = List<Int>(), best: Gain? = none, best_count = 0
-  for volume in [first] + sharing.volumes[first].relatives {
-    if @members.has(volume) { continue }
-    @add(volume, sharing)
+  for unit in [first] + sharing.units[first].relatives {
+    if not @can_add(unit) { continue }
+    @add(unit, sharing)
     if @sent > @room {
-      @remove(volume, sharing)
-      if volume == first { break }
+      @remove(unit, sharing)
+      if unit == first { break }
       continue
     }
 
-    added.push(volume)
+    added.push(unit)
     gain = Gain { useful: min(@freed, goal.blocks) - freed_before, sent: @sent - sent_before }
     if not goal.is_worthwhile(@freed - freed_before, gain.sent) { continue }
     is_best = if best is some(rival) { gain.beats(rival) } else { true }
@@ -141,9 +163,11 @@ fn Choice.best_step_from(edit self, first: Int, sharing: Sharing, goal: Goal) ->
     if @freed >= goal.blocks { break }
   }
 
-  for volume in added { @remove(volume, sharing) }
-  Step { volumes: added[..best_count], gain: try best }
+  for unit in added { @remove(unit, sharing) }
+  Step { units: added[..best_count], gain: try best }
 }
+
+fn Choice.can_add(self, unit: Int) -> Bool { @is_allowed[unit] and not @members.has(unit) }
 
 fn Goal.is_worthwhile(self, freed: Int, sent: Int) -> Bool {
   freed > 0 and freed * 100 >= sent * @min_yield
@@ -156,25 +180,25 @@ fn Gain.beats(self, rival: Gain) -> Bool {
 
 fn beats(step: Step, rival: Step) -> Bool { step.gain.beats(rival.gain) }
 
-fn Choice.closest_left_behind(self, volumes: [Int], sharing: Sharing) -> Set<Int> {
-  Set.of(volumes.filter_map(volume => {
-    sharing.volumes[volume].relatives.first_where(relative => not @members.has(relative))
+fn Choice.closest_left_behind(self, units: [Int], sharing: Sharing) -> Set<Int> {
+  Set.of(units.filter_map(unit => {
+    sharing.units[unit].relatives.first_where(relative => @can_add(relative))
   }))
 }
 
-// A relative may have come along whose blocks all stay for other volumes anyway.
-fn Choice.drop_useless(edit self, volumes: [Int], sharing: Sharing) {
-  for volume in volumes {
+// A relative may have come along whose blocks all stay for other units anyway.
+fn Choice.drop_useless(edit self, units: [Int], sharing: Sharing) {
+  for unit in units {
     freed_with = @freed
-    @remove(volume, sharing)
-    if @freed < freed_with { @add(volume, sharing) }
+    @remove(unit, sharing)
+    if @freed < freed_with { @add(unit, sharing) }
   }
 }
 
 // A bundle is sent for its first user to join, and freed by its last.
-fn Choice.add(edit self, volume: Int, sharing: Sharing) {
-  @members.add(volume)
-  for number in sharing.volumes[volume].bundles {
+fn Choice.add(edit self, unit: Int, sharing: Sharing) {
+  @members.add(unit)
+  for number in sharing.units[unit].bundles {
     bundle = sharing.bundles[number]
     if @users_inside[number] == 0 { @sent += @lacking[number] }
     @users_inside[number] += 1
@@ -182,9 +206,9 @@ fn Choice.add(edit self, volume: Int, sharing: Sharing) {
   }
 }
 
-fn Choice.remove(edit self, volume: Int, sharing: Sharing) {
-  @members.swap_remove(volume)
-  for number in sharing.volumes[volume].bundles {
+fn Choice.remove(edit self, unit: Int, sharing: Sharing) {
+  @members.swap_remove(unit)
+  for number in sharing.units[unit].bundles {
     bundle = sharing.bundles[number]
     if @users_inside[number] == bundle.users.size { @freed -= bundle.freeable }
     @users_inside[number] -= 1

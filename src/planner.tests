@@ -1,6 +1,6 @@
 import ./helpers {
-  SmallVolume, SmallVolumes, blocks, full_up, move_id, room_for, small_store, store_of, volume,
-  volumes,
+  SmallVolume, SmallVolumes, blocks, full_up, move_id, room_for, rule, small_store, store_of,
+  volume, volumes,
 }
 
 fn offer(name: Str, room: Room, has: [Int] = []) -> Candidate {
@@ -188,4 +188,25 @@ test "a full peer is offered just the volumes whose blocks it has" {
   store = store_of([[1, 2], [2, 3], [4, 5]])
   expect plan(store, [offer("b", full_up, has: [1, 2, 3, 4])], to_free(5))?.group
     == Set.of(volumes([0, 1]))
+}
+
+test "a volume that stays keeps its blocks, and its clone can go without it" {
+  rules = Rules.of([rule(:stay, [1])])
+  expect plan(store_of([[1, 2, 3], [1, 4]]), [candidate("b", 9)], to_free(4), rules) is some(chosen)
+    and (chosen.group.keys(), chosen.savings) == (volumes([0]), 2)
+}
+
+test "a set stays for one of its volumes, until that one is deleted" {
+  var store = store_of([[1], [2], [3]])
+  rules = Rules.of([rule(:together, [1, 0]), rule(:together, [1, 2]), rule(:stay, [1])])
+  expect plan(store, [candidate("b", 9)], to_free(1), rules) is none
+  store.remove_volume(volume(1))
+  expect plan(store, [candidate("b", 9)], to_free(1), rules)?.group == Set.of(volumes([0, 2]))
+}
+
+test "a volume that only comes along counts toward the yield" {
+  store = store_of([[1], [2, 3, 4], [2, 3, 4]])
+  rules = Rules.of([rule(:together, [0, 1]), rule(:stay, [2])])
+  expect plan(store, [candidate("b", 9)], to_free(1, min_yield: 25), rules)?.to_send == 4
+  expect plan(store, [candidate("b", 9)], to_free(1, min_yield: 26), rules) is none
 }

@@ -1,44 +1,49 @@
 // A summary of which volumes share which blocks, made once for each plan. Blocks that have the same
 // users are freed and sent together, so the planner weighs them as one bundle.
 import ./ids { BlockId, VolumeName }
+import ./placement { Rules }
 import ./store { Store }
 
-// Volumes and bundles are numbered by their positions in Sharing's lists.
+// Units and bundles are numbered by their positions in Sharing's lists.
 pub data Bundle {
   users: List<Int>,
   blocks: List<BlockId>,
   freeable: Int,  // how many of the blocks no incoming move has pinned
 }
 
-pub data Volume {
-  name: VolumeName,
+// What the planner can't split: one volume, or what remains of a joined set.
+pub data Unit {
+  names: List<VolumeName>,
   bundles: List<Int> = [],
-  relatives: List<Int> = [],  // the volumes that it shares blocks with, those that share most first
+  relatives: List<Int> = [],  // the units that it shares blocks with, those that share most first
 }
 
-pub data Sharing { volumes: List<Volume>, bundles: List<Bundle> }
+pub data Sharing { units: List<Unit>, bundles: List<Bundle> }
 
-pub fn Sharing.of(store: Store) -> Sharing {
-  bundles = bundles_in(store)
-  var volumes = store.volumes.map((name, _) => Volume { name })
+pub fn Sharing.of(store: Store, rules: Rules) -> Sharing {
+  sets = store.volumes.keys().group_by(name => rules.leader(name))
+  var units = sets.map((_, names) => Unit { names })
+  bundles = bundles_in(store, units)
   for number, bundle in bundles {
-    for user in bundle.users { volumes[user].bundles.push(number) }
+    for user in bundle.users { units[user].bundles.push(number) }
   }
 
-  for number in 0..volumes.size {
-    volumes[number].relatives = relatives_of(number, volumes, bundles)
+  for number in 0..units.size {
+    units[number].relatives = relatives_of(number, units, bundles)
   }
 
-  Sharing { volumes, bundles }
+  Sharing { units, bundles }
 }
 
-fn bundles_in(store: Store) -> List<Bundle> {
+fn bundles_in(store: Store, units: [Unit]) -> List<Bundle> {
   var users_of = Map<BlockId, List<Int>>()
-  for number in 0..store.volumes.size {
-    for slot in store.volumes.value_at(number).layout {
-      block = slot else continue
-      edit users = users_of.get_or_insert(block, [])
-      if users.last() != number { users.push(number) }
+  for number, unit in units {
+    for name in unit.names {
+      for slot in store.volumes[name].layout {
+        block = slot else continue
+        edit users = users_of.get_or_insert(block, [])
+        if users.last() != number { users.push(number) }
+      }
     }
   }
 
@@ -49,15 +54,15 @@ fn bundles_in(store: Store) -> List<Bundle> {
   })
 }
 
-fn relatives_of(volume: Int, volumes: [Volume], bundles: [Bundle]) -> List<Int> {
-  var shared_with = List.filled(volumes.size, 0)
-  for number in volumes[volume].bundles {
+fn relatives_of(unit: Int, units: [Unit], bundles: [Bundle]) -> List<Int> {
+  var shared_with = List.filled(units.size, 0)
+  for number in units[unit].bundles {
     bundle = bundles[number]
     for user in bundle.users { shared_with[user] += bundle.blocks.size }
   }
 
   List
-    .filled_by(volumes.size, other => other)
-    .filter(other => other != volume and shared_with[other] > 0)
+    .filled_by(units.size, other => other)
+    .filter(other => other != unit and shared_with[other] > 0)
     .sorted_by(other => -shared_with[other])
 }

@@ -51,7 +51,8 @@ pub fn Simulation.new(cluster: Cluster, settings: Settings) -> Simulation {
 
   names = cluster.nodes.keys()
   timeout = settings.faults.timeout()
-  policy = Policy { min_yield: settings.min_yield, batch_size: settings.batch_size, timeout }
+  rules = Frozen.of(cluster.rules)
+  policy = Policy { min_yield: settings.min_yield, batch_size: settings.batch_size, timeout, rules }
 
   var nodes = Map<NodeName, Node>(), used_at_start = Map<NodeName, Int>()
   for name, machine in cluster.nodes {

@@ -2,6 +2,7 @@
 // plans a move, and then sees it through lost messages. It makes one move at a time.
 import ./ids { BlockId, MoveId, NodeName, Percent, Tick, VolumeName }
 import ./marks { Marks }
+import ./placement { Rules }
 import ./planner { Candidate, Goal, Plan }
 import ./protocol { Message, Reply, Request, Tag }
 import ./store { Store, Volume }
@@ -10,7 +11,12 @@ import ./transfer { BatchSize, Departure, Transfer }
 // A peer that misses this many requests in a row is given up on.
 const max_tries = 8
 
-pub data Policy { min_yield: Percent, batch_size: BatchSize, timeout: Tick }
+pub data Policy {
+  min_yield: Percent,
+  batch_size: BatchSize,
+  timeout: Tick,
+  rules: Frozen<Rules> = Frozen.of(Rules.of([])),
+}
 
 pub type CancelReason = no_room | no_answer | volumes_deleted
 pub type MoveResult = moved(Departure) | canceled(CancelReason)
@@ -283,7 +289,7 @@ fn Source.choose(edit self, store: Store, now: Tick) {
 
   // The cancels go out in this order, whoever answered first.
   candidates = survey.candidates.sorted_by(candidate => (-candidate.room.target, candidate.node))
-  plan = planner.plan(store, candidates, goal)
+  plan = planner.plan(store, candidates, goal, @policy.rules.value)
 
   // A silent peer may have pinned blocks too.
   silent = survey.waiting_for
