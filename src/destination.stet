@@ -5,10 +5,13 @@
 import ./counts
 import ./ids { BlockId, MoveId, VolumeName }
 import ./marks { Marks }
+import ./placement { Rules }
 import ./protocol { Ending, Reply, Request, Room }
 import ./store { Store, Volume }
 
 pub type Destination {
+  pub readonly rules: Frozen<Rules>,
+
   // The room that each move has been promised, and hasn't used yet.
   pub readonly reserved: Map<MoveId, Size> = Map(),
 
@@ -16,7 +19,7 @@ pub type Destination {
   pub readonly ended: Map<MoveId, Ending> = Map(),
 }
 
-pub fn Destination.new() -> Destination { Destination {} }
+pub fn Destination.new(take rules: Frozen<Rules>) -> Destination { Destination { rules } }
 
 // Returns none if the source has to ask again later. A node `is_busy` while it has a move of its
 // own.
@@ -129,7 +132,9 @@ pub fn Destination.answer(
     :compare(blocks) => {
       present = blocks.filter(block => store.has(block))
       store.pin_all(move, present)
-      :pinned(present, @room(store, marks))
+      var room = @room(store, marks)
+      if not @reserved.has(move) { room.residents = @residents(store) }
+      :pinned(present, room)
     }
     :reserve(count, _) => {
       if not @reserved.has(move) { @reserved[move] = count }
@@ -160,6 +165,11 @@ fn Destination.room(self, store: Store, marks: Marks) -> Room {
     last_resort: max(marks.full - 1 - taken, 0),
     is_full: store.used() >= marks.full,
   }
+}
+
+// The volumes that count as being on this node, of those that an `apart` rule names.
+fn Destination.residents(self, store: Store) -> Set<VolumeName> {
+  Set.of(store.volumes.keys().filter(name => @rules.value.has_apart_rule(name)))
 }
 
 fn Destination.has_room_for(

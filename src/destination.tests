@@ -1,10 +1,11 @@
 import ./helpers { blocks, full_up, move_id, room_for, store_of, volume, volume_of }
+import ./placement { Rule }
 
 // A destination whose only volume, v0, has blocks 1 and 2.
 type Rig { destination: Destination, store: Store, is_busy: Bool = false }
 
-fn Rig.new() -> Rig {
-  Rig { destination: Destination.new(), store: store_of([[1, 2]]) }
+fn Rig.new(rules: [Rule] = []) -> Rig {
+  Rig { destination: Destination.new(Frozen.of(Rules.of(rules))), store: store_of([[1, 2]]) }
 }
 
 fn Rig.ask(edit self, move: Int, request: Request) -> Reply? {

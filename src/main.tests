@@ -314,3 +314,23 @@ test "a volume that comes along for together is part of the group in every way" 
       == is_last_resort
   })
 }
+
+// A database on a full node, which is kept apart from its copy.
+const database = "apart db copy\nnode a 100\nvolume db 1-30\nvolume logs 101-160\n"
+const replicated = database + "node b 100\nvolume copy 1-30\n"
+
+test "a database doesn't go to its copy's node, though that has every block" with scenarios {
+  with_tool(() => {
+    expect summary("plan -", replicated + "node c 100")[..2]
+      == ["a -> c at tick 10: db", "freed 120.0 KiB, sent 120.0 KiB, sharing lost 0 B"]
+    expect summary("plan -", replicated + "node c 100\nstay db")[..2]
+      == ["a -> c at tick 10: logs", "freed 240.0 KiB, sent 240.0 KiB, sharing lost 0 B"]
+  })
+}
+
+test "a peer that can't take one volume can still take another" with scenarios {
+  with_tool(() => {
+    expect summary("plan -", database + "node b 200\nvolume copy 1-30")[0]
+      == "a -> b at tick 10: logs"
+  })
+}

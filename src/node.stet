@@ -23,7 +23,7 @@ pub type Node {
   pub readonly marks: Marks,
   pub readonly store: Store,
   pub readonly source: Source,
-  pub readonly destination: Destination = Destination.new(),
+  pub readonly destination: Destination,
   peers: List<NodeName>,
   timeout: Tick,
   rest: Int = shortest_rest,
@@ -74,6 +74,7 @@ pub fn Node.new(
     marks,
     store,
     source: Source.new(name, marks, policy),
+    destination: Destination.new(policy.rules),
     peers,
     timeout: policy.timeout,
   }

@@ -55,3 +55,21 @@ pub fn Rules.stays(self, name: VolumeName) -> Bool { @staying.has(name) }
 // The name that stands for the volume's joined set, even once the volume of that name is deleted. A
 // volume that's joined to no other is a set by itself.
 pub fn Rules.leader(self, name: VolumeName) -> VolumeName { @leaders.get(name) else name }
+
+pub fn Rules.has_apart_rule(self, name: VolumeName) -> Bool { @separations.has(name) }
+
+// The volumes in `arriving` that are kept apart from one of a node's `residents`.
+pub fn Rules.clashing(self, arriving: [VolumeName], residents: Set<VolumeName>) -> Set<VolumeName> {
+  var named_by = Map<Int, Set<VolumeName>>()
+  for resident in residents {
+    positions = @separations.get(resident) else continue
+    for position in positions { named_by.get_or_insert(position, Set()).add(resident) }
+  }
+
+  // A volume that comes back may find its own old copy, which is no clash.
+  Set.of(arriving).filter(name => {
+    @separations.get(name) is some(positions) and positions.any(position => {
+      named_by.get(position) is some(named) and named.any(resident => resident != name)
+    })
+  })
+}

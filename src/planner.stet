@@ -101,10 +101,13 @@ fn choose(
   rules: Rules,
   limit: Limit,
 ) -> Choice {
+  clashing = rules.clashing(sharing.units.flat_map(unit => unit.names), candidate.room.residents)
   var choice = Choice {
     destination: candidate.node,
     limit,
-    is_allowed: sharing.units.map(unit => not unit.names.any(name => rules.stays(name))),
+    is_allowed: sharing.units.map(unit => {
+      not unit.names.any(name => rules.stays(name) or clashing.has(name))
+    }),
     lacking: sharing.bundles.map(bundle => bundle.blocks.count(id => not candidate.blocks.has(id))),
     users_inside: List.filled(sharing.bundles.size, 0),
     room: candidate.room.under(limit),

@@ -1,6 +1,6 @@
 import ./helpers {
-  SmallVolume, SmallVolumes, blocks, full_up, move_id, room_for, rule, small_store, store_of,
-  volume, volumes,
+  SmallNumber, SmallRules, SmallVolume, SmallVolumes, blocks, full_up, move_id, room_for, rule,
+  small_rules, small_store, store_of, volume, volumes,
 }
 
 fn offer(name: Str, room: Room, has: [Int] = []) -> Candidate {
@@ -209,4 +209,44 @@ test "a volume that only comes along counts toward the yield" {
   rules = Rules.of([rule(:together, [0, 1]), rule(:stay, [2])])
   expect plan(store, [candidate("b", 9)], to_free(1, min_yield: 25), rules)?.to_send == 4
   expect plan(store, [candidate("b", 9)], to_free(1, min_yield: 26), rules) is none
+}
+
+// The peer has v9, which is kept apart from each of `rivals`.
+test "a plan keeps the rules, and there is one if any set could move by itself" (
+  layouts: [SmallVolume; 6],
+  drawn: SmallRules,
+  rivals: [SmallNumber?; 2],
+  there: SmallVolume,
+  amounts: (Amount, Amount, Percent),
+) {
+  (room, wanted, min_yield) = amounts
+  store = small_store(layouts.map(layout => layout))
+  lines = small_rules(drawn).filter(line => line.kind is not :apart)
+    + rivals.filter_map(rival => rule(:apart, [try rival, 9]))
+  rules = Rules.of(lines)
+
+  // Tries every group, reading the rules from their lines.
+  var allowed = List<Group>()
+  for bits in 1..64 {
+    group = Set.of(volumes([0, 1, 2, 3, 4, 5].filter(number => ((bits >> number) & 1) == 1)))
+    keeps_rules = lines.all(line => {
+      moving = line.names.count(name => group.has(name))
+      moving == 0 or (line.kind is :together and moving == line.names.size)
+    })
+
+    freed = savings.predicted(store, group).size
+    sent = savings.blocks_inside(store, group).count(id => there.all(block => BlockId(block) != id))
+    if keeps_rules and sent <= room and freed > 0 and freed * 100 >= sent * min_yield {
+      allowed.push(group)
+    }
+  }
+
+  offered = Room { ..room_for(each(0, room), room), residents: Set.of([volume(9)]) }
+  peer = offer("b", offered, there.map(block => Int(block)))
+  match plan(store, [peer], to_free(wanted, min_yield), rules) {
+    some(chosen) => { expect allowed.has(chosen.group) }
+    none => {
+      expect allowed.all(group => Set.of(group.map(name => rules.leader(name))).size > 1)
+    }
+  }
 }

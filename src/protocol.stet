@@ -8,7 +8,15 @@ import ./store { Volume }
 pub type Limit = target | last_resort
 
 // How many more blocks a node would promise to take under each limit. A full one has no room.
-pub data Room { target: Size, last_resort: Size, is_full: Bool }
+pub data Room {
+  target: Size,
+  last_resort: Size,
+  is_full: Bool,
+
+  // It has no room for a volume that's kept apart from one of these. They're listed only for a move
+  // that has yet to reserve.
+  residents: Set<VolumeName> = Set(),
+}
 
 pub fn Room.under(self, limit: Limit) -> Size {
   match limit {
