@@ -28,7 +28,7 @@ test "a move that never ended is found" {
   name = NodeName("b")
   for request in [
     each(Request.compare(blocks([1])), Request.store(blocks([9]))),
-    :reserve(1, :target),
+    :reserve(1, :target, Set()),
   ] {
     _ = nodes[name].receive(:request(name, Tag { move: move_id(1), serial: 1 }, request), 0)
   }

@@ -7,13 +7,15 @@ import ./ids { BlockId, MoveId, VolumeName }
 import ./marks { Marks }
 import ./placement { Rules }
 import ./protocol { Ending, Reply, Request, Room }
+import ./savings { Group }
 import ./store { Store, Volume }
+
+// The room that a move has been promised and hasn't used yet, and the volumes that it's for.
+pub data Reservation { room: Size, group: Group }
 
 pub type Destination {
   pub readonly rules: Frozen<Rules>,
-
-  // The room that each move has been promised, and hasn't used yet.
-  pub readonly reserved: Map<MoveId, Size> = Map(),
+  pub readonly reserved: Map<MoveId, Reservation> = Map(),
 
   // Kept for good, so that a late request can't pin blocks that nobody would release.
   pub readonly ended: Map<MoveId, Ending> = Map(),
@@ -124,6 +126,7 @@ pub fn Destination.answer(
   claim store.keeps_leftovers_of(old store) and store.has_counted_freeing(old store)
 
   if @ended.get(move) is some(ending) { return :ended(ending) }
+  if @bars(store, move, request) { return @end(edit store, move, :barred) }
   if not @has_room_for(store, marks, is_busy, move, request) {
     return @end(edit store, move, :canceled)
   }
@@ -136,14 +139,14 @@ pub fn Destination.answer(
       if not @reserved.has(move) { room.residents = @residents(store) }
       :pinned(present, room)
     }
-    :reserve(count, _) => {
-      if not @reserved.has(move) { @reserved[move] = count }
+    :reserve(count, _, group) => {
+      if not @reserved.has(move) { @reserved[move] = Reservation { room: count, group } }
       :reserved
     }
     :store(blocks) => {
       // Writes at the source can make a move larger than its reservation.
       arriving = blocks.count(block => not store.has(block))
-      if edit @reserved.get(move) is some(left) { left = max(left - arriving, 0) }
+      if edit @reserved.get(move) is some(own) { own.room = max(own.room - arriving, 0) }
       store.pin_all(move, blocks)
       :pinned(blocks, @room(store, marks))
     }
@@ -159,7 +162,7 @@ pub fn Destination.answer(
 }
 
 fn Destination.room(self, store: Store, marks: Marks) -> Room {
-  taken = store.used() + @reserved.values().sum()
+  taken = store.used() + @reserved.values().sum(promise => promise.room)
   Room {
     target: max(marks.target - taken, 0),
     last_resort: max(marks.full - 1 - taken, 0),
@@ -169,7 +172,21 @@ fn Destination.room(self, store: Store, marks: Marks) -> Room {
 
 // The volumes that count as being on this node, of those that an `apart` rule names.
 fn Destination.residents(self, store: Store) -> Set<VolumeName> {
-  Set.of(store.volumes.keys().filter(name => @rules.value.has_apart_rule(name)))
+  var names = Set.of(store.volumes.keys())
+  for _, reservation in @reserved { names.add_all(reservation.group) }
+  names.filter(name => @rules.value.has_apart_rule(name))
+}
+
+// Whether the request would bring together two volumes that are kept apart. A commit that has
+// reserved never would, but it's checked too, so that the rule doesn't depend on the source.
+fn Destination.bars(self, store: Store, move: MoveId, request: Request) -> Bool {
+  arriving = match request {
+    :reserve(_, _, group) if not @reserved.has(move) => group.keys()
+    :commit(volumes) => volumes.keys()
+    else => return false
+  }
+
+  not @rules.value.clashing(arriving, @residents(store).union(Set.of(arriving))).is_empty()
 }
 
 fn Destination.has_room_for(
@@ -183,13 +200,18 @@ fn Destination.has_room_for(
   match request {
     // A full, busy node turns a new move away, since pins would hold the space that it's freeing.
     :compare(_) => @reserved.has(move) or store.used() < marks.full or not is_busy
-    :reserve(count, limit) => @reserved.has(move) or count <= @room(store, marks).under(limit)
+    :reserve(count, limit, _) => @reserved.has(move) or count <= @room(store, marks).under(limit)
     :store(blocks) => {
       arriving = blocks.count(block => not store.has(block))
-      own = @reserved.get(move) else 0
+      own = @reserved.get(move)?.room else 0
 
       // Beyond its own reservation, a move may use only room that no other has been promised.
-      spoken_for = if arriving <= own { 0 } else { @reserved.values().sum() - own }
+      spoken_for = if arriving <= own {
+        0
+      } else {
+        @reserved.values().sum(promise => promise.room) - own
+      }
+
       arriving == 0 or store.used() + arriving + spoken_for < marks.full
     }
     :commit(_) | :cancel => true
@@ -222,13 +244,13 @@ fn install(edit store: Store, move: MoveId, volumes: Map<VolumeName, Volume>) {
 
 // Whether every move could use all of its reserved room without filling the node.
 pub spec fn Destination.can_keep_promises(self, store: Store, marks: Marks) -> Bool {
-  store.used() + @reserved.values().sum() < marks.full
+  store.used() + @reserved.values().sum(promise => promise.room) < marks.full
 }
 
 // Whether the request brings blocks that are within its move's reservation.
 pub spec fn Destination.has_promised(self, store: Store, move: MoveId, request: Request) -> Bool {
   request is :store(sent)
     and not @ended.has(move)
-    and @reserved.get(move) is some(left)
-    and sent.count(block => not store.has(block)) <= left
+    and @reserved.get(move) is some(own)
+    and sent.count(block => not store.has(block)) <= own.room
 }

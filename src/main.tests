@@ -334,3 +334,22 @@ test "a peer that can't take one volume can still take another" with scenarios {
       == "a -> b at tick 10: logs"
   })
 }
+
+const rivals = "node a 100\nvolume x 1-30\nvolume p 101-160\nnode b 100\nvolume y 1-30\n"
+  + "volume q 201-260\nnode c 1000\nstay p q\napart x y\n"
+
+test "of two moves that would clash, the later is canceled, and its source tries again"
+    with scenarios {
+  with_tool(() => {
+    lines = summary("run - --placement {calm}", rivals + "node d 500")
+    expect lines[..3] == [
+      "b -> c at tick 4: y",
+      "canceled after sending 0 B: it would break a placement rule",
+      "a -> c at tick 10: x",
+    ]
+
+    expect lines.last_items(4) == ["a: p", "b: q", "c: x", "d: y"]
+    expect summary("run - --trace {calm}", rivals)
+      .has("[3] c -> b: move b/1: canceled by a placement rule")
+  })
+}

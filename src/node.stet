@@ -200,10 +200,10 @@ pub fn Node.receive(edit self, message: Message, now: Tick) -> Message? {
     }
   }
 
-  claim if message is :request(_, tag, :reserve(count, limit))
+  claim if message is :request(_, tag, :reserve(count, limit, _))
       and not (old @destination).ended.has(tag.move)
       and not (old @destination).reserved.has(tag.move) {
-    @destination.reserved.get(tag.move)
+    @destination.reserved.get(tag.move)?.room
       == if (old self).can_promise(count, limit) { some(count) } else { none }
   }
 
@@ -286,7 +286,7 @@ pub spec fn Node.is_tidy(self) -> Bool {
 
 // Whether this many more blocks would keep within the limit, on top of all that's reserved.
 spec fn Node.can_promise(self, count: Int, limit: Limit) -> Bool {
-  total = @store.used() + @destination.reserved.values().sum() + count
+  total = @store.used() + @destination.reserved.values().sum(promise => promise.room) + count
   count == 0 or match limit {
     :target => total <= @marks.target
     :last_resort => total < @marks.full

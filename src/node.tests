@@ -1,13 +1,14 @@
 import ./changes { Action }
-import ./helpers { SmallBlock, blocks, layout_of, store_of, volume, volume_of }
+import ./helpers { SmallBlock, blocks, layout_of, rule, store_of, volume, volume_of }
+import ./placement { Rule, Rules }
 import ./protocol { Reply }
 
 // Node a is over its target, with v0 and v1. Node b has v2, and just enough room for v0.
 type Pair { a: Node, b: Node, now: Tick = 0 }
 
-fn Pair.new() -> Pair {
+fn Pair.new(rules: [Rule] = []) -> Pair {
   marks = Marks { target: 3, full: 9, capacity: 10 }
-  policy = Policy { min_yield: 0, batch_size: 8, timeout: 10 }
+  policy = Policy { min_yield: 0, batch_size: 8, timeout: 10, rules: Frozen.of(Rules.of(rules)) }
   var small = Store.new()
   small.add_volume(volume(2), volume_of([1]))
   Pair {
@@ -265,4 +266,16 @@ test "a block that goes counts for a move just if that took its last user" (even
 
     expect pair.a.space_freed() == freed
   }
+}
+
+test "a volume counts on its source until the copy there is dropped, even if it has been deleted" {
+  var pair = Pair.new([rule(:apart, [0, 9])])
+  rival = Request.reserve(0, :target, Set.of([volume(9)]))
+  pair.a.start_move(0)
+  pair.talk(loses_news: true)
+  expect pair.a.ask(1, rival) == :ended(:barred) and pair.b.ask(1, rival) == :ended(:barred)
+  pair.b.change(volume(0), :delete_volume)
+  expect pair.a.ask(2, rival) == :ended(:barred) and pair.b.ask(2, rival) == :reserved
+  pair.talk()
+  expect pair.a.ask(3, rival) == :reserved
 }

@@ -2,6 +2,7 @@
 // Any message may be lost, repeated or overtaken.
 import ./changes { Change, Outcome }
 import ./ids { BlockId, MoveId, NodeName, VolumeName }
+import ./savings { Group }
 import ./store { Volume }
 
 // How far a move may fill its destination: up to its target, or to one block short of being full.
@@ -27,7 +28,7 @@ pub fn Room.under(self, limit: Limit) -> Size {
 
 pub type Request =
   | compare(List<BlockId>)           // Which of these do you have? Only identifiers are sent.
-  | reserve(Size, Limit)             // Keep room for this many blocks.
+  | reserve(Size, Limit, Group)      // Keep room for this many blocks, and a place for the group.
   | store(List<BlockId>)             // Here are blocks that you lack, with their contents.
   | commit(Map<VolumeName, Volume>)  // These volumes are now yours.
   | cancel
@@ -42,7 +43,8 @@ pub type Reply =
   | reserved
   | ended(Ending)
 
-pub type Ending = committed | canceled
+// A move is `barred` if it's canceled because it would break a placement rule.
+pub type Ending = committed | canceled | barred
 
 // Each request that a source makes, even a retry, has a new serial number, which its reply repeats.
 pub data Tag { move: MoveId, serial: Int }
@@ -73,7 +75,7 @@ pub fn Message.overhead_bytes(self) -> Int {
     :request(_, _, :compare(blocks) | :store(blocks)) | :reply(_, _, :pinned(blocks, _)) =>
       blocks.size
     :request(_, _, :commit(volumes)) => volumes.map((_, volume) => volume.layout.size).sum()
-    :request(_, _, :reserve(_, _) | :cancel) | :reply(_, _, :reserved | :ended(_)) => 0
+    :request(_, _, :reserve(_, _, _) | :cancel) | :reply(_, _, :reserved | :ended(_)) => 0
     :change(_, _) | :outcome(_, _, _) => return 0
   }
 

@@ -43,6 +43,7 @@ table explain(reason: CancelReason) -> Str {
   :no_room         => "the destination ran out of room"
   :no_answer       => "the destination stopped answering"
   :volumes_deleted => "the volumes were deleted"
+  :breaks_rule     => "it would break a placement rule"
 }
 
 fn nodes_section(simulation: Simulation) -> Text {

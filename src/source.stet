@@ -18,7 +18,7 @@ pub data Policy {
   rules: Frozen<Rules> = Frozen.of(Rules.of([])),
 }
 
-pub type CancelReason = no_room | no_answer | volumes_deleted
+pub type CancelReason = no_room | no_answer | volumes_deleted | breaks_rule
 pub type MoveResult = moved(Departure) | canceled(CancelReason)
 
 pub data MoveRecord {
@@ -212,6 +212,7 @@ pub fn Source.hear(
         :pinned(blocks, _) => transfer.note_pinned(blocks)
         :ended(:committed) => return @end(:moved(transfer.finish(edit store, tag.move)), now)
         :ended(:canceled) => return @end(:canceled(:no_room), now)
+        :ended(:barred) => return @end(:canceled(:breaks_rule), now)
       }
 
       @move_on(now)
@@ -451,7 +452,7 @@ pub spec fn Source.has_obeyed(
   }
 
   @tag.move == move and match reply {
-    :ended(:canceled) => identical(store, store_before)
+    :ended(:canceled | :barred) => identical(store, store_before)
     :ended(:committed) => every name: VolumeName {
       store.volumes.get(name)
         == if before.holds(name) { none } else { store_before.volumes.get(name) }

@@ -3,6 +3,8 @@ import ./helpers { blocks, room_for, store_of, volume, volume_of, volumes }
 // A full source that has started a survey of b and c. Its volumes are clones.
 type Rig { source: Source, store: Store, now: Tick = 0, tags: Map<Text, Tag> = Map() }
 
+fn clones() -> Set<VolumeName> { Set.of(volumes([0, 1])) }
+
 fn Rig.new() -> Rig {
   marks = Marks { target: 1, full: 3, capacity: 4 }
   source = Source.new(NodeName("a"), marks, Policy { min_yield: 0, batch_size: 8, timeout: 10 })
@@ -17,7 +19,7 @@ fn Rig.moving() -> Rig {
   var rig = Rig.new()
   rig.answer("b", :pinned(blocks([1, 2, 3]), room_for(9, 9)))
   rig.answer("c", :ended(:canceled))
-  expect rig.sent() == [("b", :reserve(0, :target))]
+  expect rig.sent() == [("b", :reserve(0, :target, clones()))]
   rig
 }
 
@@ -54,7 +56,7 @@ test "a copy of another peer's answer to the survey isn't taken for the destinat
   rig.answer("b", :pinned([], room_for(9, 9)))
   from_c = each(Reply.pinned(blocks([1]), room_for(0, 0)), Reply.ended(:canceled))
   for _ in 0..2 { rig.answer("c", from_c) }
-  expect rig.sent().has(("b", :reserve(3, :target)))
+  expect rig.sent().has(("b", :reserve(3, :target, clones())))
   rig.answer("b", :reserved)
   expect rig.sent() == [("b", :compare(blocks([1, 2, 3])))]
 }
@@ -63,13 +65,13 @@ test "a silent peer doesn't stop a move" {
   var rig = Rig.new()
   rig.answer("b", :pinned(blocks([1]), room_for(9, 9)))
   for _ in 0..7 { expect rig.sent_after_timeout() is [("c", :compare(_))] }
-  expect rig.sent_after_timeout() == [("b", :reserve(2, :target)), ("c", :cancel)]
+  expect rig.sent_after_timeout() == [("b", :reserve(2, :target, clones())), ("c", :cancel)]
 }
 
 test "a move is canceled if its destination goes silent" {
   var rig = Rig.moving()
   for _ in 0..7 {
-    expect rig.sent_after_timeout() == [("b", :reserve(0, :target))]
+    expect rig.sent_after_timeout() == [("b", :reserve(0, :target, clones()))]
   }
 
   expect rig.sent_after_timeout() == [("b", :cancel)]
@@ -130,7 +132,7 @@ test "between equal plans, more room wins and then the first name, whoever answe
     rig.answer(peer, :pinned([], room_for(if peer == "c" { room_on_c } else { 9 }, 20)))
   }
 
-  expect rig.sent()[0] == (winner, :reserve(3, :target))
+  expect rig.sent()[0] == (winner, :reserve(3, :target, clones()))
 }
 
 test "a volume that has left twice is looked for where it went last" {
@@ -153,5 +155,5 @@ test "a last resort is reserved as one, and the other peers are released" {
   var rig = Rig.new()
   rig.answer("b", :pinned([], room_for(1, 2)))
   rig.answer("c", :pinned([], room_for(0, 3)))
-  expect rig.sent() == [("c", :reserve(3, :last_resort)), ("b", :cancel)]
+  expect rig.sent() == [("c", :reserve(3, :last_resort, clones())), ("b", :cancel)]
 }

@@ -25,8 +25,8 @@ fn count(blocks: [BlockId]) -> Text { blocks.size.with_noun("block", "blocks") }
 fn describe_request(request: Request) -> Text {
   match request {
     :compare(blocks) => "compare {count(blocks)}"
-    :reserve(room, :target) => "reserve room for {room}"
-    :reserve(room, :last_resort) => "reserve room for {room}, as a last resort"
+    :reserve(room, :target, _) => "reserve room for {room}"
+    :reserve(room, :last_resort, _) => "reserve room for {room}, as a last resort"
     :store(blocks) => "store {count(blocks)}"
     :commit(volumes) => "commit {volumes.size.with_noun("volume", "volumes")}"
     :cancel => "cancel"
@@ -37,6 +37,7 @@ fn describe_reply(reply: Reply) -> Text {
   match reply {
     :pinned(blocks, room) => "pinned {count(blocks)}, with room for {room.target} more"
     :reserved => "reserved"
+    :ended(:barred) => "canceled by a placement rule"
     :ended(ending) => ending.name
   }
 }

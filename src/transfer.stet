@@ -65,7 +65,7 @@ pub fn Transfer.expects(self, peer: NodeName, reply: Reply) -> Bool {
     :reserved => @stage is :reserving
     :pinned(_, _) => @stage is :copying | :last_pass
     :ended(:committed) => @stage is :committing
-    :ended(:canceled) => true
+    :ended(:canceled | :barred) => true
   }
 }
 
@@ -138,7 +138,7 @@ pub fn Transfer.next_request(edit self, store: Store) -> Request? {
 
   @forget_deleted(store)
   if @group.is_empty() { return none }
-  if @stage is :reserving { return :reserve(@plan.to_send, @plan.limit) }
+  if @stage is :reserving { return :reserve(@plan.to_send, @plan.limit, @group) }
 
   if may_send and not @batch.is_empty() {
     @sent.extend(@batch)
