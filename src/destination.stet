@@ -161,7 +161,7 @@ pub fn Destination.answer(
   }
 }
 
-fn Destination.room(self, store: Store, marks: Marks) -> Room {
+pub fn Destination.room(self, store: Store, marks: Marks) -> Room {
   taken = store.used() + @reserved.values().sum(promise => promise.room)
   Room {
     target: max(marks.target - taken, 0),

@@ -353,3 +353,63 @@ test "of two moves that would clash, the later is canceled, and its source tries
       .has("[3] c -> b: move b/1: canceled by a placement rule")
   })
 }
+
+const held = "still full: held by placement rules"
+
+test "a full node is marked as held just if it would have a move without the rules" with scenarios {
+  with_tool(() => {
+    (input, row) = each(
+      (replicated, "2 {held}"),
+      (replicated + "node c 100\nstay db logs", "2 {held}"),
+      (joined + "node b 35", "3 {held}"),
+      (joined + "node b 24", "3 {held}"),  // Only a last resort has room for data.
+      (joined + "node b 23", "3 {still_full}"),
+      (joined + "node b 10", "3 {still_full}"),
+    )
+
+    expect summary(each("plan -", "run - --changes 0 --deletions 0"), input)[..2]
+      == ["No volumes were moved.", "a 400.0 KiB 90% 90% {row}"]
+  })
+}
+
+test "whether a node is held is judged in the final cluster" with scenarios {
+  with_tool(() => {
+    expect summary("plan -", rivals) == [
+      "a -> c at tick 10: x",
+      "freed 120.0 KiB, sent 120.0 KiB, sharing lost 0 B",
+      "a 400.0 KiB 90% 60% 1",
+      "b 400.0 KiB 90% 90% 2 {held}",
+      "c 3.9 MiB 0% 3% 1",
+    ]
+
+    // Without the rule, x would have had the room that z has taken.
+    input = crowded + "node b 100\nvolume z 201-230\nvolume w 301-365\nnode c 50\nstay x"
+    expect summary("plan -", input).has("a 400.0 KiB 95% 95% 2 {still_full}")
+  })
+}
+
+const lone_report = """
+  No volumes were moved.
+
+  node   capacity  before  after  volumes
+  a     400.0 KiB     90%    90%        2  still full: found no move that fits and is worthwhile
+
+  a: x, y
+
+  Space freed:   0 bytes in 0 blocks
+  Bytes sent:    0 bytes in 0 blocks, and 0 in identifiers and headers
+  Sharing lost:  0 bytes in 0 blocks
+
+  Clients:  0 writes, 0 discards, 0 volumes deleted, 0 writes refused for lack of space
+  Network:  0 messages, 0 lost, 0 duplicated, 0 late
+  Audit:    passed: reference counts are exact, no pins remain, and every volume is intact
+
+  """
+
+test "a node with no peer isn't held by its rules" with scenarios {
+  with_tool(() => {
+    input = "stay x  # named before it is declared\n"
+      + "node a 100\nvolume y 1-50\ntogether x y\nvolume x 41-90\n"
+    expect run_command("plan - --placement", input: input) == CommandResult { stdout: lone_report }
+  })
+}

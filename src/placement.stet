@@ -48,6 +48,10 @@ fn join(lines: [Rule]) -> Map<VolumeName, VolumeName> {
   Map.of(names, name => (name, names[sets.find(numbers[name])]))
 }
 
+pub fn Rules.is_empty(self) -> Bool {
+  @staying.is_empty() and @leaders.is_empty() and @separations.is_empty()
+}
+
 // Whether a `stay` rule names the volume. While it exists, it keeps the rest of its set in place
 // too.
 pub fn Rules.stays(self, name: VolumeName) -> Bool { @staying.has(name) }

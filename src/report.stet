@@ -59,7 +59,13 @@ fn nodes_section(simulation: Simulation) -> Text {
     ]
 
     if node.is_full() {
-      row.push("still full: found no move that fits and is worthwhile")
+      row.push(
+        if simulation.is_held_by_rules(name) {
+          "still full: held by placement rules"
+        } else {
+          "still full: found no move that fits and is worthwhile"
+        }
+      )
     }
 
     rows.push(row)

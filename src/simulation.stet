@@ -9,6 +9,8 @@ import ./marks { Marks }
 import ./network { Faults, Network }
 import ./node { Node }
 import ./ownership
+import ./placement { Rules }
+import ./planner { Candidate }
 import ./protocol { Message }
 import ./source { MoveRecord, Policy }
 import ./store { Store, Volume }
@@ -35,6 +37,7 @@ pub type Simulation {
   pub readonly now: Tick = 0,
   pub readonly overhead_bytes: Int = 0,
   timeout: Tick,
+  rules: Frozen<Rules>,
 }
   // Every pin has a source that will end its move.
   claim agreement.holds(@nodes, @network)
@@ -75,7 +78,7 @@ pub fn Simulation.new(cluster: Cluster, settings: Settings) -> Simulation {
 
   network = Network.new(random.stream(settings.seed, 0), names, settings.faults, settings.ticks)
   clients = Clients.new(random.stream(settings.seed, 1), cluster, settings.workload, settings.ticks)
-  Simulation { nodes, used_at_start, network, clients, timeout }
+  Simulation { nodes, used_at_start, network, clients, timeout, rules }
 }
 
 fn store_of(machine: Machine) -> Store {
@@ -131,6 +134,23 @@ pub fn Simulation.moves(self) -> List<MoveRecord> {
   var records = List<MoveRecord>()
   for _, node in @nodes { records.append(node.moves()) }
   records.sorted_by(record => record.ended_at)
+}
+
+// Whether a node that has ended full would find a move now, were there no placement rules. This is
+// for the report, so it reads the peers directly, and sends and pins nothing.
+pub fn Simulation.is_held_by_rules(self, name: NodeName) -> Bool {
+  // Then the node has just made this very choice, and found no move.
+  if @rules.value.is_empty() { return false }
+
+  node = @nodes[name]
+  own = Set.of(node.store.counts.blocks())
+  candidates = @nodes.keys().filter(other => other != name).map(other => {
+    peer = @nodes[other]
+    room = peer.destination.room(peer.store, peer.marks)
+    Candidate { node: other, blocks: own.filter(block => peer.store.has(block)), room }
+  })
+
+  planner.plan(node.store, candidates, node.source.goal(node.store), Rules.of([])) is not none
 }
 
 pub fn Simulation.findings(self) -> List<Finding> { audit.findings(@nodes, @clients.expected()) }

@@ -277,6 +277,11 @@ fn Source.stop_waiting(edit self, store: Store, now: Tick) {
   }
 }
 
+// Deletions during the survey may have left nothing to free.
+pub fn Source.goal(self, store: Store) -> Goal {
+  Goal { blocks: max(store.used() - @marks.target, 0), min_yield: @policy.min_yield }
+}
+
 // Ends the survey, and plans with the peers that have answered.
 fn Source.choose(edit self, store: Store, now: Tick) {
   claim @forgets_nothing_of(old self)
@@ -285,12 +290,9 @@ fn Source.choose(edit self, store: Store, now: Tick) {
 
   :surveying(survey) = replace(edit @activity, :idle) else panic("no survey is running")
 
-  // Deletions during the survey may have left nothing to free.
-  goal = Goal { blocks: max(store.used() - @marks.target, 0), min_yield: @policy.min_yield }
-
   // The cancels go out in this order, whoever answered first.
   candidates = survey.candidates.sorted_by(candidate => (-candidate.room.target, candidate.node))
-  plan = planner.plan(store, candidates, goal, @policy.rules.value)
+  plan = planner.plan(store, candidates, @goal(store), @policy.rules.value)
 
   // A silent peer may have pinned blocks too.
   silent = survey.waiting_for
