@@ -1,6 +1,7 @@
 // Checks a settled cluster by counting everything again, and against the clients' own record.
 import ./ids { BlockId, NodeName, VolumeName }
 import ./node { Node }
+import ./placement { Rules }
 import ./store { Layout }
 
 pub type Finding =
@@ -12,6 +13,9 @@ pub type Finding =
   | on_two_nodes(VolumeName)
   | wrong_contents(VolumeName)
   | not_deleted(VolumeName)
+  | did_not_stay(VolumeName)
+  | not_together(VolumeName)
+  | not_apart(VolumeName)
 
 pub fn findings(nodes: Map<NodeName, Node>, expected: Map<VolumeName, Layout>) -> List<Finding> {
   var found = List<Finding>(), seen = Set<VolumeName>()
@@ -32,6 +36,29 @@ pub fn findings(nodes: Map<NodeName, Node>, expected: Map<VolumeName, Layout>) -
 
   for volume, _ in expected {
     if not seen.has(volume) { found.push(:lost(volume)) }
+  }
+
+  found
+}
+
+// `homes` is where the volumes started. A set that had to stay has moved only if it has split, or
+// if a volume that a `stay` rule names has moved too.
+pub fn broken_rules(
+  nodes: Map<NodeName, Node>,
+  rules: Rules,
+  homes: Map<VolumeName, NodeName>,
+) -> List<Finding> {
+  var found = List<Finding>(), node_of_set = Map<VolumeName, NodeName>()
+  for name, node in nodes {
+    volumes = node.store.volumes.keys()
+    for volume in volumes {
+      if rules.stays(volume) and homes[volume] != name { found.push(:did_not_stay(volume)) }
+      if node_of_set.get_or_insert(rules.leader(volume), name) != name {
+        found.push(:not_together(volume))
+      }
+    }
+
+    for volume in rules.clashing(volumes, Set.of(volumes)) { found.push(:not_apart(volume)) }
   }
 
   found

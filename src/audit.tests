@@ -1,7 +1,8 @@
-import ./helpers { blocks, layout_of, move_id, store_of, volume }
+import ./helpers { blocks, layout_of, move_id, rule, store_of, volume, volume_of }
 import ./marks { Capacity, Marks }
 import ./protocol { Request, Tag }
 import ./source { Policy }
+import ./store { Store }
 
 // Every node has v0, with blocks 1 and 2.
 fn nodes_named(names: [Str], capacity: Capacity = 10) -> Map<NodeName, Node> {
@@ -35,4 +36,27 @@ test "a move that never ended is found" {
 
   expect findings(nodes, record([[1, 2]]))
     == [:wrong_counts(name), :pins_left(name), :room_still_reserved(name)]
+}
+
+// Audits nodes n0, n1 and so on with these volumes. v0 has to stay on n0.
+fn broken_by(placement: List<List<Int>>) -> List<Finding> {
+  policy = Policy { min_yield: 0, batch_size: 1, timeout: 1 }
+  var nodes = Map<NodeName, Node>()
+  for at, numbers in placement {
+    name = NodeName("n{at}")
+    var stored = Store.new()
+    for number in numbers { stored.add_volume(volume(number), volume_of([1])) }
+    nodes[name] = Node.new(name, [], stored, Marks.of(10, 70, 85), policy)
+  }
+
+  lines = [rule(:stay, [0]), rule(:together, [0, 1]), rule(:together, [0, 2]), rule(:apart, [2, 3])]
+  broken_rules(nodes, Rules.of(lines), Map.of_pairs([(volume(0), NodeName("n0"))]))
+}
+
+test broken_by {
+  [[0, 1, 2], [3]] => []
+  [[3], [1, 2]]    => []
+  [[3], [0, 1, 2]] => [:did_not_stay(volume(0))]
+  [[1], [2], [3]]  => [:not_together(volume(2))]
+  [[0, 1, 2, 3]]   => [:not_apart(volume(2)), :not_apart(volume(3))]
 }

@@ -133,5 +133,8 @@ fn describe_finding(finding: Finding) -> Text {
     :on_two_nodes(volume) => "{volume} is on more than one node"
     :wrong_contents(volume) => "{volume} doesn't hold what its client wrote"
     :not_deleted(volume) => "{volume} was deleted, but still exists"
+    :did_not_stay(volume) => "{volume} had to stay, but has moved"
+    :not_together(volume) => "{volume} isn't with the rest of its set"
+    :not_apart(volume) => "{volume} shares a node with a volume that it's kept apart from"
   }
 }

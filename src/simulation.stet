@@ -38,6 +38,7 @@ pub type Simulation {
   pub readonly overhead_bytes: Int = 0,
   timeout: Tick,
   rules: Frozen<Rules>,
+  homes: Map<VolumeName, NodeName>,  // where the volumes started
 }
   // Every pin has a source that will end its move.
   claim agreement.holds(@nodes, @network)
@@ -78,7 +79,7 @@ pub fn Simulation.new(cluster: Cluster, settings: Settings) -> Simulation {
 
   network = Network.new(random.stream(settings.seed, 0), names, settings.faults, settings.ticks)
   clients = Clients.new(random.stream(settings.seed, 1), cluster, settings.workload, settings.ticks)
-  Simulation { nodes, used_at_start, network, clients, timeout, rules }
+  Simulation { nodes, used_at_start, network, clients, timeout, rules, homes: cluster.homes() }
 }
 
 fn store_of(machine: Machine) -> Store {
@@ -153,7 +154,9 @@ pub fn Simulation.is_held_by_rules(self, name: NodeName) -> Bool {
   planner.plan(node.store, candidates, node.source.goal(node.store), Rules.of([])) is not none
 }
 
-pub fn Simulation.findings(self) -> List<Finding> { audit.findings(@nodes, @clients.expected()) }
+pub fn Simulation.findings(self) -> List<Finding> {
+  audit.findings(@nodes, @clients.expected()) + audit.broken_rules(@nodes, @rules.value, @homes)
+}
 
 fn Simulation.drain(edit self, observe: fn(Simulation, Message)) {
   claim every _, node in @nodes { node.is_tidy() }

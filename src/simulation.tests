@@ -1,4 +1,5 @@
 import ./generator { Shape }
+import ./helpers { rule, volume }
 import ./ids { BlockId, MoveId }
 import ./protocol { Reply, Request, Tag }
 
@@ -247,4 +248,11 @@ test "with seed 29, a peer has a group pinned just as its move finishes" {
   )
 
   expect simulation.nodes[NodeName("a")].store.freed_late.map((_, freed) => freed.size) == [30]
+}
+
+test "the closing audit finds a rule that the nodes didn't keep" {
+  var simulation = Simulation.new(cluster.parse("node a 1\nvolume v0 1\nnode b 9"), calm)
+  simulation.rules = Frozen.of(Rules.of([rule(:stay, [0])]))
+  simulation.settle((_, _) => {})
+  expect simulation.findings() == [:did_not_stay(volume(0))]
 }
