@@ -2,6 +2,7 @@ import ./generator { Shape }
 import ./helpers { rule, volume }
 import ./ids { BlockId, MoveId }
 import ./protocol { Reply, Request, Tag }
+import ./savings
 
 // Watches every message, and checks the rules about what happens during a run.
 type Wiretap {
@@ -46,13 +47,83 @@ fn Wiretap.see(edit self, simulation: Simulation, message: Message) {
   }
 }
 
+// The placement rules, read from a cluster's text without the program's help.
+type PlainRules {
+  staying: List<VolumeName>,
+  sets: List<Set<VolumeName>>,  // A volume that's joined to no other is a set by itself.
+  apart: List<List<VolumeName>>,
+}
+
+fn PlainRules.of(text: Str) -> PlainRules {
+  var sets = words_after("volume", text).map(words => Set.of(words[..1]))
+  for names in words_after("together", text) {
+    linked = Set.of(sets.filter(set => set.has_any(Set.of(names))).flat_map(set => set.keys()))
+    sets = sets.filter(set => not set.has_any(linked)) + [linked]
+  }
+
+  staying = words_after("stay", text).flat_map(names => names)
+  PlainRules { staying, sets, apart: words_after("apart", text) }
+}
+
+fn words_after(keyword: Str, text: Str) -> List<List<VolumeName>> {
+  lines = text.lines().filter(line => line.words().first() == keyword)
+  lines.map(line => line.words().list()[1..].map(word => VolumeName(word)))
+}
+
+fn PlainRules.see(self, simulation: Simulation, message: Message) {
+  for _, node in simulation.nodes {
+    for names in @apart {
+      expect names.count(name => node.store.volumes.has(name)) <= 1
+    }
+  }
+
+  :request(_, _, :commit(moving)) = message else return
+  expect not @staying.any(name => moving.has(name))
+  for set in @sets {
+    if not set.any(name => moving.has(name)) { continue }
+    expect set.all(
+      name => moving.has(name) or simulation.nodes.any((_, node) => node.deleted.has(name))
+    )
+  }
+}
+
+// Whether one set could make an allowed move by itself, between these nodes of a settled cluster.
+fn PlainRules.allow_a_move(self, from: Node, to: Node, min_yield: Percent) -> Bool {
+  @sets.any(set => {
+    group = set.filter(name => from.store.volumes.has(name))
+    clashes = @apart.any(names => {
+      names.any(name => group.has(name)) and names.any(name => to.store.volumes.has(name))
+    })
+
+    if group.is_empty() or clashes or @staying.any(name => group.has(name)) { return false }
+    freed = savings.predicted(from.store, group).size
+    sent = savings.blocks_inside(from.store, group).count(block => not to.store.has(block))
+    fits = sent == 0 or to.store.used() + sent < to.marks.full
+    fits and freed > 0 and freed * 100 >= sent * min_yield
+  })
+}
+
 fn watched_run(cluster_text: Str, settings: Settings) -> Simulation {
+  rules = PlainRules.of(cluster_text)
   var simulation = Simulation.new(cluster.parse(cluster_text), settings), wiretap = Wiretap {}
-  simulation.run((state, message) => wiretap.see(state, message))
+  simulation.run((state, message) => {
+    wiretap.see(state, message)
+    rules.see(state, message)
+  })
+
   expect simulation.findings() == []
 
   senders = simulation.moves().filter(record => record.blocks_sent > 0)
   expect Map.of(senders, record => (record.move, record.blocks_sent)) == wiretap.blocks_sent
+  expect senders.all(record => record.result != :canceled(:breaks_rule))
+
+  for name, node in simulation.nodes {
+    if not node.is_full() { continue }
+    for other, peer in simulation.nodes {
+      expect other == name or not rules.allow_a_move(node, peer, settings.min_yield)
+    }
+  }
+
   simulation
 }
 
@@ -255,4 +326,73 @@ test "the closing audit finds a rule that the nodes didn't keep" {
   simulation.rules = Frozen.of(Rules.of([rule(:stay, [0])]))
   simulation.settle((_, _) => {})
   expect simulation.findings() == [:did_not_stay(volume(0))]
+}
+
+// Adds random rules that hold at the start.
+fn with_rules(text: Str, seed: Int) -> Text {
+  homes = cluster.parse(text).homes()
+  var rng = random.new(seed), ruled = "{text}\nstay {homes.key_at(rng.below(homes.size))}\n"
+  for _ in 0..10 {
+    [a, b] = rng.sample(homes.keys(), 2) else panic("expected two volumes")
+    ruled.add(if homes[a] == homes[b] { "together {a} {b}\n" } else { "apart {a} {b}\n" })
+  }
+
+  ruled
+}
+
+test "placement rules hold through storms, with several sources moving at once" {
+  set_time_limit(120s)
+  var seen = Set<Text>()
+  for seed in 0..150 {
+    text = if seed % 3 == 0 {
+      generator.generate(Shape { nodes: 5, volumes: 6, blocks: 12, seed })
+    } else {
+      crowded + "\nnode f 40"
+    }
+
+    faults = Faults { max_delay: 3, loss: seed % 5 * 10, duplicates: 20, late: 10, outages: 2 }
+    workload = Workload { changes: u32(seed % 4 * 30), deletions: u32(seed % 7) }
+    settings = Settings { ..calm, batch_size: 2, seed, ticks: 600, workload, faults }
+    simulation = watched_run(with_rules(text, seed), settings)
+    for record in simulation.moves() {
+      if record.result == :canceled(:breaks_rule) { seen.add("clash") }
+      :moved(departure) = record.result else continue
+      if departure.volumes.all(name => simulation.rules.value.leader(name) == name) { continue }
+      seen.add(
+        if departure.volumes.size < record.plan.group.size { "set shrank" } else { "set moved" }
+      )
+    }
+  }
+
+  expect seen.keys().sorted() == ["clash", "set moved", "set shrank"]
+}
+
+fn volumes_on(simulation: Simulation, node: Str) -> List<Text> {
+  simulation.nodes[NodeName(node)].store.volumes.map((name, _) => "{name}")
+}
+
+test "of two volumes that are kept apart, just one gets the node that both want, whatever the seed" {
+  set_time_limit(120s)
+  text = "node a 100\nvolume x 1-30\nvolume p 101-160\nnode b 100\nvolume y 1-30\n"
+    + "volume q 201-260\nnode c 1000\nstay p q\napart x y\n"
+  faults = Faults { max_delay: 5, loss: each(10, 50), duplicates: 20, late: 10, outages: 1 }
+  settings = Settings { ..calm, seed: each(0..25), ticks: 1000, faults }
+  expect volumes_on(watched_run(text, settings), "c") is ["x"] | ["y"]
+
+  roomier = watched_run(text + "node d 500", settings)
+  expect (volumes_on(roomier, "c"), volumes_on(roomier, "d")) is (["x"], ["y"]) | (["y"], ["x"])
+}
+
+test "a database moves to its copy's node once the copy is deleted" {
+  text =
+    "node a 100\nvolume db 1-30\nvolume logs 101-160\nnode b 100\nvolume copy 1-30\napart db copy"
+  faults = Faults { max_delay: 5, loss: 10, duplicates: 5, late: 2, outages: 1 }
+  workload = Workload { deletions: 1 }
+  var endings = Set<List<Text>>()
+  for seed in 0..30 {
+    simulation = watched_run(text, Settings { ..calm, seed, ticks: 1000, workload, faults })
+    endings.add(volumes_on(simulation, "b"))
+  }
+
+  expect endings.keys().sorted() == [["copy"], ["db"]]
 }
