@@ -12,8 +12,17 @@ pub data Cluster { nodes: Map<NodeName, Machine> = Map(), rules: Rules = Rules.o
 
 // The node that each volume starts on.
 pub fn Cluster.homes(self) -> Map<VolumeName, NodeName> {
+  claim every volume: VolumeName, node: NodeName {
+    if @has_unique_volumes() { (result.get(volume) == node) == @places(volume, node) }
+  }
+
   var homes = Map<VolumeName, NodeName>()
   for node, machine in @nodes {
+    invariant every volume, home in homes { @places(volume, home) }
+    invariant every volume: VolumeName, home: NodeName {
+      if @places(volume, home) { homes.has(volume) or _rest.has(home) }
+    }
+
     for volume, _ in machine.volumes { homes[volume] = node }
   }
 
@@ -27,6 +36,12 @@ pub spec fn Cluster.places(self, volume: VolumeName, node: NodeName) -> Bool {
 pub spec fn Cluster.has_unique_volumes(self) -> Bool {
   every volume: VolumeName, a: NodeName, b: NodeName {
     if @places(volume, a) and @places(volume, b) { a == b }
+  }
+}
+
+pub spec fn Cluster.starts_apart(self) -> Bool {
+  every node: NodeName, a: VolumeName, b: VolumeName {
+    if @places(a, node) and @places(b, node) { not @rules.are_apart(a, b) }
   }
 }
 
@@ -81,7 +96,7 @@ type Parser {
   }
 
 pub fn parse(text: Str) -> Cluster {
-  claim if succeeds { result.has_unique_volumes() }
+  claim if succeeds { result.has_unique_volumes() and result.starts_apart() }
 
   var parser = Parser {}
   for index, line in text.lines() {
@@ -101,6 +116,10 @@ pub fn parse(text: Str) -> Cluster {
 }
 
 fn check(rule: Rule, homes: Map<VolumeName, NodeName>) {
+  claim every a: VolumeName, b: VolumeName {
+    if succeeds and rule.keeps_apart(a, b) { homes.get(a) != homes.get(b) }
+  }
+
   if rule.names.size < rule.kind.fewest_names { fail BadRule.too_few_names(rule.kind) }
 
   var seen = Set<VolumeName>(), found_on = Map<NodeName, VolumeName>()

@@ -83,9 +83,26 @@ pub fn Destination.answer(
     identical(store.volumes, old store.volumes)
   }
 
-  // Only a full, busy node won't compare, a commit waits only for an old copy to go, and a cancel
-  // is always obeyed.
+  // A move is barred just if it would bring together two volumes that are kept apart.
   claim if not (old @ended).has(move) {
+    (result == :ended(:barred)) == (old self).would_clash(old store, move, request)
+  }
+
+  claim @keeps_apart(store) or not (old self).keeps_apart(old store)
+  claim identical(@rules, old @rules)
+
+  // A group counts here from its reservation until its move ends.
+  claim if not @ended.has(move) {
+    if request is :reserve(_, _, group) and not (old @reserved).has(move) {
+      @reserved.get(move)?.group == group
+    } else {
+      @reserved.get(move)?.group == (old @reserved).get(move)?.group
+    }
+  }
+
+  // Unless it's barred, only a full, busy node won't compare, a commit waits only for an old copy
+  // to go, and a cancel is always obeyed.
+  claim if not (old @ended).has(move) and result != :ended(:barred) {
     match request {
       :commit(volumes) => if any name, _ in volumes { (old store).volumes.has(name) } {
         result is none
@@ -172,21 +189,38 @@ pub fn Destination.room(self, store: Store, marks: Marks) -> Room {
 
 // The volumes that count as being on this node, of those that an `apart` rule names.
 fn Destination.residents(self, store: Store) -> Set<VolumeName> {
+  claim every name: VolumeName {
+    result.has(name) == (@hosts(store, name) and @rules.value.has_apart_rule(name))
+  }
+
   var names = Set.of(store.volumes.keys())
-  for _, reservation in @reserved { names.add_all(reservation.group) }
+  for _, reservation in @reserved {
+    invariant every name: VolumeName {
+      names.has(name)
+        == (store.volumes.has(name)
+          or any move, done in @reserved { done.group.has(name) and not _rest.has(move) })
+    }
+
+    names.add_all(reservation.group)
+  }
+
   names.filter(name => @rules.value.has_apart_rule(name))
 }
 
 // Whether the request would bring together two volumes that are kept apart. A commit that has
 // reserved never would, but it's checked too, so that the rule doesn't depend on the source.
 fn Destination.bars(self, store: Store, move: MoveId, request: Request) -> Bool {
+  claim result == @would_clash(store, move, request)
+
   arriving = match request {
     :reserve(_, _, group) if not @reserved.has(move) => group.keys()
     :commit(volumes) => volumes.keys()
     else => return false
   }
 
-  not @rules.value.clashing(arriving, @residents(store).union(Set.of(arriving))).is_empty()
+  prove every name: VolumeName { arriving.has(name) == @would_admit(move, request, name) }
+  clashing = @rules.value.clashing(arriving, @residents(store).union(Set.of(arriving)))
+  arriving.any(name => clashing.has(name))
 }
 
 fn Destination.has_room_for(
@@ -253,4 +287,31 @@ pub spec fn Destination.has_promised(self, store: Store, move: MoveId, request: 
     and not @ended.has(move)
     and @reserved.get(move) is some(own)
     and sent.count(block => not store.has(block)) <= own.room
+}
+
+// Whether the volume is stored here, or has a reservation.
+spec fn Destination.hosts(self, store: Store, name: VolumeName) -> Bool {
+  store.volumes.has(name) or any _, reservation in @reserved { reservation.group.has(name) }
+}
+
+pub spec fn Destination.keeps_apart(self, store: Store) -> Bool {
+  every a: VolumeName, b: VolumeName {
+    if @hosts(store, a) and @hosts(store, b) { not @rules.value.are_apart(a, b) }
+  }
+}
+
+pub spec fn Destination.would_clash(self, store: Store, move: MoveId, request: Request) -> Bool {
+  any a: VolumeName, b: VolumeName {
+    @would_admit(move, request, a)
+      and (@would_admit(move, request, b) or @hosts(store, b))
+      and @rules.value.are_apart(a, b)
+  }
+}
+
+spec fn Destination.would_admit(self, move: MoveId, request: Request, name: VolumeName) -> Bool {
+  match request {
+    :reserve(_, _, group) => group.has(name) and not @reserved.has(move)
+    :commit(volumes) => volumes.has(name)
+    else => false
+  }
 }

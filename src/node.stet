@@ -41,6 +41,10 @@ pub type Node {
   }
   claim @source.name() == @name
 
+  // No two volumes that are kept apart are here at once, whether they're stored or reserved for.
+  claim @destination.keeps_apart(@store)
+  claim every method { identical(@destination.rules, old @destination.rules) }
+
   // A volume that's being handed over stays here until that's done.
   claim every volume: VolumeName {
     if @source.holds(volume) { @store.volumes.has(volume) }
@@ -67,6 +71,11 @@ pub fn Node.new(
   marks: Marks,
   policy: Policy,
 ) -> Node {
+  proved require every a: VolumeName, b: VolumeName {
+    if store.volumes.has(a) and store.volumes.has(b) { not policy.rules.value.are_apart(a, b) }
+  }
+
+  claim identical(result.destination.rules, policy.rules)
   claim result.name == name and identical(result.store, old store) and result.is_new()
 
   Node {
@@ -200,11 +209,17 @@ pub fn Node.receive(edit self, message: Message, now: Tick) -> Message? {
     }
   }
 
-  claim if message is :request(_, tag, :reserve(count, limit, _))
+  claim if message is :request(_, tag, request)
+      and request is :reserve(count, limit, _)
       and not (old @destination).ended.has(tag.move)
       and not (old @destination).reserved.has(tag.move) {
     @destination.reserved.get(tag.move)?.room
-      == if (old self).can_promise(count, limit) { some(count) } else { none }
+      == if (old self).can_promise(count, limit)
+          and not (old @destination).would_clash(old @store, tag.move, request) {
+            some(count)
+          } else {
+            none
+          }
   }
 
   // A moved block that only pins keep is its move's leftover until it's freed or used again. It

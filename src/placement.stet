@@ -22,14 +22,25 @@ pub type Rules {
 }
 
 pub fn Rules.of(lines: [Rule]) -> Rules {
+  claim every name: VolumeName {
+    result.stays(name) == any rule in lines { rule.kind is :stay and rule.names.has(name) }
+  }
+
+  claim every a: VolumeName, b: VolumeName {
+    result.are_apart(a, b) == any rule in lines { rule.keeps_apart(a, b) }
+  }
+
   var rules = Rules { leaders: join(lines.filter(rule => rule.kind is :together)) }
   for position, rule in lines {
+    invariant every name: VolumeName, at: Int {
+      rules.separates(at, name)
+        == (0 <= at < position and lines[at].kind is :apart and lines[at].names.has(name))
+    }
+
     match rule.kind {
       :stay => rules.staying.extend(rule.names)
       :together => {}
-      :apart => for name in rule.names {
-        rules.separations.get_or_insert(name, Set()).add(position)
-      }
+      :apart => add_to_each(edit rules.separations, rule.names, position)
     }
   }
 
@@ -64,16 +75,72 @@ pub fn Rules.has_apart_rule(self, name: VolumeName) -> Bool { @separations.has(n
 
 // The volumes in `arriving` that are kept apart from one of a node's `residents`.
 pub fn Rules.clashing(self, arriving: [VolumeName], residents: Set<VolumeName>) -> Set<VolumeName> {
-  var named_by = Map<Int, Set<VolumeName>>()
-  for resident in residents {
-    positions = @separations.get(resident) else continue
-    for position in positions { named_by.get_or_insert(position, Set()).add(resident) }
+  claim every name: VolumeName {
+    result.has(name) == (arriving.has(name) and any other in residents { @are_apart(name, other) })
   }
 
-  // A volume that comes back may find its own old copy, which is no clash.
-  Set.of(arriving).filter(name => {
-    @separations.get(name) is some(positions) and positions.any(position => {
-      named_by.get(position) is some(named) and named.any(resident => resident != name)
-    })
+  var named_by = Map<Int, Set<VolumeName>>()
+  for resident in residents {
+    invariant every position: Int, name: VolumeName {
+      has_pair(named_by, position, name)
+        == (@separates(position, name) and residents.has(name) and not _rest.has(name))
+    }
+
+    positions = @separations.get(resident) else continue
+    add_to_each(edit named_by, positions.keys(), resident)
+  }
+
+  var clashing = Set<VolumeName>()
+  for at, name in arriving {
+    invariant every done: VolumeName {
+      clashing.has(done)
+        == (arriving[..at].has(done) and any other in residents { @are_apart(done, other) })
+    }
+
+    if @has_rival(name, named_by) { clashing.add(name) }
+  }
+
+  clashing
+}
+
+// A volume that comes back may find its own old copy, which is no rival.
+fn Rules.has_rival(self, name: VolumeName, named_by: Map<Int, Set<VolumeName>>) -> Bool {
+  claim result == any position: Int, other: VolumeName {
+    other != name and @separates(position, name) and has_pair(named_by, position, other)
+  }
+
+  @separations.get(name) is some(positions) and positions.any(position => {
+    named_by.get(position) is some(named) and named.any(other => other != name)
   })
+}
+
+fn add_to_each<K: Key + Copy + Owned, V: Key + Copy + Owned>(
+  edit sets: Map<K, Set<V>>,
+  keys: [K],
+  item: V,
+) {
+  claim every key: K, other: V {
+    has_pair(sets, key, other)
+      == (has_pair(old sets, key, other) or (keys.has(key) and other == item))
+  }
+
+  for key in keys { sets.get_or_insert(key, Set()).add(item) }
+}
+
+// The rest of this file defines the terms of the claims.
+
+pub spec fn Rule.keeps_apart(self, a: VolumeName, b: VolumeName) -> Bool {
+  @kind is :apart and a != b and @names.has(a) and @names.has(b)
+}
+
+pub spec fn Rules.are_apart(self, a: VolumeName, b: VolumeName) -> Bool {
+  a != b and any position: Int { @separates(position, a) and @separates(position, b) }
+}
+
+spec fn Rules.separates(self, position: Int, name: VolumeName) -> Bool {
+  has_pair(@separations, name, position)
+}
+
+spec fn has_pair<K: Key, V: Key>(sets: Map<K, Set<V>>, key: K, item: V) -> Bool {
+  sets.get(key) is some(items) and items.has(item)
 }

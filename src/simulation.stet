@@ -37,7 +37,7 @@ pub type Simulation {
   pub readonly now: Tick = 0,
   pub readonly overhead_bytes: Int = 0,
   timeout: Tick,
-  rules: Frozen<Rules>,
+  pub readonly rules: Frozen<Rules>,
   homes: Map<VolumeName, NodeName>,  // where the volumes started
 }
   // Every pin has a source that will end its move.
@@ -47,8 +47,21 @@ pub type Simulation {
   claim ownership.holds(@nodes, @network)
   claim every method { ownership.accounts_for_all(@nodes, old @nodes) }
 
+  // Every node has the file's rules, and no node stores two volumes that they keep apart.
+  claim every name: NodeName {
+    if @nodes.get(name) is some(node) {
+      identical(node.destination.rules, @rules) and every a: VolumeName, b: VolumeName {
+        not (node.store.volumes.has(a)
+          and node.store.volumes.has(b)
+          and @rules.value.are_apart(a, b))
+      }
+    }
+  }
+  claim every method { identical(@rules, old @rules) }
+
 pub fn Simulation.new(cluster: Cluster, settings: Settings) -> Simulation {
-  proved require cluster.has_unique_volumes()
+  proved require cluster.has_unique_volumes() and cluster.starts_apart()
+  claim identical(result.rules.value, cluster.rules)
   claim every name: NodeName, volume: VolumeName {
     (ownership.owned(result.nodes, name, volume) is not none) == cluster.places(volume, name)
   }
@@ -69,6 +82,10 @@ pub fn Simulation.new(cluster: Cluster, settings: Settings) -> Simulation {
       if nodes.get(done) is some(node) {
         node.store.volumes.has(volume) == cluster.places(volume, done)
       }
+    }
+
+    invariant every done: NodeName {
+      if nodes.get(done) is some(node) { identical(node.destination.rules, rules) }
     }
 
     store = store_of(machine)
