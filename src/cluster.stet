@@ -45,6 +45,12 @@ pub spec fn Cluster.starts_apart(self) -> Bool {
   }
 }
 
+pub spec fn Cluster.starts_together(self) -> Bool {
+  every node: NodeName, volume: VolumeName {
+    if @places(volume, node) { @places(@rules.leader(volume), node) }
+  }
+}
+
 pub table Problem | message: LogLine {
   unknown_line    | "expected \"node NAME CAPACITY\" or \"volume NAME BLOCKS...\", or a placement rule"
   bad_name        | "a name may have only ASCII letters, digits, dots, hyphens and underscores"
@@ -96,7 +102,9 @@ type Parser {
   }
 
 pub fn parse(text: Str) -> Cluster {
-  claim if succeeds { result.has_unique_volumes() and result.starts_apart() }
+  claim if succeeds {
+    result.has_unique_volumes() and result.starts_apart() and result.starts_together()
+  }
 
   var parser = Parser {}
   for index, line in text.lines() {
@@ -112,7 +120,13 @@ pub fn parse(text: Str) -> Cluster {
   }
 
   if parser.cluster.nodes.is_empty() { fail Invalid.no_nodes }
-  Cluster { nodes: parser.cluster.nodes, rules: Rules.of(parser.rules.values()) }
+
+  rules = Rules.of(parser.rules.values())
+  if homes.any((volume, home) => homes.get(rules.leader(volume)) != home) {
+    panic("rules that each hold were joined into a set that's split")
+  }
+
+  Cluster { nodes: parser.cluster.nodes, rules }
 }
 
 fn check(rule: Rule, homes: Map<VolumeName, NodeName>) {

@@ -4,6 +4,7 @@ import ./changes { Change, Outcome }
 import ./destination { Destination }
 import ./ids { BlockId, MoveId, NodeName, Tick, VolumeName }
 import ./marks { Marks }
+import ./placement { Rules }
 import ./protocol { Limit, Message, Request, Tag }
 import ./source { MoveRecord, Policy, Source }
 import ./store { Store }
@@ -44,6 +45,8 @@ pub type Node {
   // No two volumes that are kept apart are here at once, whether they're stored or reserved for.
   claim @destination.keeps_apart(@store)
   claim every method { identical(@destination.rules, old @destination.rules) }
+  claim identical(@source.policy.rules, @destination.rules)
+  claim every method { @splits_no_set(old self, @destination.rules.value) }
 
   // A volume that's being handed over stays here until that's done.
   claim every volume: VolumeName {
@@ -313,6 +316,18 @@ spec fn Node.may_refuse(self, change: Change) -> Bool {
   volume = @store.volumes.get(change.volume) else return false
   if change.number == volume.receipt.number { return volume.receipt.was_refused }
   @store.used() >= @marks.capacity and change.action is :write(_, block) and not @store.has(block)
+}
+
+// Whether its move has split no set since `before`. A volume has gone only by a deletion, or as the
+// move ended, and only one that was already here has joined the move.
+pub spec fn Node.splits_no_set(self, before: Node, rules: Rules) -> Bool {
+  @source.splits_no_set(before.source, @store, rules) and every name: VolumeName {
+    if before.store.volumes.has(name) {
+      @store.volumes.has(name) or @deleted.has(name) or @source.is_idle()
+    } else {
+      before.source.is_moving(name) or not @source.is_moving(name)
+    }
+  }
 }
 
 // Whether it has only gone on with its own move since `before`, and heard from nobody.

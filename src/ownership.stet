@@ -16,6 +16,10 @@ pub spec fn owned(nodes: Nodes, name: NodeName, volume: VolumeName) -> Volume? {
   node.store.volumes.get(volume)
 }
 
+pub spec fn owns(nodes: Nodes, name: NodeName, volume: VolumeName) -> Bool {
+  owned(nodes, name, volume) is not none
+}
+
 spec fn has_handed_over(nodes: Nodes, source: Source) -> Bool {
   any peer: NodeName, move: MoveId {
     source.is_committing(peer, move) and ending_at(nodes, peer, move) == :committed
@@ -124,6 +128,28 @@ pub spec fn has_no_stale_copies(nodes: Nodes) -> Bool {
   }
 }
 
+// Whether no volume has a new owner, unless one source's whole group has passed to this node.
+pub spec fn passes_only_groups(nodes: Nodes, before: Nodes, to: NodeName) -> Bool {
+  has_no_new_owner(nodes, before)
+    or any from: NodeName { has_passed_group(nodes, before, from, to) }
+}
+
+spec fn has_no_new_owner(nodes: Nodes, before: Nodes) -> Bool {
+  every name: NodeName, volume: VolumeName {
+    owns(before, name, volume) or not owns(nodes, name, volume)
+  }
+}
+
+spec fn has_passed_group(nodes: Nodes, before: Nodes, from: NodeName, to: NodeName) -> Bool {
+  before.get(from) is some(giver) and every name: NodeName, volume: VolumeName {
+    if giver.source.is_moving(volume) {
+      owns(before, from, volume) and owns(nodes, name, volume) == (name == to)
+    } else {
+      owns(nodes, name, volume) == owns(before, name, volume)
+    }
+  }
+}
+
 spec fn stays_sound(nodes: Nodes, before: Nodes) -> Bool {
   is_sound(nodes)
     and accounts_for_all(nodes, before)
@@ -140,6 +166,7 @@ pub proof fn after_acting_alone(nodes: Nodes, before: Nodes, name: NodeName) {
   require agreement.are_named(before) and is_sound(before) and differs_only_at(nodes, before, name)
   require nodes[name].has_acted_alone(before[name])
   claim stays_sound(nodes, before) and are_unchanged(nodes, before)
+  claim has_no_new_owner(nodes, before)
 
   prove every peer: NodeName, move: MoveId {
     ending_at(nodes, peer, move) == ending_at(before, peer, move)
@@ -158,6 +185,7 @@ pub proof fn after_receiving(
 ) {
   require is_delivery(nodes, before, name, message, answer)
   claim stays_sound(nodes, before) and is_faithful(nodes, before, message, answer)
+  claim passes_only_groups(nodes, before, name)
 
   match message {
     :request(_, tag, _) => if ending_at(nodes, name, tag.move) == :committed
@@ -200,6 +228,7 @@ proof fn after_commit(
     and ending_at(nodes, name, tag.move) == :committed
     and ending_at(before, name, tag.move) is none
   claim stays_sound(nodes, before) and are_unchanged(nodes, before)
+  claim if message is :request(_, tag, _) { has_passed_group(nodes, before, tag.move.source, name) }
 
   if message is :request(_, tag, :commit(volumes)) {
     from = tag.move.source
@@ -250,6 +279,7 @@ proof fn after_other_request(
     and (ending_at(nodes, name, tag.move) != :committed
       or ending_at(before, name, tag.move) is not none)
   claim stays_sound(nodes, before) and are_unchanged(nodes, before)
+  claim has_no_new_owner(nodes, before)
 
   prove every peer: NodeName, move: MoveId {
     (ending_at(nodes, peer, move) == :committed) == (ending_at(before, peer, move) == :committed)
@@ -267,6 +297,7 @@ proof fn after_reply(
 ) {
   require is_delivery(nodes, before, name, message, answer) and message is :reply(_, _, _)
   claim stays_sound(nodes, before) and are_unchanged(nodes, before)
+  claim has_no_new_owner(nodes, before)
 
   prove every peer: NodeName, move: MoveId {
     ending_at(nodes, peer, move) == ending_at(before, peer, move)
@@ -285,6 +316,7 @@ proof fn after_change(
 ) {
   require is_delivery(nodes, before, name, message, answer) and message is :change(_, _)
   claim stays_sound(nodes, before) and is_faithful(nodes, before, message, answer)
+  claim has_no_new_owner(nodes, before)
 
   if message is :change(_, change) {
     prove every peer: NodeName, move: MoveId {

@@ -133,6 +133,10 @@ pub spec fn Rule.keeps_apart(self, a: VolumeName, b: VolumeName) -> Bool {
   @kind is :apart and a != b and @names.has(a) and @names.has(b)
 }
 
+pub spec fn Rules.are_joined(self, a: VolumeName, b: VolumeName) -> Bool {
+  @leader(a) == @leader(b)
+}
+
 pub spec fn Rules.are_apart(self, a: VolumeName, b: VolumeName) -> Bool {
   a != b and any position: Int { @separates(position, a) and @separates(position, b) }
 }

@@ -43,6 +43,8 @@ pub fn plan(
     chosen.savings_alone == chosen.group.keys().sum(name => savings.alone(store, name).size)
   }
 
+  claim if result is some(chosen) { may_leave(chosen.group, store, rules) }
+
   sharing = Sharing.of(store, rules)
   choice = try (best_choice(sharing, candidates, goal, rules, :target)
     else best_choice(sharing, candidates, goal, rules, :last_resort))
@@ -50,6 +52,7 @@ pub fn plan(
   // The search only proposes a group. The predictions come from proved code.
   leaders = Set.of(choice.members.map(member => rules.leader(sharing.units[member].names[0])))
   group = Set.of(store.volumes.keys().filter(name => leaders.has(rules.leader(name))))
+  if group.any(name => rules.stays(name)) { panic("the search chose a volume that has to stay") }
   Plan {
     destination: choice.destination,
     group,
@@ -57,6 +60,15 @@ pub fn plan(
     savings_alone: group.keys().sum(name => savings.alone(store, name).size),
     to_send: choice.sent,
     limit: choice.limit,
+  }
+}
+
+// Whether the group has no volume that has to stay, and leaves no part of a set behind.
+pub spec fn may_leave(group: Group, store: Store, rules: Rules) -> Bool {
+  every name in group {
+    store.volumes.has(name)
+      and not rules.stays(name)
+      and every other, _ in store.volumes { group.has(other) or not rules.are_joined(name, other) }
   }
 }
 

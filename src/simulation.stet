@@ -4,6 +4,7 @@ import ./agreement
 import ./audit { Finding }
 import ./clients { Clients, Workload }
 import ./cluster { Cluster, Machine }
+import ./cohesion
 import ./ids { NodeName, Percent, Tick, VolumeName }
 import ./marks { Marks }
 import ./network { Faults, Network }
@@ -59,8 +60,14 @@ pub type Simulation {
   }
   claim every method { identical(@rules, old @rules) }
 
+  // What remains of a joined set has one owner, and a volume that has to stay never gets another.
+  claim cohesion.holds(@nodes, @rules.value)
+  claim every method { cohesion.have_stayed(@nodes, old @nodes, @rules.value) }
+
 pub fn Simulation.new(cluster: Cluster, settings: Settings) -> Simulation {
-  proved require cluster.has_unique_volumes() and cluster.starts_apart()
+  proved require cluster.has_unique_volumes()
+    and cluster.starts_apart()
+    and cluster.starts_together()
   claim identical(result.rules.value, cluster.rules)
   claim every name: NodeName, volume: VolumeName {
     (ownership.owned(result.nodes, name, volume) is not none) == cluster.places(volume, name)
@@ -206,6 +213,7 @@ fn Simulation.watch_space(edit self, position: Int) {
   @nodes.value_at(position).watch_space(@now)
   proof agreement.after_acting_alone(@nodes, old @nodes, (old @nodes).key_at(position))
   proof ownership.after_acting_alone(@nodes, old @nodes, (old @nodes).key_at(position))
+  proof cohesion.after_step(@nodes, old @nodes, (old @nodes).key_at(position), @rules.value)
 }
 
 fn Simulation.start_move(edit self, name: NodeName) {
@@ -214,6 +222,7 @@ fn Simulation.start_move(edit self, name: NodeName) {
   @nodes[name].start_move(@now)
   proof agreement.after_acting_alone(@nodes, old @nodes, name)
   proof ownership.after_acting_alone(@nodes, old @nodes, name)
+  proof cohesion.after_step(@nodes, old @nodes, name, @rules.value)
 }
 
 fn Simulation.tick(edit self, position: Int) -> List<Message> {
@@ -226,6 +235,7 @@ fn Simulation.tick(edit self, position: Int) -> List<Message> {
   requests = @nodes.value_at(position).tick(@now)
   proof agreement.after_acting_alone(@nodes, old @nodes, (old @nodes).key_at(position))
   proof ownership.after_acting_alone(@nodes, old @nodes, (old @nodes).key_at(position))
+  proof cohesion.after_step(@nodes, old @nodes, (old @nodes).key_at(position), @rules.value)
   requests
 }
 
@@ -249,6 +259,7 @@ fn Simulation.deliver(edit self, message: Message) -> Message? {
   proof if message.receiver() is some(name) {
     agreement.after_receiving(@nodes, old @nodes, name, message, answer)
     ownership.after_receiving(@nodes, old @nodes, name, message, answer)
+    cohesion.after_step(@nodes, old @nodes, name, @rules.value)
   }
 
   answer

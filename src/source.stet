@@ -34,7 +34,7 @@ type Activity = idle | surveying(Survey) | moving(Transfer)
 
 pub type Source {
   marks: Marks,
-  policy: Policy,
+  pub readonly policy: Policy,
   tag: Tag,  // of the latest request, which is the only one whose replies count
   activity: Activity = :idle,
   ask_at: Tick = 0,
@@ -50,6 +50,9 @@ pub type Source {
   claim every method {
     @name() == (old self).name() and @tag.serial >= old @tag.serial
   }
+
+  claim every name: VolumeName { not (@is_moving(name) and @policy.rules.value.stays(name)) }
+  claim every method { identical(@policy, old @policy) }
 
 pub fn Source.new(name: NodeName, marks: Marks, policy: Policy) -> Source {
   Source { marks, policy, tag: Tag { move: MoveId { source: name, number: 0 }, serial: 0 } }
@@ -133,6 +136,8 @@ pub fn Source.tick(edit self, store: Store, now: Tick) -> List<Message> {
     if @holds(name) { (old self).holds(name) or store.volumes.has(name) }
   }
 
+  claim @splits_no_set(old self, store, @policy.rules.value)
+
   var requests = List<Message>()
   if not @is_idle() and now >= @ask_at {
     if @tries >= max_tries { @stop_waiting(store, now) }
@@ -196,6 +201,7 @@ pub fn Source.hear(
   }
 
   claim @forgets_only_what_ended(old self, peer, tag, reply)
+  claim @splits_no_set(old self, store, @policy.rules.value)
 
   if reply is :ended(_) { @cancels.swap_remove((peer, tag)) }
   if tag != @tag { return }
@@ -270,6 +276,8 @@ fn Source.stop_waiting(edit self, store: Store, now: Tick) {
     if @holds(name) { (old self).holds(name) }
   }
 
+  claim @splits_no_set(old self, store, @policy.rules.value)
+
   match @activity {
     :idle => {}
     :surveying(_) => @choose(store, now)
@@ -285,7 +293,10 @@ pub fn Source.goal(self, store: Store) -> Goal {
 // Ends the survey, and plans with the peers that have answered.
 fn Source.choose(edit self, store: Store, now: Tick) {
   claim @forgets_nothing_of(old self)
-  claim if @activity is :moving(transfer) { transfer.is_reserving() }
+  claim if @activity is :moving(transfer) {
+    transfer.is_reserving() and planner.may_leave(transfer.group, store, @policy.rules.value)
+  }
+
   claim @tag.move == old @tag.move
 
   :surveying(survey) = replace(edit @activity, :idle) else panic("no survey is running")
@@ -486,4 +497,23 @@ spec fn Source.has_compared_nothing(self, before: Source) -> Bool {
     and every peer: NodeName, tag: Tag, block: BlockId {
       before.is_asking_about(peer, tag, block) or not @is_asking_about(peer, tag, block)
     }
+}
+
+// Those about the placement rules.
+
+pub spec fn Source.is_moving(self, name: VolumeName) -> Bool {
+  @activity is :moving(transfer) and transfer.group.has(name)
+}
+
+// Whether a group that's new since `before` has all of its sets' stored volumes, and one that isn't
+// has dropped none of them.
+pub spec fn Source.splits_no_set(self, before: Source, store: Store, rules: Rules) -> Bool {
+  every a: VolumeName, b: VolumeName {
+    if @is_moving(a) and rules.are_joined(a, b) {
+      (before.is_moving(a) or store.volumes.has(a))
+        and (@is_moving(b)
+          or not store.volumes.has(b)
+          or (before.is_moving(a) and not before.is_moving(b)))
+    }
+  }
 }

@@ -108,6 +108,13 @@ pub fn Transfer.next_request(edit self, store: Store) -> Request? {
 
   claim identical(@plan, old @plan)
 
+  // Only a deleted volume drops out of the group.
+  claim every name: VolumeName {
+    if @group.has(name) != (old @group).has(name) {
+      not (@group.has(name) or store.volumes.has(name))
+    }
+  }
+
   // A commit has just the volumes that are held, as they are now. Once it's sent, it's only
   // repeated.
   claim (result is some(:commit(_))) == not @can_cancel()
