@@ -39,7 +39,11 @@ pub proof fn after_step(nodes: Nodes, before: Nodes, name: NodeName, rules: Rule
   require holds(before, rules) and differs_only_at(nodes, before, name)
   require ownership.is_sound(nodes) and ownership.passes_only_groups(nodes, before, name)
   require nodes[name].splits_no_set(before[name], rules)
-  claim holds(nodes, rules)
+  require every from: NodeName, volume: VolumeName {
+    if before.get(from) is some(node) and node.source.is_moving(volume) { not rules.stays(volume) }
+  }
+
+  claim holds(nodes, rules) and have_stayed(nodes, before, rules)
 
   prove every volume: VolumeName { has_owner(before, volume) or not has_owner(nodes, volume) }
   prove every volume: VolumeName {
