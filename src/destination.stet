@@ -178,8 +178,15 @@ pub fn Destination.answer(
   }
 }
 
+fn Destination.reserved_room(self) -> Int {
+  claim result == @reserved.values().sum(promise => promise.room)
+
+  // `values()` would copy every group, for each batch that arrives.
+  @reserved.map((_, promise) => promise.room).sum()
+}
+
 pub fn Destination.room(self, store: Store, marks: Marks) -> Room {
-  taken = store.used() + @reserved.values().sum(promise => promise.room)
+  taken = store.used() + @reserved_room()
   Room {
     target: max(marks.target - taken, 0),
     last_resort: max(marks.full - 1 - taken, 0),
@@ -240,11 +247,7 @@ fn Destination.has_room_for(
       own = @reserved.get(move)?.room else 0
 
       // Beyond its own reservation, a move may use only room that no other has been promised.
-      spoken_for = if arriving <= own {
-        0
-      } else {
-        @reserved.values().sum(promise => promise.room) - own
-      }
+      spoken_for = if arriving <= own { 0 } else { @reserved_room() - own }
 
       arriving == 0 or store.used() + arriving + spoken_for < marks.full
     }

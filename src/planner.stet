@@ -93,7 +93,7 @@ fn best_choice(
 type Choice {
   destination: NodeName,
   limit: Limit,
-  is_allowed: List<Bool>,   // for each unit, whether the rules let it go to this destination
+  can_add: List<Bool>,      // for each unit, whether it isn't a member and the rules let it go
   lacking: List<Int>,       // for each bundle, how many of its blocks the destination lacks
   users_inside: List<Int>,  // for each bundle, how many of its users are members
   room: Size,
@@ -117,7 +117,7 @@ fn choose(
   var choice = Choice {
     destination: candidate.node,
     limit,
-    is_allowed: sharing.units.map(unit => {
+    can_add: sharing.units.map(unit => {
       not unit.names.any(name => rules.stays(name) or clashing.has(name))
     }),
     lacking: sharing.bundles.map(bundle => bundle.blocks.count(id => not candidate.blocks.has(id))),
@@ -157,12 +157,12 @@ fn choose(
 // Tries `first` with more and more of its relatives, passing over those that don't fit. The choice
 // is left as it was.
 fn Choice.best_step_from(edit self, first: Int, sharing: Sharing, goal: Goal) -> Step? {
-  if not @can_add(first) { return none }
+  if not @can_add[first] { return none }
   freed_before = @freed
   sent_before = @sent
   var added = List<Int>(), best: Gain? = none, best_count = 0
   for unit in [first] + sharing.units[first].relatives {
-    if not @can_add(unit) { continue }
+    if not @can_add[unit] { continue }
     @add(unit, sharing)
     if @sent > @room {
       @remove(unit, sharing)
@@ -182,8 +182,6 @@ fn Choice.best_step_from(edit self, first: Int, sharing: Sharing, goal: Goal) ->
   Step { units: added[..best_count], gain: try best }
 }
 
-fn Choice.can_add(self, unit: Int) -> Bool { @is_allowed[unit] and not @members.has(unit) }
-
 fn Goal.is_worthwhile(self, freed: Int, sent: Int) -> Bool {
   freed > 0 and freed * 100 >= sent * @min_yield
 }
@@ -197,7 +195,7 @@ fn beats(step: Step, rival: Step) -> Bool { step.gain.beats(rival.gain) }
 
 fn Choice.closest_left_behind(self, units: [Int], sharing: Sharing) -> Set<Int> {
   Set.of(units.filter_map(unit => {
-    sharing.units[unit].relatives.first_where(relative => @can_add(relative))
+    sharing.units[unit].relatives.first_where(relative => @can_add[relative])
   }))
 }
 
@@ -213,6 +211,7 @@ fn Choice.drop_useless(edit self, units: [Int], sharing: Sharing) {
 // A bundle is sent for its first user to join, and freed by its last.
 fn Choice.add(edit self, unit: Int, sharing: Sharing) {
   @members.add(unit)
+  @can_add[unit] = false
   for number in sharing.units[unit].bundles {
     bundle = sharing.bundles[number]
     if @users_inside[number] == 0 { @sent += @lacking[number] }
@@ -223,6 +222,7 @@ fn Choice.add(edit self, unit: Int, sharing: Sharing) {
 
 fn Choice.remove(edit self, unit: Int, sharing: Sharing) {
   @members.swap_remove(unit)
+  @can_add[unit] = true
   for number in sharing.units[unit].bundles {
     bundle = sharing.bundles[number]
     if @users_inside[number] == bundle.users.size { @freed -= bundle.freeable }
