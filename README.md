@@ -50,6 +50,48 @@ A cluster's file has lines of `node NAME CAPACITY`, with the capacity in 4 KiB b
 followed by its volumes, as `volume NAME BLOCKS...`. A block is a number or part of a range such as
 `1-50`, and equal numbers mean identical contents. `#` starts a comment.
 
+## Placement rules
+
+Three more kinds of line may come anywhere in the file, and name volumes from anywhere in it:
+
+- `stay NAME...`: these volumes never move.
+- `together NAME NAME...`: these move in one group or not at all. Lines that share a volume join
+  into one set. If one of a set has to stay, they all do.
+- `apart NAME NAME...`: no two of these are ever on the same node. These lines don't join, so
+  `apart x y` and `apart y z` let x and z share a node.
+
+A rule is refused if it has too few names, repeats one, names an unknown volume, or is already
+broken. A deleted volume holds nothing back once any move of it has ended, and the rest of its set
+stay joined.
+
+In examples/rules.txt, db would go by itself to its replica's node, but for these lines:
+
+    stay archive
+    together db db-log
+    apart db replica
+
+`--placement`, for `plan` or `run`, shows where the volumes ended up:
+
+    $ tmp/main plan examples/rules.txt --placement
+    alpha -> gamma at tick 10: db, db-log
+      predicted 120.0 KiB together, against 120.0 KiB counting each alone
+      freed 120.0 KiB, sent 120.0 KiB, sharing lost 0 B
+
+    node    capacity  before  after  volumes
+    alpha  400.0 KiB     90%    60%        1
+    beta   400.0 KiB     20%    20%        1
+    gamma  400.0 KiB      0%    30%        2
+
+    alpha: archive
+    beta: replica
+    gamma: db, db-log
+    ...
+
+A node that ends full is marked `still full: held by placement rules` if it would find a move in the
+final cluster were there no rules.
+
+## Time and memory
+
 A cluster of several million blocks takes a few seconds, and up to about 250 bytes of memory for
 each block, if it has few nodes and volumes. Many of either cost more:
 
@@ -57,19 +99,24 @@ each block, if it has few nodes and volumes. Many of either cost more:
   With 2,000 on each full node, 6 nodes take about 4 s, and 30 take 70 s. Scattered sharing is slower
   still: 12 s for one node of 500 volumes that each have 1,000 blocks drawn at random.
 - Every full node compares with every peer, so in `run`, 600 nodes need 1 GB, and 1,200 need 3.5 GB.
-  That includes full peers, so `plan` takes about 4 s for 300 nodes that are all full.
+  That includes full peers, so `plan` takes about 4 s for 300 nodes that are all full, or
+  about 18 s if they all have the same 900 blocks.
+- With rules, the report makes one more plan for each node that ends full. Moving a joined set of
+  100,000 volumes takes about 20 s.
 
 ## How a move works
 
 1. **Compare.** A node that's 85% full sends its block identifiers to every peer. Each pins the ones
-   that it has, and answers with those and its room (src/source.stet, src/destination.stet). A full
-   peer refuses while it's busy with a move of its own.
+   that it has, and answers with those, its room, and its volumes that an `apart` rule names
+   (src/source.stet, src/destination.stet). A full peer refuses while it's busy with its own move.
 2. **Choose.** For each peer, the source greedily builds a group that would bring it down to 70%.
    Each step adds a volume along with its closest relatives, whichever frees most for each block
    sent (src/planner.stet). It first tries the peers that aren't full, with room up to 70%. If that
    finds no move, its last resort is to try them all, with room up to one block short of full. A
-   full peer has none, so it can take only a group whose blocks it already has. The best peer
-   reserves room, and the others release their pins.
+   full peer has none, so it can take only a group whose blocks it already has. Only groups
+   and peers that keep the rules are considered (src/placement.stet). The best peer reserves room,
+   and the others release their pins. The group counts as being on that peer from then on, so a
+   later move that would clash with it is canceled before it sends a block.
 3. **Copy.** Each batch is compared again, and what's lacking is sent and pinned. Later passes catch
    up with writes (src/transfer.stet). A timeout or a lack of room cancels the move.
 4. **Commit.** Changes to the group wait during the last pass. The destination takes over the
@@ -81,7 +128,8 @@ each block, if it has few nodes and volumes. Many of either cost more:
 The proofs cover every call that returns. They don't show that a run ends, or that it never panics.
 
 Proved of the whole cluster, however its messages are lost, repeated or delayed
-(src/simulation.stet, with the reasons in src/agreement.stet and src/ownership.stet):
+(src/simulation.stet, with the reasons in src/agreement.stet, src/ownership.stet and
+src/cohesion.stet):
 
 - Once moves have settled, no pin or reserved room is left, and every reference count equals the
   block's uses in its node's volumes.
@@ -90,6 +138,9 @@ Proved of the whole cluster, however its messages are lost, repeated or delayed
 - A move doesn't alter a volume. Only its client's changes do, and each at most once. A new change
   is answered "done" just if it was made, and a repeat gets the same answer or none, or is
   redirected.
+- No node ever has two volumes that are kept apart, counting old copies and reservations.
+- The remaining volumes of a joined set always have the same owner, and a volume that a `stay` rule
+  names never gets another. This rests on two of the checks that are listed last.
 
 Proved of each node:
 
@@ -100,9 +151,12 @@ Proved of each node:
   reservation for this one.
 - A node says truly whether it's full. It offers and reserves exactly the room that's neither used
   nor reserved, up to its target or, for a last resort, to one block short of full.
+- A node cancels a move for a placement rule just if its first reservation or its commit would bring
+  together two volumes that are kept apart. It gives that answer to every later request of the move.
 - A block that a node claims to have is pinned. No message or timeout releases that pin, except as
   the node answers that the move has been committed or canceled.
-- A move that has ended at a node has no pins there, and no late request can revive it.
+- A move that has ended at a node has no pins or reservation there, so it keeps no volume away, and
+  no late request can revive it.
 - A source sends a block only after it has asked about it, and the answer to that very request has
   left it out. It has to ask again before it sends again. The block may reach the destination some
   other way in between.
@@ -134,6 +188,12 @@ Only tested, by examples and by simulations with generated clusters and faults:
   during the move.
 - A file's blocks are loaded as they're written, and a node that starts over its capacity is
   refused.
+- A file's rules are read as they're written, bad ones are refused, and `together` lines join into
+  the right sets.
+- A source avoids a peer that would break an `apart` rule, and a move that a rule cancels has sent
+  nothing.
+- No node ends full while one volume or set could make an allowed move, and each that does end full
+  gets the right mark.
 - The simulated clients number and repeat their changes, follow their volumes, and keep a true
   record.
 - The choice of group and destination, which is greedy and so not always the best, `--min-yield`,
@@ -143,5 +203,7 @@ Only tested, by examples and by simulations with generated clusters and faults:
   correctly.
 
 Checked on every run: a destination verifies that it has pinned every block of a commit, and would
-panic if it hadn't. The proof that a commit takes no more space rests on that check. The closing
-audit counts all references again, and compares each volume with its client's own record.
+panic if it hadn't. The proof that a commit takes no more space rests on that check. The program would
+also panic if the search chose a volume that has to stay, or if joining lines gave a set that starts
+on two nodes. The closing audit counts all references again, compares each volume with its client's
+own record, and checks the placement rules.

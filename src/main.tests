@@ -2,6 +2,7 @@
 import server/scenarios { CommandResult, run_command }
 
 const clones: Str = embed "../examples/clones.txt"
+const ruled: Str = embed "../examples/rules.txt"
 const calm = "--changes 0 --deletions 0 --loss 0 --duplicates 0 --late 0 --outages 0 --delay 1"
 
 fn with_tool(scene: fn()) {
@@ -411,5 +412,13 @@ test "a node with no peer isn't held by its rules" with scenarios {
     input = "stay x  # named before it is declared\n"
       + "node a 100\nvolume y 1-50\ntogether x y\nvolume x 41-90\n"
     expect run_command("plan - --placement", input: input) == CommandResult { stdout: lone_report }
+  })
+}
+
+test "the example's rules keep the database with its log, and away from its replica"
+    with scenarios {
+  with_tool(() => {
+    expect summary("plan - --placement", ruled).last_items(3)
+      == ["alpha: archive", "beta: replica", "gamma: db, db-log"]
   })
 }
