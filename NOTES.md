@@ -1,5 +1,11 @@
 # Notes
 
+## Open questions
+- Is it right that a move which its destination committed by the `--stop-at` tick still finishes?
+  The option is meant to cancel every move that's under way, and this one is until its source hears.
+  But the destination already owns the volumes, so keeping them on the source too would break rule
+  4. Today the move is reported as made, at the later tick when its source heard.
+
 ## Rules that must always hold
 1. A block that a destination says it has stays pinned there until the move finishes or is canceled,
    on a full node too.
@@ -19,6 +25,8 @@
    volumes.
 10. A move that a rule cancels leaves no pin or reserved room behind, and afterward keeps no volume
     off that node.
+11. From the `--stop-at` tick on, no move starts and no block is sent.
+12. Everything before that tick happens exactly as it would without the option.
 
 ## Other rules
 - A node makes one move at a time, but can receive several. It starts one only while it's at or above
@@ -40,7 +48,8 @@
 - The best destination is the one that lets most of the needed space be freed. Ties go to fewer
   blocks sent, then to more room, and then to the first name.
 - Both choices consider only groups and peers that keep the placement rules, and weigh a joined set
-  as one volume. A node never ends full while one volume or one set could make an allowed move.
+  as one volume. Unless time runs out, a node never ends full while one volume or one set could make
+  an allowed move.
 - For `apart`, a moving volume counts on its source until that has dropped its copy, and on its
   destination from the reservation until the move ends there, even if it's deleted meanwhile. A
   source learns what counts on a peer from the answer to its comparison.
@@ -51,6 +60,13 @@
   in the file's order, but after its other lines, so a mistake in one of those is reported first.
 - A source gives up on a peer after eight unanswered requests in a row, but repeats a commit or a
   cancel until it's answered. Pins never expire.
+- Every node knows the `--stop-at` tick. From then on a source sends only cancels, and running out of
+  time comes before a timeout or a deletion that it would have noticed at that tick.
+- A destination takes a commit that arrives after that tick as a cancel. A source whose commit is
+  unanswered can't tell whether it came in time, so it keeps writes waiting, and sends a cancel in
+  place of each repeat. If the answer is "canceled", the move ran out of time at the `--stop-at` tick.
+- A full node is marked "out of time" if either choice, keeping the placement rules, would find it a
+  move in the final cluster. That includes a node that filled only after the window closed.
 - A canceled move's blocks are dropped, unless a later move has pinned them by then. Those count as
   blocks that the destination already had.
 - Reserved room holds off other moves, but not clients. A move that outgrows its reservation may use
@@ -63,7 +79,7 @@
 - Nodes don't crash. One can be cut off for a while, but it keeps its memory, and it never lies.
 - A write is refused only if it needs a new block on a node that's at its capacity.
 - Faults stop after `--ticks`. Clients finish the changes that they've queued, and then the full
-  nodes take turns until none can free any more. `plan` is only that last stage.
+  nodes take turns until none can free any more, or time runs out. `plan` is only that last stage.
 - Clients make fewer changes or deletions than were asked for if they run out of volumes.
 - An identifier stands for its block's contents, and two different blocks never have the same one.
   Newly written blocks have negative identifiers. On the wire, an identifier counts as 32 bytes and a
