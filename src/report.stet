@@ -44,6 +44,7 @@ table explain(reason: CancelReason) -> Str {
   :no_answer       => "the destination stopped answering"
   :volumes_deleted => "the volumes were deleted"
   :breaks_rule     => "it would break a placement rule"
+  :out_of_time     => "it ran out of time"
 }
 
 fn nodes_section(simulation: Simulation) -> Text {

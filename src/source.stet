@@ -7,6 +7,7 @@ import ./planner { Candidate, Goal, Plan }
 import ./protocol { Message, Reply, Request, Tag }
 import ./store { Store, Volume }
 import ./transfer { BatchSize, Departure, Transfer }
+import ./window { Window }
 
 // A peer that misses this many requests in a row is given up on.
 const max_tries = 8
@@ -16,9 +17,10 @@ pub data Policy {
   batch_size: BatchSize,
   timeout: Tick,
   rules: Frozen<Rules> = Frozen.of(Rules.of([])),
+  window: Window = Window {},
 }
 
-pub type CancelReason = no_room | no_answer | volumes_deleted | breaks_rule
+pub type CancelReason = no_room | no_answer | volumes_deleted | breaks_rule | out_of_time
 pub type MoveResult = moved(Departure) | canceled(CancelReason)
 
 pub data MoveRecord {
@@ -80,11 +82,13 @@ pub fn Source.last_destination(self, name: VolumeName) -> NodeName? {
   record.plan.destination
 }
 
+// Does nothing once the window has closed.
 pub fn Source.start(edit self, peers: [NodeName], now: Tick) {
   require @is_idle()
   claim @forgets_nothing_of(old self) and @has_compared_nothing(old self)
   claim @stands_by_commits_of(old self)
 
+  if not @policy.window.is_open(now) { return }
   @tag.move.number += 1
   @activity = :surveying(Survey { waiting_for: peers })
   @move_on(now)
@@ -137,6 +141,8 @@ pub fn Source.tick(edit self, store: Store, now: Tick) -> List<Message> {
   }
 
   claim @splits_no_set(old self, store, @policy.rules.value)
+
+  if not @policy.window.is_open(now) { @run_out_of_time(now) }
 
   var requests = List<Message>()
   if not @is_idle() and now >= @ask_at {
@@ -285,6 +291,14 @@ fn Source.stop_waiting(edit self, store: Store, now: Tick) {
   }
 }
 
+fn Source.run_out_of_time(edit self, now: Tick) {
+  match @activity {
+    :idle => {}
+    :surveying(_) => @end_survey(none, now)
+    :moving(transfer) => if transfer.can_cancel() { @end(:canceled(:out_of_time), now) }
+  }
+}
+
 // Deletions during the survey may have left nothing to free.
 pub fn Source.goal(self, store: Store) -> Goal {
   Goal { blocks: max(store.used() - @marks.target, 0), min_yield: @policy.min_yield }
@@ -299,11 +313,17 @@ fn Source.choose(edit self, store: Store, now: Tick) {
 
   claim @tag.move == old @tag.move
 
+  :surveying(survey) = @activity else panic("no survey is running")
+  plan = planner.plan(store, survey.candidates, @goal(store), @policy.rules.value)
+  @end_survey(plan, now)
+}
+
+// Starts on the plan, if there is one, and releases every other peer.
+fn Source.end_survey(edit self, plan: Plan?, now: Tick) {
   :surveying(survey) = replace(edit @activity, :idle) else panic("no survey is running")
 
   // The cancels go out in this order, whoever answered first.
   candidates = survey.candidates.sorted_by(candidate => (-candidate.room.target, candidate.node))
-  plan = planner.plan(store, candidates, @goal(store), @policy.rules.value)
 
   // A silent peer may have pinned blocks too.
   silent = survey.waiting_for

@@ -5,9 +5,10 @@ type Rig { source: Source, store: Store, now: Tick = 0, tags: Map<Text, Tag> = M
 
 fn clones() -> Set<VolumeName> { Set.of(volumes([0, 1])) }
 
-fn Rig.new() -> Rig {
+fn Rig.new(closes_at: Tick? = none) -> Rig {
   marks = Marks { target: 1, full: 3, capacity: 4 }
-  source = Source.new(NodeName("a"), marks, Policy { min_yield: 0, batch_size: 8, timeout: 10 })
+  policy = Policy { min_yield: 0, batch_size: 8, timeout: 10, window: Window { closes_at } }
+  source = Source.new(NodeName("a"), marks, policy)
   var rig = Rig { source, store: store_of([[1, 2], [1, 3]]) }
   rig.source.start([NodeName("b"), NodeName("c")], 0)
   expect rig.sent() == [("b", :compare(blocks([1, 2, 3]))), ("c", :compare(blocks([1, 2, 3])))]
@@ -15,8 +16,8 @@ fn Rig.new() -> Rig {
 }
 
 // The same, once it has chosen b, which has every block, and asked it for room.
-fn Rig.moving() -> Rig {
-  var rig = Rig.new()
+fn Rig.moving(closes_at: Tick? = none) -> Rig {
+  var rig = Rig.new(closes_at)
   rig.answer("b", :pinned(blocks([1, 2, 3]), room_for(9, 9)))
   rig.answer("c", :ended(:canceled))
   expect rig.sent() == [("b", :reserve(0, :target, clones()))]
@@ -156,4 +157,27 @@ test "a last resort is reserved as one, and the other peers are released" {
   rig.answer("b", :pinned([], room_for(1, 2)))
   rig.answer("c", :pinned([], room_for(0, 3)))
   expect rig.sent() == [("c", :reserve(3, :last_resort, clones())), ("b", :cancel)]
+}
+
+test "a source that's still comparing when the window closes releases every peer" {
+  // At tick 80 it would have given up on c, and chosen b.
+  closes_at = each(10, 80)
+  var rig = Rig.new(closes_at)
+  rig.answer("b", :pinned(blocks([1]), room_for(9, 9)))
+  while rig.now + 10 < closes_at { expect rig.sent_after_timeout() is [("c", :compare(_))] }
+  expect rig.sent_after_timeout() == [("c", :cancel), ("b", :cancel)]
+  expect rig.source.is_idle() and rig.source.history.is_empty()
+}
+
+test "a move is canceled as the window closes, and no other starts" {
+  var rig = Rig.moving(closes_at: 3)
+  rig.now = 3
+  expect rig.sent() == [("b", :cancel)]
+  expect rig.source.history is [record]
+    and record.result == :canceled(:out_of_time)
+    and record.ended_at == 3
+
+  rig.answer("b", :ended(:canceled))
+  rig.source.start([NodeName("b")], 3)
+  expect rig.source.is_settled() and rig.store.volumes.size == 2
 }

@@ -1,0 +1,10 @@
+// The maintenance window, in which volumes may move. It closes in the middle of a tick: after that
+// tick's messages have been heard, and before its requests are sent.
+import ./ids { Tick }
+
+pub data Window { closes_at: Tick? = none }
+
+// Whether a source may start a move at this tick, or go on with one.
+pub fn Window.is_open(self, now: Tick) -> Bool {
+  if @closes_at is some(last) { now < last } else { true }
+}
