@@ -240,7 +240,9 @@ pub fn Node.receive(edit self, message: Message, now: Tick) -> Message? {
   match message {
     :request(_, tag, request) => {
       is_busy = not @source.is_idle()
-      reply = try @destination.answer(edit @store, @marks, is_busy, tag.move, request)
+      is_too_late = request is :commit(_) and @source.policy.window.closed_before(now) is not none
+      heard = if is_too_late { Request.cancel } else { request }
+      reply = try @destination.answer(edit @store, @marks, is_busy, tag.move, heard)
       was_turned_away = is_busy and request is :compare(_) and reply == :ended(:canceled)
       if was_turned_away and tag.move.source < @name { @gives_way = true }
       :reply(@name, tag, reply)

@@ -2,13 +2,21 @@ import ./changes { Action }
 import ./helpers { SmallBlock, blocks, layout_of, rule, store_of, volume, volume_of }
 import ./placement { Rule, Rules }
 import ./protocol { Reply }
+import ./window { Window }
 
 // Node a is over its target, with v0 and v1. Node b has v2, and just enough room for v0.
 type Pair { a: Node, b: Node, now: Tick = 0 }
 
-fn Pair.new(rules: [Rule] = []) -> Pair {
+fn Pair.new(rules: [Rule] = [], closes_at: Tick? = none) -> Pair {
   marks = Marks { target: 3, full: 9, capacity: 10 }
-  policy = Policy { min_yield: 0, batch_size: 8, timeout: 10, rules: Frozen.of(Rules.of(rules)) }
+  policy = Policy {
+    min_yield: 0,
+    batch_size: 8,
+    timeout: 10,
+    rules: Frozen.of(Rules.of(rules)),
+    window: Window { closes_at },
+  }
+
   var small = Store.new()
   small.add_volume(volume(2), volume_of([1]))
   Pair {
@@ -278,4 +286,42 @@ test "a volume counts on its source until the copy there is dropped, even if it 
   expect pair.a.ask(2, rival) == :ended(:barred) and pair.b.ask(2, rival) == :reserved
   pair.talk()
   expect pair.a.ask(3, rival) == :reserved
+}
+
+// Goes on with a's move until it sends its commit, and returns that undelivered.
+fn Pair.talk_until_commit(edit self) -> Message {
+  @a.start_move(@now)
+  loop {
+    [request] = @a.tick(@now) else panic("expected one request")
+    if request is :request(_, _, :commit(_)) { return request }
+    if @b.receive(request, @now) is some(reply) { _ = @a.receive(reply, @now) }
+  }
+}
+
+test "a commit that arrives as the window closes stands, however late its source hears" {
+  var pair = Pair.new(closes_at: 5)
+  write = first_change(0, :write(0, BlockId(9)))
+  commit = pair.talk_until_commit()
+  pair.now = 5
+  expect pair.b.receive(commit, 5) is some(:reply(_, _, :ended(:committed)))
+  pair.talk(loses_news: true)
+  expect pair.a.serve(write) is none
+  pair.talk()
+  expect pair.a.serve(write) == :moved_to(NodeName("b")) and pair.b.serve(write) == :done
+  expect pair.a.moves() is [record] and record.result is :moved(_) and record.ended_at == 110
+}
+
+test "a commit that's lost or misses the window is canceled, and a waiting write goes ahead" {
+  var pair = Pair.new(closes_at: 5)
+  write = first_change(0, :write(0, BlockId(9)))
+  commit = pair.talk_until_commit()
+  pair.now = 6
+  is_lost = each(true, false)
+  expect is_lost or pair.b.receive(commit, 6) is some(:reply(_, _, :ended(:canceled)))
+  expect pair.a.serve(write) is none
+  pair.talk()
+  expect pair.a.serve(write) == :done and pair.b.store == Pair.new().b.store
+  expect pair.a.moves() is [record]
+    and record.result == :canceled(:out_of_time)
+    and record.ended_at == 5
 }

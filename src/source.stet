@@ -223,6 +223,8 @@ pub fn Source.hear(
         :reserved => transfer.note_reserved()
         :pinned(blocks, _) => transfer.note_pinned(blocks)
         :ended(:committed) => return @end(:moved(transfer.finish(edit store, tag.move)), now)
+        :ended(_) if @policy.window.closed_before(now) is some(closed_at) =>
+          return @end(:canceled(:out_of_time), closed_at)
         :ended(:canceled) => return @end(:canceled(:no_room), now)
         :ended(:barred) => return @end(:canceled(:breaks_rule), now)
       }
@@ -264,6 +266,10 @@ fn Source.ask(edit self, store: Store, now: Tick) -> List<Message> {
     :surveying(survey) => {
       survey.waiting_for.map(peer => Message.request(peer, @tag, :compare(store.counts.blocks())))
     }
+    // Only an unanswered commit outlasts the window. A cancel's answer says if it came in time.
+    :moving(transfer) if not @policy.window.is_open(now) => [
+      :request(transfer.plan.destination, @tag, :cancel),
+    ]
     :moving(transfer) => {
       request = transfer.next_request(store) else {
         @end(:canceled(:volumes_deleted), now)

@@ -8,3 +8,9 @@ pub data Window { closes_at: Tick? = none }
 pub fn Window.is_open(self, now: Tick) -> Bool {
   if @closes_at is some(last) { now < last } else { true }
 }
+
+// When the window closed, if a message that arrives at this tick has missed it.
+pub fn Window.closed_before(self, now: Tick) -> Tick? {
+  last = try @closes_at
+  if last < now { last } else { none }
+}
