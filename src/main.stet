@@ -10,13 +10,14 @@ import ./report
 import ./simulation { Settings, Simulation, Ticks }
 import ./transcript
 import ./transfer { BatchSize }
+import ./window { Window }
 
 // Simulates storage nodes that move groups of volumes by the blocks they share.
 type Command =
   // show the moves that an undisturbed cluster makes
-  | plan(file: cli.FileOrDash, Levels, Output)
+  | plan(file: cli.FileOrDash, Levels, Deadline, Output)
   // make moves amid writes, deletions and faults
-  | run(file: cli.FileOrDash, Levels, Conditions, Output)
+  | run(file: cli.FileOrDash, Levels, Deadline, Conditions, Output)
   // print a made-up cluster
   | generate(Shape)
 
@@ -25,6 +26,10 @@ data Levels {
   target: Percent = 70,     // it aims for this percentage, for itself and for its destination
   min_yield: Percent = 10,  // a move has to free this percentage of what it sends
 } where target < full, "--target has to be below --full"
+
+data Deadline {
+  stop_at: u32?,  // cancel moves at this tick, and start no more
+}
 
 data Conditions {
   seed: Int = 1,            // the same seed gives the same run
@@ -53,13 +58,13 @@ fn main() -> u8 {
 
 fn execute(command: Command) -> u8 {
   match command {
-    :plan(file, levels, output) => {
-      var simulation = Simulation.new(read_cluster(file), levels.settings())
+    :plan(file, levels, deadline, output) => {
+      var simulation = Simulation.new(read_cluster(file), levels.settings(deadline))
       simulation.settle((_, _) => {})
       print_report(simulation, output)
     }
-    :run(file, levels, conditions, output) => {
-      var simulation = Simulation.new(read_cluster(file), conditions.settings(levels))
+    :run(file, levels, deadline, conditions, output) => {
+      var simulation = Simulation.new(read_cluster(file), conditions.settings(levels, deadline))
       simulation.run((state, message) => {
         if conditions.trace {
           Console.print("[{state.now}] {transcript.describe(message)}")
@@ -80,13 +85,14 @@ fn read_cluster(file: cli.FileOrDash) -> Cluster {
   cluster.parse(io.reader_or_stdin(file.path()).read_all().utf8_lossy())
 }
 
-fn Levels.settings(self) -> Settings {
-  Settings { full: @full, target: @target, min_yield: @min_yield }
+fn Levels.settings(self, deadline: Deadline) -> Settings {
+  window = Window { closes_at: deadline.stop_at.map(tick => Int(tick)) }
+  Settings { full: @full, target: @target, min_yield: @min_yield, window }
 }
 
-fn Conditions.settings(self, levels: Levels) -> Settings {
+fn Conditions.settings(self, levels: Levels, deadline: Deadline) -> Settings {
   Settings {
-    ..levels.settings(),
+    ..levels.settings(deadline),
     batch_size: @batch,
     seed: @seed,
     ticks: @ticks,

@@ -238,7 +238,8 @@ test "one of two full nodes takes the other's volume, if it has every block" wit
 fn report_on_overfull_node() -> u8 {
   var overfull = cluster.parse("node a 2\nvolume v 1-2") catch _ { return 2 }
   overfull.nodes.value_at(0).capacity = 1
-  print_report(Simulation.new(overfull, Levels {}.settings()), Output { placement: false })
+  settings = Levels {}.settings(Deadline { stop_at: none })
+  print_report(Simulation.new(overfull, settings), Output { placement: false })
 }
 
 test "a failed audit exits with 1" with scenarios {
@@ -420,5 +421,83 @@ test "the example's rules keep the database with its log, and away from its repl
   with_tool(() => {
     expect summary("plan - --placement", ruled).last_items(3)
       == ["alpha: archive", "beta: replica", "gamma: db, db-log"]
+  })
+}
+
+// Left alone, big is chosen at tick 2, and b commits it at tick 21.
+const long_move = "node a 1000\nvolume big 1-200\nvolume rest 1001-1700\nnode b 1000\n"
+
+const finished_report = """
+  a -> b at tick 22: big
+    predicted 800.0 KiB together, against 800.0 KiB counting each alone
+    freed 800.0 KiB, sent 800.0 KiB, sharing lost 0 B
+
+  node  capacity  before  after  volumes
+  a      3.9 MiB     90%    70%        1
+  b      3.9 MiB      0%    20%        1
+
+  Space freed:   819,200 bytes in 200 blocks
+  Bytes sent:    819,200 bytes in 200 blocks, and 55,808 in identifiers and headers
+  Sharing lost:  0 bytes in 0 blocks
+
+  Clients:  0 writes, 0 discards, 0 volumes deleted, 0 writes refused for lack of space
+  Network:  22 messages, 0 lost, 0 duplicated, 0 late
+  Audit:    passed: reference counts are exact, no pins remain, and every volume is intact
+
+  """
+
+test "a move that's committed by --stop-at finishes just as it would without" with scenarios {
+  with_tool(() => {
+    option = each("", " --stop-at 21", " --stop-at 22", " --stop-at 4294967295")
+    expect run_command("plan -{option}", input: long_move)
+      == CommandResult { stdout: finished_report }
+  })
+}
+
+test "the request that's due at --stop-at is replaced by a cancel" with scenarios {
+  with_tool(() => {
+    tick = 2 * each(1..11)
+    expect summary("run - --trace --stop-at {tick} {calm}", long_move)[tick..tick + 3] == [
+      "[{tick}] a -> b: move a/1: cancel",
+      "[{tick + 1}] b -> a: move a/1: canceled",
+      "a -> b at tick {tick}: big",
+    ]
+  })
+}
+
+const deleted_report = """
+  No volumes were moved.
+
+  node   capacity  before  after  volumes
+  a     400.0 KiB     90%     0%        0
+  b     800.0 KiB      0%     0%        0
+
+  Space freed:   0 bytes in 0 blocks
+  Bytes sent:    0 bytes in 0 blocks, and 0 in identifiers and headers
+  Sharing lost:  0 bytes in 0 blocks
+
+  Clients:  0 writes, 0 discards, 1 volume deleted, 0 writes refused for lack of space
+  Network:  2 messages, 0 lost, 0 duplicated, 0 late
+  Audit:    passed: reference counts are exact, no pins remain, and every volume is intact
+
+  """
+
+test "clients carry on after --stop-at" with scenarios {
+  with_tool(() => {
+    options = "--changes 0 --deletions 1 --loss 0 --duplicates 0 --late 0 --outages 0"
+    input = "node a 100\nvolume x 1-90\nnode b 200\n"
+    expect run_command("run - --stop-at 0 {options}", input: input)
+      == CommandResult { stdout: deleted_report }
+  })
+}
+
+test "--stop-at refuses anything but a tick" with scenarios {
+  with_tool(() => {
+    value = each("-1", "4294967296", "1.5", "soon", "")
+    result = run_command(
+      "{each("plan", "run")} - --stop-at {value}",
+      input: "node a 100\nvolume x 1-90\nnode b 200\n",
+    )
+    expect result.exit_code == 2 and result.stdout == "" and result.stderr.contains("--stop-at")
   })
 }

@@ -16,6 +16,7 @@ import ./protocol { Message }
 import ./source { MoveRecord, Policy }
 import ./store { Store, Volume }
 import ./transfer { BatchSize }
+import ./window { Window }
 
 pub type Ticks = u32 where it >= 1
 
@@ -28,6 +29,7 @@ pub data Settings {
   ticks: Ticks = 1,  // how long clients make changes, and the network has faults
   workload: Workload = Workload {},
   faults: Faults = Faults {},
+  window: Window = Window {},
 } where target < full
 
 pub type Simulation {
@@ -76,7 +78,13 @@ pub fn Simulation.new(cluster: Cluster, settings: Settings) -> Simulation {
   names = cluster.nodes.keys()
   timeout = settings.faults.timeout()
   rules = Frozen.of(cluster.rules)
-  policy = Policy { min_yield: settings.min_yield, batch_size: settings.batch_size, timeout, rules }
+  policy = Policy {
+    min_yield: settings.min_yield,
+    batch_size: settings.batch_size,
+    timeout,
+    rules,
+    window: settings.window,
+  }
 
   var nodes = Map<NodeName, Node>(), used_at_start = Map<NodeName, Int>()
   for name, machine in cluster.nodes {
@@ -134,7 +142,8 @@ pub fn Simulation.run(edit self, observe: fn(Simulation, Message)) {
 }
 
 // Lets running moves end, and then gives each full node a turn, until none can free any more. That
-// ends, because each move now shrinks a full node and can't fill another.
+// ends, because each move now shrinks a full node and can't fill another. Once the window has
+// closed, a turn does nothing.
 pub fn Simulation.settle(edit self, observe: fn(Simulation, Message)) {
   claim every _, node in @nodes { node.is_tidy() }
   claim ownership.has_no_stale_copies(@nodes)
