@@ -195,7 +195,7 @@ pub fn Destination.room(self, store: Store, marks: Marks) -> Room {
 }
 
 // The volumes that count as being on this node, of those that an `apart` rule names.
-fn Destination.residents(self, store: Store) -> Set<VolumeName> {
+pub fn Destination.residents(self, store: Store) -> Set<VolumeName> {
   claim every name: VolumeName {
     result.has(name) == (@hosts(store, name) and @rules.value.has_apart_rule(name))
   }

@@ -501,3 +501,145 @@ test "--stop-at refuses anything but a tick" with scenarios {
     expect result.exit_code == 2 and result.stdout == "" and result.stderr.contains("--stop-at")
   })
 }
+
+const stopped_comparing = """
+  No volumes were moved.
+
+  node  capacity  before  after  volumes
+  a      3.9 MiB     90%    90%        2  still full: out of time
+  b      3.9 MiB      0%     0%        0
+
+  Space freed:   0 bytes in 0 blocks
+  Bytes sent:    0 bytes in 0 blocks, and 29,056 in identifiers and headers
+  Sharing lost:  0 bytes in 0 blocks
+
+  Clients:  0 writes, 0 discards, 0 volumes deleted, 0 writes refused for lack of space
+  Network:  4 messages, 0 lost, 0 duplicated, 0 late
+  Audit:    passed: reference counts are exact, no pins remain, and every volume is intact
+
+  """
+
+const stopped_on_choosing = """
+  a -> b at tick 2: big
+    predicted 800.0 KiB together, against 800.0 KiB counting each alone
+    canceled after sending 0 B: it ran out of time
+
+  node  capacity  before  after  volumes
+  a      3.9 MiB     90%    90%        2  still full: out of time
+  b      3.9 MiB      0%     0%        0
+
+  Space freed:   0 bytes in 0 blocks
+  Bytes sent:    0 bytes in 0 blocks, and 29,056 in identifiers and headers
+  Sharing lost:  0 bytes in 0 blocks
+
+  Clients:  0 writes, 0 discards, 0 volumes deleted, 0 writes refused for lack of space
+  Network:  4 messages, 0 lost, 0 duplicated, 0 late
+  Audit:    passed: reference counts are exact, no pins remain, and every volume is intact
+
+  """
+
+const stopped_copying = """
+  a -> b at tick 12: big
+    predicted 800.0 KiB together, against 800.0 KiB counting each alone
+    canceled after sending 512.0 KiB: it ran out of time
+
+  node  capacity  before  after  volumes
+  a      3.9 MiB     90%    90%        2  still full: out of time
+  b      3.9 MiB      0%     0%        0
+
+  Space freed:   0 bytes in 0 blocks
+  Bytes sent:    524,288 bytes in 128 blocks, and 41,984 in identifiers and headers
+  Sharing lost:  0 bytes in 0 blocks
+
+  Clients:  0 writes, 0 discards, 0 volumes deleted, 0 writes refused for lack of space
+  Network:  14 messages, 0 lost, 0 duplicated, 0 late
+  Audit:    passed: reference counts are exact, no pins remain, and every volume is intact
+
+  """
+
+test "--stop-at leaves a node out of time, with a line for a group that it has chosen"
+    with scenarios {
+  with_tool(() => {
+    (tick, stdout) = each((1, stopped_comparing), (2, stopped_on_choosing), (12, stopped_copying))
+    expect run_command("plan - --stop-at {tick}", input: long_move) == CommandResult { stdout }
+  })
+}
+
+const stopped_second_move = """
+  a -> c at tick 10: x
+    predicted 120.0 KiB together, against 120.0 KiB counting each alone
+    freed 120.0 KiB, sent 120.0 KiB, sharing lost 0 B
+  b -> d at tick 18: y
+    predicted 120.0 KiB together, against 120.0 KiB counting each alone
+    canceled after sending 120.0 KiB: it ran out of time
+
+  node   capacity  before  after  volumes
+  a     400.0 KiB     90%    60%        1
+  b     400.0 KiB     90%    90%        2  still full: out of time
+  c       3.9 MiB      0%     3%        1
+  d       2.0 MiB      0%     0%        0
+
+  a: p
+  b: q, y
+  c: x
+  d: (no volumes)
+
+  Space freed:   122,880 bytes in 30 blocks
+  Bytes sent:    245,760 bytes in 60 blocks, and 28,224 in identifiers and headers
+  Sharing lost:  0 bytes in 0 blocks
+
+  Clients:  0 writes, 0 discards, 0 volumes deleted, 0 writes refused for lack of space
+  Network:  36 messages, 0 lost, 0 duplicated, 0 late
+  Audit:    passed: reference counts are exact, no pins remain, and every volume is intact
+
+  """
+
+test "--stop-at keeps an earlier move, and cancels the one that's under way" with scenarios {
+  with_tool(() => {
+    expect run_command("plan - --stop-at 18 --placement", input: rivals + "node d 500")
+      == CommandResult { stdout: stopped_second_move }
+  })
+}
+
+const three_marks = """
+  No volumes were moved.
+
+  node   capacity  before  after  volumes
+  a     400.0 KiB     90%    90%        2  still full: out of time
+  b     400.0 KiB     90%    90%        2  still full: held by placement rules
+  c       3.9 MiB     90%    90%        1  still full: found no move that fits and is worthwhile
+  d     400.0 KiB      0%     0%        0
+
+  Space freed:   0 bytes in 0 blocks
+  Bytes sent:    0 bytes in 0 blocks, and 0 in identifiers and headers
+  Sharing lost:  0 bytes in 0 blocks
+
+  Clients:  0 writes, 0 discards, 0 volumes deleted, 0 writes refused for lack of space
+  Network:  0 messages, 0 lost, 0 duplicated, 0 late
+  Audit:    passed: reference counts are exact, no pins remain, and every volume is intact
+
+  """
+
+test "a full node is out of time only if the rules allow it a move in the final cluster"
+    with scenarios {
+  with_tool(() => {
+    input = "node a 100\nvolume x 1-30\nvolume p 101-160\nnode b 100\nvolume y 201-230\n"
+      + "volume q 301-360\nnode c 1000\nvolume z 1001-1900\nnode d 100\nstay y q\n"
+    expect run_command("plan - --stop-at 0", input: input) == CommandResult { stdout: three_marks }
+
+    // Node c would take y until x arrives there.
+    expect summary("plan - --stop-at 8", rivals).has("b 400.0 KiB 90% 90% 2 {out_of_time}")
+    expect summary("plan - --stop-at 10", rivals).has("b 400.0 KiB 90% 90% 2 {held}")
+  })
+}
+
+const out_of_time = "still full: out of time"
+
+test "a node is out of time if it just misses its turn, or had only a last resort" with scenarios {
+  with_tool(() => {
+    expect summary("plan - --stop-at 11", rivals + "node d 500")
+      .has("b 400.0 KiB 90% 90% 2 {out_of_time}")
+    expect summary("plan - --stop-at 0", crowded + "node b 1000\nvolume z 1001-1700")
+      .has("a 400.0 KiB 95% 95% 2 {out_of_time}")
+  })
+}

@@ -3,7 +3,7 @@ import printf
 import unicode
 import ./audit { Finding }
 import ./ids { block_bytes }
-import ./simulation { Simulation }
+import ./simulation { Obstacle, Simulation }
 import ./source { CancelReason, MoveRecord }
 
 pub fn report(simulation: Simulation, findings: [Finding], shows_placement: Bool) -> Text {
@@ -60,19 +60,19 @@ fn nodes_section(simulation: Simulation) -> Text {
     ]
 
     if node.is_full() {
-      row.push(
-        if simulation.is_held_by_rules(name) {
-          "still full: held by placement rules"
-        } else {
-          "still full: found no move that fits and is worthwhile"
-        }
-      )
+      row.push("still full: {describe_obstacle(simulation.obstacle(name))}")
     }
 
     rows.push(row)
   }
 
   unicode.format_table(rows, [:left, :right, :right, :right, :right])
+}
+
+table describe_obstacle(obstacle: Obstacle) -> Str {
+  :out_of_time   => "out of time"
+  :held_by_rules => "held by placement rules"
+  :no_move       => "found no move that fits and is worthwhile"
 }
 
 fn placement_section(simulation: Simulation) -> Text {

@@ -32,6 +32,8 @@ pub data Settings {
   window: Window = Window {},
 } where target < full
 
+pub type Obstacle = out_of_time | held_by_rules | no_move
+
 pub type Simulation {
   pub readonly nodes: Map<NodeName, Node>,
   pub readonly used_at_start: Map<NodeName, Int>,
@@ -40,6 +42,7 @@ pub type Simulation {
   pub readonly now: Tick = 0,
   pub readonly overhead_bytes: Int = 0,
   timeout: Tick,
+  window: Window,
   pub readonly rules: Frozen<Rules>,
   homes: Map<VolumeName, NodeName>,  // where the volumes started
 }
@@ -111,7 +114,16 @@ pub fn Simulation.new(cluster: Cluster, settings: Settings) -> Simulation {
 
   network = Network.new(random.stream(settings.seed, 0), names, settings.faults, settings.ticks)
   clients = Clients.new(random.stream(settings.seed, 1), cluster, settings.workload, settings.ticks)
-  Simulation { nodes, used_at_start, network, clients, timeout, rules, homes: cluster.homes() }
+  Simulation {
+    nodes,
+    used_at_start,
+    network,
+    clients,
+    timeout,
+    window: settings.window,
+    rules,
+    homes: cluster.homes(),
+  }
 }
 
 fn store_of(machine: Machine) -> Store {
@@ -170,21 +182,26 @@ pub fn Simulation.moves(self) -> List<MoveRecord> {
   records.sorted_by(record => record.ended_at)
 }
 
-// Whether a node that has ended full would find a move now, were there no placement rules. This is
-// for the report, so it reads the peers directly, and sends and pins nothing.
-pub fn Simulation.is_held_by_rules(self, name: NodeName) -> Bool {
-  // Then the node has just made this very choice, and found no move.
-  if @rules.value.is_empty() { return false }
+// Why a node has ended full.
+pub fn Simulation.obstacle(self, name: NodeName) -> Obstacle {
+  // If the window is still open, the node has just made this very choice, and found no move.
+  if not @window.is_open(@now) and @would_find_move(name, @rules.value) { return :out_of_time }
+  if not @rules.value.is_empty() and @would_find_move(name, Rules.of([])) { return :held_by_rules }
+  :no_move
+}
 
+// This is for the report, so it reads the peers directly, and sends and pins nothing.
+fn Simulation.would_find_move(self, name: NodeName, rules: Rules) -> Bool {
   node = @nodes[name]
   own = Set.of(node.store.counts.blocks())
   candidates = @nodes.keys().filter(other => other != name).map(other => {
     peer = @nodes[other]
-    room = peer.destination.room(peer.store, peer.marks)
+    var room = peer.destination.room(peer.store, peer.marks)
+    room.residents = peer.destination.residents(peer.store)
     Candidate { node: other, blocks: own.filter(block => peer.store.has(block)), room }
   })
 
-  planner.plan(node.store, candidates, node.source.goal(node.store), Rules.of([])) is not none
+  planner.plan(node.store, candidates, node.source.goal(node.store), rules) is not none
 }
 
 pub fn Simulation.findings(self) -> List<Finding> {
