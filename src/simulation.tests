@@ -119,6 +119,10 @@ fn watched_run(cluster_text: Str, settings: Settings) -> Simulation {
 
   for name, node in simulation.nodes {
     if not node.is_full() { continue }
+    if settings.window.closes_at is not none and simulation.obstacle(name) is :out_of_time {
+      continue
+    }
+
     for other, peer in simulation.nodes {
       expect other == name or not rules.allow_a_move(node, peer, settings.min_yield)
     }
@@ -395,4 +399,70 @@ test "a database moves to its copy's node once the copy is deleted" {
   }
 
   expect endings.keys().sorted() == [["copy"], ["db"]]
+}
+
+fn messages_of(text: Str, settings: Settings) -> List<(Tick, Message)> {
+  var simulation = Simulation.new(cluster.parse(text), settings), sent = List<(Tick, Message)>()
+  simulation.run((state, message) => sent.push((state.now, message)))
+  sent
+}
+
+// Checks a run whose window closes at `stop`, against the messages of one that has no window.
+fn stopped_run(
+  text: Str,
+  settings: Settings,
+  stop: Tick,
+  unstopped: [(Tick, Message)],
+) -> Simulation {
+  windowed = Settings { ..settings, window: Window { closes_at: stop } }
+  sent = messages_of(text, windowed)
+  expect sent.filter(((at, _)) => at < stop) == unstopped.filter(((at, _)) => at < stop)
+
+  var committed_in_time = Set<MoveId>()
+  for (at, message) in sent {
+    match message {
+      :request(_, _, request) => expect at < stop or request is :cancel
+      :reply(_, tag, :ended(:committed)) if at <= stop => committed_in_time.add(tag.move)
+      else => {}
+    }
+  }
+
+  simulation = watched_run(text, windowed)
+  for record in simulation.moves() {
+    expect (record.result is :moved(_)) == committed_in_time.has(record.move)
+    expect record.result is :moved(_) or record.ended_at <= stop
+    expect record.result != :canceled(:out_of_time) or record.ended_at == stop
+  }
+
+  simulation
+}
+
+// Random ticks would seldom fall in a handover, so some are chosen to.
+test "the rules hold through storms, wherever the window closes" {
+  set_time_limit(120s)
+  var seen = Set<Text>()
+  for seed in 0..60 {
+    text = with_rules(crowded + "\nnode f 40", seed)
+    faults = Faults { max_delay: 3, loss: seed % 5 * 10, duplicates: 20, late: 10, outages: 2 }
+    workload = Workload { changes: u32(seed % 4 * 30), deletions: u32(seed % 3) }
+    settings = Settings { ..calm, batch_size: 2, seed, ticks: 300, workload, faults }
+    unstopped = messages_of(text, settings)
+    commits = unstopped.filter(((_, message)) => message is :request(_, _, :commit(_)))
+
+    var rng = random.new(seed)
+    for (near, _) in rng.sample(unstopped, 2) + rng.sample(commits, min(commits.size, 2)) {
+      stop = near + rng.below(4)
+      for record in stopped_run(text, settings, stop, unstopped).moves() {
+        if record.ended_at > stop { seen.add("heard late") }
+        if record.result != :canceled(:out_of_time) { continue }
+        had_sent_commit = commits.any(((at, message)) => {
+          at < stop and message is :request(_, tag, _) and tag.move == record.move
+        })
+
+        seen.add(if had_sent_commit { "commit canceled" } else { "copy canceled" })
+      }
+    }
+  }
+
+  expect seen.keys().sorted() == ["commit canceled", "copy canceled", "heard late"]
 }
