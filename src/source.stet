@@ -326,6 +326,17 @@ fn Source.choose(edit self, store: Store, now: Tick) {
 
 // Starts on the plan, if there is one, and releases every other peer.
 fn Source.end_survey(edit self, plan: Plan?, now: Tick) {
+  proved require if plan is some(chosen) {
+    every name in chosen.group { not @policy.rules.value.stays(name) }
+  }
+
+  claim @forgets_nothing_of(old self) and @tag.move == old @tag.move
+  claim @is_idle()
+    or (@activity is :moving(transfer)
+      and transfer.is_reserving()
+      and plan is some(chosen)
+      and identical(transfer.group, chosen.group))
+
   :surveying(survey) = replace(edit @activity, :idle) else panic("no survey is running")
 
   // The cancels go out in this order, whoever answered first.
