@@ -46,6 +46,7 @@ pub type Node {
   claim @destination.keeps_apart(@store)
   claim every method { identical(@destination.rules, old @destination.rules) }
   claim identical(@source.policy.rules, @destination.rules)
+  claim every method { @source.policy.window == old @source.policy.window }
   claim every method { @splits_no_set(old self, @destination.rules.value) }
 
   // A volume that's being handed over stays here until that's done.
@@ -151,6 +152,8 @@ pub fn Node.tick(edit self, now: Tick) -> List<Message> {
     }
   }
 
+  claim every message in result { @source.policy.window.allows(message, now) }
+
   @source.tick(@store, now)
 }
 
@@ -234,6 +237,13 @@ pub fn Node.receive(edit self, message: Message, now: Tick) -> Message? {
   }
 
   claim @store.has_counted_freeing(old @store)
+
+  // No volume arrives after the tick at which the window closes.
+  claim if @source.policy.window.closes_at is some(last) and now > last {
+    every move: MoveId {
+      if @destination.ended.get(move) == :committed { (old @destination).ended.has(move) }
+    }
+  }
 
   claim @has_received(old self, message, result)
 

@@ -134,7 +134,7 @@ pub spec fn passes_only_groups(nodes: Nodes, before: Nodes, to: NodeName) -> Boo
     or any from: NodeName { has_passed_group(nodes, before, from, to) }
 }
 
-spec fn has_no_new_owner(nodes: Nodes, before: Nodes) -> Bool {
+pub spec fn has_no_new_owner(nodes: Nodes, before: Nodes) -> Bool {
   every name: NodeName, volume: VolumeName {
     owns(before, name, volume) or not owns(nodes, name, volume)
   }
@@ -186,6 +186,10 @@ pub proof fn after_receiving(
   require is_delivery(nodes, before, name, message, answer)
   claim stays_sound(nodes, before) and is_faithful(nodes, before, message, answer)
   claim passes_only_groups(nodes, before, name)
+  claim has_no_new_owner(nodes, before)
+    or (message is :request(_, tag, _)
+      and ending_at(nodes, name, tag.move) == :committed
+      and ending_at(before, name, tag.move) is none)
 
   match message {
     :request(_, tag, _) => if ending_at(nodes, name, tag.move) == :committed

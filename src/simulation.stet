@@ -69,11 +69,22 @@ pub type Simulation {
   claim cohesion.holds(@nodes, @rules.value)
   claim every method { cohesion.have_stayed(@nodes, old @nodes, @rules.value) }
 
+  // Every node knows when the window closes, and after that tick no volume gets another owner.
+  claim every name: NodeName {
+    if @nodes.get(name) is some(node) { node.source.policy.window == @window }
+  }
+  claim every method { @window == old @window and @now >= old @now }
+  claim every method {
+    if @window.closes_at is some(last) and old @now > last {
+      ownership.has_no_new_owner(@nodes, old @nodes)
+    }
+  }
+
 pub fn Simulation.new(cluster: Cluster, settings: Settings) -> Simulation {
   proved require cluster.has_unique_volumes()
     and cluster.starts_apart()
     and cluster.starts_together()
-  claim identical(result.rules.value, cluster.rules)
+  claim identical(result.rules.value, cluster.rules) and result.window == settings.window
   claim every name: NodeName, volume: VolumeName {
     (ownership.owned(result.nodes, name, volume) is not none) == cluster.places(volume, name)
   }
@@ -103,7 +114,9 @@ pub fn Simulation.new(cluster: Cluster, settings: Settings) -> Simulation {
     }
 
     invariant every done: NodeName {
-      if nodes.get(done) is some(node) { identical(node.destination.rules, rules) }
+      if nodes.get(done) is some(node) {
+        identical(node.destination.rules, rules) and node.source.policy.window == settings.window
+      }
     }
 
     store = store_of(machine)
@@ -256,6 +269,7 @@ fn Simulation.tick(edit self, position: Int) -> List<Message> {
     agreement.allows(@nodes, request) and ownership.allows(@nodes, request)
   }
 
+  claim every request in result { @window.allows(request, @now) }
   claim ownership.are_unchanged(@nodes, old @nodes)
 
   requests = @nodes.value_at(position).tick(@now)
@@ -271,6 +285,7 @@ fn Simulation.deliver(edit self, message: Message) -> Message? {
     agreement.allows(@nodes, answer) and ownership.allows(@nodes, answer)
   }
 
+  claim result is not some(:request(_, _, _))
   claim ownership.is_faithful(@nodes, old @nodes, message, result)
 
   answer: Message? = match message {
@@ -293,7 +308,8 @@ fn Simulation.deliver(edit self, message: Message) -> Message? {
 
 fn Simulation.send(edit self, take message: Message, observe: fn(Simulation, Message)) {
   proved require agreement.allows(@nodes, message) and ownership.allows(@nodes, message)
-  claim identical(@nodes, old @nodes)
+  proved require @window.allows(message, @now)
+  claim identical(@nodes, old @nodes) and @now == old @now
 
   observe(self, message)
   @overhead_bytes += message.overhead_bytes()

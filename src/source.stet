@@ -87,6 +87,7 @@ pub fn Source.start(edit self, peers: [NodeName], now: Tick) {
   require @is_idle()
   claim @forgets_nothing_of(old self) and @has_compared_nothing(old self)
   claim @stands_by_commits_of(old self)
+  claim @is_idle() == (@policy.window.closes_at is some(last) and now >= last)
 
   if not @policy.window.is_open(now) { return }
   @tag.move.number += 1
@@ -141,6 +142,12 @@ pub fn Source.tick(edit self, store: Store, now: Tick) -> List<Message> {
   }
 
   claim @splits_no_set(old self, store, @policy.rules.value)
+
+  // Once the window has closed, it only cancels, and all that's left is an unanswered commit.
+  claim every message in result { @policy.window.allows(message, now) }
+  claim if @policy.window.closes_at is some(last) and now >= last {
+    @is_idle() or any peer: NodeName { (old self).is_committing(peer, @tag.move) }
+  }
 
   if not @policy.window.is_open(now) { @run_out_of_time(now) }
 
@@ -298,6 +305,13 @@ fn Source.stop_waiting(edit self, store: Store, now: Tick) {
 }
 
 fn Source.run_out_of_time(edit self, now: Tick) {
+  claim @forgets_nothing_of(old self) and @tag.move == old @tag.move
+  claim if old @activity is :moving(transfer) and not transfer.can_cancel() {
+    identical(self, old self)
+  } else {
+    @is_idle()
+  }
+
   match @activity {
     :idle => {}
     :surveying(_) => @end_survey(none, now)

@@ -1,6 +1,7 @@
 // The maintenance window, in which volumes may move. It closes in the middle of a tick: after that
 // tick's messages have been heard, and before its requests are sent.
 import ./ids { Tick }
+import ./protocol { Message }
 
 pub data Window { closes_at: Tick? = none }
 
@@ -13,4 +14,13 @@ pub fn Window.is_open(self, now: Tick) -> Bool {
 pub fn Window.closed_before(self, now: Tick) -> Tick? {
   last = try @closes_at
   if last < now { last } else { none }
+}
+
+// Whether the message may be sent at this tick. A move can't start or send a block by cancels.
+pub spec fn Window.allows(self, message: Message, now: Tick) -> Bool {
+  if @closes_at is some(last) and message is :request(_, _, request) {
+    now < last or request is :cancel
+  } else {
+    true
+  }
 }
