@@ -90,6 +90,31 @@ In examples/rules.txt, db would go by itself to its replica's node, but for thes
 A node that ends full is marked `still full: held by placement rules` if it would find a move in the
 final cluster were there no rules.
 
+## A maintenance window
+
+`--stop-at N`, for `plan` or `run`, shows what gets done by tick N, from 0 to 4294967295:
+
+    $ tmp/main plan examples/clones.txt --stop-at 12
+    alpha -> gamma at tick 12: web-1, web-2, web-3
+      predicted 920.0 KiB together, against 120.0 KiB counting each alone
+      canceled after sending 512.0 KiB: it ran out of time
+
+    node   capacity  before  after  volumes
+    alpha   3.9 MiB     90%    90%        5  still full: out of time
+    beta    3.9 MiB     20%    20%        1
+    gamma   3.9 MiB     40%    40%        1
+    ...
+
+Messages that arrive at tick N are still heard. Then the moves that are under way are canceled,
+nodes that are still comparing give up, and no other move starts. Clients and faults carry on as
+`--ticks` says. A node that ends full is marked `still full: out of time`, in place of any other
+mark, if it would find a move in the final cluster.
+
+One kind of move can't be canceled: if the destination committed by tick N, the volumes are already
+its own. That move is reported as made, at the tick when its source heard, which may be after N. So
+with `--stop-at 17`, the move above still ends at tick 18. A commit that's lost, or arrives after N,
+is canceled. Either way, writes to those volumes wait until the source has heard which it was.
+
 ## Time and memory
 
 A cluster of several million blocks takes a few seconds, and up to about 250 bytes of memory for
@@ -103,6 +128,7 @@ each block, if it has few nodes and volumes. Many of either cost more:
   about 18 s if they all have the same 900 blocks.
 - With rules, the report makes one more plan for each node that ends full. Moving a joined set of
   100,000 volumes takes about 20 s.
+- If `--stop-at` is reached, that too costs one more plan for each node that ends full.
 
 ## How a move works
 
@@ -118,7 +144,8 @@ each block, if it has few nodes and volumes. Many of either cost more:
    and the others release their pins. The group counts as being on that peer from then on, so a
    later move that would clash with it is canceled before it sends a block.
 3. **Copy.** Each batch is compared again, and what's lacking is sent and pinned. Later passes catch
-   up with writes (src/transfer.stet). A timeout or a lack of room cancels the move.
+   up with writes (src/transfer.stet). A timeout, a lack of room or the window's closing
+   (src/window.stet) cancels the move.
 4. **Commit.** Changes to the group wait during the last pass. The destination takes over the
    volumes and drops its pins. Only when the source hears that does it free its copies, and send
    clients to the new node (src/node.stet).
@@ -141,6 +168,8 @@ src/cohesion.stet):
 - No node ever has two volumes that are kept apart, counting old copies and reservations.
 - The remaining volumes of a joined set always have the same owner, and a volume that a `stay` rule
   names never gets another. This rests on two of the checks that are listed last.
+- From the `--stop-at` tick on, a source sends nothing but cancels, and so no block. After that tick,
+  no volume gets another owner.
 
 Proved of each node:
 
@@ -153,6 +182,9 @@ Proved of each node:
   nor reserved, up to its target or, for a last resort, to one block short of full.
 - A node cancels a move for a placement rule just if its first reservation or its commit would bring
   together two volumes that are kept apart. It gives that answer to every later request of the move.
+  A commit that misses the window counts as a cancel here.
+- A source starts no move from the `--stop-at` tick on. At that tick it gives up any comparison or
+  move, unless it has already sent the commit.
 - A block that a node claims to have is pinned. No message or timeout releases that pin, except as
   the node answers that the move has been committed or canceled.
 - A move that has ended at a node has no pins or reservation there, so it keeps no volume away, and
@@ -192,8 +224,10 @@ Only tested, by examples and by simulations with generated clusters and faults:
   the right sets.
 - A source avoids a peer that would break an `apart` rule, and a move that a rule cancels has sent
   nothing.
-- No node ends full while one volume or set could make an allowed move, and each that does end full
-  gets the right mark.
+- Unless time runs out, no node ends full while one volume or set could make an allowed move. Each
+  that does end full gets the right mark.
+- Before the `--stop-at` tick, a run is the same as without the option. A move that runs out of time
+  is reported at that tick, and one that was committed by then is reported as made.
 - The simulated clients number and repeat their changes, follow their volumes, and keep a true
   record.
 - The choice of group and destination, which is greedy and so not always the best, `--min-yield`,
