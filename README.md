@@ -160,29 +160,30 @@ src/cohesion.stet):
 
 - Once moves have settled, no pin or reserved room is left, and every reference count equals the
   block's uses in its node's volumes.
-- Each volume has exactly one owner until it's deleted, and never comes back after that. Once moves
-  have settled, no other node has a copy.
-- A move doesn't alter a volume. Only its client's changes do, and each at most once. A new change
-  is answered "done" just if it was made, and a repeat gets the same answer or none, or is
-  redirected.
+- Each volume has exactly one owner until it's deleted, and never comes back after that. In a move,
+  the source is the owner until the destination commits. Once moves have settled, no other node has
+  a copy.
+- A move doesn't alter which blocks make up a volume. Only its client's changes do, and each at most
+  once. A new change is answered "done" if and only if it was made. A repeat gets the same answer or
+  none, or is redirected.
 - No node ever has two volumes that are kept apart, counting old copies and reservations.
 - The remaining volumes of a joined set always have the same owner, and a volume that a `stay` rule
-  names never gets another. This rests on two of the checks that are listed last.
+  names never changes owner. This rests on two checks that are made on every run (see below).
 - From the `--stop-at` tick on, a source sends nothing but cancels, and so no block. After that tick,
-  no volume gets another owner.
+  no volume changes owner.
 
 Proved of each node:
 
 - Each block's reference count equals its uses in the node's volumes plus its pins, and a block is
   stored exactly when a volume uses it or a move has pinned it.
 - Of the blocks that it's asked about, a node claims exactly those that it has. It declines to
-  compare just if the move has ended, or if it's full, is busy with its own move, and has no
-  reservation for this one.
+  compare in exactly two cases: the move has ended, or the node is full and busy with its own move,
+  and has no reservation for this one.
 - A node says truly whether it's full. It offers and reserves exactly the room that's neither used
   nor reserved, up to its target or, for a last resort, to one block short of full.
-- A node cancels a move for a placement rule just if its first reservation or its commit would bring
-  together two volumes that are kept apart. It gives that answer to every later request of the move.
-  A commit that misses the window counts as a cancel here.
+- A node cancels a move for a placement rule exactly when reserving for it, or committing it within
+  the window, would bring together two volumes that are kept apart. It gives that answer to every
+  later request of the move.
 - A source starts no move from the `--stop-at` tick on. At that tick it gives up any comparison or
   move, unless it has already sent the commit.
 - A block that a node claims to have is pinned. No message or timeout releases that pin, except as
@@ -197,8 +198,9 @@ Proved of each node:
 - A node that starts within its capacity stays within it, and no move fills its destination or adds
   a block to a full one. A write is refused only if its block is new to a node that's at its
   capacity.
-- No move takes the room that's reserved for another. Unless clients have used that room up, blocks
-  that are within a move's reservation are accepted.
+- As long as clients' writes have taken none of a node's reserved room, no move takes the room that's
+  reserved for another, and blocks that are within a move's reservation are accepted. That a
+  reservation shrinks only by the blocks that arrive for it is only tested.
 
 Proved of the figures:
 
@@ -207,9 +209,10 @@ Proved of the figures:
   volume by itself.
 - Removing a group frees exactly the blocks that would be predicted at that moment, and those count
   at once. They differ from the plan only if the source's volumes or pins have changed.
-- A moved block that only pins keep is noted for its move when it's freed, unless a volume has used
-  it again. No other block is, and no freeing is noted for two moves. Once moves have settled, no
-  block is still waiting to count. Adding these to the move's figure is only tested.
+- A moved block that stays on its source only because it's pinned counts for that move when it's
+  freed, unless a volume has used it again. No other block counts late, and none for two moves at
+  once. Once moves have settled, no block is still waiting to count. Adding these late blocks to the
+  move's figure is only tested.
 - A transfer counts each block that it sends. Its sharing lost is the blocks that it sent, and that
   both a moved and a remaining volume use.
 
@@ -218,8 +221,9 @@ Only tested, by examples and by simulations with generated clusters and faults:
 - Full nodes do make moves, those settle once the faults stop, and every change gets an answer.
 - When writers start to wait, all that's left to copy is one batch, or blocks that were written
   during the move.
-- A file's blocks are loaded as they're written, and a node that starts over its capacity is
-  refused.
+- A file's blocks and capacities are loaded as they're written, and a node that starts over its
+  capacity is refused. `--full` and `--target` become the right numbers of blocks for each node. The
+  proofs take all of these numbers as given.
 - A file's rules are read as they're written, bad ones are refused, and `together` lines join into
   the right sets.
 - A source avoids a peer that would break an `apart` rule, and a move that a rule cancels has sent
@@ -236,8 +240,11 @@ Only tested, by examples and by simulations with generated clusters and faults:
 - Each option has its effect, and the figures reach the report and are added up and printed
   correctly.
 
-Checked on every run: a destination verifies that it has pinned every block of a commit, and would
-panic if it hadn't. The proof that a commit takes no more space rests on that check. The program would
-also panic if the search chose a volume that has to stay, or if joining lines gave a set that starts
-on two nodes. The closing audit counts all references again, compares each volume with its client's
-own record, and checks the placement rules.
+Checked on every run, and not proved:
+
+- A destination has pinned every block of a commit, or the program panics. This check is what shows
+  that a moved volume's blocks have all arrived, and so that the commit takes no more space.
+- The search chooses no volume that has to stay, and no joined set starts on two nodes, or the
+  program panics. These are the two checks that the proof of `stay` and `together` rests on.
+- The closing audit counts all references again, compares each volume with its client's own record,
+  and checks the placement rules.
