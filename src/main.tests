@@ -643,3 +643,56 @@ test "a node is out of time if it just misses its turn, or had only a last resor
       .has("a 400.0 KiB 95% 95% 2 {out_of_time}")
   })
 }
+
+// Each volume pairs one of `count` system images with one of as many applications, all of one size.
+fn paired_volumes(count: Int, size: Int) -> Text {
+  lines = List.filled_by(count * count, number => {
+    image = number / count * size
+    application = (count + number % count) * size
+    "volume v{number} {image}-{image + size - 1} {application}-{application + size - 1}\n"
+  })
+
+  lines.join("")
+}
+
+test "a group moves if it's worthwhile as a whole, though no step toward it is" with scenarios {
+  with_tool(() => {
+    lines = summary("plan -", "node a 2666\n{paired_volumes(12, 100)}node b 12000\n")
+    expect lines[0].starts_with("a -> b at tick 158: v0, v1, v2, ")
+    expect lines[1..] == [
+      "freed 2.3 MiB, sent 9.4 MiB, sharing lost 7.0 MiB",
+      "a 10.4 MiB 90% 67% 81",
+      "b 46.9 MiB 0% 20% 63",
+    ]
+  })
+}
+
+// Six of its volumes free 20 blocks for 50 sent.
+fn nine_pairs() -> Text { "node a 66\n{paired_volumes(3, 10)}node b 300\n" }
+
+test "the whole group has to reach --min-yield" with scenarios {
+  with_tool(() => {
+    command = each("plan -", "run - {calm}")
+    expect summary("{command} --min-yield 40", nine_pairs()) == [
+      "a -> b at tick 10: v0, v1, v2, v3, v4, v5",
+      "freed 80.0 KiB, sent 200.0 KiB, sharing lost 120.0 KiB",
+      "a 264.0 KiB 90% 60% 3",
+      "b 1.2 MiB 0% 16% 6",
+    ]
+
+    expect summary("{command} --min-yield 41", nine_pairs())
+      == ["No volumes were moved.", "a 264.0 KiB 90% 90% 9 {still_full}", "b 1.2 MiB 0% 0% 0"]
+  })
+}
+
+test "the marks count a group that's worthwhile only as a whole" with scenarios {
+  with_tool(() => {
+    (option, rules, mark) =
+      each((" --stop-at 0", "", out_of_time), ("", "stay v0 v1 v2 v3 v4 v5 v6 v7 v8", held))
+
+    expect summary("plan - --min-yield 40{option}", nine_pairs() + rules)[1]
+      == "a 264.0 KiB 90% 90% 9 {mark}"
+    expect summary("plan - --min-yield 41{option}", nine_pairs() + rules)[1]
+      == "a 264.0 KiB 90% 90% 9 {still_full}"
+  })
+}
