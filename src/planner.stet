@@ -44,6 +44,9 @@ pub fn plan(
   }
 
   claim if result is some(chosen) { may_leave(chosen.group, store, rules) }
+  claim if result is some(chosen) {
+    chosen.savings > 0 and chosen.savings * 100 >= chosen.to_send * goal.min_yield
+  }
 
   sharing = Sharing.of(store, rules)
   choice = try (best_choice(sharing, candidates, goal, rules, :target)

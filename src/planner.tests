@@ -250,3 +250,26 @@ test "a plan keeps the rules, and there is one if any set could move by itself" 
     }
   }
 }
+
+// Each volume has one of four images and one of four applications, so that most blocks are freed
+// only by a large group. Layouts that are drawn block by block would seldom be like that.
+test "there's a plan up to the very yield of the one that's chosen with no minimum" (
+  sizes: [Amount; 8],
+  is_present: [Bool; 16],
+  rooms: (Amount, Amount),
+  wanted: Amount,
+) {
+  parts = List.filled_by(8, part => List.filled_by(sizes[part], at => 10 * part + at))
+  pairs = List.filled_by(16, number => number).filter(number => is_present[number])
+  store = store_of(pairs.map(number => parts[number / 4] + parts[4 + number % 4]))
+  peers = [offer("b", room_for(4 * rooms.0, 4 * (rooms.0 + rooms.1)))]
+  unlimited = plan(store, peers, to_free(3 * wanted)) else return
+
+  min_yield = unlimited.savings * 100 / unlimited.to_send
+  expect plan(store, peers, to_free(3 * wanted, min_yield)) is some(chosen)
+    and chosen.savings * 100 >= chosen.to_send * min_yield
+
+  if min_yield < 100 and plan(store, peers, to_free(3 * wanted, min_yield + 1)) is some(better) {
+    expect better.savings * 100 >= better.to_send * (min_yield + 1)
+  }
+}

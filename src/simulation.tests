@@ -116,6 +116,10 @@ fn watched_run(cluster_text: Str, settings: Settings) -> Simulation {
   senders = simulation.moves().filter(record => record.blocks_sent > 0)
   expect Map.of(senders, record => (record.move, record.blocks_sent)) == wiretap.blocks_sent
   expect senders.all(record => record.result != :canceled(:breaks_rule))
+  for record in simulation.moves() {
+    plan = record.plan
+    expect plan.savings > 0 and plan.savings * 100 >= plan.to_send * settings.min_yield
+  }
 
   for name, node in simulation.nodes {
     if not node.is_full() { continue }
