@@ -27,6 +27,8 @@
     off that node.
 11. From the `--stop-at` tick on, no move starts and no block is sent.
 12. Everything before that tick happens exactly as it would without the option.
+13. Every move, when it's planned, frees something, and at least `--min-yield` percent of what it
+    sends.
 
 ## Other rules
 - A node makes one move at a time, but can receive several. It starts one only while it's at or above
@@ -34,6 +36,8 @@
 - A source first chooses among the peers that aren't full, with room up to `--target`. Only if that
   finds no move does it choose again, as a last resort, by the same goal, `--min-yield` and ties.
   Each peer's room then runs up to one block short of full, less what's reserved there.
+- If neither finds a move, the source takes the one that it would choose with `--min-yield 0`, if
+  that move as a whole reaches `--min-yield`. If it doesn't, no other peer or group is tried.
 - A full peer takes part in the last resort with no room, so it can take only a group whose blocks
   it already has. If writes make the group need another block, the move is canceled.
 - A full node turns new moves away while it's busy with one of its own, from its comparison until
@@ -43,11 +47,10 @@
   that full nodes which start together don't keep refusing each other.
 - A source goes through with its choice, including the last resort, even if deletions have taken it
   below `--full` since it started.
-- No move is planned that frees nothing, or less than `--min-yield` percent of what it sends. A node
-  that stays full is marked in the report, and the exit code is still 0.
+- A node that stays full is marked in the report, and the exit code is still 0.
 - The best destination is the one that lets most of the needed space be freed. Ties go to fewer
   blocks sent, then to more room, and then to the first name.
-- Both choices consider only groups and peers that keep the placement rules, and weigh a joined set
+- Every choice considers only groups and peers that keep the placement rules, and weighs a joined set
   as one volume. Unless time runs out, a node never ends full while one volume or one set could make
   an allowed move.
 - For `apart`, a moving volume counts on its source until that has dropped its copy, and on its
@@ -65,8 +68,8 @@
 - A destination takes a commit that arrives after that tick as a cancel. A source whose commit is
   unanswered can't tell whether it came in time, so it keeps writes waiting, and sends a cancel in
   place of each repeat. If the answer is "canceled", the move ran out of time at the `--stop-at` tick.
-- A full node is marked "out of time" if either choice, keeping the placement rules, would find it a
-  move in the final cluster. That includes a node that filled only after the window closed.
+- A full node is marked "out of time" if any of its choices, keeping the placement rules, would find
+  it a move in the final cluster. That includes a node that filled only after the window closed.
 - A canceled move's blocks are dropped, unless a later move has pinned them by then. Those count as
   blocks that the destination already had.
 - Reserved room holds off other moves, but not clients. A move that outgrows its reservation may use

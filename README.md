@@ -123,6 +123,7 @@ each block, if it has few nodes and volumes. Many of either cost more:
 - Each plan takes time for every peer, and that grows with the square of the volumes on the node.
   With 2,000 on each full node, 6 nodes take about 4 s, and 30 take 70 s. Scattered sharing is slower
   still: 12 s for one node of 500 volumes that each have 1,000 blocks drawn at random.
+- A plan whose steps find no move searches a second time, with `--min-yield 0`.
 - Every full node compares with every peer, so in `run`, 600 nodes need 1 GB, and 1,200 need 3.5 GB.
   That includes full peers, so `plan` takes about 4 s for 300 nodes that are all full, or
   about 18 s if they all have the same 900 blocks.
@@ -149,6 +150,11 @@ each block, if it has few nodes and volumes. Many of either cost more:
 4. **Commit.** Changes to the group wait during the last pass. The destination takes over the
    volumes and drops its pins. Only when the source hears that does it free its copies, and send
    clients to the new node (src/node.stet).
+
+Each step of a choice has to free `--min-yield` percent of what it sends. Where that finds no move,
+even as a last resort, the source chooses as it would with `--min-yield 0`, and makes that move if
+the whole of it reaches `--min-yield`. The search is greedy, so a worthwhile move can still be
+missed: "found no move that fits and is worthwhile" doesn't mean that there is none.
 
 ## What's proved, and what's tested
 
@@ -234,8 +240,9 @@ Only tested, by examples and by simulations with generated clusters and faults:
   is reported at that tick, and one that was committed by then is reported as made.
 - The simulated clients number and repeat their changes, follow their volumes, and keep a true
   record.
-- The choice of group and destination, which is greedy and so not always the best, `--min-yield`,
-  when a source turns to the last resort, and how much room it asks for.
+- The choice of group and destination, which is greedy and so not always the best, when a source
+  turns to the last resort or to `--min-yield 0`, and how many blocks it expects to send, which is
+  the room that it asks for.
 - Full nodes that start together come to take turns.
 - Each option has its effect, and the figures reach the report and are added up and printed
   correctly.
@@ -246,5 +253,7 @@ Checked on every run, and not proved:
   that a moved volume's blocks have all arrived, and so that the commit takes no more space.
 - The search chooses no volume that has to stay, and no joined set starts on two nodes, or the
   program panics. These are the two checks that the proof of `stay` and `together` rests on.
+- A plan's predicted savings are above zero, and at least `--min-yield` percent of the blocks that it
+  expects to send, or it's dropped. It's proved that no plan gets past this check.
 - The closing audit counts all references again, compares each volume with its client's own record,
   and checks the placement rules.

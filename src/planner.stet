@@ -49,17 +49,21 @@ pub fn plan(
   }
 
   sharing = Sharing.of(store, rules)
-  choice = try (best_choice(sharing, candidates, goal, rules, :target)
-    else best_choice(sharing, candidates, goal, rules, :last_resort))
+
+  // A group can be worthwhile as a whole, though no step toward it is.
+  choice = try (search(sharing, candidates, goal, rules)
+    else search(sharing, candidates, Goal { ..goal, min_yield: 0 }, rules))
 
   // The search only proposes a group. The predictions come from proved code.
   leaders = Set.of(choice.members.map(member => rules.leader(sharing.units[member].names[0])))
   group = Set.of(store.volumes.keys().filter(name => leaders.has(rules.leader(name))))
   if group.any(name => rules.stays(name)) { panic("the search chose a volume that has to stay") }
+  freed = savings.predicted(store, group).size
+  if not goal.is_worthwhile(freed, choice.sent) { return none }
   Plan {
     destination: choice.destination,
     group,
-    savings: savings.predicted(store, group).size,
+    savings: freed,
     savings_alone: group.keys().sum(name => savings.alone(store, name).size),
     to_send: choice.sent,
     limit: choice.limit,
@@ -73,6 +77,11 @@ pub spec fn may_leave(group: Group, store: Store, rules: Rules) -> Bool {
       and not rules.stays(name)
       and every other, _ in store.volumes { group.has(other) or not rules.are_joined(name, other) }
   }
+}
+
+fn search(sharing: Sharing, candidates: [Candidate], goal: Goal, rules: Rules) -> Choice? {
+  best_choice(sharing, candidates, goal, rules, :target)
+    else best_choice(sharing, candidates, goal, rules, :last_resort)
 }
 
 fn best_choice(
