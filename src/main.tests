@@ -696,3 +696,28 @@ test "the marks count a group that's worthwhile only as a whole" with scenarios 
       == "a 264.0 KiB 90% 90% 9 {still_full}"
   })
 }
+
+test "a node that needs eight moves makes them as soon in run as in plan" with scenarios {
+  with_tool(() => {
+    volumes = List.filled_by(99, at => "volume v{at} {10 * at + 1}-{10 * at + 10}\n")
+    peers = List.filled_by(10, at => "node p{at} 30\n")
+    input = "node a 1000\n" + volumes.join("") + peers.join("")
+    result = run_command("run - {calm} --ticks 2000 --stop-at 1000", input: input)
+    expect result.stdout.contains("a -> p7 at tick 87: v86, v85\n")
+    expect result == run_command("plan -", input: input)
+  })
+}
+
+test "after a move, a full node tries again at once, and then waits afresh" with scenarios {
+  with_tool(() => {
+    input = "node a 100\nvolume x 1-5\nvolume p 101-190\nnode b 100\n"
+    lines = summary("run - --trace {calm} --ticks 100", input)
+    expect lines.has("a -> b at tick 10: x")
+    expect lines.filter(line => line.ends_with("compare 90 blocks")) == [
+      "[11] a -> b: move a/2: compare 90 blocks",
+      "[35] a -> b: move a/3: compare 90 blocks",
+      "[83] a -> b: move a/4: compare 90 blocks",
+      "[100] a -> b: move a/5: compare 90 blocks",
+    ]
+  })
+}
