@@ -1,5 +1,5 @@
 import ./changes { Action }
-import ./helpers { SmallBlock, blocks, layout_of, rule, store_of, volume, volume_of }
+import ./helpers { SmallBlock, blocks, layout_of, room_for, rule, store_of, volume, volume_of }
 import ./placement { Rule, Rules }
 import ./protocol { Reply }
 import ./window { Window }
@@ -101,6 +101,61 @@ test "only a full node starts moves, and less often while it stays full" {
     expect surveys == [0, 8, 24, 56, 120, 248, 376]
   } else {
     expect surveys.is_empty()
+  }
+}
+
+// How a try turns out, how many ticks each answer takes, and whether the node meanwhile turns away
+// one with an earlier name.
+type TryResult = no_move | canceled | made
+type AnswerDelay = Int where 1 <= it <= 3
+type Try { result: TryResult, delay: AnswerDelay, gives_way: Bool }
+type Tries = List<Try> where it.size <= 12
+
+// A peer with no room, which has the first of the blocks that it's asked about.
+fn answer_for(result: TryResult, request: Request) -> Reply {
+  match request {
+    :compare(asked) if result is not :no_move => :pinned(asked[..1], room_for(0, 0))
+    :reserve(_, _, _) if result is :made => :reserved
+    :commit(_) => :ended(:committed)
+    else => :ended(:canceled)
+  }
+}
+
+test "a full node rests only after a try that made no move, and longer for each in a row" (
+  tries: Tries,
+) {
+  timeout = 4
+  policy = Policy { min_yield: 0, batch_size: 8, timeout }
+  store = store_of(List.filled_by(20, block => span(block, block)))
+  marks = Marks { target: 1, full: 2, capacity: 20 }
+  var node = Node.new(NodeName("z"), [NodeName("b")], store, marks, policy)
+  var now = 0, due = 0, failures = 0
+  for attempt in tries {
+    while node.source.is_idle() and now <= due {
+      node.watch_space(now)
+      if node.source.is_idle() { now += 1 }
+    }
+
+    expect now == due
+    if attempt.gives_way { expect node.ask(now, :compare([])) == :ended(:canceled) }
+    while node.tick(now) is [:request(peer, tag, request)] {
+      for _ in 0..attempt.delay {
+        now += 1
+        node.watch_space(now)
+      }
+
+      _ = node.receive(:reply(peer, tag, answer_for(attempt.result, request)), now)
+    }
+
+    now += 1
+    if attempt.result is :made {
+      (due, failures) = (now, 0)
+    } else {
+      due += [8, 16, 32, 64, 128][min(failures, 4)] * timeout
+      failures += 1
+    }
+
+    if attempt.gives_way { due += 2 * timeout }
   }
 }
 
