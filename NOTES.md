@@ -44,7 +44,8 @@
   it has found no move or the move has ended. It does so by refusing any comparison, even a repeat,
   for a move that has no reservation there. One that compared earlier can still reserve and finish.
 - A node that has turned away one with an earlier name puts off its own next try by two timeouts, so
-  that full nodes which start together don't keep refusing each other.
+  that full nodes which start together don't keep refusing each other. After a move that's made,
+  those two count from the next tick.
 - A source goes through with its choice, including the last resort, even if deletions have taken it
   below `--full` since it started.
 - A node that stays full is marked in the report, and the exit code is still 0.

@@ -156,6 +156,12 @@ even as a last resort, the source chooses as it would with `--min-yield 0`, and 
 the whole of it reaches `--min-yield`. The search is greedy, so a worthwhile move can still be
 missed: "found no move that fits and is worthwhile" doesn't mean that there is none.
 
+In `run`, a node that's still full after a move starts comparing again at the next tick. If a try
+makes no move, or its move is canceled, the next starts 8 timeouts after that try did, then 16, and
+so on up to 128. A move that's made begins these waits afresh. A timeout is twice `--delay`, plus one
+tick. A node that has turned away one with an earlier name gives way to it, and waits two timeouts
+more. Once the clients have finished, and throughout `plan`, full nodes take turns without waiting.
+
 ## What's proved, and what's tested
 
 The proofs cover every call that returns. They don't show that a run ends, or that it never panics.
@@ -243,7 +249,7 @@ Only tested, by examples and by simulations with generated clusters and faults:
 - The choice of group and destination, which is greedy and so not always the best, when a source
   turns to the last resort or to `--min-yield 0`, and how many blocks it expects to send, which is
   the room that it asks for.
-- Full nodes that start together come to take turns.
+- The waits between a node's tries, and that full nodes which start together come to take turns.
 - Each option has its effect, and the figures reach the report and are added up and printed
   correctly.
 

@@ -10,8 +10,8 @@ import ./source { MoveRecord, Policy, Source }
 import ./store { Store }
 import ./transfer { Departure }
 
-// A survey sends every identifier to every peer, so a node that stays full doubles the time between
-// its tries. These are in timeouts.
+// A survey sends every identifier to every peer, so a node doubles the time between its tries for
+// as long as they make no move. These are in timeouts.
 const shortest_rest = 8
 const longest_rest = 128
 
@@ -258,7 +258,13 @@ pub fn Node.receive(edit self, message: Message, now: Tick) -> Message? {
       :reply(@name, tag, reply)
     }
     :reply(peer, tag, reply) => {
+      moves_before = @source.history.size
       @source.hear(edit @store, peer, tag, reply, now)
+      if @source.history.get(moves_before) is some(record) and record.result is :moved(_) {
+        @rest = shortest_rest
+        @rest_until = now + 1
+      }
+
       none
     }
     :change(_, change) => {
