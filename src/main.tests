@@ -721,3 +721,16 @@ test "after a move, a full node tries again at once, and then waits afresh" with
     ]
   })
 }
+
+test "the report says when writes waited past --stop-at for a move that ran out of time"
+    with scenarios {
+  with_tool(() => {
+    expect run_command("run clones.txt --loss 30 --seed 178 --stop-at 225").stdout.lines()[..5] == [
+      "alpha -> gamma at tick 225: web-1, web-2, web-3",
+      "  predicted 920.0 KiB together, against 120.0 KiB counting each alone",
+      "  canceled after sending 1.2 MiB: it ran out of time",
+      "  its volumes took no writes until tick 243",
+      "",
+    ]
+  })
+}
