@@ -2,6 +2,7 @@ import ./generator { Shape }
 import ./helpers { rule, volume }
 import ./ids { BlockId, MoveId }
 import ./protocol { Reply, Request, Tag }
+import ./report
 import ./savings
 
 // Watches every message, and checks the rules about what happens during a run.
@@ -11,6 +12,11 @@ type Wiretap {
   lacked: Set<(NodeName, MoveId, BlockId)> = Set(),  // and not sent since
   used: Map<NodeName, Int> = Map(),
   blocks_sent: Map<MoveId, Int> = Map(),
+  holding: Set<NodeName> = Set(),  // the nodes that are making writes wait
+
+  // When each was last seen to have stopped. That's exact for a canceled move, which sends a
+  // cancel.
+  released_at: Map<NodeName, Tick> = Map(),
 }
 
 fn Wiretap.see(edit self, simulation: Simulation, message: Message) {
@@ -44,7 +50,28 @@ fn Wiretap.see(edit self, simulation: Simulation, message: Message) {
   for name, node in simulation.nodes {
     expect node.store.used() <= node.marks.capacity
     @used[name] = node.store.used()
+    if node.store.volumes.any((stored, _) => node.source.holds(stored)) {
+      @holding.add(name)
+    } else if @holding.swap_remove(name) {
+      @released_at[name] = simulation.now
+    }
   }
+}
+
+// Writes that waited past the window show in the report: by the tick of a move that was made, or
+// else by a line of their own.
+fn Wiretap.check_waits(self, simulation: Simulation, stop: Tick) {
+  var expected = List<Text>()
+  for record in simulation.moves() {
+    last = simulation.nodes[record.move.source].source.history.last()
+    if last?.move != record.move or record.result is :moved(_) { continue }
+    if @released_at.get(record.move.source) is some(tick) and tick > stop {
+      expected.push("  its volumes took no writes until tick {tick}")
+    }
+  }
+
+  lines = report.report(simulation, [], false).lines()
+  expect lines.filter(line => line.contains("took no writes")).map(line => "{line}") == expected
 }
 
 // The placement rules, read from a cluster's text without the program's help.
@@ -112,6 +139,7 @@ fn watched_run(cluster_text: Str, settings: Settings) -> Simulation {
   })
 
   expect simulation.findings() == []
+  if settings.window.closes_at is some(stop) { wiretap.check_waits(simulation, stop) }
 
   senders = simulation.moves().filter(record => record.blocks_sent > 0)
   expect Map.of(senders, record => (record.move, record.blocks_sent)) == wiretap.blocks_sent
