@@ -113,7 +113,15 @@ mark, if it would find a move in the final cluster.
 One kind of move can't be canceled: if the destination committed by tick N, the volumes are already
 its own. That move is reported as made, at the tick when its source heard, which may be after N. So
 with `--stop-at 17`, the move above still ends at tick 18. A commit that's lost, or arrives after N,
-is canceled. Either way, writes to those volumes wait until the source has heard which it was.
+is canceled. Either way, writes to those volumes wait until the source has heard which it was. If it
+hears only after N that the move was canceled, a fourth line says when, whether or not a write came:
+
+    $ tmp/main run examples/clones.txt --loss 30 --seed 178 --stop-at 225
+    alpha -> gamma at tick 225: web-1, web-2, web-3
+      predicted 920.0 KiB together, against 120.0 KiB counting each alone
+      canceled after sending 1.2 MiB: it ran out of time
+      its volumes took no writes until tick 243
+    ...
 
 ## Time and memory
 
@@ -243,7 +251,8 @@ Only tested, by examples and by simulations with generated clusters and faults:
 - Unless time runs out, no node ends full while one volume or set could make an allowed move. Each
   that does end full gets the right mark.
 - Before the `--stop-at` tick, a run is the same as without the option. A move that runs out of time
-  is reported at that tick, and one that was committed by then is reported as made.
+  is reported at that tick, along with any wait of its volumes past it, and one that was committed by
+  then is reported as made.
 - The simulated clients number and repeat their changes, follow their volumes, and keep a true
   record.
 - The choice of group and destination, which is greedy and so not always the best, when a source

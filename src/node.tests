@@ -378,5 +378,5 @@ test "a commit that's lost or misses the window is canceled, and a waiting write
   expect pair.a.serve(write) == :done and pair.b.store == Pair.new().b.store
   expect pair.a.moves() is [record]
     and record.result == :canceled(:out_of_time)
-    and record.ended_at == 5
+    and (record.ended_at, record.known_at) == (5, 10)
 }

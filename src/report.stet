@@ -34,9 +34,15 @@ fn describe_move(record: MoveRecord) -> Text {
     if was_deleted { "{name} (deleted meanwhile)" } else { "{name}" }
   })
 
+  wait = if record.known_at > record.ended_at {
+    "  its volumes took no writes until tick {record.known_at}\n"
+  } else {
+    ""
+  }
+
   "{record.move.source} -> {plan.destination} at tick {record.ended_at}: {names.join(", ")}\n"
     + "  predicted {size(plan.savings)} together, against {size(plan.savings_alone)} counting each alone\n"
-    + "  {outcome}\n"
+    + "  {outcome}\n{wait}"
 }
 
 table explain(reason: CancelReason) -> Str {

@@ -27,6 +27,7 @@ pub data MoveRecord {
   move: MoveId,
   plan: Plan,
   ended_at: Tick,
+  known_at: Tick,  // when the source knew, which is later if the window closed on its commit
   blocks_sent: Int,
   result: MoveResult,
 }
@@ -230,8 +231,8 @@ pub fn Source.hear(
         :reserved => transfer.note_reserved()
         :pinned(blocks, _) => transfer.note_pinned(blocks)
         :ended(:committed) => return @end(:moved(transfer.finish(edit store, tag.move)), now)
-        :ended(_) if @policy.window.closed_before(now) is some(closed_at) =>
-          return @end(:canceled(:out_of_time), closed_at)
+        :ended(_) if @policy.window.closed_before(now) is not none =>
+          return @end(:canceled(:out_of_time), now)
         :ended(:canceled) => return @end(:canceled(:no_room), now)
         :ended(:barred) => return @end(:canceled(:breaks_rule), now)
       }
@@ -389,10 +390,12 @@ fn Source.end(edit self, take outcome: MoveResult, now: Tick) {
 
   :moving(transfer) = replace(edit @activity, :idle) else panic("no move is running")
   if outcome is :canceled(_) { @cancel(transfer.plan.destination, now) }
+  closed_at = if outcome is :canceled(:out_of_time) { @policy.window.closes_at } else { none }
   @history.push(MoveRecord {
     move: @tag.move,
     plan: transfer.plan,
-    ended_at: now,
+    ended_at: closed_at else now,
+    known_at: now,
     blocks_sent: transfer.blocks_sent,
     result: outcome,
   })
