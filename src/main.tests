@@ -734,3 +734,19 @@ test "the report says when writes waited past --stop-at for a move that ran out 
     ]
   })
 }
+
+// With this seed, a comparison reaches b again just after it has begun a move of its own.
+test "a repeated comparison doesn't end a move that needs no room" with scenarios {
+  with_tool(() => {
+    input = "node a 100\nvolume x 1-30\nvolume p 101-160\n"
+      + "node b 100\nvolume y 1-30\nvolume q 201-260\n"
+    options = "--changes 0 --deletions 0 --duplicates 50 --late 30 --seed 318"
+    lines = summary("run - {options}", input)
+    expect lines[0].starts_with("a -> b at tick ") and lines[0].ends_with(": x")
+    expect lines[1..] == [
+      "freed 120.0 KiB, sent 0 B, sharing lost 0 B",
+      "a 400.0 KiB 90% 60% 1",
+      "b 400.0 KiB 90% 90% 3 {still_full}",
+    ]
+  })
+}
