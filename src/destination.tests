@@ -1,4 +1,6 @@
-import ./helpers { blocks, full_up, move_id, room_for, rule, store_of, volume, volume_of, volumes }
+import ./helpers {
+  SmallBlock, blocks, full_up, move_id, room_for, rule, store_of, volume, volume_of, volumes,
+}
 import ./placement { Rule }
 
 // A destination whose only volume, v0, has blocks 1 and 2.
@@ -196,4 +198,30 @@ test "a stored volume keeps another off its node until it's deleted" {
   expect rig.ask(1, each(reserve_for(1), commit(1, []))) == :ended(:barred)
   rig.store.remove_volume(volume(0))
   expect rig.ask(2, reserve_for(1)) == :reserved and rig.ask(2, commit(1, [])) == :ended(:committed)
+}
+
+type SmallMove = Int where 0 <= it <= 1
+
+// Clients fill the node by adding a volume, and empty it again by deleting that.
+type Event = compare(SmallMove, SmallBlock) | fill | empty | become_busy | become_idle
+
+test "only a move's first comparison is refused, and just if the node is full and busy" (
+  events: List<Event>,
+) {
+  var rig = Rig.new(), was_accepted = Map<Int, Bool>()
+  for event in events {
+    is_full = rig.store.volumes.has(volume(1))
+    match event {
+      :compare(move, block) => {
+        accepts = was_accepted.get_or_insert(move, not (is_full and rig.is_busy))
+        expect (rig.ask(move, :compare(blocks([block]))) is some(:pinned(_, _))) == accepts
+      }
+      :fill => if not is_full {
+        rig.store.add_volume(volume(1), volume_of([3, 4, 5, 6, 7, 8]))
+      }
+      :empty => if is_full { rig.store.remove_volume(volume(1)) }
+      :become_busy => rig.is_busy = true
+      :become_idle => rig.is_busy = false
+    }
+  }
 }

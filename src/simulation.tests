@@ -8,11 +8,12 @@ import ./savings
 // Watches every message, and checks the rules about what happens during a run.
 type Wiretap {
   claimed: Map<(NodeName, MoveId), Set<BlockId>> = Map(),  // until the node says the move ended
-  compared: Map<Tag, List<BlockId>> = Map(),
-  lacked: Set<(NodeName, MoveId, BlockId)> = Set(),  // and not sent since
+  asked: Map<Tag, Request> = Map(),                        // apart from cancels and commits
+  lacked: Set<(NodeName, MoveId, BlockId)> = Set(),        // and not sent since
   used: Map<NodeName, Int> = Map(),
   blocks_sent: Map<MoveId, Int> = Map(),
-  holding: Set<NodeName> = Set(),  // the nodes that are making writes wait
+  lacked_room: Map<(NodeName, MoveId), Bool> = Map(),  // when the node first said the move ended
+  holding: Set<NodeName> = Set(),                      // the nodes that are making writes wait
 
   // When each was last seen to have stopped. That's exact for a canceled move, which sends a
   // cancel.
@@ -20,8 +21,11 @@ type Wiretap {
 }
 
 fn Wiretap.see(edit self, simulation: Simulation, message: Message) {
+  if message is :request(_, tag, request) and request is not :cancel | :commit(_) {
+    @asked[tag] = request
+  }
+
   match message {
-    :request(_, tag, :compare(blocks)) => @compared[tag] = blocks
     :request(node, tag, :store(blocks)) => for block in blocks {
       @blocks_sent.increment(tag.move)
       was_lacked = @lacked.swap_remove((node, tag.move, block))
@@ -29,7 +33,7 @@ fn Wiretap.see(edit self, simulation: Simulation, message: Message) {
     }
     :reply(name, tag, :pinned(blocks, _)) => {
       @claimed.get_or_insert((name, tag.move), Set()).extend(blocks)
-      if @compared.get(tag) is some(asked) {
+      if @asked.get(tag) is some(:compare(asked)) {
         for block in Set.of(asked).difference(Set.of(blocks)) {
           @lacked.add((name, tag.move, block))
         }
@@ -38,7 +42,11 @@ fn Wiretap.see(edit self, simulation: Simulation, message: Message) {
       node = simulation.nodes[name]
       expect not node.is_full() or node.store.used() <= @used[name]
     }
-    :reply(node, tag, :ended(_)) => @claimed.swap_remove((node, tag.move))
+    :reply(name, tag, :ended(_)) => {
+      @claimed.swap_remove((name, tag.move))
+      lacks_room = @lacks_room(simulation.nodes[name], tag)
+      _ = @lacked_room.get_or_insert((name, tag.move), lacks_room)
+    }
     else => {}
   }
 
@@ -56,6 +64,19 @@ fn Wiretap.see(edit self, simulation: Simulation, message: Message) {
       @released_at[name] = simulation.now
     }
   }
+}
+
+// Whether the request asked for more room than the node had when it was last seen.
+fn Wiretap.lacks_room(self, node: Node, tag: Tag) -> Bool {
+  (wanted, limit) = match @asked.get(tag) {
+    some(:reserve(count, :target, _)) => (count, node.marks.target)
+    some(:reserve(count, :last_resort, _)) => (count, node.marks.full - 1)
+    some(:store(blocks)) => (blocks.size, node.marks.full - 1)
+    else => return false
+  }
+
+  promised = node.destination.reserved.values().sum(promise => promise.room)
+  wanted > 0 and @used[node.name] + promised + wanted > limit
 }
 
 // Writes that waited past the window show in the report: by the tick of a move that was made, or
@@ -147,6 +168,8 @@ fn watched_run(cluster_text: Str, settings: Settings) -> Simulation {
   for record in simulation.moves() {
     plan = record.plan
     expect plan.savings > 0 and plan.savings * 100 >= plan.to_send * settings.min_yield
+    expect record.result != :canceled(:no_room)
+      or wiretap.lacked_room[(plan.destination, record.move)]
   }
 
   for name, node in simulation.nodes {
@@ -296,6 +319,14 @@ test "two full nodes with the same blocks end with one copy, whatever the seed" 
 
   expect simulation.nodes.map((_, node) => node.store.volumes.size).sorted() == [0, 2]
   expect simulation.moves().all(record => record.blocks_sent == 0)
+}
+
+test "between full nodes, no repeated or late message ends a move that needs no room" {
+  set_time_limit(120s)
+  text = "node a 10\nvolume x 1-3\nvolume p 11-16\nnode b 10\nvolume y 1-3\nvolume q 21-26"
+  faults = Faults { max_delay: 5, loss: 30, duplicates: 80, late: 40 }
+  simulation = watched_run(text, Settings { ..calm, seed: each(0..200), ticks: 500, faults })
+  expect simulation.moves().any(record => record.result is :moved(_))
 }
 
 // Nodes a, b and c are full, and have many blocks in common. The others are at their targets.
