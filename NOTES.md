@@ -29,6 +29,8 @@
 12. Everything before that tick happens exactly as it would without the option.
 13. Every move, when it's planned, frees something, and at least `--min-yield` percent of what it
     sends.
+14. A move is reported as running out of room only if its destination lacked room for its
+    reservation or its blocks.
 
 ## Other rules
 - A node makes one move at a time, but can receive several. It starts one only while it's at or above
@@ -41,8 +43,8 @@
 - A full peer takes part in the last resort with no room, so it can take only a group whose blocks
   it already has. If writes make the group need another block, the move is canceled.
 - A full node turns new moves away while it's busy with one of its own, from its comparison until
-  it has found no move or the move has ended. It does so by refusing any comparison, even a repeat,
-  for a move that has no reservation there. One that compared earlier can still reserve and finish.
+  it has found no move or the move has ended. It does so by refusing a move's first comparison. A
+  move that it has accepted one for goes on, however late or often another arrives.
 - A node that has turned away one with an earlier name puts off its own next try by two timeouts, so
   that full nodes which start together don't keep refusing each other. After a move that's made,
   those two count from the next tick.

@@ -143,7 +143,8 @@ each block, if it has few nodes and volumes. Many of either cost more:
 
 1. **Compare.** A node that's 85% full sends its block identifiers to every peer. Each pins the ones
    that it has, and answers with those, its room, and its volumes that an `apart` rule names
-   (src/source.stet, src/destination.stet). A full peer refuses while it's busy with its own move.
+   (src/source.stet, src/destination.stet). A full peer that's busy with its own move refuses a new
+   one, but never one that it has already answered.
 2. **Choose.** For each peer, the source greedily builds a group that would bring it down to 70%.
    Each step adds a volume along with its closest relatives, whichever frees most for each block
    sent (src/planner.stet). It first tries the peers that aren't full, with room up to 70%. If that
@@ -198,7 +199,9 @@ Proved of each node:
   stored exactly when a volume uses it or a move has pinned it.
 - Of the blocks that it's asked about, a node claims exactly those that it has. It declines to
   compare in exactly two cases: the move has ended, or the node is full and busy with its own move,
-  and has no reservation for this one.
+  and has neither compared nor reserved for this one.
+- Once a node has accepted a move's comparison, it cancels that move only if it's told to, the commit
+  misses the window, a placement rule forbids it, or there's no room for its reservation or its blocks.
 - A node says truly whether it's full. It offers and reserves exactly the room that's neither used
   nor reserved, up to its target or, for a last resort, to one block short of full.
 - A node cancels a move for a placement rule exactly when reserving for it, or committing it within
@@ -246,6 +249,7 @@ Only tested, by examples and by simulations with generated clusters and faults:
   proofs take all of these numbers as given.
 - A file's rules are read as they're written, bad ones are refused, and `together` lines join into
   the right sets.
+- The report says that a move "ran out of room" only when its destination canceled it for that.
 - A source avoids a peer that would break an `apart` rule, and a move that a rule cancels has sent
   nothing.
 - Unless time runs out, no node ends full while one volume or set could make an allowed move. Each

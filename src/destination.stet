@@ -17,6 +17,9 @@ pub type Destination {
   pub readonly rules: Frozen<Rules>,
   pub readonly reserved: Map<MoveId, Reservation> = Map(),
 
+  // The moves under way that it has accepted a comparison for, even one that pinned nothing.
+  pub readonly compared: Set<MoveId> = Set(),
+
   // Kept for good, so that a late request can't pin blocks that nobody would release.
   pub readonly ended: Map<MoveId, Ending> = Map(),
 }
@@ -116,6 +119,19 @@ pub fn Destination.answer(
     }
   }
 
+  // Once it has accepted a comparison, only a cancel or a lack of room gets the answer `canceled`.
+  claim every other: MoveId {
+    @ended.has(other)
+      or @compared.has(other)
+        == ((old @compared).has(other) or (other == move and request is :compare(_)))
+  }
+
+  claim if result == :ended(:canceled)
+      and (old @compared).has(move)
+      and not (old @ended).has(move) {
+    request is :cancel or (old self).lacks_room(old store, marks, move, request)
+  }
+
   // Only this move gains room, and it keeps none if it ends now.
   claim every holder: MoveId {
     if @reserved.has(holder) {
@@ -152,6 +168,7 @@ pub fn Destination.answer(
     :compare(blocks) => {
       present = blocks.filter(block => store.has(block))
       store.pin_all(move, present)
+      @compared.add(move)
       var room = @room(store, marks)
       if not @reserved.has(move) { room.residents = @residents(store) }
       :pinned(present, room)
@@ -240,7 +257,8 @@ fn Destination.has_room_for(
 ) -> Bool {
   match request {
     // A full, busy node turns a new move away, since pins would hold the space that it's freeing.
-    :compare(_) => @reserved.has(move) or store.used() < marks.full or not is_busy
+    :compare(_) =>
+      @compared.has(move) or @reserved.has(move) or store.used() < marks.full or not is_busy
     :reserve(count, limit, _) => @reserved.has(move) or count <= @room(store, marks).under(limit)
     :store(blocks) => {
       arriving = blocks.count(block => not store.has(block))
@@ -257,6 +275,7 @@ fn Destination.has_room_for(
 
 fn Destination.end(edit self, edit store: Store, move: MoveId, ending: Ending) -> Reply {
   store.unpin(move)
+  @compared.swap_remove(move)
   @reserved.swap_remove(move)
   @ended[move] = ending
   :ended(ending)
@@ -282,6 +301,25 @@ fn install(edit store: Store, move: MoveId, volumes: Map<VolumeName, Volume>) {
 // Whether every move could use all of its reserved room without filling the node.
 pub spec fn Destination.can_keep_promises(self, store: Store, marks: Marks) -> Bool {
   store.used() + @reserved.values().sum(promise => promise.room) < marks.full
+}
+
+// Whether the request needs more room than is left beside what other moves have reserved.
+spec fn Destination.lacks_room(
+  self,
+  store: Store,
+  marks: Marks,
+  move: MoveId,
+  request: Request,
+) -> Bool {
+  (wanted, limit) = match request {
+    :reserve(count, :target, _) => (count, marks.target)
+    :reserve(count, :last_resort, _) => (count, marks.full - 1)
+    :store(sent) => (sent.count(block => not store.has(block)), marks.full - 1)
+    else => return false
+  }
+
+  others = @reserved.values().sum(promise => promise.room) - (@reserved.get(move)?.room else 0)
+  wanted > 0 and store.used() + others + wanted > limit
 }
 
 // Whether the request brings blocks that are within its move's reservation.

@@ -185,6 +185,7 @@ pub fn Node.receive(edit self, message: Message, now: Tick) -> Message? {
       == ((old @destination).ended.has(tag.move)
         or ((old self).is_full()
           and not (old @source).is_idle()
+          and not (old @destination).compared.has(tag.move)
           and not (old @destination).reserved.has(tag.move)))
   }
 
