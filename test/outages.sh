@@ -24,3 +24,12 @@ if ! grep -qx 'Network:  828,990 messages, 163,929 lost, 33,317 duplicated, 14,0
   cat with.txt
   exit 1
 fi
+
+# The most outages: apart on one node, overlapping on one node, spread over many, and amid moves.
+printf 'node a 1000\nvolume a1 1-100\n' > one.txt
+check one.txt 65535 25 --ticks 20000000 --changes 200000 --deletions 0 --delay 2
+check one.txt 65535 100 --ticks 2000000 --changes 100000 --deletions 0 --delay 2
+awk 'BEGIN { for (i = 0; i < 200; i++) print "node n" i " 1000\nvolume v" i " 1-100" }' > many.txt
+check many.txt 65535 35 --ticks 100000 --changes 200000
+"$PROGRAM" generate --volumes 6 --blocks 10 > moving.txt
+check moving.txt 65535 35 --ticks 4000000 --changes 200000
