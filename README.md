@@ -139,6 +139,9 @@ each block, if it has few nodes and volumes. Many of either cost more:
   100,000 volumes takes about 20 s.
 - If `--stop-at` is reached, that too costs one more plan for each node that ends full.
 
+A run with outages, even 65535 of them, takes about as long as one that sends and loses as many
+messages without any.
+
 ## How a move works
 
 1. **Compare.** A node that's 85% full sends its block identifiers to every peer. Each pins the ones

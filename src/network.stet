@@ -23,13 +23,33 @@ pub fn Faults.timeout(self) -> Tick { 2 * Int(@max_delay) + 1 }
 pub data Traffic { messages: Int = 0, lost: Int = 0, duplicated: Int = 0, late: Int = 0 }
 
 type Outage { node: NodeName, from: Tick, until: Tick }
+
+// Each node's outages, in the order that they start. Each is extended to the end of any earlier one
+// that outlasts it, so only the latest to have started matters.
+type Schedule { by_node: Map<NodeName, List<Outage>> }
+
+fn Schedule.of(outages: [Outage]) -> Schedule {
+  var by_node = outages.sorted_by(outage => outage.from).group_by(outage => outage.node)
+  for _, edit own in by_node {
+    for at in 1..own.size { own[at].until = max(own[at].until, own[at - 1].until) }
+  }
+
+  Schedule { by_node }
+}
+
+fn Schedule.cuts_off(self, node: NodeName, now: Tick) -> Bool {
+  own = @by_node.get(node) else return false
+  started = own.partition_point(outage => outage.from <= now)
+  started > 0 and now < own[started - 1].until
+}
+
 type Flight { due: Tick, serial: Int, message: Message }
 
 pub type Network {
   rng: random.Rng,
   faults: Faults,
   heals_at: Tick,  // From then on, messages are only delayed.
-  outages: List<Outage>,
+  outages: Schedule,
   in_flight: Heap<Flight> = Heap(),
   pub readonly traffic: Traffic = Traffic {},
 }
@@ -48,7 +68,7 @@ pub fn Network.new(
     Outage { node: nodes[rng.below(nodes.size)], from, until }
   })
 
-  Network { rng, faults, heals_at, outages }
+  Network { rng, faults, heals_at, outages: Schedule.of(outages) }
 }
 
 pub fn Network.is_empty(self) -> Bool { @in_flight.is_empty() }
@@ -98,13 +118,10 @@ pub fn Network.receive(edit self, now: Tick) -> Message? {
 fn Network.happens(edit self, chance: Percent) -> Bool { @rng.below(100) < chance }
 
 fn Network.is_cut_off(self, message: Message, now: Tick) -> Bool {
-  @outages.any(outage => outage.from <= now < outage.until and involves(message, outage.node))
-}
-
-fn involves(message: Message, node: NodeName) -> Bool {
   match message {
-    :request(peer, tag, _) | :reply(peer, tag, _) => node == peer or node == tag.move.source
-    :change(server, _) | :outcome(server, _, _) => node == server
+    :request(peer, tag, _) | :reply(peer, tag, _) =>
+      @outages.cuts_off(peer, now) or @outages.cuts_off(tag.move.source, now)
+    :change(server, _) | :outcome(server, _, _) => @outages.cuts_off(server, now)
   }
 }
 

@@ -35,3 +35,21 @@ test "an outage loses only its own node's messages, and ends when the network he
   expect traffic.lost > 0 and numbers.last_items(100) == numbers_from(100)
   expect arrivals(Faults { outages: 20 }, to: "b").0 == numbers_from(0)
 }
+
+type SmallTick = Int where 0 <= it <= 12
+
+test "a node is cut off just during its own outages, however they overlap" (
+  drawn: List<(Bool, SmallTick, SmallTick)>,
+) {
+  outages = drawn.map(((is_a, from, length)) => {
+    Outage { node: NodeName(if is_a { "a" } else { "b" }), from, until: from + 1 + length }
+  })
+
+  schedule = Schedule.of(outages)
+  for node in [NodeName("a"), NodeName("b"), NodeName("c")] {
+    for now in 0..27 {
+      expect schedule.cuts_off(node, now)
+        == outages.any(outage => outage.node == node and outage.from <= now < outage.until)
+    }
+  }
+}
