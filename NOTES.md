@@ -1,10 +1,7 @@
 # Notes
 
 ## Open questions
-- Is it right that a move which its destination committed by the `--stop-at` tick still finishes?
-  The option is meant to cancel every move that's under way, and this one is until its source hears.
-  But the destination already owns the volumes, so keeping them on the source too would break rule
-  4. Today the move is reported as made, at the later tick when its source heard.
+None.
 
 ## Rules that must always hold
 1. A block that a destination says it has stays pinned there until the move finishes or is canceled,
@@ -31,6 +28,8 @@
     sends.
 14. A move is reported as running out of room only if its destination lacked room for its
     reservation or its blocks.
+15. A move that its destination committed by the `--stop-at` tick finishes, however late its source
+    hears so.
 
 ## Other rules
 - A node makes one move at a time, but can receive several. It starts one only while it's at or above

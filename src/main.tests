@@ -750,3 +750,15 @@ test "a repeated comparison doesn't end a move that needs no room" with scenario
     ]
   })
 }
+
+test "a move that's committed by --stop-at finishes, though its source hears long after"
+    with scenarios {
+  with_tool(() => {
+    expect run_command("run clones.txt --loss 30 --seed 247 --stop-at 148").stdout.lines()[..4] == [
+      "alpha -> gamma at tick 233: web-1, web-2, web-3",
+      "  predicted 920.0 KiB together, against 120.0 KiB counting each alone",
+      "  freed 932.0 KiB, sent 1000.0 KiB, sharing lost 212.0 KiB",
+      "",
+    ]
+  })
+}
