@@ -52,9 +52,9 @@ None.
 - A node that stays full is marked in the report, and the exit code is still 0.
 - The best destination is the one that lets most of the needed space be freed. Ties go to fewer
   blocks sent, then to more room, and then to the first name.
-- Every choice considers only groups and peers that keep the placement rules, and weighs a joined set
-  as one volume. Unless time runs out, a node never ends full while one volume or one set could make
-  an allowed move.
+- Every choice considers only groups and peers that keep the placement rules, and weighs a joined
+  set as one volume. Unless time runs out, a node never ends full while one volume or one set could
+  make an allowed move.
 - For `apart`, a moving volume counts on its source until that has dropped its copy, and on its
   destination from the reservation until the move ends there, even if it's deleted meanwhile. A
   source learns what counts on a peer from the answer to its comparison.

@@ -146,8 +146,8 @@ messages without any.
 
 1. **Compare.** A node that's 85% full sends its block identifiers to every peer. Each pins the ones
    that it has, and answers with those, its room, and its volumes that an `apart` rule names
-   (src/source.stet, src/destination.stet). A full peer that's busy with its own move refuses a new
-   one, but never one that it has already answered.
+   (src/source.stet, src/destination.stet). A full peer that's busy with its own move turns a new
+   move away, but not one that it has already compared for.
 2. **Choose.** For each peer, the source greedily builds a group that would bring it down to 70%.
    Each step adds a volume along with its closest relatives, whichever frees most for each block
    sent (src/planner.stet). It first tries the peers that aren't full, with room up to 70%. If that
@@ -170,9 +170,10 @@ missed: "found no move that fits and is worthwhile" doesn't mean that there is n
 
 In `run`, a node that's still full after a move starts comparing again at the next tick. If a try
 makes no move, or its move is canceled, the next starts 8 timeouts after that try did, then 16, and
-so on up to 128. A move that's made begins these waits afresh. A timeout is twice `--delay`, plus one
-tick. A node that has turned away one with an earlier name gives way to it, and waits two timeouts
-more. Once the clients have finished, and throughout `plan`, full nodes take turns without waiting.
+so on up to 128. A move that's made begins these waits afresh. A timeout is twice `--delay`, plus
+one tick. A node that has turned away one with an earlier name gives way to it, and waits two
+timeouts more. Once the clients have finished, and throughout `plan`, the full nodes take turns
+instead, one try at a time.
 
 ## What's proved, and what's tested
 
@@ -203,8 +204,9 @@ Proved of each node:
 - Of the blocks that it's asked about, a node claims exactly those that it has. It declines to
   compare in exactly two cases: the move has ended, or the node is full and busy with its own move,
   and has neither compared nor reserved for this one.
-- Once a node has accepted a move's comparison, it cancels that move only if it's told to, the commit
-  misses the window, a placement rule forbids it, or there's no room for its reservation or its blocks.
+- Once a node has accepted a move's comparison, it cancels that move only if it's told to, the
+  commit misses the window, a placement rule forbids it, or there's no room for its reservation or
+  its blocks.
 - A node says truly whether it's full. It offers and reserves exactly the room that's neither used
   nor reserved, up to its target or, for a last resort, to one block short of full.
 - A node cancels a move for a placement rule exactly when reserving for it, or committing it within
@@ -258,8 +260,8 @@ Only tested, by examples and by simulations with generated clusters and faults:
 - Unless time runs out, no node ends full while one volume or set could make an allowed move. Each
   that does end full gets the right mark.
 - Before the `--stop-at` tick, a run is the same as without the option. A move that runs out of time
-  is reported at that tick, along with any wait of its volumes past it, and one that was committed by
-  then is reported as made.
+  is reported at that tick, along with any wait of its volumes past it, and one that was committed
+  by then is reported as made.
 - The simulated clients number and repeat their changes, follow their volumes, and keep a true
   record.
 - The choice of group and destination, which is greedy and so not always the best, when a source
@@ -275,7 +277,7 @@ Checked on every run, and not proved:
   that a moved volume's blocks have all arrived, and so that the commit takes no more space.
 - The search chooses no volume that has to stay, and no joined set starts on two nodes, or the
   program panics. These are the two checks that the proof of `stay` and `together` rests on.
-- A plan's predicted savings are above zero, and at least `--min-yield` percent of the blocks that it
-  expects to send, or it's dropped. It's proved that no plan gets past this check.
+- A plan's predicted savings are above zero, and at least `--min-yield` percent of the blocks that
+  it expects to send, or it's dropped. It's proved that no plan gets past this check.
 - The closing audit counts all references again, compares each volume with its client's own record,
   and checks the placement rules.

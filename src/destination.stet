@@ -304,7 +304,7 @@ pub spec fn Destination.can_keep_promises(self, store: Store, marks: Marks) -> B
 }
 
 // Whether the request needs more room than is left beside what other moves have reserved.
-spec fn Destination.lacks_room(
+pub spec fn Destination.lacks_room(
   self,
   store: Store,
   marks: Marks,

@@ -189,6 +189,16 @@ pub fn Node.receive(edit self, message: Message, now: Tick) -> Message? {
           and not (old @destination).reserved.has(tag.move)))
   }
 
+  // Once it has compared, it cancels unasked only for lack of room, or a commit that's too late.
+  claim if message is :request(_, tag, request)
+      and result is some(:reply(_, _, :ended(:canceled)))
+      and (old @destination).compared.has(tag.move)
+      and not (old @destination).ended.has(tag.move) {
+    request is :cancel
+      or (old @destination).lacks_room(old @store, @marks, tag.move, request)
+      or (request is :commit(_) and @source.policy.window.closes_at is some(last) and now > last)
+  }
+
   // Only clients can use up reserved room, and until they do, blocks that are within it are taken.
   claim if message is :request(_, tag, request)
       and (old @destination).can_keep_promises(old @store, @marks) {
