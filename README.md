@@ -31,8 +31,8 @@ cluster makes when nothing disturbs it:
   can make it differ from the prediction. A block that stays only because it's pinned counts once
   its last pin is released, unless a volume on that node uses it again first.
 - **Bytes sent** includes blocks that were lost and sent again, and those of canceled moves.
-- **Sharing lost** is the blocks that had to be sent and also stay behind for other volumes, so that
-  one copy became two.
+- **Sharing lost** is the blocks that had to be sent for a volume that moved, and also stay behind
+  for another, so that one copy became two.
 
 `run` adds writes, deletions and faults, and `generate` makes up a cluster. The same options always
 give the same run, and `--help` after a command lists them.
@@ -44,7 +44,7 @@ The room that `--trace` shows in an answer is the room up to `--target`. A reser
 beyond it is marked "as a last resort".
 
 The exit code is 1 if the closing audit finds a broken rule, 2 for a bad file or option, and 102 if
-the program runs out of memory.
+the program runs out of memory. A node that stays full is marked in the report, and isn't an error.
 
 A cluster's file has lines of `node NAME CAPACITY`, with the capacity in 4 KiB blocks. Each is
 followed by its volumes, as `volume NAME BLOCKS...`. A block is a number or part of a range such as
@@ -61,8 +61,9 @@ Three more kinds of line may come anywhere in the file, and name volumes from an
   `apart x y` and `apart y z` let x and z share a node.
 
 A rule is refused if it has too few names, repeats one, names an unknown volume, or is already
-broken. A deleted volume holds nothing back once any move of it has ended, and the rest of its set
-stay joined.
+broken, as a `together` line is if its volumes start on different nodes. A deleted volume holds
+nothing back once any move of it has ended, even if it had to stay, and the rest of its set remain
+joined.
 
 In examples/rules.txt, db would go by itself to its replica's node, but for these lines:
 
@@ -108,7 +109,8 @@ final cluster were there no rules.
 Messages that arrive at tick N are still heard. Then the moves that are under way are canceled,
 nodes that are still comparing give up, and no other move starts. Clients and faults carry on as
 `--ticks` says. A node that ends full is marked `still full: out of time`, in place of any other
-mark, if it would find a move in the final cluster.
+mark, if it would find a move that keeps the placement rules in the final cluster. That includes a
+node that filled only after tick N.
 
 One kind of move can't be canceled: if the destination committed by tick N, the volumes are already
 its own. That move is reported as made, at the tick when its source heard, which may be after N. So
@@ -146,16 +148,18 @@ messages without any.
 
 1. **Compare.** A node that's 85% full sends its block identifiers to every peer. Each pins the ones
    that it has, and answers with those, its room, and its volumes that an `apart` rule names
-   (src/source.stet, src/destination.stet). A full peer that's busy with its own move turns a new
-   move away, but not one that it has already compared for.
+   (src/source.stet, src/destination.stet). A full peer turns a new move away while it's busy with
+   its own, from its comparison until it has found no move or the move has ended. It never turns
+   away one that it has already compared for.
 2. **Choose.** For each peer, the source greedily builds a group that would bring it down to 70%.
    Each step adds a volume along with its closest relatives, whichever frees most for each block
    sent (src/planner.stet). It first tries the peers that aren't full, with room up to 70%. If that
-   finds no move, its last resort is to try them all, with room up to one block short of full. A
-   full peer has none, so it can take only a group whose blocks it already has. Only groups
-   and peers that keep the rules are considered (src/placement.stet). The best peer reserves room,
-   and the others release their pins. The group counts as being on that peer from then on, so a
-   later move that would clash with it is canceled before it sends a block.
+   finds no move, its last resort is to try them all, with room up to one block short of full. Room
+   that's reserved for another move never counts. A full peer has none, so it can take only a group
+   whose blocks it already has. Only groups and peers that keep the rules are considered
+   (src/placement.stet). The best peer reserves room, and the others release their pins. The group
+   counts as being on that peer from then on, so a later move that would clash with it is canceled
+   before it sends a block.
 3. **Copy.** Each batch is compared again, and what's lacking is sent and pinned. Later passes catch
    up with writes (src/transfer.stet). A timeout, a lack of room or the window's closing
    (src/window.stet) cancels the move.
@@ -165,15 +169,16 @@ messages without any.
 
 Each step of a choice has to free `--min-yield` percent of what it sends. Where that finds no move,
 even as a last resort, the source chooses as it would with `--min-yield 0`, and makes that move if
-the whole of it reaches `--min-yield`. The search is greedy, so a worthwhile move can still be
-missed: "found no move that fits and is worthwhile" doesn't mean that there is none.
+the whole of it reaches `--min-yield`. If it doesn't, no other peer or group is tried. The search is
+greedy, so a worthwhile move can still be missed: "found no move that fits and is worthwhile"
+doesn't mean that there is none.
 
 In `run`, a node that's still full after a move starts comparing again at the next tick. If a try
 makes no move, or its move is canceled, the next starts 8 timeouts after that try did, then 16, and
 so on up to 128. A move that's made begins these waits afresh. A timeout is twice `--delay`, plus
 one tick. A node that has turned away one with an earlier name gives way to it, and waits two
-timeouts more. Once the clients have finished, and throughout `plan`, the full nodes take turns
-instead, one try at a time.
+timeouts more, so that full nodes which start together don't keep refusing each other. Once the
+clients have finished, and throughout `plan`, the full nodes take turns instead, one try at a time.
 
 ## What's proved, and what's tested
 
