@@ -9,6 +9,37 @@ fn with_tool(scene: fn()) {
   scenarios.run(main, autostart: false, files: [("clones.txt", clones)], scene)
 }
 
+// The figures in a report's closing lines. The first two are in blocks.
+data Totals {
+  freed: Int = 0,
+  sent: Int = 0,
+  overhead_bytes: Int = 0,
+  clients: Text = "0 writes, 0 discards, 0 volumes deleted, 0 writes",
+  messages: Int = 0,
+  faults: Text = "0 lost, 0 duplicated, 0 late",
+}
+
+fn in_bytes(blocks: Int) -> Text { "{(blocks * 4096).with_commas()} bytes in {blocks} blocks" }
+
+// All that a command gives when its output has this opening and these totals, no sharing is lost,
+// and the audit passes.
+fn whole_report(opening: Str, totals: Totals) -> CommandResult {
+  lines: List<Text> = [
+    opening,
+    "",
+    "Space freed:   {in_bytes(totals.freed)}",
+    "Bytes sent:    {in_bytes(totals.sent)}, "
+      + "and {totals.overhead_bytes.with_commas()} in identifiers and headers",
+    "Sharing lost:  0 bytes in 0 blocks",
+    "",
+    "Clients:  {totals.clients} refused for lack of space",
+    "Network:  {totals.messages.with_commas()} messages, {totals.faults}",
+    "Audit:    passed: reference counts are exact, no pins remain, and every volume is intact",
+  ]
+
+  CommandResult { stdout: lines.join("\n") + "\n" }
+}
+
 // The web volumes have the image's 200 blocks and 30 more to themselves, and share 50 with the
 // databases. Of those 280, gamma has 100. There are 22 headers, and 3,220 identifiers: 1,900 in the
 // survey, three for each block that's sent, and 780 in the commit.
@@ -250,37 +281,28 @@ test "a failed audit exits with 1" with scenarios {
   })
 }
 
-const placement_report = """
-  b -> a at tick 6: web-2
-    predicted 120.0 KiB together, against 120.0 KiB counting each alone
-    freed 120.0 KiB, sent 0 B, sharing lost 0 B
-
-  node   capacity  before  after  volumes
-  b     400.0 KiB     90%    60%        1
-  a     400.0 KiB     30%    30%        4
-  c     400.0 KiB      0%     0%        0
-
-  b: logs
-  a: Z, web-10, web-2, web-3
-  c: (no volumes)
-
-  Space freed:   122,880 bytes in 30 blocks
-  Bytes sent:    0 bytes in 0 blocks, and 8,320 in identifiers and headers
-  Sharing lost:  0 bytes in 0 blocks
-
-  Clients:  0 writes, 0 discards, 0 volumes deleted, 0 writes refused for lack of space
-  Network:  10 messages, 0 lost, 0 duplicated, 0 late
-  Audit:    passed: reference counts are exact, no pins remain, and every volume is intact
-
-  """
-
 test "--placement lists the nodes in the file's order, and their volumes in byte order"
     with scenarios {
   with_tool(() => {
     input = "node b 100\nvolume web-2 1-30\nvolume logs 101-160\n"
       + "node a 100\nvolume web-3 1-30\nvolume web-10 1-5\nvolume Z 1\nnode c 100\n"
+    opening = """
+      b -> a at tick 6: web-2
+        predicted 120.0 KiB together, against 120.0 KiB counting each alone
+        freed 120.0 KiB, sent 0 B, sharing lost 0 B
+
+      node   capacity  before  after  volumes
+      b     400.0 KiB     90%    60%        1
+      a     400.0 KiB     30%    30%        4
+      c     400.0 KiB      0%     0%        0
+
+      b: logs
+      a: Z, web-10, web-2, web-3
+      c: (no volumes)
+      """
+
     expect run_command(each("plan - --placement", "run - --placement {calm}"), input: input)
-      == CommandResult { stdout: placement_report }
+      == whole_report(opening, Totals { freed: 30, overhead_bytes: 8_320, messages: 10 })
   })
 }
 
@@ -390,29 +412,20 @@ test "whether a node is held is judged in the final cluster" with scenarios {
   })
 }
 
-const lone_report = """
-  No volumes were moved.
-
-  node   capacity  before  after  volumes
-  a     400.0 KiB     90%    90%        2  still full: found no move that fits and is worthwhile
-
-  a: x, y
-
-  Space freed:   0 bytes in 0 blocks
-  Bytes sent:    0 bytes in 0 blocks, and 0 in identifiers and headers
-  Sharing lost:  0 bytes in 0 blocks
-
-  Clients:  0 writes, 0 discards, 0 volumes deleted, 0 writes refused for lack of space
-  Network:  0 messages, 0 lost, 0 duplicated, 0 late
-  Audit:    passed: reference counts are exact, no pins remain, and every volume is intact
-
-  """
-
 test "a node with no peer isn't held by its rules" with scenarios {
   with_tool(() => {
     input = "stay x  # named before it is declared\n"
       + "node a 100\nvolume y 1-50\ntogether x y\nvolume x 41-90\n"
-    expect run_command("plan - --placement", input: input) == CommandResult { stdout: lone_report }
+    opening = """
+      No volumes were moved.
+
+      node   capacity  before  after  volumes
+      a     400.0 KiB     90%    90%        2  still full: found no move that fits and is worthwhile
+
+      a: x, y
+      """
+
+    expect run_command("plan - --placement", input: input) == whole_report(opening, Totals {})
   })
 }
 
@@ -427,30 +440,25 @@ test "the example's rules keep the database with its log, and away from its repl
 // Left alone, big is chosen at tick 2, and b commits it at tick 21.
 const long_move = "node a 1000\nvolume big 1-200\nvolume rest 1001-1700\nnode b 1000\n"
 
-const finished_report = """
-  a -> b at tick 22: big
-    predicted 800.0 KiB together, against 800.0 KiB counting each alone
-    freed 800.0 KiB, sent 800.0 KiB, sharing lost 0 B
-
-  node  capacity  before  after  volumes
-  a      3.9 MiB     90%    70%        1
-  b      3.9 MiB      0%    20%        1
-
-  Space freed:   819,200 bytes in 200 blocks
-  Bytes sent:    819,200 bytes in 200 blocks, and 55,808 in identifiers and headers
-  Sharing lost:  0 bytes in 0 blocks
-
-  Clients:  0 writes, 0 discards, 0 volumes deleted, 0 writes refused for lack of space
-  Network:  22 messages, 0 lost, 0 duplicated, 0 late
-  Audit:    passed: reference counts are exact, no pins remain, and every volume is intact
-
-  """
-
 test "a move that's committed by --stop-at finishes just as it would without" with scenarios {
   with_tool(() => {
     option = each("", " --stop-at 21", " --stop-at 22", " --stop-at 4294967295")
-    expect run_command("plan -{option}", input: long_move)
-      == CommandResult { stdout: finished_report }
+    opening = """
+      a -> b at tick 22: big
+        predicted 800.0 KiB together, against 800.0 KiB counting each alone
+        freed 800.0 KiB, sent 800.0 KiB, sharing lost 0 B
+
+      node  capacity  before  after  volumes
+      a      3.9 MiB     90%    70%        1
+      b      3.9 MiB      0%    20%        1
+      """
+
+    expect run_command("plan -{option}", input: long_move) == whole_report(opening, Totals {
+      freed: 200,
+      sent: 200,
+      overhead_bytes: 55_808,
+      messages: 22,
+    })
   })
 }
 
@@ -465,29 +473,21 @@ test "the request that's due at --stop-at is replaced by a cancel" with scenario
   })
 }
 
-const deleted_report = """
-  No volumes were moved.
-
-  node   capacity  before  after  volumes
-  a     400.0 KiB     90%     0%        0
-  b     800.0 KiB      0%     0%        0
-
-  Space freed:   0 bytes in 0 blocks
-  Bytes sent:    0 bytes in 0 blocks, and 0 in identifiers and headers
-  Sharing lost:  0 bytes in 0 blocks
-
-  Clients:  0 writes, 0 discards, 1 volume deleted, 0 writes refused for lack of space
-  Network:  2 messages, 0 lost, 0 duplicated, 0 late
-  Audit:    passed: reference counts are exact, no pins remain, and every volume is intact
-
-  """
-
 test "clients carry on after --stop-at" with scenarios {
   with_tool(() => {
     options = "--changes 0 --deletions 1 --loss 0 --duplicates 0 --late 0 --outages 0"
     input = "node a 100\nvolume x 1-90\nnode b 200\n"
+    opening = """
+      No volumes were moved.
+
+      node   capacity  before  after  volumes
+      a     400.0 KiB     90%     0%        0
+      b     800.0 KiB      0%     0%        0
+      """
+
+    clients = "0 writes, 0 discards, 1 volume deleted, 0 writes"
     expect run_command("run - --stop-at 0 {options}", input: input)
-      == CommandResult { stdout: deleted_report }
+      == whole_report(opening, Totals { clients, messages: 2 })
   })
 }
 
@@ -502,130 +502,78 @@ test "--stop-at refuses anything but a tick" with scenarios {
   })
 }
 
-const stopped_comparing = """
-  No volumes were moved.
-
-  node  capacity  before  after  volumes
-  a      3.9 MiB     90%    90%        2  still full: out of time
-  b      3.9 MiB      0%     0%        0
-
-  Space freed:   0 bytes in 0 blocks
-  Bytes sent:    0 bytes in 0 blocks, and 29,056 in identifiers and headers
-  Sharing lost:  0 bytes in 0 blocks
-
-  Clients:  0 writes, 0 discards, 0 volumes deleted, 0 writes refused for lack of space
-  Network:  4 messages, 0 lost, 0 duplicated, 0 late
-  Audit:    passed: reference counts are exact, no pins remain, and every volume is intact
-
-  """
-
-const stopped_on_choosing = """
-  a -> b at tick 2: big
-    predicted 800.0 KiB together, against 800.0 KiB counting each alone
-    canceled after sending 0 B: it ran out of time
-
-  node  capacity  before  after  volumes
-  a      3.9 MiB     90%    90%        2  still full: out of time
-  b      3.9 MiB      0%     0%        0
-
-  Space freed:   0 bytes in 0 blocks
-  Bytes sent:    0 bytes in 0 blocks, and 29,056 in identifiers and headers
-  Sharing lost:  0 bytes in 0 blocks
-
-  Clients:  0 writes, 0 discards, 0 volumes deleted, 0 writes refused for lack of space
-  Network:  4 messages, 0 lost, 0 duplicated, 0 late
-  Audit:    passed: reference counts are exact, no pins remain, and every volume is intact
-
-  """
-
-const stopped_copying = """
-  a -> b at tick 12: big
-    predicted 800.0 KiB together, against 800.0 KiB counting each alone
-    canceled after sending 512.0 KiB: it ran out of time
-
-  node  capacity  before  after  volumes
-  a      3.9 MiB     90%    90%        2  still full: out of time
-  b      3.9 MiB      0%     0%        0
-
-  Space freed:   0 bytes in 0 blocks
-  Bytes sent:    524,288 bytes in 128 blocks, and 41,984 in identifiers and headers
-  Sharing lost:  0 bytes in 0 blocks
-
-  Clients:  0 writes, 0 discards, 0 volumes deleted, 0 writes refused for lack of space
-  Network:  14 messages, 0 lost, 0 duplicated, 0 late
-  Audit:    passed: reference counts are exact, no pins remain, and every volume is intact
-
-  """
-
 test "--stop-at leaves a node out of time, with a line for a group that it has chosen"
     with scenarios {
   with_tool(() => {
-    (tick, stdout) = each((1, stopped_comparing), (2, stopped_on_choosing), (12, stopped_copying))
-    expect run_command("plan - --stop-at {tick}", input: long_move) == CommandResult { stdout }
+    chosen = "big\n  predicted 800.0 KiB together, against 800.0 KiB counting each alone"
+    (tick, moves, totals) = each(
+      (1, "No volumes were moved.", Totals { overhead_bytes: 29_056, messages: 4 }),
+      (
+        2,
+        "a -> b at tick 2: {chosen}\n  canceled after sending 0 B: it ran out of time",
+        Totals { overhead_bytes: 29_056, messages: 4 },
+      ),
+      (
+        12,
+        "a -> b at tick 12: {chosen}\n  canceled after sending 512.0 KiB: it ran out of time",
+        Totals { sent: 128, overhead_bytes: 41_984, messages: 14 },
+      ),
+    )
+
+    nodes = """
+      node  capacity  before  after  volumes
+      a      3.9 MiB     90%    90%        2  still full: out of time
+      b      3.9 MiB      0%     0%        0
+      """
+
+    expect run_command("plan - --stop-at {tick}", input: long_move)
+      == whole_report("{moves}\n\n{nodes}", totals)
   })
 }
-
-const stopped_second_move = """
-  a -> c at tick 10: x
-    predicted 120.0 KiB together, against 120.0 KiB counting each alone
-    freed 120.0 KiB, sent 120.0 KiB, sharing lost 0 B
-  b -> d at tick 18: y
-    predicted 120.0 KiB together, against 120.0 KiB counting each alone
-    canceled after sending 120.0 KiB: it ran out of time
-
-  node   capacity  before  after  volumes
-  a     400.0 KiB     90%    60%        1
-  b     400.0 KiB     90%    90%        2  still full: out of time
-  c       3.9 MiB      0%     3%        1
-  d       2.0 MiB      0%     0%        0
-
-  a: p
-  b: q, y
-  c: x
-  d: (no volumes)
-
-  Space freed:   122,880 bytes in 30 blocks
-  Bytes sent:    245,760 bytes in 60 blocks, and 28,224 in identifiers and headers
-  Sharing lost:  0 bytes in 0 blocks
-
-  Clients:  0 writes, 0 discards, 0 volumes deleted, 0 writes refused for lack of space
-  Network:  36 messages, 0 lost, 0 duplicated, 0 late
-  Audit:    passed: reference counts are exact, no pins remain, and every volume is intact
-
-  """
 
 test "--stop-at keeps an earlier move, and cancels the one that's under way" with scenarios {
   with_tool(() => {
+    opening = """
+      a -> c at tick 10: x
+        predicted 120.0 KiB together, against 120.0 KiB counting each alone
+        freed 120.0 KiB, sent 120.0 KiB, sharing lost 0 B
+      b -> d at tick 18: y
+        predicted 120.0 KiB together, against 120.0 KiB counting each alone
+        canceled after sending 120.0 KiB: it ran out of time
+
+      node   capacity  before  after  volumes
+      a     400.0 KiB     90%    60%        1
+      b     400.0 KiB     90%    90%        2  still full: out of time
+      c       3.9 MiB      0%     3%        1
+      d       2.0 MiB      0%     0%        0
+
+      a: p
+      b: q, y
+      c: x
+      d: (no volumes)
+      """
+
     expect run_command("plan - --stop-at 18 --placement", input: rivals + "node d 500")
-      == CommandResult { stdout: stopped_second_move }
+      == whole_report(opening, Totals { freed: 30, sent: 60, overhead_bytes: 28_224, messages: 36 })
   })
 }
-
-const three_marks = """
-  No volumes were moved.
-
-  node   capacity  before  after  volumes
-  a     400.0 KiB     90%    90%        2  still full: out of time
-  b     400.0 KiB     90%    90%        2  still full: held by placement rules
-  c       3.9 MiB     90%    90%        1  still full: found no move that fits and is worthwhile
-  d     400.0 KiB      0%     0%        0
-
-  Space freed:   0 bytes in 0 blocks
-  Bytes sent:    0 bytes in 0 blocks, and 0 in identifiers and headers
-  Sharing lost:  0 bytes in 0 blocks
-
-  Clients:  0 writes, 0 discards, 0 volumes deleted, 0 writes refused for lack of space
-  Network:  0 messages, 0 lost, 0 duplicated, 0 late
-  Audit:    passed: reference counts are exact, no pins remain, and every volume is intact
-
-  """
 
 test "a full node is out of time only if the rules allow it a move in the final cluster"
     with scenarios {
   with_tool(() => {
     input = "node a 100\nvolume x 1-30\nvolume p 101-160\nnode b 100\nvolume y 201-230\n"
       + "volume q 301-360\nnode c 1000\nvolume z 1001-1900\nnode d 100\nstay y q\n"
-    expect run_command("plan - --stop-at 0", input: input) == CommandResult { stdout: three_marks }
+    opening = """
+      No volumes were moved.
+
+      node   capacity  before  after  volumes
+      a     400.0 KiB     90%    90%        2  still full: out of time
+      b     400.0 KiB     90%    90%        2  still full: held by placement rules
+      c       3.9 MiB     90%    90%        1  still full: found no move that fits and is worthwhile
+      d     400.0 KiB      0%     0%        0
+      """
+
+    expect run_command("plan - --stop-at 0", input: input) == whole_report(opening, Totals {})
 
     // Node c would take y until x arrives there.
     expect summary("plan - --stop-at 8", rivals).has("b 400.0 KiB 90% 90% 2 {out_of_time}")
