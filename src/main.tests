@@ -3,7 +3,16 @@ import server/scenarios { CommandResult, run_command }
 
 const clones: Str = embed "../examples/clones.txt"
 const ruled: Str = embed "../examples/rules.txt"
-const calm = "--changes 0 --deletions 0 --loss 0 --duplicates 0 --late 0 --outages 0 --delay 1"
+
+// These options, and whichever others it takes for a run to have no changes, faults or delays.
+fn calm(options: Str = "") -> Text {
+  quiet = [
+    "--changes 0", "--deletions 0", "--loss 0", "--duplicates 0", "--late 0", "--outages 0",
+    "--delay 1",
+  ]
+  others = quiet.filter(option => not options.contains(option.cut(' ').0))
+  "{others.join(" ")} {options}"
+}
 
 fn with_tool(scene: fn()) {
   scenarios.run(main, autostart: false, files: [("clones.txt", clones)], scene)
@@ -99,7 +108,7 @@ test "a move is made once a dead network heals" with scenarios {
 test "--trace shows each message of a move" with scenarios {
   with_tool(() => {
     input = "node a 3\nvolume v 1-3\nnode b 10\nvolume w 1"
-    expect run_command("run - --trace {calm}", input: input).stdout.lines()[..11] == [
+    expect run_command("run - --trace {calm()}", input: input).stdout.lines()[..11] == [
       "[0] a -> b: move a/1: compare 3 blocks",
       "[1] b -> a: move a/1: pinned 1 block, with room for 6 more",
       "[2] a -> b: move a/1: reserve room for 2",
@@ -142,14 +151,9 @@ test "bad input and bad options exit with 2" with scenarios {
   })
 }
 
-// Runs the example with no changes or faults, apart from this option.
-fn run_with(option: Str, value: Int) -> Text {
-  var values =
-    Map.of(["changes", "deletions", "loss", "duplicates", "late", "outages"], name => ("{name}", 0))
-  values["delay"] = 1
-  values[option] = value
-  options = values.map((name, number) => "--{name} {number}").join(" ")
-  result = run_command("run clones.txt --trace --ticks 1 {options}")
+// The trace and the report of a calm run of the example, apart from this option.
+fn run_with(option: Str) -> Text {
+  result = run_command("run clones.txt --trace --ticks 1 {calm(option)}")
   expect result.exit_code == 0
   result.stdout
 }
@@ -157,17 +161,17 @@ fn run_with(option: Str, value: Int) -> Text {
 // Only the two requests of the survey are sent in the one tick that has faults.
 test "each option has its own effect" with scenarios {
   with_tool(() => {
-    expect run_with("loss", 100).contains(" 2 lost, 0 duplicated, 0 late")
-    expect run_with("duplicates", 100).contains(" 0 lost, 2 duplicated, 0 late")
-    expect run_with("late", 100).contains(" 0 lost, 0 duplicated, 2 late")
-    expect run_with("outages", 50).contains(" 2 lost, 0 duplicated, 0 late")
-    expect run_with("deletions", 2).contains(" 0 writes, 0 discards, 2 volumes deleted")
-    expect not run_with("changes", 9).contains("Clients:  0 writes")
-    expect run_with("batch", 7).contains("store 7 blocks")
-    expect run_with("delay", 1).contains("at tick 18:")
-      and not run_with("delay", 9).contains("at tick 18:")
-    expect run_with("target", 20).contains("as a last resort")
-      and not run_with("target", 70).contains("as a last resort")
+    expect run_with("--loss 100").contains(" 2 lost, 0 duplicated, 0 late")
+    expect run_with("--duplicates 100").contains(" 0 lost, 2 duplicated, 0 late")
+    expect run_with("--late 100").contains(" 0 lost, 0 duplicated, 2 late")
+    expect run_with("--outages 50").contains(" 2 lost, 0 duplicated, 0 late")
+    expect run_with("--deletions 2").contains(" 0 writes, 0 discards, 2 volumes deleted")
+    expect not run_with("--changes 9").contains("Clients:  0 writes")
+    expect run_with("--batch 7").contains("store 7 blocks")
+    expect run_with("--delay 1").contains("at tick 18:")
+      and not run_with("--delay 9").contains("at tick 18:")
+    expect run_with("--target 20").contains("as a last resort")
+      and not run_with("--target 70").contains("as a last resort")
   })
 }
 
@@ -187,9 +191,8 @@ test "the report counts space that's freed after its move has finished" with sce
   with_tool(() => {
     input = "node a 100\nvolume x 1-30\nvolume t 101-160\n"
       + "node b 100\nvolume y 1-30 201-260\nnode c 100"
-    faults = "--delay 2 --loss 10 --duplicates 0 --late 0 --outages 0"
-    result =
-      run_command("run - --seed 29 --changes 0 --deletions 1 --batch 1 {faults}", input: input)
+    options = calm("--seed 29 --deletions 1 --batch 1 --delay 2 --loss 10")
+    result = run_command("run - {options}", input: input)
     expect result.stdout.contains("  freed 120.0 KiB, ")
     expect result.stdout.contains("Space freed:   122,880 bytes in 30 blocks")
   })
@@ -215,14 +218,14 @@ const still_full = "still full: found no move that fits and is worthwhile"
 test "a large peer at its target helps a node that would stay full" with scenarios {
   with_tool(() => {
     input = crowded + "node b 1000\nvolume z 1001-1700"
-    expect summary(each("plan -", "run - {calm}"), input) == [
+    expect summary(each("plan -", "run - {calm()}"), input) == [
       "a -> b at tick 10: x",
       "freed 120.0 KiB, sent 120.0 KiB, sharing lost 0 B",
       "a 400.0 KiB 95% 65% 1",
       "b 3.9 MiB 70% 73% 2",
     ]
 
-    expect summary("run - --trace {calm}", input)
+    expect summary("run - --trace {calm()}", input)
       .has("[2] a -> b: move a/1: reserve room for 30, as a last resort")
   })
 }
@@ -301,7 +304,7 @@ test "--placement lists the nodes in the file's order, and their volumes in byte
       c: (no volumes)
       """
 
-    expect run_command(each("plan - --placement", "run - --placement {calm}"), input: input)
+    expect run_command(each("plan - --placement", "run - --placement {calm()}"), input: input)
       == whole_report(opening, Totals { freed: 30, overhead_bytes: 8_320, messages: 10 })
   })
 }
@@ -334,7 +337,7 @@ test "a volume that comes along for together is part of the group in every way" 
       "",
     ]
 
-    expect run_command("run - --trace {calm}", input: input).stdout.contains("as a last resort")
+    expect run_command("run - --trace {calm()}", input: input).stdout.contains("as a last resort")
       == is_last_resort
   })
 }
@@ -365,7 +368,7 @@ const rivals = "node a 100\nvolume x 1-30\nvolume p 101-160\nnode b 100\nvolume 
 test "of two moves that would clash, the later is canceled, and its source tries again"
     with scenarios {
   with_tool(() => {
-    lines = summary("run - --placement {calm}", rivals + "node d 500")
+    lines = summary("run - --placement {calm()}", rivals + "node d 500")
     expect lines[..3] == [
       "b -> c at tick 4: y",
       "canceled after sending 0 B: it would break a placement rule",
@@ -373,7 +376,7 @@ test "of two moves that would clash, the later is canceled, and its source tries
     ]
 
     expect lines.last_items(4) == ["a: p", "b: q", "c: x", "d: y"]
-    expect summary("run - --trace {calm}", rivals)
+    expect summary("run - --trace {calm()}", rivals)
       .has("[3] c -> b: move b/1: canceled by a placement rule")
   })
 }
@@ -465,7 +468,7 @@ test "a move that's committed by --stop-at finishes just as it would without" wi
 test "the request that's due at --stop-at is replaced by a cancel" with scenarios {
   with_tool(() => {
     tick = 2 * each(1..11)
-    expect summary("run - --trace --stop-at {tick} {calm}", long_move)[tick..tick + 3] == [
+    expect summary("run - --trace --stop-at {tick} {calm()}", long_move)[tick..tick + 3] == [
       "[{tick}] a -> b: move a/1: cancel",
       "[{tick + 1}] b -> a: move a/1: canceled",
       "a -> b at tick {tick}: big",
@@ -475,7 +478,7 @@ test "the request that's due at --stop-at is replaced by a cancel" with scenario
 
 test "clients carry on after --stop-at" with scenarios {
   with_tool(() => {
-    options = "--changes 0 --deletions 1 --loss 0 --duplicates 0 --late 0 --outages 0"
+    options = calm("--deletions 1 --delay 5")
     input = "node a 100\nvolume x 1-90\nnode b 200\n"
     opening = """
       No volumes were moved.
@@ -620,7 +623,7 @@ fn nine_pairs() -> Text { "node a 66\n{paired_volumes(3, 10)}node b 300\n" }
 
 test "the whole group has to reach --min-yield" with scenarios {
   with_tool(() => {
-    command = each("plan -", "run - {calm}")
+    command = each("plan -", "run - {calm()}")
     expect summary("{command} --min-yield 40", nine_pairs()) == [
       "a -> b at tick 10: v0, v1, v2, v3, v4, v5",
       "freed 80.0 KiB, sent 200.0 KiB, sharing lost 120.0 KiB",
@@ -650,7 +653,7 @@ test "a node that needs eight moves makes them as soon in run as in plan" with s
     volumes = List.filled_by(99, at => "volume v{at} {10 * at + 1}-{10 * at + 10}\n")
     peers = List.filled_by(10, at => "node p{at} 30\n")
     input = "node a 1000\n" + volumes.join("") + peers.join("")
-    result = run_command("run - {calm} --ticks 2000 --stop-at 1000", input: input)
+    result = run_command("run - {calm()} --ticks 2000 --stop-at 1000", input: input)
     expect result.stdout.contains("a -> p7 at tick 87: v86, v85\n")
     expect result == run_command("plan -", input: input)
   })
@@ -659,7 +662,7 @@ test "a node that needs eight moves makes them as soon in run as in plan" with s
 test "after a move, a full node tries again at once, and then waits afresh" with scenarios {
   with_tool(() => {
     input = "node a 100\nvolume x 1-5\nvolume p 101-190\nnode b 100\n"
-    lines = summary("run - --trace {calm} --ticks 100", input)
+    lines = summary("run - --trace {calm()} --ticks 100", input)
     expect lines.has("a -> b at tick 10: x")
     expect lines.filter(line => line.ends_with("compare 90 blocks")) == [
       "[11] a -> b: move a/2: compare 90 blocks",
