@@ -1,8 +1,12 @@
-// These tests run the real main on a simulated machine.
+// These tests run the real main on a simulated machine. After the helpers, they go by subject.
 import server/scenarios { CommandResult, run_command }
 
 const clones: Str = embed "../examples/clones.txt"
 const ruled: Str = embed "../examples/rules.txt"
+
+fn with_tool(scene: fn()) {
+  scenarios.run(main, autostart: false, files: [("clones.txt", clones)], scene)
+}
 
 // These options, and whichever others it takes for a run to have no changes, faults or delays.
 fn calm(options: Str = "") -> Text {
@@ -14,8 +18,16 @@ fn calm(options: Str = "") -> Text {
   "{others.join(" ")} {options}"
 }
 
-fn with_tool(scene: fn()) {
-  scenarios.run(main, autostart: false, files: [("clones.txt", clones)], scene)
+// The moves and the nodes in a report, with one space between words.
+fn summary(command: Str, input: Str) -> List<Text> {
+  result = run_command(command, input: input)
+  expect result.exit_code == 0
+  lines = result.stdout.cut_text("Space freed:").0.lines()
+  lines
+    .filter(
+      line => not (line.is_empty() or line.contains("predicted") or line.contains("capacity"))
+    )
+    .map(line => line.words().list().join(" "))
 }
 
 // The figures in a report's closing lines. The first two are in blocks.
@@ -49,6 +61,42 @@ fn whole_report(opening: Str, totals: Totals) -> CommandResult {
   CommandResult { stdout: lines.join("\n") + "\n" }
 }
 
+// The marks on a node that ends full.
+const still_full = "still full: found no move that fits and is worthwhile"
+const held = "still full: held by placement rules"
+const out_of_time = "still full: out of time"
+
+// ---- Clusters that several subjects use ----
+
+// Node a is at 95%.
+const crowded = "node a 100\nvolume x 1-30\nvolume y 101-165\n"
+
+const joined = "node a 100\nvolume data 1-20\nvolume log 101-110\nvolume base 101-170\n"
+  + "together data log\nstay base\n"
+
+// A database on a full node, which is kept apart from its copy.
+const database = "apart db copy\nnode a 100\nvolume db 1-30\nvolume logs 101-160\n"
+const replicated = database + "node b 100\nvolume copy 1-30\n"
+
+const rivals = "node a 100\nvolume x 1-30\nvolume p 101-160\nnode b 100\nvolume y 1-30\n"
+  + "volume q 201-260\nnode c 1000\nstay p q\napart x y\n"
+
+// Each volume pairs one of `count` system images with one of as many applications, all of one size.
+fn paired_volumes(count: Int, size: Int) -> Text {
+  lines = List.filled_by(count * count, number => {
+    image = number / count * size
+    application = (count + number % count) * size
+    "volume v{number} {image}-{image + size - 1} {application}-{application + size - 1}\n"
+  })
+
+  lines.join("")
+}
+
+// Six of its volumes free 20 blocks for 50 sent.
+fn nine_pairs() -> Text { "node a 66\n{paired_volumes(3, 10)}node b 300\n" }
+
+// ---- The commands, their options and their exit codes ----
+
 // The web volumes have the image's 200 blocks and 30 more to themselves, and share 50 with the
 // databases. Of those 280, gamma has 100. There are 22 headers, and 3,220 identifiers: 1,900 in the
 // survey, three for each block that's sent, and 780 in the commit.
@@ -80,14 +128,6 @@ test "plan moves the example's clones together" with scenarios {
   })
 }
 
-test "a node with nowhere to go is reported as still full" with scenarios {
-  with_tool(() => {
-    result =
-      run_command(each("plan -", "run - --changes 0 --deletions 0"), input: "node a 1\nvolume v 7")
-    expect result.exit_code == 0 and result.stdout.contains("100%        1  still full")
-  })
-}
-
 test "a seed repeats a run" with scenarios {
   with_tool(() => {
     input = run_command("generate --blocks 50").stdout
@@ -95,13 +135,6 @@ test "a seed repeats a run" with scenarios {
     expect result.exit_code == 0 and result.stdout.contains("Audit:    passed")
     expect run_command("run - --seed 5", input: input) == result
     expect run_command("run - --seed 6", input: input) != result
-  })
-}
-
-test "a move is made once a dead network heals" with scenarios {
-  with_tool(() => {
-    result = run_command("run clones.txt --loss 100 --changes 0 --deletions 0")
-    expect result.exit_code == 0 and result.stdout.contains("942,080 bytes in 230 blocks")
   })
 }
 
@@ -124,30 +157,6 @@ test "--trace shows each message of a move" with scenarios {
 
     lines = run_command("run clones.txt --trace").stdout.lines()
     expect lines.any(line => line.contains("client -> ") and line.ends_with("delete the volume"))
-  })
-}
-
-test "a cluster with no volumes runs" with scenarios {
-  with_tool(() => {
-    expect run_command("run -", input: "node a 1").exit_code == 0
-  })
-}
-
-test "bad input and bad options exit with 2" with scenarios {
-  with_tool(() => {
-    expect run_command("plan x")
-      == CommandResult { exit_code: 2, stderr: "volmove: \"x\": no such file or folder\n" }
-    expect run_command("plan -", input: "node a 1\nvolume v 1-2") == CommandResult {
-      exit_code: 2,
-      stderr: "volmove: line 2: the node's blocks don't fit its capacity\n",
-    }
-
-    for option in ["--loss 101", "--target 85", "--ticks 0", "--delay 0", "--batch 0"] {
-      result = run_command("run clones.txt {option}")
-      expect result.exit_code == 2 and result.stderr.contains(option.cut(' ').0)
-    }
-
-    expect run_command("generate --nodes 0").exit_code == 2
   })
 }
 
@@ -175,14 +184,52 @@ test "each option has its own effect" with scenarios {
   })
 }
 
-test "--min-yield stops a move that frees too little" with scenarios {
+test "a cluster with no volumes runs" with scenarios {
   with_tool(() => {
-    input = "node a 6\nvolume v 1-4 10\nvolume w 1-4 11\nnode b 8"
+    expect run_command("run -", input: "node a 1").exit_code == 0
+  })
+}
 
-    // Node b has room for just one of the volumes, either at once or as a last resort.
-    command = "plan - --full 75 --target {each(70, 50)}"
-    expect run_command("{command} --min-yield 20", input: input).stdout.starts_with("a -> b")
-    expect run_command("{command} --min-yield 21", input: input).stdout.starts_with("No volumes")
+test "bad input and bad options exit with 2" with scenarios {
+  with_tool(() => {
+    expect run_command("plan x")
+      == CommandResult { exit_code: 2, stderr: "volmove: \"x\": no such file or folder\n" }
+    expect run_command("plan -", input: "node a 1\nvolume v 1-2") == CommandResult {
+      exit_code: 2,
+      stderr: "volmove: line 2: the node's blocks don't fit its capacity\n",
+    }
+
+    for option in ["--loss 101", "--target 85", "--ticks 0", "--delay 0", "--batch 0"] {
+      result = run_command("run clones.txt {option}")
+      expect result.exit_code == 2 and result.stderr.contains(option.cut(' ').0)
+    }
+
+    expect run_command("generate --nodes 0").exit_code == 2
+  })
+}
+
+// No file gives such a cluster, since the parser refuses it.
+fn report_on_overfull_node() -> u8 {
+  var overfull = cluster.parse("node a 2\nvolume v 1-2") catch _ { return 2 }
+  overfull.nodes.value_at(0).capacity = 1
+  settings = Levels {}.settings(Deadline { stop_at: none })
+  print_report(Simulation.new(overfull, settings), Output { placement: false })
+}
+
+test "a failed audit exits with 1" with scenarios {
+  scenarios.run(report_on_overfull_node, autostart: false, () => {
+    result = run_command("")
+    expect result.exit_code == 1
+    expect result.stdout.ends_with("Audit:    FAILED: a holds more than its capacity\n")
+  })
+}
+
+// ---- Moves amid changes and faults ----
+
+test "a move is made once a dead network heals" with scenarios {
+  with_tool(() => {
+    result = run_command("run clones.txt --loss 100 --changes 0 --deletions 0")
+    expect result.exit_code == 0 and result.stdout.contains("942,080 bytes in 230 blocks")
   })
 }
 
@@ -198,22 +245,23 @@ test "the report counts space that's freed after its move has finished" with sce
   })
 }
 
-// Node a is at 95%.
-const crowded = "node a 100\nvolume x 1-30\nvolume y 101-165\n"
-
-// The moves and the nodes in a report, with one space between words.
-fn summary(command: Str, input: Str) -> List<Text> {
-  result = run_command(command, input: input)
-  expect result.exit_code == 0
-  lines = result.stdout.cut_text("Space freed:").0.lines()
-  lines
-    .filter(
-      line => not (line.is_empty() or line.contains("predicted") or line.contains("capacity"))
-    )
-    .map(line => line.words().list().join(" "))
+// With this seed, a comparison reaches b again just after it has begun a move of its own.
+test "a repeated comparison doesn't end a move that needs no room" with scenarios {
+  with_tool(() => {
+    input = "node a 100\nvolume x 1-30\nvolume p 101-160\n"
+      + "node b 100\nvolume y 1-30\nvolume q 201-260\n"
+    options = "--changes 0 --deletions 0 --duplicates 50 --late 30 --seed 318"
+    lines = summary("run - {options}", input)
+    expect lines[0].starts_with("a -> b at tick ") and lines[0].ends_with(": x")
+    expect lines[1..] == [
+      "freed 120.0 KiB, sent 0 B, sharing lost 0 B",
+      "a 400.0 KiB 90% 60% 1",
+      "b 400.0 KiB 90% 90% 3 {still_full}",
+    ]
+  })
 }
 
-const still_full = "still full: found no move that fits and is worthwhile"
+// ---- The last resort ----
 
 test "a large peer at its target helps a node that would stay full" with scenarios {
   with_tool(() => {
@@ -268,21 +316,74 @@ test "one of two full nodes takes the other's volume, if it has every block" wit
   })
 }
 
-// No file gives such a cluster, since the parser refuses it.
-fn report_on_overfull_node() -> u8 {
-  var overfull = cluster.parse("node a 2\nvolume v 1-2") catch _ { return 2 }
-  overfull.nodes.value_at(0).capacity = 1
-  settings = Levels {}.settings(Deadline { stop_at: none })
-  print_report(Simulation.new(overfull, settings), Output { placement: false })
-}
+// ---- The least that a move has to free: --min-yield ----
 
-test "a failed audit exits with 1" with scenarios {
-  scenarios.run(report_on_overfull_node, autostart: false, () => {
-    result = run_command("")
-    expect result.exit_code == 1
-    expect result.stdout.ends_with("Audit:    FAILED: a holds more than its capacity\n")
+test "--min-yield stops a move that frees too little" with scenarios {
+  with_tool(() => {
+    input = "node a 6\nvolume v 1-4 10\nvolume w 1-4 11\nnode b 8"
+
+    // Node b has room for just one of the volumes, either at once or as a last resort.
+    command = "plan - --full 75 --target {each(70, 50)}"
+    expect run_command("{command} --min-yield 20", input: input).stdout.starts_with("a -> b")
+    expect run_command("{command} --min-yield 21", input: input).stdout.starts_with("No volumes")
   })
 }
+
+test "a group moves if it's worthwhile as a whole, though no step toward it is" with scenarios {
+  with_tool(() => {
+    lines = summary("plan -", "node a 2666\n{paired_volumes(12, 100)}node b 12000\n")
+    expect lines[0].starts_with("a -> b at tick 158: v0, v1, v2, ")
+    expect lines[1..] == [
+      "freed 2.3 MiB, sent 9.4 MiB, sharing lost 7.0 MiB",
+      "a 10.4 MiB 90% 67% 81",
+      "b 46.9 MiB 0% 20% 63",
+    ]
+  })
+}
+
+test "the whole group has to reach --min-yield" with scenarios {
+  with_tool(() => {
+    command = each("plan -", "run - {calm()}")
+    expect summary("{command} --min-yield 40", nine_pairs()) == [
+      "a -> b at tick 10: v0, v1, v2, v3, v4, v5",
+      "freed 80.0 KiB, sent 200.0 KiB, sharing lost 120.0 KiB",
+      "a 264.0 KiB 90% 60% 3",
+      "b 1.2 MiB 0% 16% 6",
+    ]
+
+    expect summary("{command} --min-yield 41", nine_pairs())
+      == ["No volumes were moved.", "a 264.0 KiB 90% 90% 9 {still_full}", "b 1.2 MiB 0% 0% 0"]
+  })
+}
+
+// ---- The waits between a full node's tries ----
+
+test "a node that needs eight moves makes them as soon in run as in plan" with scenarios {
+  with_tool(() => {
+    volumes = List.filled_by(99, at => "volume v{at} {10 * at + 1}-{10 * at + 10}\n")
+    peers = List.filled_by(10, at => "node p{at} 30\n")
+    input = "node a 1000\n" + volumes.join("") + peers.join("")
+    result = run_command("run - {calm()} --ticks 2000 --stop-at 1000", input: input)
+    expect result.stdout.contains("a -> p7 at tick 87: v86, v85\n")
+    expect result == run_command("plan -", input: input)
+  })
+}
+
+test "after a move, a full node tries again at once, and then waits afresh" with scenarios {
+  with_tool(() => {
+    input = "node a 100\nvolume x 1-5\nvolume p 101-190\nnode b 100\n"
+    lines = summary("run - --trace {calm()} --ticks 100", input)
+    expect lines.has("a -> b at tick 10: x")
+    expect lines.filter(line => line.ends_with("compare 90 blocks")) == [
+      "[11] a -> b: move a/2: compare 90 blocks",
+      "[35] a -> b: move a/3: compare 90 blocks",
+      "[83] a -> b: move a/4: compare 90 blocks",
+      "[100] a -> b: move a/5: compare 90 blocks",
+    ]
+  })
+}
+
+// ---- Placement rules ----
 
 test "--placement lists the nodes in the file's order, and their volumes in byte order"
     with scenarios {
@@ -323,8 +424,13 @@ test "a bad rule exits with 2, and gives its line" with scenarios {
   })
 }
 
-const joined = "node a 100\nvolume data 1-20\nvolume log 101-110\nvolume base 101-170\n"
-  + "together data log\nstay base\n"
+test "the example's rules keep the database with its log, and away from its replica"
+    with scenarios {
+  with_tool(() => {
+    expect summary("plan - --placement", ruled).last_items(3)
+      == ["alpha: archive", "beta: replica", "gamma: db, db-log"]
+  })
+}
 
 test "a volume that comes along for together is part of the group in every way" with scenarios {
   with_tool(() => {
@@ -342,10 +448,6 @@ test "a volume that comes along for together is part of the group in every way" 
   })
 }
 
-// A database on a full node, which is kept apart from its copy.
-const database = "apart db copy\nnode a 100\nvolume db 1-30\nvolume logs 101-160\n"
-const replicated = database + "node b 100\nvolume copy 1-30\n"
-
 test "a database doesn't go to its copy's node, though that has every block" with scenarios {
   with_tool(() => {
     expect summary("plan -", replicated + "node c 100")[..2]
@@ -361,9 +463,6 @@ test "a peer that can't take one volume can still take another" with scenarios {
       == "a -> b at tick 10: logs"
   })
 }
-
-const rivals = "node a 100\nvolume x 1-30\nvolume p 101-160\nnode b 100\nvolume y 1-30\n"
-  + "volume q 201-260\nnode c 1000\nstay p q\napart x y\n"
 
 test "of two moves that would clash, the later is canceled, and its source tries again"
     with scenarios {
@@ -381,7 +480,163 @@ test "of two moves that would clash, the later is canceled, and its source tries
   })
 }
 
-const held = "still full: held by placement rules"
+// ---- The maintenance window: --stop-at ----
+
+// Left alone, big is chosen at tick 2, and b commits it at tick 21.
+const long_move = "node a 1000\nvolume big 1-200\nvolume rest 1001-1700\nnode b 1000\n"
+
+test "--stop-at refuses anything but a tick" with scenarios {
+  with_tool(() => {
+    value = each("-1", "4294967296", "1.5", "soon", "")
+    result = run_command(
+      "{each("plan", "run")} - --stop-at {value}",
+      input: "node a 100\nvolume x 1-90\nnode b 200\n",
+    )
+    expect result.exit_code == 2 and result.stdout == "" and result.stderr.contains("--stop-at")
+  })
+}
+
+test "--stop-at leaves a node out of time, with a line for a group that it has chosen"
+    with scenarios {
+  with_tool(() => {
+    chosen = "big\n  predicted 800.0 KiB together, against 800.0 KiB counting each alone"
+    (tick, moves, totals) = each(
+      (1, "No volumes were moved.", Totals { overhead_bytes: 29_056, messages: 4 }),
+      (
+        2,
+        "a -> b at tick 2: {chosen}\n  canceled after sending 0 B: it ran out of time",
+        Totals { overhead_bytes: 29_056, messages: 4 },
+      ),
+      (
+        12,
+        "a -> b at tick 12: {chosen}\n  canceled after sending 512.0 KiB: it ran out of time",
+        Totals { sent: 128, overhead_bytes: 41_984, messages: 14 },
+      ),
+    )
+
+    nodes = """
+      node  capacity  before  after  volumes
+      a      3.9 MiB     90%    90%        2  still full: out of time
+      b      3.9 MiB      0%     0%        0
+      """
+
+    expect run_command("plan - --stop-at {tick}", input: long_move)
+      == whole_report("{moves}\n\n{nodes}", totals)
+  })
+}
+
+test "the request that's due at --stop-at is replaced by a cancel" with scenarios {
+  with_tool(() => {
+    tick = 2 * each(1..11)
+    expect summary("run - --trace --stop-at {tick} {calm()}", long_move)[tick..tick + 3] == [
+      "[{tick}] a -> b: move a/1: cancel",
+      "[{tick + 1}] b -> a: move a/1: canceled",
+      "a -> b at tick {tick}: big",
+    ]
+  })
+}
+
+test "--stop-at keeps an earlier move, and cancels the one that's under way" with scenarios {
+  with_tool(() => {
+    opening = """
+      a -> c at tick 10: x
+        predicted 120.0 KiB together, against 120.0 KiB counting each alone
+        freed 120.0 KiB, sent 120.0 KiB, sharing lost 0 B
+      b -> d at tick 18: y
+        predicted 120.0 KiB together, against 120.0 KiB counting each alone
+        canceled after sending 120.0 KiB: it ran out of time
+
+      node   capacity  before  after  volumes
+      a     400.0 KiB     90%    60%        1
+      b     400.0 KiB     90%    90%        2  still full: out of time
+      c       3.9 MiB      0%     3%        1
+      d       2.0 MiB      0%     0%        0
+
+      a: p
+      b: q, y
+      c: x
+      d: (no volumes)
+      """
+
+    expect run_command("plan - --stop-at 18 --placement", input: rivals + "node d 500")
+      == whole_report(opening, Totals { freed: 30, sent: 60, overhead_bytes: 28_224, messages: 36 })
+  })
+}
+
+test "a move that's committed by --stop-at finishes just as it would without" with scenarios {
+  with_tool(() => {
+    option = each("", " --stop-at 21", " --stop-at 22", " --stop-at 4294967295")
+    opening = """
+      a -> b at tick 22: big
+        predicted 800.0 KiB together, against 800.0 KiB counting each alone
+        freed 800.0 KiB, sent 800.0 KiB, sharing lost 0 B
+
+      node  capacity  before  after  volumes
+      a      3.9 MiB     90%    70%        1
+      b      3.9 MiB      0%    20%        1
+      """
+
+    expect run_command("plan -{option}", input: long_move) == whole_report(opening, Totals {
+      freed: 200,
+      sent: 200,
+      overhead_bytes: 55_808,
+      messages: 22,
+    })
+  })
+}
+
+test "a move that's committed by --stop-at finishes, though its source hears long after"
+    with scenarios {
+  with_tool(() => {
+    expect run_command("run clones.txt --loss 30 --seed 247 --stop-at 148").stdout.lines()[..4] == [
+      "alpha -> gamma at tick 233: web-1, web-2, web-3",
+      "  predicted 920.0 KiB together, against 120.0 KiB counting each alone",
+      "  freed 932.0 KiB, sent 1000.0 KiB, sharing lost 212.0 KiB",
+      "",
+    ]
+  })
+}
+
+test "the report says when writes waited past --stop-at for a move that ran out of time"
+    with scenarios {
+  with_tool(() => {
+    expect run_command("run clones.txt --loss 30 --seed 178 --stop-at 225").stdout.lines()[..5] == [
+      "alpha -> gamma at tick 225: web-1, web-2, web-3",
+      "  predicted 920.0 KiB together, against 120.0 KiB counting each alone",
+      "  canceled after sending 1.2 MiB: it ran out of time",
+      "  its volumes took no writes until tick 243",
+      "",
+    ]
+  })
+}
+
+test "clients carry on after --stop-at" with scenarios {
+  with_tool(() => {
+    options = calm("--deletions 1 --delay 5")
+    input = "node a 100\nvolume x 1-90\nnode b 200\n"
+    opening = """
+      No volumes were moved.
+
+      node   capacity  before  after  volumes
+      a     400.0 KiB     90%     0%        0
+      b     800.0 KiB      0%     0%        0
+      """
+
+    clients = "0 writes, 0 discards, 1 volume deleted, 0 writes"
+    expect run_command("run - --stop-at 0 {options}", input: input)
+      == whole_report(opening, Totals { clients, messages: 2 })
+  })
+}
+
+// ---- Which mark a node gets if it ends full ----
+
+test "a node with nowhere to go is reported as still full" with scenarios {
+  with_tool(() => {
+    result =
+      run_command(each("plan -", "run - --changes 0 --deletions 0"), input: "node a 1\nvolume v 7")
+    expect result.exit_code == 0 and result.stdout.contains("100%        1  still full")
+  })
+}
 
 test "a full node is marked as held just if it would have a move without the rules" with scenarios {
   with_tool(() => {
@@ -432,135 +687,6 @@ test "a node with no peer isn't held by its rules" with scenarios {
   })
 }
 
-test "the example's rules keep the database with its log, and away from its replica"
-    with scenarios {
-  with_tool(() => {
-    expect summary("plan - --placement", ruled).last_items(3)
-      == ["alpha: archive", "beta: replica", "gamma: db, db-log"]
-  })
-}
-
-// Left alone, big is chosen at tick 2, and b commits it at tick 21.
-const long_move = "node a 1000\nvolume big 1-200\nvolume rest 1001-1700\nnode b 1000\n"
-
-test "a move that's committed by --stop-at finishes just as it would without" with scenarios {
-  with_tool(() => {
-    option = each("", " --stop-at 21", " --stop-at 22", " --stop-at 4294967295")
-    opening = """
-      a -> b at tick 22: big
-        predicted 800.0 KiB together, against 800.0 KiB counting each alone
-        freed 800.0 KiB, sent 800.0 KiB, sharing lost 0 B
-
-      node  capacity  before  after  volumes
-      a      3.9 MiB     90%    70%        1
-      b      3.9 MiB      0%    20%        1
-      """
-
-    expect run_command("plan -{option}", input: long_move) == whole_report(opening, Totals {
-      freed: 200,
-      sent: 200,
-      overhead_bytes: 55_808,
-      messages: 22,
-    })
-  })
-}
-
-test "the request that's due at --stop-at is replaced by a cancel" with scenarios {
-  with_tool(() => {
-    tick = 2 * each(1..11)
-    expect summary("run - --trace --stop-at {tick} {calm()}", long_move)[tick..tick + 3] == [
-      "[{tick}] a -> b: move a/1: cancel",
-      "[{tick + 1}] b -> a: move a/1: canceled",
-      "a -> b at tick {tick}: big",
-    ]
-  })
-}
-
-test "clients carry on after --stop-at" with scenarios {
-  with_tool(() => {
-    options = calm("--deletions 1 --delay 5")
-    input = "node a 100\nvolume x 1-90\nnode b 200\n"
-    opening = """
-      No volumes were moved.
-
-      node   capacity  before  after  volumes
-      a     400.0 KiB     90%     0%        0
-      b     800.0 KiB      0%     0%        0
-      """
-
-    clients = "0 writes, 0 discards, 1 volume deleted, 0 writes"
-    expect run_command("run - --stop-at 0 {options}", input: input)
-      == whole_report(opening, Totals { clients, messages: 2 })
-  })
-}
-
-test "--stop-at refuses anything but a tick" with scenarios {
-  with_tool(() => {
-    value = each("-1", "4294967296", "1.5", "soon", "")
-    result = run_command(
-      "{each("plan", "run")} - --stop-at {value}",
-      input: "node a 100\nvolume x 1-90\nnode b 200\n",
-    )
-    expect result.exit_code == 2 and result.stdout == "" and result.stderr.contains("--stop-at")
-  })
-}
-
-test "--stop-at leaves a node out of time, with a line for a group that it has chosen"
-    with scenarios {
-  with_tool(() => {
-    chosen = "big\n  predicted 800.0 KiB together, against 800.0 KiB counting each alone"
-    (tick, moves, totals) = each(
-      (1, "No volumes were moved.", Totals { overhead_bytes: 29_056, messages: 4 }),
-      (
-        2,
-        "a -> b at tick 2: {chosen}\n  canceled after sending 0 B: it ran out of time",
-        Totals { overhead_bytes: 29_056, messages: 4 },
-      ),
-      (
-        12,
-        "a -> b at tick 12: {chosen}\n  canceled after sending 512.0 KiB: it ran out of time",
-        Totals { sent: 128, overhead_bytes: 41_984, messages: 14 },
-      ),
-    )
-
-    nodes = """
-      node  capacity  before  after  volumes
-      a      3.9 MiB     90%    90%        2  still full: out of time
-      b      3.9 MiB      0%     0%        0
-      """
-
-    expect run_command("plan - --stop-at {tick}", input: long_move)
-      == whole_report("{moves}\n\n{nodes}", totals)
-  })
-}
-
-test "--stop-at keeps an earlier move, and cancels the one that's under way" with scenarios {
-  with_tool(() => {
-    opening = """
-      a -> c at tick 10: x
-        predicted 120.0 KiB together, against 120.0 KiB counting each alone
-        freed 120.0 KiB, sent 120.0 KiB, sharing lost 0 B
-      b -> d at tick 18: y
-        predicted 120.0 KiB together, against 120.0 KiB counting each alone
-        canceled after sending 120.0 KiB: it ran out of time
-
-      node   capacity  before  after  volumes
-      a     400.0 KiB     90%    60%        1
-      b     400.0 KiB     90%    90%        2  still full: out of time
-      c       3.9 MiB      0%     3%        1
-      d       2.0 MiB      0%     0%        0
-
-      a: p
-      b: q, y
-      c: x
-      d: (no volumes)
-      """
-
-    expect run_command("plan - --stop-at 18 --placement", input: rivals + "node d 500")
-      == whole_report(opening, Totals { freed: 30, sent: 60, overhead_bytes: 28_224, messages: 36 })
-  })
-}
-
 test "a full node is out of time only if the rules allow it a move in the final cluster"
     with scenarios {
   with_tool(() => {
@@ -584,55 +710,12 @@ test "a full node is out of time only if the rules allow it a move in the final 
   })
 }
 
-const out_of_time = "still full: out of time"
-
 test "a node is out of time if it just misses its turn, or had only a last resort" with scenarios {
   with_tool(() => {
     expect summary("plan - --stop-at 11", rivals + "node d 500")
       .has("b 400.0 KiB 90% 90% 2 {out_of_time}")
     expect summary("plan - --stop-at 0", crowded + "node b 1000\nvolume z 1001-1700")
       .has("a 400.0 KiB 95% 95% 2 {out_of_time}")
-  })
-}
-
-// Each volume pairs one of `count` system images with one of as many applications, all of one size.
-fn paired_volumes(count: Int, size: Int) -> Text {
-  lines = List.filled_by(count * count, number => {
-    image = number / count * size
-    application = (count + number % count) * size
-    "volume v{number} {image}-{image + size - 1} {application}-{application + size - 1}\n"
-  })
-
-  lines.join("")
-}
-
-test "a group moves if it's worthwhile as a whole, though no step toward it is" with scenarios {
-  with_tool(() => {
-    lines = summary("plan -", "node a 2666\n{paired_volumes(12, 100)}node b 12000\n")
-    expect lines[0].starts_with("a -> b at tick 158: v0, v1, v2, ")
-    expect lines[1..] == [
-      "freed 2.3 MiB, sent 9.4 MiB, sharing lost 7.0 MiB",
-      "a 10.4 MiB 90% 67% 81",
-      "b 46.9 MiB 0% 20% 63",
-    ]
-  })
-}
-
-// Six of its volumes free 20 blocks for 50 sent.
-fn nine_pairs() -> Text { "node a 66\n{paired_volumes(3, 10)}node b 300\n" }
-
-test "the whole group has to reach --min-yield" with scenarios {
-  with_tool(() => {
-    command = each("plan -", "run - {calm()}")
-    expect summary("{command} --min-yield 40", nine_pairs()) == [
-      "a -> b at tick 10: v0, v1, v2, v3, v4, v5",
-      "freed 80.0 KiB, sent 200.0 KiB, sharing lost 120.0 KiB",
-      "a 264.0 KiB 90% 60% 3",
-      "b 1.2 MiB 0% 16% 6",
-    ]
-
-    expect summary("{command} --min-yield 41", nine_pairs())
-      == ["No volumes were moved.", "a 264.0 KiB 90% 90% 9 {still_full}", "b 1.2 MiB 0% 0% 0"]
   })
 }
 
@@ -645,71 +728,5 @@ test "the marks count a group that's worthwhile only as a whole" with scenarios 
       == "a 264.0 KiB 90% 90% 9 {mark}"
     expect summary("plan - --min-yield 41{option}", nine_pairs() + rules)[1]
       == "a 264.0 KiB 90% 90% 9 {still_full}"
-  })
-}
-
-test "a node that needs eight moves makes them as soon in run as in plan" with scenarios {
-  with_tool(() => {
-    volumes = List.filled_by(99, at => "volume v{at} {10 * at + 1}-{10 * at + 10}\n")
-    peers = List.filled_by(10, at => "node p{at} 30\n")
-    input = "node a 1000\n" + volumes.join("") + peers.join("")
-    result = run_command("run - {calm()} --ticks 2000 --stop-at 1000", input: input)
-    expect result.stdout.contains("a -> p7 at tick 87: v86, v85\n")
-    expect result == run_command("plan -", input: input)
-  })
-}
-
-test "after a move, a full node tries again at once, and then waits afresh" with scenarios {
-  with_tool(() => {
-    input = "node a 100\nvolume x 1-5\nvolume p 101-190\nnode b 100\n"
-    lines = summary("run - --trace {calm()} --ticks 100", input)
-    expect lines.has("a -> b at tick 10: x")
-    expect lines.filter(line => line.ends_with("compare 90 blocks")) == [
-      "[11] a -> b: move a/2: compare 90 blocks",
-      "[35] a -> b: move a/3: compare 90 blocks",
-      "[83] a -> b: move a/4: compare 90 blocks",
-      "[100] a -> b: move a/5: compare 90 blocks",
-    ]
-  })
-}
-
-test "the report says when writes waited past --stop-at for a move that ran out of time"
-    with scenarios {
-  with_tool(() => {
-    expect run_command("run clones.txt --loss 30 --seed 178 --stop-at 225").stdout.lines()[..5] == [
-      "alpha -> gamma at tick 225: web-1, web-2, web-3",
-      "  predicted 920.0 KiB together, against 120.0 KiB counting each alone",
-      "  canceled after sending 1.2 MiB: it ran out of time",
-      "  its volumes took no writes until tick 243",
-      "",
-    ]
-  })
-}
-
-// With this seed, a comparison reaches b again just after it has begun a move of its own.
-test "a repeated comparison doesn't end a move that needs no room" with scenarios {
-  with_tool(() => {
-    input = "node a 100\nvolume x 1-30\nvolume p 101-160\n"
-      + "node b 100\nvolume y 1-30\nvolume q 201-260\n"
-    options = "--changes 0 --deletions 0 --duplicates 50 --late 30 --seed 318"
-    lines = summary("run - {options}", input)
-    expect lines[0].starts_with("a -> b at tick ") and lines[0].ends_with(": x")
-    expect lines[1..] == [
-      "freed 120.0 KiB, sent 0 B, sharing lost 0 B",
-      "a 400.0 KiB 90% 60% 1",
-      "b 400.0 KiB 90% 90% 3 {still_full}",
-    ]
-  })
-}
-
-test "a move that's committed by --stop-at finishes, though its source hears long after"
-    with scenarios {
-  with_tool(() => {
-    expect run_command("run clones.txt --loss 30 --seed 247 --stop-at 148").stdout.lines()[..4] == [
-      "alpha -> gamma at tick 233: web-1, web-2, web-3",
-      "  predicted 920.0 KiB together, against 120.0 KiB counting each alone",
-      "  freed 932.0 KiB, sent 1000.0 KiB, sharing lost 212.0 KiB",
-      "",
-    ]
   })
 }
