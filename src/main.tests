@@ -1,5 +1,6 @@
 // These tests run the real main on a simulated machine. After the helpers, they go by subject.
 import server/scenarios { CommandResult, run_command }
+import ./samples { database, late_freeing, overlapping, replicated, rivals, twins }
 
 const clones: Str = embed "../examples/clones.txt"
 const ruled: Str = embed "../examples/rules.txt"
@@ -69,17 +70,10 @@ const out_of_time = "still full: out of time"
 // ---- Clusters that several subjects use ----
 
 // Node a is at 95%.
-const crowded = "node a 100\nvolume x 1-30\nvolume y 101-165\n"
+const one_full_node = "node a 100\nvolume x 1-30\nvolume y 101-165\n"
 
 const joined = "node a 100\nvolume data 1-20\nvolume log 101-110\nvolume base 101-170\n"
   + "together data log\nstay base\n"
-
-// A database on a full node, which is kept apart from its copy.
-const database = "apart db copy\nnode a 100\nvolume db 1-30\nvolume logs 101-160\n"
-const replicated = database + "node b 100\nvolume copy 1-30\n"
-
-const rivals = "node a 100\nvolume x 1-30\nvolume p 101-160\nnode b 100\nvolume y 1-30\n"
-  + "volume q 201-260\nnode c 1000\nstay p q\napart x y\n"
 
 // Each volume pairs one of `count` system images with one of as many applications, all of one size.
 fn paired_volumes(count: Int, size: Int) -> Text {
@@ -233,13 +227,11 @@ test "a move is made once a dead network heals" with scenarios {
   })
 }
 
-// With this seed t is deleted, and b's comparison has x's blocks pinned on a as x's move finishes.
+// simulation.tests checks that this run does free its space late.
 test "the report counts space that's freed after its move has finished" with scenarios {
   with_tool(() => {
-    input = "node a 100\nvolume x 1-30\nvolume t 101-160\n"
-      + "node b 100\nvolume y 1-30 201-260\nnode c 100"
     options = calm("--seed 29 --deletions 1 --batch 1 --delay 2 --loss 10")
-    result = run_command("run - {options}", input: input)
+    result = run_command("run - {options}", input: late_freeing)
     expect result.stdout.contains("  freed 120.0 KiB, ")
     expect result.stdout.contains("Space freed:   122,880 bytes in 30 blocks")
   })
@@ -248,10 +240,8 @@ test "the report counts space that's freed after its move has finished" with sce
 // With this seed, a comparison reaches b again just after it has begun a move of its own.
 test "a repeated comparison doesn't end a move that needs no room" with scenarios {
   with_tool(() => {
-    input = "node a 100\nvolume x 1-30\nvolume p 101-160\n"
-      + "node b 100\nvolume y 1-30\nvolume q 201-260\n"
     options = "--changes 0 --deletions 0 --duplicates 50 --late 30 --seed 318"
-    lines = summary("run - {options}", input)
+    lines = summary("run - {options}", overlapping)
     expect lines[0].starts_with("a -> b at tick ") and lines[0].ends_with(": x")
     expect lines[1..] == [
       "freed 120.0 KiB, sent 0 B, sharing lost 0 B",
@@ -265,7 +255,7 @@ test "a repeated comparison doesn't end a move that needs no room" with scenario
 
 test "a large peer at its target helps a node that would stay full" with scenarios {
   with_tool(() => {
-    input = crowded + "node b 1000\nvolume z 1001-1700"
+    input = one_full_node + "node b 1000\nvolume z 1001-1700"
     expect summary(each("plan -", "run - {calm()}"), input) == [
       "a -> b at tick 10: x",
       "freed 120.0 KiB, sent 120.0 KiB, sharing lost 0 B",
@@ -280,39 +270,37 @@ test "a large peer at its target helps a node that would stay full" with scenari
 
 test "a last resort may leave its destination one block short of full" with scenarios {
   with_tool(() => {
-    expect summary("plan -", crowded + "node b 200\nvolume z 1001-1139")[2..]
+    expect summary("plan -", one_full_node + "node b 200\nvolume z 1001-1139")[2..]
       == ["a 400.0 KiB 95% 65% 1", "b 800.0 KiB 69% 84% 2"]
-    expect summary("plan -", crowded + "node b 200\nvolume z 1001-1140")
+    expect summary("plan -", one_full_node + "node b 200\nvolume z 1001-1140")
       == ["No volumes were moved.", "a 400.0 KiB 95% 95% 2 {still_full}", "b 800.0 KiB 70% 70% 1"]
   })
 }
 
 test "a peer with room below its target comes before one that lacks less" with scenarios {
   with_tool(() => {
-    expect summary("plan -", crowded + "node b 1000\nvolume z 1-29 1001-1671\nnode c 100")[..2]
-      == ["a -> c at tick 10: x", "freed 120.0 KiB, sent 120.0 KiB, sharing lost 0 B"]
+    expect summary(
+      "plan -",
+      one_full_node + "node b 1000\nvolume z 1-29 1001-1671\nnode c 100",
+    )[..2] == ["a -> c at tick 10: x", "freed 120.0 KiB, sent 120.0 KiB, sharing lost 0 B"]
   })
 }
 
 test "one of two full nodes takes the other's volume, if it has every block" with scenarios {
   with_tool(() => {
-    b = "node b 100\nvolume y 1-90"
-    expect summary("plan -", "node a 100\nvolume x 1-90\n{b}") == [
+    expect summary("plan -", twins) == [
       "a -> b at tick 6: x",
       "freed 360.0 KiB, sent 0 B, sharing lost 0 B",
       "a 400.0 KiB 90% 0% 0",
       "b 400.0 KiB 90% 90% 2 {still_full}",
     ]
 
-    expect summary(
-      each("plan -", "run - --changes 0 --deletions 0"),
-      "node a 100\nvolume x 1-89 500\n{b}",
-    )
-      == [
-        "No volumes were moved.",
-        "a 400.0 KiB 90% 90% 1 {still_full}",
-        "b 400.0 KiB 90% 90% 1 {still_full}",
-      ]
+    input = "node a 100\nvolume x 1-89 500\nnode b 100\nvolume y 1-90"
+    expect summary(each("plan -", "run - --changes 0 --deletions 0"), input) == [
+      "No volumes were moved.",
+      "a 400.0 KiB 90% 90% 1 {still_full}",
+      "b 400.0 KiB 90% 90% 1 {still_full}",
+    ]
   })
 }
 
@@ -665,7 +653,7 @@ test "whether a node is held is judged in the final cluster" with scenarios {
     ]
 
     // Without the rule, x would have had the room that z has taken.
-    input = crowded + "node b 100\nvolume z 201-230\nvolume w 301-365\nnode c 50\nstay x"
+    input = one_full_node + "node b 100\nvolume z 201-230\nvolume w 301-365\nnode c 50\nstay x"
     expect summary("plan -", input).has("a 400.0 KiB 95% 95% 2 {still_full}")
   })
 }
@@ -714,7 +702,7 @@ test "a node is out of time if it just misses its turn, or had only a last resor
   with_tool(() => {
     expect summary("plan - --stop-at 11", rivals + "node d 500")
       .has("b 400.0 KiB 90% 90% 2 {out_of_time}")
-    expect summary("plan - --stop-at 0", crowded + "node b 1000\nvolume z 1001-1700")
+    expect summary("plan - --stop-at 0", one_full_node + "node b 1000\nvolume z 1001-1700")
       .has("a 400.0 KiB 95% 95% 2 {out_of_time}")
   })
 }

@@ -3,6 +3,7 @@ import ./helpers { rule, volume }
 import ./ids { BlockId, MoveId }
 import ./protocol { Reply, Request, Tag }
 import ./report
+import ./samples { late_freeing, replicated, rivals, twins }
 import ./savings
 
 // Watches every message, and checks the rules about what happens during a run.
@@ -186,7 +187,7 @@ fn watched_run(cluster_text: Str, settings: Settings) -> Simulation {
   simulation
 }
 
-const calm = Settings { full: 85, target: 70, min_yield: 10 }
+const defaults = Settings { full: 85, target: 70, min_yield: 10 }
 
 // Generated inputs seldom make runs that are this busy, so it also checks that the hard cases
 // arose.
@@ -196,7 +197,7 @@ test "the rules hold through storms of faults and changes" {
   for seed in 0..150 {
     faults = Faults { max_delay: 2, loss: seed % 5 * 10, duplicates: 20, late: 10, outages: 3 }
     workload = Workload { changes: 200, deletions: u32(seed % 7) }
-    settings = Settings { ..calm, full: 78, batch_size: 3, seed, ticks: 800, workload, faults }
+    settings = Settings { ..defaults, full: 78, batch_size: 3, seed, ticks: 800, workload, faults }
     simulation =
       watched_run(generator.generate(Shape { nodes: 4, volumes: 6, blocks: 12, seed }), settings)
 
@@ -247,7 +248,7 @@ test "any settings settle, with the rules intact" (
 
 test "undisturbed moves do just what was predicted, and the space adds up" {
   shape = Shape { nodes: 5, volumes: 9, blocks: 20, seed: each(0..30) }
-  var simulation = Simulation.new(cluster.parse(generator.generate(shape)), calm)
+  var simulation = Simulation.new(cluster.parse(generator.generate(shape)), defaults)
   simulation.settle((state, message) => {
     if message is :request(node, _, :store(blocks)) {
       expect not blocks.any(block => state.nodes[node].store.has(block))
@@ -273,7 +274,7 @@ fn blocks_on_both(simulation: Simulation) -> Set<BlockId> {
 
 test "sharing lost is the blocks that a move turned from one copy into two" {
   shape = Shape { nodes: 2, volumes: 9, blocks: 40, seed: each(0..20) }
-  settings = Settings { ..calm, batch_size: 2 }
+  settings = Settings { ..defaults, batch_size: 2 }
   var pair = cluster.parse(generator.generate(shape))
   pair.nodes.value_at(1).capacity *= 2  // so that there's always room for a move
   before = Simulation.new(pair, settings)
@@ -294,7 +295,7 @@ test "of two sources that choose the same room at once, one gets it and the othe
       node c 20
       node d 15
       """,
-    calm,
+    defaults,
   )
 
   expect simulation.moves().map(record => ("{record.plan.destination}", record.result is :moved(_)))
@@ -303,20 +304,14 @@ test "of two sources that choose the same room at once, one gets it and the othe
 
 test "a node that's still full after one move makes another" {
   text = "node a 100\nvolume x 1-10\nvolume y 11-20\nvolume z 21-100\nnode b 15\nnode c 15"
-  var simulation = Simulation.new(cluster.parse(text), calm)
+  var simulation = Simulation.new(cluster.parse(text), defaults)
   simulation.settle((_, _) => {})
   expect simulation.nodes.map((_, node) => node.store.used()) == [80, 10, 10]
 }
 
 test "two full nodes with the same blocks end with one copy, whatever the seed" {
   faults = Faults { max_delay: 5, loss: each(10, 50), duplicates: 5, late: 2, outages: 1 }
-  simulation = watched_run("node a 100\nvolume x 1-90\nnode b 100\nvolume y 1-90", Settings {
-    ..calm,
-    seed: each(0..50),
-    ticks: 1000,
-    faults,
-  })
-
+  simulation = watched_run(twins, Settings { ..defaults, seed: each(0..50), ticks: 1000, faults })
   expect simulation.nodes.map((_, node) => node.store.volumes.size).sorted() == [0, 2]
   expect simulation.moves().all(record => record.blocks_sent == 0)
 }
@@ -325,12 +320,12 @@ test "between full nodes, no repeated or late message ends a move that needs no 
   set_time_limit(120s)
   text = "node a 10\nvolume x 1-3\nvolume p 11-16\nnode b 10\nvolume y 1-3\nvolume q 21-26"
   faults = Faults { max_delay: 5, loss: 30, duplicates: 80, late: 40 }
-  simulation = watched_run(text, Settings { ..calm, seed: each(0..200), ticks: 500, faults })
+  simulation = watched_run(text, Settings { ..defaults, seed: each(0..200), ticks: 500, faults })
   expect simulation.moves().any(record => record.result is :moved(_))
 }
 
 // Nodes a, b and c are full, and have many blocks in common. The others are at their targets.
-const crowded = """
+const three_full_nodes = """
   node a 40
   volume a1 1-6
   volume a2 7-12
@@ -355,8 +350,15 @@ test "the rules hold through storms when several sources need a last resort at o
   for seed in 0..100 {
     faults = Faults { max_delay: 3, loss: seed % 4 * 10, duplicates: 20, late: 10, outages: 2 }
     workload = Workload { changes: u32(seed % 5 * 10), deletions: u32(seed % 3) }
-    simulation =
-      watched_run(crowded, Settings { ..calm, batch_size: 2, seed, ticks: 600, workload, faults })
+    simulation = watched_run(three_full_nodes, Settings {
+      ..defaults,
+      batch_size: 2,
+      seed,
+      ticks: 600,
+      workload,
+      faults,
+    })
+
     for record in simulation.moves() {
       if record.plan.limit is :target { continue }
       match record.result {
@@ -372,7 +374,7 @@ test "the rules hold through storms when several sources need a last resort at o
 test "full nodes that start together don't turn each other away until the clients stop" {
   text = "node b 100\nvolume x 1-90\nnode c 100\nvolume y 1-90"
   bystander = each("", "\nnode a 100\nvolume z 501-590", "\nnode d 100\nvolume z 501-590")
-  simulation = watched_run(text + bystander, Settings { ..calm, ticks: 1000 })
+  simulation = watched_run(text + bystander, Settings { ..defaults, ticks: 1000 })
   expect simulation.moves() is [record] and record.result is :moved(_) and record.ended_at < 100
 }
 
@@ -380,16 +382,13 @@ test "full nodes that start together don't turn each other away until the client
 test "with seed 29, a peer has a group pinned just as its move finishes" {
   faults = Faults { max_delay: 2, loss: 10 }
   workload = Workload { deletions: 1 }
-  simulation = watched_run(
-    "node a 100\nvolume x 1-30\nvolume t 101-160\nnode b 100\nvolume y 1-30 201-260\nnode c 100",
-    Settings { ..calm, batch_size: 1, seed: 29, ticks: 1000, workload, faults },
-  )
-
+  settings = Settings { ..defaults, batch_size: 1, seed: 29, ticks: 1000, workload, faults }
+  simulation = watched_run(late_freeing, settings)
   expect simulation.nodes[NodeName("a")].store.freed_late.map((_, freed) => freed.size) == [30]
 }
 
 test "the closing audit finds a rule that the nodes didn't keep" {
-  var simulation = Simulation.new(cluster.parse("node a 1\nvolume v0 1\nnode b 9"), calm)
+  var simulation = Simulation.new(cluster.parse("node a 1\nvolume v0 1\nnode b 9"), defaults)
   simulation.rules = Frozen.of(Rules.of([rule(:stay, [0])]))
   simulation.settle((_, _) => {})
   expect simulation.findings() == [:did_not_stay(volume(0))]
@@ -414,12 +413,12 @@ test "placement rules hold through storms, with several sources moving at once" 
     text = if seed % 3 == 0 {
       generator.generate(Shape { nodes: 5, volumes: 6, blocks: 12, seed })
     } else {
-      crowded + "\nnode f 40"
+      three_full_nodes + "\nnode f 40"
     }
 
     faults = Faults { max_delay: 3, loss: seed % 5 * 10, duplicates: 20, late: 10, outages: 2 }
     workload = Workload { changes: u32(seed % 4 * 30), deletions: u32(seed % 7) }
-    settings = Settings { ..calm, batch_size: 2, seed, ticks: 600, workload, faults }
+    settings = Settings { ..defaults, batch_size: 2, seed, ticks: 600, workload, faults }
     simulation = watched_run(with_rules(text, seed), settings)
     for record in simulation.moves() {
       if record.result == :canceled(:breaks_rule) { seen.add("clash") }
@@ -440,24 +439,21 @@ fn volumes_on(simulation: Simulation, node: Str) -> List<Text> {
 
 test "of two volumes that are kept apart, just one gets the node that both want, whatever the seed" {
   set_time_limit(120s)
-  text = "node a 100\nvolume x 1-30\nvolume p 101-160\nnode b 100\nvolume y 1-30\n"
-    + "volume q 201-260\nnode c 1000\nstay p q\napart x y\n"
   faults = Faults { max_delay: 5, loss: each(10, 50), duplicates: 20, late: 10, outages: 1 }
-  settings = Settings { ..calm, seed: each(0..25), ticks: 1000, faults }
-  expect volumes_on(watched_run(text, settings), "c") is ["x"] | ["y"]
+  settings = Settings { ..defaults, seed: each(0..25), ticks: 1000, faults }
+  expect volumes_on(watched_run(rivals, settings), "c") is ["x"] | ["y"]
 
-  roomier = watched_run(text + "node d 500", settings)
+  roomier = watched_run(rivals + "node d 500", settings)
   expect (volumes_on(roomier, "c"), volumes_on(roomier, "d")) is (["x"], ["y"]) | (["y"], ["x"])
 }
 
 test "a database moves to its copy's node once the copy is deleted" {
-  text =
-    "node a 100\nvolume db 1-30\nvolume logs 101-160\nnode b 100\nvolume copy 1-30\napart db copy"
   faults = Faults { max_delay: 5, loss: 10, duplicates: 5, late: 2, outages: 1 }
   workload = Workload { deletions: 1 }
   var endings = Set<List<Text>>()
   for seed in 0..30 {
-    simulation = watched_run(text, Settings { ..calm, seed, ticks: 1000, workload, faults })
+    simulation =
+      watched_run(replicated, Settings { ..defaults, seed, ticks: 1000, workload, faults })
     endings.add(volumes_on(simulation, "b"))
   }
 
@@ -505,10 +501,10 @@ test "the rules hold through storms, wherever the window closes" {
   set_time_limit(120s)
   var seen = Set<Text>()
   for seed in 0..60 {
-    text = with_rules(crowded + "\nnode f 40", seed)
+    text = with_rules(three_full_nodes + "\nnode f 40", seed)
     faults = Faults { max_delay: 3, loss: seed % 5 * 10, duplicates: 20, late: 10, outages: 2 }
     workload = Workload { changes: u32(seed % 4 * 30), deletions: u32(seed % 3) }
-    settings = Settings { ..calm, batch_size: 2, seed, ticks: 300, workload, faults }
+    settings = Settings { ..defaults, batch_size: 2, seed, ticks: 300, workload, faults }
     unstopped = messages_of(text, settings)
     commits = unstopped.filter(((_, message)) => message is :request(_, _, :commit(_)))
 
