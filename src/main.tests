@@ -122,6 +122,23 @@ test "plan moves the example's clones together" with scenarios {
   })
 }
 
+test "generate prints the cluster for its options" with scenarios {
+  with_tool(() => {
+    stdout = """
+      node n1 10
+        volume img1-1 1-1 2-2 3-6 16-16
+        volume img1-2 1-1 2-5 6-6 17-17
+        volume img1-3 1-1 2-6 18-18
+      node n2 10
+        volume img1-4 1-1 2-3 4-6 19-19
+
+      """
+
+    expect run_command("generate --nodes 2 --volumes 3 --blocks 10 --seed 2")
+      == CommandResult { stdout }
+  })
+}
+
 test "a seed repeats a run" with scenarios {
   with_tool(() => {
     input = run_command("generate --blocks 50").stdout
@@ -193,6 +210,12 @@ test "bad input and bad options exit with 2" with scenarios {
       stderr: "volmove: line 2: the node's blocks don't fit its capacity\n",
     }
 
+    // Each of these volumes would fit by itself.
+    expect run_command("plan -", input: "node a 4\nvolume v 1-3\nvolume w 3-5\n") == CommandResult {
+      exit_code: 2,
+      stderr: "volmove: line 3: the node's blocks don't fit its capacity\n",
+    }
+
     for option in ["--loss 101", "--target 85", "--ticks 0", "--delay 0", "--batch 0"] {
       result = run_command("run clones.txt {option}")
       expect result.exit_code == 2 and result.stderr.contains(option.cut(' ').0)
@@ -231,9 +254,27 @@ test "a move is made once a dead network heals" with scenarios {
 test "the report counts space that's freed after its move has finished" with scenarios {
   with_tool(() => {
     options = calm("--seed 29 --deletions 1 --batch 1 --delay 2 --loss 10")
-    result = run_command("run - {options}", input: late_freeing)
-    expect result.stdout.contains("  freed 120.0 KiB, ")
-    expect result.stdout.contains("Space freed:   122,880 bytes in 30 blocks")
+    opening = """
+      a -> c at tick 299: x
+        predicted 120.0 KiB together, against 120.0 KiB counting each alone
+        freed 120.0 KiB, sent 140.0 KiB, sharing lost 0 B
+
+      node   capacity  before  after  volumes
+      a     400.0 KiB     90%     0%        0
+      b     400.0 KiB     90%    90%        1  still full: found no move that fits and is worthwhile
+      c     400.0 KiB      0%    30%        1
+      """
+
+    totals = Totals {
+      freed: 30,
+      sent: 35,
+      overhead_bytes: 74_976,
+      clients: "0 writes, 0 discards, 1 volume deleted, 0 writes",
+      messages: 221,
+      faults: "24 lost, 0 duplicated, 0 late",
+    }
+
+    expect run_command("run - {options}", input: late_freeing) == whole_report(opening, totals)
   })
 }
 
@@ -248,6 +289,83 @@ test "a repeated comparison doesn't end a move that needs no room" with scenario
       "a 400.0 KiB 90% 60% 1",
       "b 400.0 KiB 90% 90% 3 {still_full}",
     ]
+  })
+}
+
+test "a stormy run reports moves that were canceled for four reasons" with scenarios {
+  with_tool(() => {
+    input = """
+      node a 40
+      volume a1 1-6
+      volume a2 1-12
+      volume a3 101-124
+      node b 40
+      volume b1 1-6
+      volume b2 13-18
+      volume b3 201-224
+      node c 40
+      volume c1 7-12
+      volume c2 13-18
+      volume c3 301-324
+      node d 60
+      volume d1 401-430
+      node e 60
+      volume e1 1-3 501-529
+      apart a1 b1
+      apart b2 c2
+      """
+
+    options = "--seed 4887 --loss 40 --batch 2 --changes 150 --deletions 3 --outages 3 --placement"
+    opening = """
+      a -> d at tick 137: a2
+        predicted 32.0 KiB together, against 32.0 KiB counting each alone
+        canceled after sending 0 B: the destination ran out of room
+      b -> e at tick 139: b1, b2
+        predicted 44.0 KiB together, against 44.0 KiB counting each alone
+        canceled after sending 0 B: the destination stopped answering
+      c -> d at tick 217: c1, c2
+        predicted 48.0 KiB together, against 48.0 KiB counting each alone
+        canceled after sending 8.0 KiB: the destination stopped answering
+      a -> e at tick 288: a1
+        predicted 16.0 KiB together, against 16.0 KiB counting each alone
+        canceled after sending 0 B: it would break a placement rule
+      a -> d at tick 389: a1
+        predicted 16.0 KiB together, against 16.0 KiB counting each alone
+        canceled after sending 8.0 KiB: the volumes were deleted
+      c -> d at tick 459: c1
+        predicted 24.0 KiB together, against 24.0 KiB counting each alone
+        freed 16.0 KiB, sent 36.0 KiB, sharing lost 0 B
+      b -> e at tick 723: b1 (deleted meanwhile), b2
+        predicted 40.0 KiB together, against 40.0 KiB counting each alone
+        freed 20.0 KiB, sent 52.0 KiB, sharing lost 0 B
+      a -> d at tick 1054: a2
+        predicted 48.0 KiB together, against 48.0 KiB counting each alone
+        freed 44.0 KiB, sent 48.0 KiB, sharing lost 0 B
+
+      node   capacity  before  after  volumes
+      a     160.0 KiB     90%    52%        1
+      b     160.0 KiB     90%    52%        1
+      c     160.0 KiB     90%    62%        2
+      d     240.0 KiB     50%    71%        3
+      e     240.0 KiB     53%    10%        1
+
+      a: a3
+      b: b3
+      c: c2, c3
+      d: a2, c1, d1
+      e: b2
+      """
+
+    totals = Totals {
+      freed: 20,
+      sent: 38,
+      overhead_bytes: 159_424,
+      clients: "118 writes, 30 discards, 3 volumes deleted, 2 writes",
+      messages: 1208,
+      faults: "517 lost, 31 duplicated, 21 late",
+    }
+
+    expect run_command("run - {options}", input: input) == whole_report(opening, totals)
   })
 }
 
@@ -301,6 +419,49 @@ test "one of two full nodes takes the other's volume, if it has every block" wit
       "a 400.0 KiB 90% 90% 1 {still_full}",
       "b 400.0 KiB 90% 90% 1 {still_full}",
     ]
+  })
+}
+
+test "the peers that weren't chosen are released by most room, and then by name" with scenarios {
+  with_tool(() => {
+    input = one_full_node + "node b 20\nnode c 1000\nvolume z 1001-1700\nnode d 30\nnode e 20\n"
+    opening = """
+      [0] a -> b: move a/1: compare 95 blocks
+      [0] a -> c: move a/1: compare 95 blocks
+      [0] a -> d: move a/1: compare 95 blocks
+      [0] a -> e: move a/1: compare 95 blocks
+      [1] b -> a: move a/1: pinned 0 blocks, with room for 14 more
+      [1] c -> a: move a/1: pinned 0 blocks, with room for 0 more
+      [1] d -> a: move a/1: pinned 0 blocks, with room for 21 more
+      [1] e -> a: move a/1: pinned 0 blocks, with room for 14 more
+      [2] a -> c: move a/1: reserve room for 30, as a last resort
+      [2] a -> d: move a/1: cancel
+      [2] a -> b: move a/1: cancel
+      [2] a -> e: move a/1: cancel
+      [3] c -> a: move a/1: reserved
+      [3] d -> a: move a/1: canceled
+      [3] b -> a: move a/1: canceled
+      [3] e -> a: move a/1: canceled
+      [4] a -> c: move a/1: compare 30 blocks
+      [5] c -> a: move a/1: pinned 0 blocks, with room for 0 more
+      [6] a -> c: move a/1: store 30 blocks
+      [7] c -> a: move a/1: pinned 30 blocks, with room for 0 more
+      [8] a -> c: move a/1: commit 1 volume
+      [9] c -> a: move a/1: committed
+      a -> c at tick 10: x
+        predicted 120.0 KiB together, against 120.0 KiB counting each alone
+        freed 120.0 KiB, sent 120.0 KiB, sharing lost 0 B
+
+      node   capacity  before  after  volumes
+      a     400.0 KiB     95%    65%        1
+      b      80.0 KiB      0%     0%        0
+      c       3.9 MiB     70%    73%        2
+      d     120.0 KiB      0%     0%        0
+      e      80.0 KiB      0%     0%        0
+      """
+
+    expect run_command("run - --trace --ticks 1 {calm()}", input: input)
+      == whole_report(opening, Totals { freed: 30, sent: 30, overhead_bytes: 17_408, messages: 22 })
   })
 }
 
@@ -368,6 +529,61 @@ test "after a move, a full node tries again at once, and then waits afresh" with
       "[83] a -> b: move a/4: compare 90 blocks",
       "[100] a -> b: move a/5: compare 90 blocks",
     ]
+  })
+}
+
+test "of two full nodes that turn each other away, the later name gives way" with scenarios {
+  with_tool(() => {
+    opening = """
+      [0] a -> b: move a/1: compare 90 blocks
+      [0] b -> a: move b/1: compare 90 blocks
+      [1] b -> a: move a/1: canceled
+      [1] a -> b: move b/1: canceled
+      [24] a -> b: move a/2: compare 90 blocks
+      [25] b -> a: move a/2: pinned 90 blocks, with room for 0 more
+      [26] a -> b: move a/2: reserve room for 0, as a last resort
+      [27] b -> a: move a/2: reserved
+      [28] a -> b: move a/2: commit 1 volume
+      [29] b -> a: move a/2: committed
+      [30] b -> a: move b/2: compare 90 blocks
+      [31] a -> b: move b/2: pinned 0 blocks, with room for 70 more
+      [32] b -> a: move b/2: cancel
+      [33] a -> b: move b/2: canceled
+      [40] b -> a: move b/3: compare 90 blocks
+      [41] a -> b: move b/3: pinned 0 blocks, with room for 70 more
+      [42] b -> a: move b/3: cancel
+      [43] a -> b: move b/3: canceled
+      a -> b at tick 30: x
+        predicted 360.0 KiB together, against 360.0 KiB counting each alone
+        freed 360.0 KiB, sent 0 B, sharing lost 0 B
+
+      node   capacity  before  after  volumes
+      a     400.0 KiB     90%     0%        0
+      b     400.0 KiB     90%    90%        2  still full: found no move that fits and is worthwhile
+      """
+
+    expect run_command("run - --trace --ticks 40 {calm()}", input: twins)
+      == whole_report(opening, Totals { freed: 90, overhead_bytes: 21_312, messages: 18 })
+  })
+}
+
+test "a busy node also gives way for a late comparison, though that move was already canceled"
+    with scenarios {
+  with_tool(() => {
+    options = "--changes 0 --deletions 0 --duplicates 50 --late 30 --seed 54"
+    opening = """
+      a -> b at tick 113: x
+        predicted 120.0 KiB together, against 120.0 KiB counting each alone
+        freed 120.0 KiB, sent 0 B, sharing lost 0 B
+
+      node   capacity  before  after  volumes
+      a     400.0 KiB     90%    60%        1
+      b     400.0 KiB     90%    90%        3  still full: found no move that fits and is worthwhile
+      """
+
+    faults = "8 lost, 18 duplicated, 19 late"
+    expect run_command("run - {options}", input: overlapping)
+      == whole_report(opening, Totals { freed: 30, overhead_bytes: 48_448, messages: 52, faults })
   })
 }
 
