@@ -160,9 +160,11 @@ pub fn Destination.answer(
 
   if @ended.get(move) is some(ending) { return :ended(ending) }
   if @bars(store, move, request) { return @end(edit store, move, :barred) }
-  if not @has_room_for(store, marks, is_busy, move, request) {
+  if request is :compare(_) and @turns_away(store, marks, is_busy, move) {
     return @end(edit store, move, :canceled)
   }
+
+  if not @has_room_for(store, marks, move, request) { return @end(edit store, move, :canceled) }
 
   match request {
     :compare(blocks) => {
@@ -247,18 +249,24 @@ fn Destination.bars(self, store: Store, move: MoveId, request: Request) -> Bool 
   arriving.any(name => clashing.has(name))
 }
 
+// Whether it would refuse to compare for this move. A full, busy node turns a new move away, since
+// pins would hold the space that it's freeing.
+fn Destination.turns_away(self, store: Store, marks: Marks, is_busy: Bool, move: MoveId) -> Bool {
+  is_busy and store.used() >= marks.full and @is_new(move)
+}
+
+fn Destination.is_new(self, move: MoveId) -> Bool {
+  not (@compared.has(move) or @reserved.has(move) or @ended.has(move))
+}
+
 fn Destination.has_room_for(
   self,
   store: Store,
   marks: Marks,
-  is_busy: Bool,
   move: MoveId,
   request: Request,
 ) -> Bool {
   match request {
-    // A full, busy node turns a new move away, since pins would hold the space that it's freeing.
-    :compare(_) =>
-      @compared.has(move) or @reserved.has(move) or store.used() < marks.full or not is_busy
     :reserve(count, limit, _) => @reserved.has(move) or count <= @room(store, marks).under(limit)
     :store(blocks) => {
       arriving = blocks.count(block => not store.has(block))
@@ -269,7 +277,7 @@ fn Destination.has_room_for(
 
       arriving == 0 or store.used() + arriving + spoken_for < marks.full
     }
-    :commit(_) | :cancel => true
+    :compare(_) | :commit(_) | :cancel => true
   }
 }
 
