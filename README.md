@@ -177,8 +177,10 @@ In `run`, a node that's still full after a move starts comparing again at the ne
 makes no move, or its move is canceled, the next starts 8 timeouts after that try did, then 16, and
 so on up to 128. A move that's made begins these waits afresh. A timeout is twice `--delay`, plus
 one tick. A node that has turned away one with an earlier name gives way to it, and waits two
-timeouts more, so that full nodes which start together don't keep refusing each other. Once the
-clients have finished, and throughout `plan`, the full nodes take turns instead, one try at a time.
+timeouts more, so that full nodes which start together don't keep refusing each other. A busy node
+does the same if a comparison from an earlier name comes late, for a move that it has already
+canceled (src/waits.stet). Once the clients have finished, and throughout `plan`, the full nodes take
+turns instead, one try at a time.
 
 ## What's proved, and what's tested
 

@@ -251,7 +251,13 @@ fn Destination.bars(self, store: Store, move: MoveId, request: Request) -> Bool 
 
 // Whether it would refuse to compare for this move. A full, busy node turns a new move away, since
 // pins would hold the space that it's freeing.
-fn Destination.turns_away(self, store: Store, marks: Marks, is_busy: Bool, move: MoveId) -> Bool {
+pub fn Destination.turns_away(
+  self,
+  store: Store,
+  marks: Marks,
+  is_busy: Bool,
+  move: MoveId,
+) -> Bool {
   is_busy and store.used() >= marks.full and @is_new(move)
 }
 

@@ -9,15 +9,7 @@ import ./protocol { Limit, Message, Request, Tag }
 import ./source { MoveRecord, Policy, Source }
 import ./store { Store }
 import ./transfer { Departure }
-
-// A survey sends every identifier to every peer, so a node doubles the time between its tries for
-// as long as they make no move. These are in timeouts.
-const shortest_rest = 8
-const longest_rest = 128
-
-// Full nodes that try in step would turn each other away every time, so the one with the later name
-// gives way. This many more timeouts are enough for the other's comparison and its cancel.
-const extra_rest = 2
+import ./waits { Waits }
 
 pub type Node {
   pub readonly name: NodeName,
@@ -26,10 +18,7 @@ pub type Node {
   pub readonly source: Source,
   pub readonly destination: Destination,
   peers: List<NodeName>,
-  timeout: Tick,
-  rest: Int = shortest_rest,
-  rest_until: Tick = 0,
-  gives_way: Bool = false,
+  waits: Waits,
   pub readonly deleted: Set<VolumeName> = Set(),
 }
   // A move that has ended leaves no pin behind.
@@ -89,11 +78,13 @@ pub fn Node.new(
     source: Source.new(name, marks, policy),
     destination: Destination.new(policy.rules),
     peers,
-    timeout: policy.timeout,
+    waits: Waits.new(policy.timeout),
   }
 }
 
 pub fn Node.is_full(self) -> Bool { @store.used() >= @marks.full }
+
+fn Node.is_busy(self) -> Bool { not @source.is_idle() }
 
 // The moves that it has ended as a source, each with all the space that it has freed so far.
 pub fn Node.moves(self) -> List<MoveRecord> {
@@ -109,15 +100,10 @@ pub fn Node.watch_space(edit self, now: Tick) {
   claim identical(@store, old @store)
   claim @has_acted_alone(old self)
 
-  next_try = @rest_until + if @gives_way { extra_rest * @timeout } else { 0 }
   if not @is_full() {
-    @rest = shortest_rest
-    @rest_until = now
-    @gives_way = false
-  } else if @source.is_idle() and now >= next_try {
-    @rest_until = now + @rest * @timeout
-    @rest = min(@rest * 2, longest_rest)
-    @gives_way = false
+    @waits.note_not_full(now)
+  } else if @source.is_idle() and @waits.allow_try(now) {
+    @waits.note_try(now)
     @start_move(now)
   }
 }
@@ -260,22 +246,15 @@ pub fn Node.receive(edit self, message: Message, now: Tick) -> Message? {
 
   match message {
     :request(_, tag, request) => {
-      is_busy = not @source.is_idle()
+      if request is :compare(_) and @gives_way_to(tag.move) { @waits.give_way() }
       is_too_late = request is :commit(_) and @source.policy.window.closed_before(now) is not none
       heard = if is_too_late { Request.cancel } else { request }
-      reply = try @destination.answer(edit @store, @marks, is_busy, tag.move, heard)
-      was_turned_away = is_busy and request is :compare(_) and reply == :ended(:canceled)
-      if was_turned_away and tag.move.source < @name { @gives_way = true }
+      reply = try @destination.answer(edit @store, @marks, @is_busy(), tag.move, heard)
       :reply(@name, tag, reply)
     }
     :reply(peer, tag, reply) => {
-      moves_before = @source.history.size
-      @source.hear(edit @store, peer, tag, reply, now)
-      if @source.history.get(moves_before) is some(record) and record.result is :moved(_) {
-        @rest = shortest_rest
-        @rest_until = now + 1
-      }
-
+      has_made_move = @source.hear(edit @store, peer, tag, reply, now)
+      if has_made_move { @waits.note_move(now) }
       none
     }
     :change(_, change) => {
@@ -284,6 +263,17 @@ pub fn Node.receive(edit self, message: Message, now: Tick) -> Message? {
     }
     :outcome(_, _, _) => panic("outcomes go to clients")
   }
+}
+
+// Whether a comparison for this move puts off the node's own next try. Full nodes that try in step
+// would turn each other away every time, so the one with the later name gives way.
+//
+// A busy node also gives way for a late comparison of a move that it had already canceled, whatever
+// the reason was. That move's source gets the same answer as one that's turned away.
+fn Node.gives_way_to(self, move: MoveId) -> Bool {
+  if not (@is_busy() and move.source < @name) { return false }
+  @destination.turns_away(@store, @marks, @is_busy(), move)
+    or @destination.ended.get(move) == :canceled
 }
 
 // Returns none if the client gets no answer, and so will ask again.

@@ -159,6 +159,18 @@ test "a full node rests only after a try that made no move, and longer for each 
   }
 }
 
+test "a busy node gives way for a late comparison just if that move was canceled" {
+  (ending, is_busy) = (each(Request.cancel, Request.commit(Map())), each(true, false))
+  policy = Policy { min_yield: 0, batch_size: 8, timeout: 1 }
+  marks = Marks { target: 1, full: 2, capacity: 3 }
+  var node = Node.new(NodeName("z"), [NodeName("b")], store_of([[1, 2]]), marks, policy)
+  answer = node.ask(1, ending)
+  if is_busy { node.start_move(0) }
+  expect node.ask(1, :compare([])) == answer
+  expect node.waits.allow_try(1) != (is_busy and ending is :cancel)
+  expect node.waits.allow_try(2)
+}
+
 // Makes a request for one of the moves of a third node.
 fn Node.ask(edit self, number: Int, request: Request) -> Reply {
   tag = Tag { move: MoveId { source: NodeName("other"), number }, serial: 1 }

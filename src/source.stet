@@ -182,6 +182,7 @@ fn due_cancels(
   requests
 }
 
+// Returns whether the reply has made the move, by saying that it was committed.
 pub fn Source.hear(
   edit self,
   edit store: Store,
@@ -189,7 +190,7 @@ pub fn Source.hear(
   tag: Tag,
   reply: Reply,
   now: Tick,
-) {
+) -> Bool {
   claim identical(store.pins, old store.pins)
   claim store.used() <= (old store).used() and store.has_no_new_block(old store)
 
@@ -218,28 +219,35 @@ pub fn Source.hear(
   claim @splits_no_set(old self, store, @policy.rules.value)
 
   if reply is :ended(_) { @cancels.swap_remove((peer, tag)) }
-  if tag != @tag { return }
+  if tag != @tag { return false }
   match edit @activity {
     :idle => {}
     :surveying(survey) => {
       survey.note(peer, reply)
       if survey.waiting_for.is_empty() { @choose(store, now) }
     }
-    :moving(transfer) => {
-      if not transfer.expects(peer, reply) { return }
-      match reply {
-        :reserved => transfer.note_reserved()
-        :pinned(blocks, _) => transfer.note_pinned(blocks)
-        :ended(:committed) => return @end(:moved(transfer.finish(edit store, tag.move)), now)
-        :ended(_) if @policy.window.closed_before(now) is not none =>
-          return @end(:canceled(:out_of_time), now)
-        :ended(:canceled) => return @end(:canceled(:no_room), now)
-        :ended(:barred) => return @end(:canceled(:breaks_rule), now)
+    :moving(transfer) if not transfer.expects(peer, reply) => {}
+    :moving(transfer) => match reply {
+      :reserved => {
+        transfer.note_reserved()
+        @move_on(now)
       }
-
-      @move_on(now)
+      :pinned(blocks, _) => {
+        transfer.note_pinned(blocks)
+        @move_on(now)
+      }
+      :ended(:committed) => {
+        @end(:moved(transfer.finish(edit store, tag.move)), now)
+        return true
+      }
+      :ended(_) if @policy.window.closed_before(now) is not none =>
+        @end(:canceled(:out_of_time), now)
+      :ended(:canceled) => @end(:canceled(:no_room), now)
+      :ended(:barred) => @end(:canceled(:breaks_rule), now)
     }
   }
+
+  false
 }
 
 fn Survey.note(edit self, peer: NodeName, reply: Reply) {

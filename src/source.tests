@@ -39,7 +39,7 @@ fn Rig.sent_after_timeout(edit self) -> List<(Text, Request)> {
 
 // Answers the latest request that the peer was sent.
 fn Rig.answer(edit self, peer: Str, reply: Reply) {
-  @source.hear(edit @store, NodeName(peer), @tags[peer], reply, @now)
+  _ = @source.hear(edit @store, NodeName(peer), @tags[peer], reply, @now)
 }
 
 test "a peer that isn't chosen is told to release its pins, until it answers" {
