@@ -6,7 +6,7 @@ import ./counts
 import ./ids { BlockId, MoveId, VolumeName }
 import ./marks { Marks }
 import ./placement { Rules }
-import ./protocol { Ending, Reply, Request, Room }
+import ./protocol { Ending, Reply, Request, Residents, Room }
 import ./savings { Group }
 import ./store { Store, Volume }
 
@@ -37,18 +37,18 @@ pub fn Destination.answer(
   request: Request,
 ) -> Reply? {
   // Every block that it claims to have is pinned.
-  claim if result is some(:pinned(blocks, _)) {
+  claim if result is some(:pinned(blocks, _, _)) {
     every block in blocks { store.is_pinned(move, block) }
   }
 
   // It owns up to every block that it has, or it would be sent them again, and to no others.
-  claim if request is :compare(asked) and result is some(:pinned(blocks, _)) {
+  claim if request is :compare(asked) and result is some(:pinned(blocks, _, _)) {
     every block: BlockId {
       blocks.has(block) == (asked.has(block) and (old store).has(block))
     }
   }
 
-  claim if request is :store(sent) and result is some(:pinned(blocks, _)) { blocks == sent }
+  claim if request is :store(sent) and result is some(:pinned(blocks, _, _)) { blocks == sent }
 
   // A pin is released only when its own move ends.
   claim every holder: MoveId, block: BlockId {
@@ -112,7 +112,7 @@ pub fn Destination.answer(
       } else {
         result == :ended(:committed)
       }
-      :compare(_) => result is some(:pinned(_, _))
+      :compare(_) => result is some(:pinned(_, _, _))
         or (result == :ended(:canceled) and is_busy and (old store).used() >= marks.full)
       :cancel => result == :ended(:canceled)
       else => result is not none
@@ -152,7 +152,8 @@ pub fn Destination.answer(
 
   claim if (old self).can_keep_promises(old store, marks) {
     @can_keep_promises(store, marks)
-      and (result is some(:pinned(_, _)) or not (old self).has_promised(old store, move, request))
+      and (result is some(:pinned(_, _, _))
+        or not (old self).has_promised(old store, move, request))
   }
 
   // What its pins kept of a group that has left this node counts for that group's move.
@@ -171,9 +172,8 @@ pub fn Destination.answer(
       present = blocks.filter(block => store.has(block))
       store.pin_all(move, present)
       @compared.add(move)
-      var room = @room(store, marks)
-      if not @reserved.has(move) { room.residents = @residents(store) }
-      :pinned(present, room)
+      residents: Residents = if @reserved.has(move) { Set() } else { @residents(store) }
+      :pinned(present, @room(store, marks), residents)
     }
     :reserve(count, _, group) => {
       if not @reserved.has(move) { @reserved[move] = Reservation { room: count, group } }
@@ -184,7 +184,7 @@ pub fn Destination.answer(
       arriving = blocks.count(block => not store.has(block))
       if edit @reserved.get(move) is some(own) { own.room = max(own.room - arriving, 0) }
       store.pin_all(move, blocks)
-      :pinned(blocks, @room(store, marks))
+      :pinned(blocks, @room(store, marks), Set())
     }
     :commit(volumes) => {
       // A volume can come back before this node has heard that it arrived elsewhere. The old copy
@@ -214,7 +214,7 @@ pub fn Destination.room(self, store: Store, marks: Marks) -> Room {
 }
 
 // The volumes that count as being on this node, of those that an `apart` rule names.
-pub fn Destination.residents(self, store: Store) -> Set<VolumeName> {
+pub fn Destination.residents(self, store: Store) -> Residents {
   claim every name: VolumeName {
     result.has(name) == (@hosts(store, name) and @rules.value.has_apart_rule(name))
   }

@@ -1,5 +1,6 @@
 import ./helpers {
-  SmallBlock, blocks, full_up, move_id, room_for, rule, store_of, volume, volume_of, volumes,
+  SmallBlock, blocks, full_up, move_id, pinned, room_for, rule, store_of, volume, volume_of,
+  volumes,
 }
 import ./placement { Rule }
 
@@ -26,10 +27,10 @@ fn commit(number: Int, layout: [Int]) -> Request {
 
 test "a claimed block survives its volume's deletion, and the move can use it" {
   var rig = Rig.new()
-  expect rig.ask(1, :compare(blocks([1, 3]))) == :pinned(blocks([1]), room_for(4, 5))
+  expect rig.ask(1, :compare(blocks([1, 3]))) == pinned([1], room_for(4, 5))
   rig.store.remove_volume(volume(0))
   expect rig.store.counts.blocks() == blocks([1])
-  expect rig.ask(1, :store(blocks([3]))) == :pinned(blocks([3]), room_for(4, 5))
+  expect rig.ask(1, :store(blocks([3]))) == pinned([3], room_for(4, 5))
   expect rig.ask(1, commit(1, [1, 3, 3])) == :ended(:committed)
   expect rig.store.pins.is_empty()
   expect blocks([1, 2, 3]).map(block => rig.store.counts.of(block)) == [1, 0, 2]
@@ -61,7 +62,7 @@ test "two moves can't be promised the same room" {
   var rig = Rig.new()
   for _ in 0..2 {
     expect rig.ask(1, :reserve(3, :target, Set())) == :reserved
-    expect rig.ask(1, :store(blocks([3, 4]))) == :pinned(blocks([3, 4]), room_for(1, 2))
+    expect rig.ask(1, :store(blocks([3, 4]))) == pinned([3, 4], room_for(1, 2))
   }
 
   expect rig.ask(2, :reserve(2, :target, Set())) == :ended(:canceled)
@@ -71,8 +72,7 @@ test "two moves can't be promised the same room" {
 test "a move may outgrow its reservation, but is canceled before it fills the node" {
   var rig = Rig.new()
   _ = rig.ask(1, :reserve(1, :target, Set()))
-  expect rig.ask(1, :store(blocks([3, 4, 5, 6, 7]))) is some(:pinned(_, room))
-    and room == room_for(0, 0)
+  expect rig.ask(1, :store(blocks([3, 4, 5, 6, 7]))) == pinned([3, 4, 5, 6, 7], room_for(0, 0))
   expect rig.ask(1, :store(blocks([8]))) == :ended(:canceled)
   expect rig.store.used() == 2
 }
@@ -97,16 +97,16 @@ test "a move that needs no more space goes on, though clients have filled the no
   _ = rig.ask(1, :reserve(1, :target, Set()))
   rig.store.add_volume(volume(1), volume_of([3, 4, 5, 6, 7, 8]))
   expect rig.ask(1, each(Request.compare(blocks([3])), Request.store(blocks([3]))))
-    == :pinned(blocks([3]), full_up)
+    == pinned([3], full_up)
 }
 
 test "a move that outgrows its reservation can't take the room of another" {
   var rig = Rig.new()
   expect rig.ask(1, :reserve(1, :target, Set())) == :reserved
     and rig.ask(2, :reserve(3, :target, Set())) == :reserved
-  expect rig.ask(1, :store(blocks([3, 4]))) is some(:pinned(_, _))
+  expect rig.ask(1, :store(blocks([3, 4]))) is some(:pinned(_, _, _))
   outgrown = rig.ask(1, :store(blocks([5])))
-  expect rig.ask(2, :store(blocks([6, 7, 8]))) is some(:pinned(_, _))
+  expect rig.ask(2, :store(blocks([6, 7, 8]))) is some(:pinned(_, _, _))
   expect outgrown == :ended(:canceled)
 }
 
@@ -117,13 +117,13 @@ test "only a last resort gets room above the target, up to one block short of fu
     each(Request.reserve(5, :target, Set()), Request.reserve(6, :last_resort, Set())),
   ) == :ended(:canceled)
   expect rig.ask(2, :reserve(5, :last_resort, Set())) == :reserved
-  expect rig.ask(2, :store(blocks([3, 4, 5, 6, 7]))) is some(:pinned(_, _))
+  expect rig.ask(2, :store(blocks([3, 4, 5, 6, 7]))) is some(:pinned(_, _, _))
 }
 
 test "a last resort doesn't get the room that's reserved for another move" {
   var rig = Rig.new()
   expect rig.ask(1, :reserve(3, each(:target, :last_resort), Set())) == :reserved
-  expect rig.ask(2, :compare([])) == :pinned([], room_for(1, 2))
+  expect rig.ask(2, :compare([])) == pinned([], room_for(1, 2))
   expect rig.ask(2, :reserve(3, :last_resort, Set())) == :ended(:canceled)
   expect rig.ask(3, :reserve(2, :last_resort, Set())) == :reserved
 }
@@ -132,7 +132,7 @@ test "a last resort doesn't get the room that's reserved for another move" {
 fn Rig.full() -> Rig {
   var rig = Rig.new()
   rig.store.add_volume(volume(1), volume_of([3, 4, 5, 6, 7, 8]))
-  expect rig.ask(1, :compare(blocks([3, 9]))) == :pinned(blocks([3]), full_up)
+  expect rig.ask(1, :compare(blocks([3, 9]))) == pinned([3], full_up)
   rig
 }
 
@@ -161,8 +161,8 @@ fn reserve_for(number: Int, room: Size = 1) -> Request {
 // What it tells a new move about its volumes.
 fn Rig.residents(self) -> List<VolumeName> {
   var rig = copy self
-  some(:pinned(_, room)) = rig.ask(99, :compare([])) else panic("it didn't compare")
-  room.residents.keys()
+  some(:pinned(_, _, residents)) = rig.ask(99, :compare([])) else panic("it didn't compare")
+  residents.keys()
 }
 
 test "the first move to reserve keeps its place, and the other leaves nothing behind" {
@@ -214,7 +214,7 @@ test "only a move's first comparison is refused, and just if the node is full an
     match event {
       :compare(move, block) => {
         accepts = was_accepted.get_or_insert(move, not (is_full and rig.is_busy))
-        expect (rig.ask(move, :compare(blocks([block]))) is some(:pinned(_, _))) == accepts
+        expect (rig.ask(move, :compare(blocks([block]))) is some(:pinned(_, _, _))) == accepts
       }
       :fill => if not is_full {
         rig.store.add_volume(volume(1), volume_of([3, 4, 5, 6, 7, 8]))

@@ -1,7 +1,7 @@
 // Short ways for tests to write blocks, volumes and stores.
 import ./ids { BlockId, MoveId, NodeName, VolumeName }
 import ./placement { Kind, Rule }
-import ./protocol { Room }
+import ./protocol { Reply, Room }
 import ./store { Layout, Store, Volume }
 
 pub fn blocks(numbers: [Int]) -> List<BlockId> { numbers.map(number => BlockId(number)) }
@@ -30,6 +30,9 @@ pub fn room_for(target: Size, last_resort: Size) -> Room {
 }
 
 pub const full_up = Room { target: 0, last_resort: 0, is_full: true }
+
+// The answer of a node that has these blocks, and lists no residents.
+pub fn pinned(numbers: [Int], room: Room) -> Reply { :pinned(blocks(numbers), room, Set()) }
 
 // The volumes are named v0, v1 and so on.
 pub fn store_of(layouts: [List<Int>]) -> Store {

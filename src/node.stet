@@ -146,7 +146,7 @@ pub fn Node.tick(edit self, now: Tick) -> List<Message> {
 // Returns the answer, if there is one.
 pub fn Node.receive(edit self, message: Message, now: Tick) -> Message? {
   // A block that the node claims to have is pinned,
-  claim if result is some(:reply(_, tag, :pinned(blocks, _))) {
+  claim if result is some(:reply(_, tag, :pinned(blocks, _, _))) {
     every block in blocks { @store.is_pinned(tag.move, block) }
   }
 
@@ -159,7 +159,7 @@ pub fn Node.receive(edit self, message: Message, now: Tick) -> Message? {
 
   // Of the blocks that it's asked about, it claims exactly those that it has.
   claim if message is :request(_, _, :compare(asked))
-      and result is some(:reply(_, _, :pinned(blocks, _))) {
+      and result is some(:reply(_, _, :pinned(blocks, _, _))) {
     every block: BlockId {
       blocks.has(block) == (asked.has(block) and (old @store).has(block))
     }
@@ -167,7 +167,7 @@ pub fn Node.receive(edit self, message: Message, now: Tick) -> Message? {
 
   // It declines to compare just if the move has ended, or is new to a node that's full and busy.
   claim if message is :request(_, tag, :compare(_)) {
-    (result is not some(:reply(_, _, :pinned(_, _))))
+    (result is not some(:reply(_, _, :pinned(_, _, _))))
       == ((old @destination).ended.has(tag.move)
         or ((old self).is_full()
           and not (old @source).is_idle()
@@ -189,7 +189,7 @@ pub fn Node.receive(edit self, message: Message, now: Tick) -> Message? {
   claim if message is :request(_, tag, request)
       and (old @destination).can_keep_promises(old @store, @marks) {
     @destination.can_keep_promises(@store, @marks)
-      and (result is some(:reply(_, _, :pinned(_, _)))
+      and (result is some(:reply(_, _, :pinned(_, _, _)))
         or not (old @destination).has_promised(old @store, tag.move, request))
   }
 
@@ -206,7 +206,7 @@ pub fn Node.receive(edit self, message: Message, now: Tick) -> Message? {
   }
 
   // It says whether it's full, and offers just the room that it would reserve.
-  claim if result is some(:reply(_, _, :pinned(_, room))) {
+  claim if result is some(:reply(_, _, :pinned(_, room, _))) {
     room.is_full == @is_full() and every count: Size, limit: Limit {
       (count <= room.under(limit)) == @can_promise(count, limit)
     }

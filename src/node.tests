@@ -114,7 +114,7 @@ type Tries = List<Try> where it.size <= 12
 // A peer with no room, which has the first of the blocks that it's asked about.
 fn answer_for(result: TryResult, request: Request) -> Reply {
   match request {
-    :compare(asked) if result is not :no_move => :pinned(asked[..1], room_for(0, 0))
+    :compare(asked) if result is not :no_move => :pinned(asked[..1], room_for(0, 0), Set())
     :reserve(_, _, _) if result is :made => :reserved
     :commit(_) => :ended(:committed)
     else => :ended(:canceled)
@@ -205,7 +205,7 @@ fn Pair.after_pinned_move() -> Pair {
   pair.a.start_move(0)
   pair.talk(loses_news: true)
   pair.a.change(volume(1), :delete_volume)
-  expect pair.a.ask(1, :compare(blocks(span(1, 30)))) is :pinned(_, _)
+  expect pair.a.ask(1, :compare(blocks(span(1, 30)))) is :pinned(_, _, _)
   pair.talk()
   expect pair.a.space_freed() == [0] and pair.a.store.used() == 30
   pair
@@ -246,13 +246,13 @@ fn Pair.twins() -> Pair {
 test "a full node turns moves away from its own comparison until its move has ended" {
   var pair = Pair.twins()
   pair.a.store.add_volume(volume(2), volume_of(span(2, 91)))
-  expect pair.a.ask(1, :compare([])) is :pinned(_, _)
+  expect pair.a.ask(1, :compare([])) is :pinned(_, _, _)
   pair.a.start_move(0)
   expect pair.a.ask(2, :compare([])) == :ended(:canceled)
   pair.talk(loses_news: true)
   expect pair.a.ask(3, :compare([])) == :ended(:canceled)
   pair.talk()
-  expect pair.a.is_full() and pair.a.ask(4, :compare([])) is :pinned(_, _)
+  expect pair.a.is_full() and pair.a.ask(4, :compare([])) is :pinned(_, _, _)
 }
 
 test "a move to a full node is canceled if a write gives the group a block that it lacks" {

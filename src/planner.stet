@@ -6,13 +6,13 @@
 // that the placement rules join is weighed as if it were one volume.
 import ./ids { BlockId, NodeName, Percent }
 import ./placement { Rules }
-import ./protocol { Limit, Room }
+import ./protocol { Limit, Residents, Room }
 import ./savings { Group }
 import ./sharing { Sharing }
 import ./store { Store }
 
 // What a node said when it was asked to compare identifiers.
-pub data Candidate { node: NodeName, blocks: Set<BlockId>, room: Room }
+pub data Candidate { node: NodeName, blocks: Set<BlockId>, room: Room, residents: Residents }
 
 pub data Goal {
   blocks: Size,        // how many to free
@@ -125,7 +125,7 @@ fn choose(
   rules: Rules,
   limit: Limit,
 ) -> Choice {
-  clashing = rules.clashing(sharing.units.flat_map(unit => unit.names), candidate.room.residents)
+  clashing = rules.clashing(sharing.units.flat_map(unit => unit.names), candidate.residents)
   var choice = Choice {
     destination: candidate.node,
     limit,

@@ -4,7 +4,7 @@ import ./helpers {
 }
 
 fn offer(name: Str, room: Room, has: [Int] = []) -> Candidate {
-  Candidate { node: NodeName(name), blocks: Set.of(blocks(has)), room }
+  Candidate { node: NodeName(name), blocks: Set.of(blocks(has)), room, residents: Set() }
 }
 
 // One that has no more room as a last resort.
@@ -241,8 +241,8 @@ test "a plan keeps the rules, and there is one if any set could move by itself" 
     }
   }
 
-  offered = Room { ..room_for(each(0, room), room), residents: Set.of([volume(9)]) }
-  peer = offer("b", offered, there.map(block => Int(block)))
+  offered = offer("b", room_for(each(0, room), room), there.map(block => Int(block)))
+  peer = Candidate { ..offered, residents: Set.of([volume(9)]) }
   match plan(store, [peer], to_free(wanted, min_yield), rules) {
     some(chosen) => { expect allowed.has(chosen.group) }
     none => {

@@ -9,15 +9,7 @@ import ./store { Volume }
 pub type Limit = target | last_resort
 
 // How many more blocks a node would promise to take under each limit. A full one has no room.
-pub data Room {
-  target: Size,
-  last_resort: Size,
-  is_full: Bool,
-
-  // It has no room for a volume that's kept apart from one of these. They're listed only for a move
-  // that has yet to reserve.
-  residents: Set<VolumeName> = Set(),
-}
+pub data Room { target: Size, last_resort: Size, is_full: Bool }
 
 pub fn Room.under(self, limit: Limit) -> Size {
   match limit {
@@ -38,8 +30,13 @@ pub spec fn Request.names(self, block: BlockId) -> Bool {
   self is :compare(blocks) | :store(blocks) and blocks.has(block)
 }
 
+// A node's volumes that an `apart` rule names, whether they're stored or reserved for.
+pub type Residents = Set<VolumeName>
+
 pub type Reply =
-  | pinned(blocks: List<BlockId>, room: Room)  // I have these, and will keep them for this move.
+  // I have these, and will keep them for this move. The residents are there for choosing a
+  // destination, so they're listed only for a comparison of a move that has yet to reserve.
+  | pinned(blocks: List<BlockId>, room: Room, residents: Residents)
   | reserved
   | ended(Ending)
 
@@ -72,7 +69,7 @@ const identifier_bytes = 32
 // What the message costs a move, apart from the contents of blocks.
 pub fn Message.overhead_bytes(self) -> Int {
   identifiers = match self {
-    :request(_, _, :compare(blocks) | :store(blocks)) | :reply(_, _, :pinned(blocks, _)) =>
+    :request(_, _, :compare(blocks) | :store(blocks)) | :reply(_, _, :pinned(blocks, _, _)) =>
       blocks.size
     :request(_, _, :commit(volumes)) => volumes.map((_, volume) => volume.layout.size).sum()
     :request(_, _, :reserve(_, _, _) | :cancel) | :reply(_, _, :reserved | :ended(_)) => 0

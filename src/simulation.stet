@@ -209,9 +209,12 @@ fn Simulation.would_find_move(self, name: NodeName, rules: Rules) -> Bool {
   own = Set.of(node.store.counts.blocks())
   candidates = @nodes.keys().filter(other => other != name).map(other => {
     peer = @nodes[other]
-    var room = peer.destination.room(peer.store, peer.marks)
-    room.residents = peer.destination.residents(peer.store)
-    Candidate { node: other, blocks: own.filter(block => peer.store.has(block)), room }
+    Candidate {
+      node: other,
+      blocks: own.filter(block => peer.store.has(block)),
+      room: peer.destination.room(peer.store, peer.marks),
+      residents: peer.destination.residents(peer.store),
+    }
   })
 
   planner.plan(node.store, candidates, node.source.goal(node.store), rules) is not none

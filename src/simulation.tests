@@ -32,7 +32,7 @@ fn Wiretap.see(edit self, simulation: Simulation, message: Message) {
       was_lacked = @lacked.swap_remove((node, tag.move, block))
       expect was_lacked and simulation.nodes[tag.move.source].store.has(block)
     }
-    :reply(name, tag, :pinned(blocks, _)) => {
+    :reply(name, tag, :pinned(blocks, _, _)) => {
       @claimed.get_or_insert((name, tag.move), Set()).extend(blocks)
       if @asked.get(tag) is some(:compare(asked)) {
         for block in Set.of(asked).difference(Set.of(blocks)) {

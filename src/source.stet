@@ -206,7 +206,7 @@ pub fn Source.hear(
     if @may_send(to, block) and not (old self).may_send(to, block) {
       to == peer
         and (old self).is_asking_about(peer, tag, block)
-        and reply is :pinned(blocks, _)
+        and reply is :pinned(blocks, _, _)
         and not blocks.has(block)
     }
   }
@@ -232,7 +232,7 @@ pub fn Source.hear(
         transfer.note_reserved()
         @move_on(now)
       }
-      :pinned(blocks, _) => {
+      :pinned(blocks, _, _) => {
         transfer.note_pinned(blocks)
         @move_on(now)
       }
@@ -257,8 +257,8 @@ fn Survey.note(edit self, peer: NodeName, reply: Reply) {
 
   position = @waiting_for.find(peer) else return
   match reply {
-    :pinned(blocks, room) =>
-      @candidates.push(Candidate { node: peer, blocks: Set.of(blocks), room })
+    :pinned(blocks, room, residents) =>
+      @candidates.push(Candidate { node: peer, blocks: Set.of(blocks), room, residents })
     :ended(_) => {}
     :reserved => return
   }

@@ -1,4 +1,4 @@
-import ./helpers { blocks, room_for, store_of, volume, volume_of, volumes }
+import ./helpers { blocks, pinned, room_for, store_of, volume, volume_of, volumes }
 
 // A full source that has started a survey of b and c. Its volumes are clones.
 type Rig { source: Source, store: Store, now: Tick = 0, tags: Map<Text, Tag> = Map() }
@@ -18,7 +18,7 @@ fn Rig.new(closes_at: Tick? = none) -> Rig {
 // The same, once it has chosen b, which has every block, and asked it for room.
 fn Rig.moving(closes_at: Tick? = none) -> Rig {
   var rig = Rig.new(closes_at)
-  rig.answer("b", :pinned(blocks([1, 2, 3]), room_for(9, 9)))
+  rig.answer("b", pinned([1, 2, 3], room_for(9, 9)))
   rig.answer("c", :ended(:canceled))
   expect rig.sent() == [("b", :reserve(0, :target, clones()))]
   rig
@@ -44,7 +44,7 @@ fn Rig.answer(edit self, peer: Str, reply: Reply) {
 
 test "a peer that isn't chosen is told to release its pins, until it answers" {
   var rig = Rig.new()
-  for peer in ["b", "b", "c"] { rig.answer(peer, :pinned([], room_for(0, 0))) }
+  for peer in ["b", "b", "c"] { rig.answer(peer, pinned([], room_for(0, 0))) }
   expect rig.sent() == [("b", :cancel), ("c", :cancel)]
   rig.answer("b", :ended(:canceled))
   for _ in 0..20 { expect rig.sent_after_timeout() == [("c", :cancel)] }
@@ -54,8 +54,8 @@ test "a peer that isn't chosen is told to release its pins, until it answers" {
 
 test "a copy of another peer's answer to the survey isn't taken for the destination's" {
   var rig = Rig.new()
-  rig.answer("b", :pinned([], room_for(9, 9)))
-  from_c = each(Reply.pinned(blocks([1]), room_for(0, 0)), Reply.ended(:canceled))
+  rig.answer("b", pinned([], room_for(9, 9)))
+  from_c = each(pinned([1], room_for(0, 0)), Reply.ended(:canceled))
   for _ in 0..2 { rig.answer("c", from_c) }
   expect rig.sent().has(("b", :reserve(3, :target, clones())))
   rig.answer("b", :reserved)
@@ -64,7 +64,7 @@ test "a copy of another peer's answer to the survey isn't taken for the destinat
 
 test "a silent peer doesn't stop a move" {
   var rig = Rig.new()
-  rig.answer("b", :pinned(blocks([1]), room_for(9, 9)))
+  rig.answer("b", pinned([1], room_for(9, 9)))
   for _ in 0..7 { expect rig.sent_after_timeout() is [("c", :compare(_))] }
   expect rig.sent_after_timeout() == [("b", :reserve(2, :target, clones())), ("c", :cancel)]
 }
@@ -111,7 +111,7 @@ test "a source keeps its volumes unless its destination answers its commit" {
   expect rig.sent() is [("b", :commit(_))]
   rig.tags["c"] = rig.tags["b"]
   rig.answer("c", :ended(each(:committed, :canceled)))
-  rig.answer("b", each(Reply.reserved, Reply.pinned([], room_for(0, 0))))
+  rig.answer("b", each(Reply.reserved, pinned([], room_for(0, 0))))
   expect rig.store.volumes.size == 2 and rig.source.holds(volume(0))
 }
 
@@ -120,9 +120,9 @@ test "only news that the move has ended lets a source forget a peer" {
   rig.answer("b", :reserved)
   rig.answer("c", :ended(:canceled))
   expect rig.sent_after_timeout() is [("b", :compare(_))]
-  rig.answer("b", :pinned([], room_for(0, 0)))
+  rig.answer("b", pinned([], room_for(0, 0)))
   expect rig.sent() == [("b", :cancel)]
-  rig.answer("b", :pinned([], room_for(0, 0)))
+  rig.answer("b", pinned([], room_for(0, 0)))
   expect rig.sent_after_timeout() == [("b", :cancel)]
 }
 
@@ -130,7 +130,7 @@ test "between equal plans, more room wins and then the first name, whoever answe
   var rig = Rig.new()
   (room_on_c, winner) = each((9, "b"), (10, "c"))
   for peer in each(["b", "c"], ["c", "b"]) {
-    rig.answer(peer, :pinned([], room_for(if peer == "c" { room_on_c } else { 9 }, 20)))
+    rig.answer(peer, pinned([], room_for(if peer == "c" { room_on_c } else { 9 }, 20)))
   }
 
   expect rig.sent()[0] == (winner, :reserve(3, :target, clones()))
@@ -140,7 +140,7 @@ test "a volume that has left twice is looked for where it went last" {
   var rig = Rig.new()
   for (winner, loser) in [("b", "c"), ("c", "b")] {
     rig.answer(loser, :ended(:canceled))
-    for reply in [Reply.pinned(blocks([1, 2, 3]), room_for(9, 9)), :reserved, :ended(:committed)] {
+    for reply in [pinned([1, 2, 3], room_for(9, 9)), :reserved, :ended(:committed)] {
       rig.answer(winner, reply)
       _ = rig.sent()
     }
@@ -154,8 +154,8 @@ test "a volume that has left twice is looked for where it went last" {
 
 test "a last resort is reserved as one, and the other peers are released" {
   var rig = Rig.new()
-  rig.answer("b", :pinned([], room_for(1, 2)))
-  rig.answer("c", :pinned([], room_for(0, 3)))
+  rig.answer("b", pinned([], room_for(1, 2)))
+  rig.answer("c", pinned([], room_for(0, 3)))
   expect rig.sent() == [("c", :reserve(3, :last_resort, clones())), ("b", :cancel)]
 }
 
@@ -163,7 +163,7 @@ test "a source that's still comparing when the window closes releases every peer
   // At tick 80 it would have given up on c, and chosen b.
   closes_at = each(10, 80)
   var rig = Rig.new(closes_at)
-  rig.answer("b", :pinned(blocks([1]), room_for(9, 9)))
+  rig.answer("b", pinned([1], room_for(9, 9)))
   while rig.now + 10 < closes_at { expect rig.sent_after_timeout() is [("c", :compare(_))] }
   expect rig.sent_after_timeout() == [("c", :cancel), ("b", :cancel)]
   expect rig.source.is_idle() and rig.source.history.is_empty()

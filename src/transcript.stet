@@ -35,7 +35,7 @@ fn describe_request(request: Request) -> Text {
 
 fn describe_reply(reply: Reply) -> Text {
   match reply {
-    :pinned(blocks, room) => "pinned {count(blocks)}, with room for {room.target} more"
+    :pinned(blocks, room, _) => "pinned {count(blocks)}, with room for {room.target} more"
     :reserved => "reserved"
     :ended(:barred) => "canceled by a placement rule"
     :ended(ending) => ending.name

@@ -63,7 +63,7 @@ pub spec fn Transfer.may_send(self, block: BlockId) -> Bool {
 pub fn Transfer.expects(self, peer: NodeName, reply: Reply) -> Bool {
   peer == @plan.destination and match reply {
     :reserved => @stage is :reserving
-    :pinned(_, _) => @stage is :copying | :last_pass
+    :pinned(_, _, _) => @stage is :copying | :last_pass
     :ended(:committed) => @stage is :committing
     :ended(:canceled | :barred) => true
   }
