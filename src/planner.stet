@@ -4,6 +4,10 @@
 // much until the last one goes. So each greedy step adds a volume together with some number of its
 // closest relatives, taking the choice that frees the most needed space for each block sent. A set
 // that the placement rules join is weighed as if it were one volume.
+//
+// There are two fallbacks for when that finds no move. The last resort lets a peer go beyond its
+// target. After that, the steps needn't reach the minimum yield, though the whole move still has
+// to. `propose` has their order. It isn't proved, so `checked_plan` has the last word.
 import ./ids { BlockId, NodeName, Percent }
 import ./placement { Rules }
 import ./protocol { Limit, Residents, Room }
@@ -49,14 +53,33 @@ pub fn plan(
   }
 
   sharing = Sharing.of(store, rules)
+  choice = try propose(sharing, candidates, goal, rules)
+  checked_plan(store, choice.group(store, sharing, rules), choice, goal, rules)
+}
 
-  // A group can be worthwhile as a whole, though no step toward it is.
-  choice = try (search(sharing, candidates, goal, rules)
-    else search(sharing, candidates, Goal { ..goal, min_yield: 0 }, rules))
+// Returns the first choice that frees anything: within a peer's target, then as a last resort, and
+// then both again with no minimum yield, since a group can be worthwhile as a whole though no step
+// toward it is.
+fn propose(sharing: Sharing, candidates: [Candidate], goal: Goal, rules: Rules) -> Choice? {
+  for min_yield in [goal.min_yield, 0] {
+    for limit in [Limit.target, :last_resort] {
+      choice = pick_destination(sharing, candidates, Goal { ..goal, min_yield }, rules, limit)
+      if choice is not none { return choice }
+    }
+  }
 
-  // The search only proposes a group. The predictions come from proved code.
-  leaders = Set.of(choice.members.map(member => rules.leader(sharing.units[member].names[0])))
-  group = Set.of(store.volumes.keys().filter(name => leaders.has(rules.leader(name))))
+  none
+}
+
+// The chosen volumes, each with all of its joined set, in the store's order.
+fn Choice.group(self, store: Store, sharing: Sharing, rules: Rules) -> Group {
+  leaders = Set.of(@members.map(member => rules.leader(sharing.units[member].names[0])))
+  Set.of(store.volumes.keys().filter(name => leaders.has(rules.leader(name))))
+}
+
+// Predicts the group's savings by proved code. Returns none if the move isn't worthwhile as a
+// whole, and no other is tried then.
+fn checked_plan(store: Store, group: Group, choice: Choice, goal: Goal, rules: Rules) -> Plan? {
   if group.any(name => rules.stays(name)) { panic("the search chose a volume that has to stay") }
   freed = savings.predicted(store, group).size
   if not goal.is_worthwhile(freed, choice.sent) { return none }
@@ -79,12 +102,8 @@ pub spec fn may_leave(group: Group, store: Store, rules: Rules) -> Bool {
   }
 }
 
-fn search(sharing: Sharing, candidates: [Candidate], goal: Goal, rules: Rules) -> Choice? {
-  best_choice(sharing, candidates, goal, rules, :target)
-    else best_choice(sharing, candidates, goal, rules, :last_resort)
-}
-
-fn best_choice(
+// Grows a group for each peer, and keeps the best one, unless it frees nothing.
+fn pick_destination(
   sharing: Sharing,
   candidates: [Candidate],
   goal: Goal,
@@ -93,7 +112,7 @@ fn best_choice(
 ) -> Choice? {
   choices = candidates
     .filter(candidate => limit is :last_resort or not candidate.room.is_full)
-    .map(candidate => choose(sharing, candidate, goal, rules, limit))
+    .map(candidate => grow_group(sharing, candidate, goal, rules, limit))
   best = try choices.min_by(choice => {
     (-min(choice.freed, goal.blocks), choice.sent, -choice.room, choice.destination)
   })
@@ -118,7 +137,8 @@ type Choice {
 type Step { units: List<Int>, gain: Gain }
 type Gain { useful: Int, sent: Int }
 
-fn choose(
+// Takes greedy steps for one peer, until the goal is met or no step is left.
+fn grow_group(
   sharing: Sharing,
   candidate: Candidate,
   goal: Goal,
