@@ -247,7 +247,11 @@ pub fn Node.receive(edit self, message: Message, now: Tick) -> Message? {
   match message {
     :request(_, tag, request) => {
       if request is :compare(_) and @gives_way_to(tag.move) { @waits.give_way() }
-      is_too_late = request is :commit(_) and @source.policy.window.closed_before(now) is not none
+
+      // No volume may change owner once the window has passed, so a late commit is taken as a
+      // cancel. That ends the move, and the answer lets its source take writes again. A repeat of a
+      // commit that came in time is still answered `committed`.
+      is_too_late = request is :commit(_) and @source.policy.window.has_passed(now)
       heard = if is_too_late { Request.cancel } else { request }
       reply = try @destination.answer(edit @store, @marks, @is_busy(), tag.move, heard)
       :reply(@name, tag, reply)

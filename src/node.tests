@@ -375,7 +375,7 @@ test "a commit that arrives as the window closes stands, however late its source
   expect pair.a.serve(write) is none
   pair.talk()
   expect pair.a.serve(write) == :moved_to(NodeName("b")) and pair.b.serve(write) == :done
-  expect pair.a.moves() is [record] and record.result is :moved(_) and record.ended_at == 110
+  expect pair.a.moves() is [record] and record.result is :moved(_) and record.reported_at == 110
 }
 
 test "a commit that's lost or misses the window is canceled, and a waiting write goes ahead" {
@@ -390,5 +390,6 @@ test "a commit that's lost or misses the window is canceled, and a waiting write
   expect pair.a.serve(write) == :done and pair.b.store == Pair.new().b.store
   expect pair.a.moves() is [record]
     and record.result == :canceled(:out_of_time)
-    and (record.ended_at, record.known_at) == (5, 10)
+    and record.reported_at == 5
+    and record.writes_waited_until == 10
 }

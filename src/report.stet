@@ -34,13 +34,13 @@ fn describe_move(record: MoveRecord) -> Text {
     if was_deleted { "{name} (deleted meanwhile)" } else { "{name}" }
   })
 
-  wait = if record.known_at > record.ended_at {
-    "  its volumes took no writes until tick {record.known_at}\n"
+  wait = if record.writes_waited_until is some(tick) {
+    "  its volumes took no writes until tick {tick}\n"
   } else {
     ""
   }
 
-  "{record.move.source} -> {plan.destination} at tick {record.ended_at}: {names.join(", ")}\n"
+  "{record.move.source} -> {plan.destination} at tick {record.reported_at}: {names.join(", ")}\n"
     + "  predicted {size(plan.savings)} together, against {size(plan.savings_alone)} counting each alone\n"
     + "  {outcome}\n{wait}"
 }

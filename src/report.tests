@@ -15,7 +15,14 @@ fn record(result: MoveResult) -> MoveRecord {
     limit: :target,
   }
 
-  MoveRecord { move: move_id(1), plan, ended_at: 7, known_at: 7, blocks_sent: 5, result }
+  MoveRecord {
+    move: move_id(1),
+    plan,
+    reported_at: 7,
+    writes_waited_until: none,
+    blocks_sent: 5,
+    result,
+  }
 }
 
 fn finished() -> MoveRecord {

@@ -188,11 +188,11 @@ pub fn Simulation.settle(edit self, observe: fn(Simulation, Message)) {
   }
 }
 
-// Every move that was planned, in the order that they ended.
+// Every move that was planned, in the order of the report.
 pub fn Simulation.moves(self) -> List<MoveRecord> {
   var records = List<MoveRecord>()
   for _, node in @nodes { records.append(node.moves()) }
-  records.sorted_by(record => record.ended_at)
+  records.sorted_by(record => record.reported_at)
 }
 
 // Why a node has ended full.

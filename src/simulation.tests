@@ -375,7 +375,7 @@ test "full nodes that start together don't turn each other away until the client
   text = "node b 100\nvolume x 1-90\nnode c 100\nvolume y 1-90"
   bystander = each("", "\nnode a 100\nvolume z 501-590", "\nnode d 100\nvolume z 501-590")
   simulation = watched_run(text + bystander, Settings { ..defaults, ticks: 1000 })
-  expect simulation.moves() is [record] and record.result is :moved(_) and record.ended_at < 100
+  expect simulation.moves() is [record] and record.result is :moved(_) and record.reported_at < 100
 }
 
 // main.tests reads this run's report. If the timing changes, both need a seed that still does this.
@@ -489,8 +489,8 @@ fn stopped_run(
   simulation = watched_run(text, windowed)
   for record in simulation.moves() {
     expect (record.result is :moved(_)) == committed_in_time.has(record.move)
-    expect record.result is :moved(_) or record.ended_at <= stop
-    expect record.result != :canceled(:out_of_time) or record.ended_at == stop
+    expect record.result is :moved(_) or record.reported_at <= stop
+    expect record.result != :canceled(:out_of_time) or record.reported_at == stop
   }
 
   simulation
@@ -512,7 +512,7 @@ test "the rules hold through storms, wherever the window closes" {
     for (near, _) in rng.sample(unstopped, 2) + rng.sample(commits, min(commits.size, 2)) {
       stop = near + rng.below(4)
       for record in stopped_run(text, settings, stop, unstopped).moves() {
-        if record.ended_at > stop { seen.add("heard late") }
+        if record.reported_at > stop { seen.add("heard late") }
         if record.result != :canceled(:out_of_time) { continue }
         had_sent_commit = commits.any(((at, message)) => {
           at < stop and message is :request(_, tag, _) and tag.move == record.move

@@ -26,10 +26,12 @@ pub type MoveResult = moved(Departure) | canceled(CancelReason)
 pub data MoveRecord {
   move: MoveId,
   plan: Plan,
-  ended_at: Tick,
-  known_at: Tick,  // when the source knew, which is later if the window closed on its commit
   blocks_sent: Int,
   result: MoveResult,
+  reported_at: Tick,  // when the source ended it, or when the window closed if it ran out of time
+
+  // When the source learned that the move had run out of time, if that was after the window closed.
+  writes_waited_until: Tick?,
 }
 
 type Survey { waiting_for: List<NodeName>, candidates: List<Candidate> = [] }
@@ -240,8 +242,8 @@ pub fn Source.hear(
         @end(:moved(transfer.finish(edit store, tag.move)), now)
         return true
       }
-      :ended(_) if @policy.window.closed_before(now) is not none =>
-        @end(:canceled(:out_of_time), now)
+      // Only an unanswered commit outlasts the window, and this one wasn't taken in time.
+      :ended(_) if @policy.window.has_passed(now) => @end(:canceled(:out_of_time), now)
       :ended(:canceled) => @end(:canceled(:no_room), now)
       :ended(:barred) => @end(:canceled(:breaks_rule), now)
     }
@@ -362,7 +364,9 @@ fn Source.end_survey(edit self, plan: Plan?, now: Tick) {
 
   :surveying(survey) = replace(edit @activity, :idle) else panic("no survey is running")
 
-  // The cancels go out in this order, whoever answered first.
+  // The cancels go out in this order, whoever answered first. No rule needs the most room to come
+  // first, but the network draws each message's fate as it's sent, so another order would change
+  // the run that a seed gives.
   candidates = survey.candidates.sorted_by(candidate => (-candidate.room.target, candidate.node))
 
   // A silent peer may have pinned blocks too.
@@ -398,14 +402,18 @@ fn Source.end(edit self, take outcome: MoveResult, now: Tick) {
 
   :moving(transfer) = replace(edit @activity, :idle) else panic("no move is running")
   if outcome is :canceled(_) { @cancel(transfer.plan.destination, now) }
-  closed_at = if outcome is :canceled(:out_of_time) { @policy.window.closes_at } else { none }
+
+  // A move runs out of time as the window closes. A source that has sent its commit learns so only
+  // from the answer, and has kept writes waiting until then.
+  ran_out_at = if outcome is :canceled(:out_of_time) { @policy.window.closes_at } else { none }
+  has_learned_late = ran_out_at is not none and @policy.window.has_passed(now)
   @history.push(MoveRecord {
     move: @tag.move,
     plan: transfer.plan,
-    ended_at: closed_at else now,
-    known_at: now,
     blocks_sent: transfer.blocks_sent,
     result: outcome,
+    reported_at: ran_out_at else now,
+    writes_waited_until: if has_learned_late { now } else { none },
   })
 }
 

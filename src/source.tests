@@ -175,7 +175,7 @@ test "a move is canceled as the window closes, and no other starts" {
   expect rig.sent() == [("b", :cancel)]
   expect rig.source.history is [record]
     and record.result == :canceled(:out_of_time)
-    and record.ended_at == 3
+    and record.reported_at == 3
 
   rig.answer("b", :ended(:canceled))
   rig.source.start([NodeName("b")], 3)

@@ -10,11 +10,8 @@ pub fn Window.is_open(self, now: Tick) -> Bool {
   if @closes_at is some(last) { now < last } else { true }
 }
 
-// When the window closed, if a message that arrives at this tick has missed it.
-pub fn Window.closed_before(self, now: Tick) -> Tick? {
-  last = try @closes_at
-  if last < now { last } else { none }
-}
+// Whether a message that arrives at this tick has missed the window.
+pub fn Window.has_passed(self, now: Tick) -> Bool { @closes_at is some(last) and now > last }
 
 // Whether the message may be sent at this tick. A move can't start or send a block by cancels.
 pub spec fn Window.allows(self, message: Message, now: Tick) -> Bool {
