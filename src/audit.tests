@@ -1,15 +1,13 @@
-import ./helpers { blocks, layout_of, move_id, rule, store_of, volume, volume_of }
+import ./helpers { blocks, layout_of, move_id, policy_of, rule, store_of, volume, volume_of }
 import ./marks { Capacity, Marks }
 import ./protocol { Request, Tag }
-import ./source { Policy }
 import ./store { Store }
 
 // Every node has v0, with blocks 1 and 2.
 fn nodes_named(names: [Str], capacity: Capacity = 10) -> Map<NodeName, Node> {
-  policy = Policy { min_yield: 0, batch_size: 1, timeout: 1 }
   Map.of(names, text => {
     name = NodeName(text)
-    (name, Node.new(name, [], store_of([[1, 2]]), Marks.of(capacity, 70, 85), policy))
+    (name, Node.new(name, [], store_of([[1, 2]]), Marks.of(capacity, 70, 85), policy_of()))
   })
 }
 
@@ -40,13 +38,12 @@ test "a move that never ended is found" {
 
 // Audits nodes n0, n1 and so on with these volumes. v0 has to stay on n0.
 fn broken_by(placement: List<List<Int>>) -> List<Finding> {
-  policy = Policy { min_yield: 0, batch_size: 1, timeout: 1 }
   var nodes = Map<NodeName, Node>()
   for at, numbers in placement {
     name = NodeName("n{at}")
     var stored = Store.new()
     for number in numbers { stored.add_volume(volume(number), volume_of([1])) }
-    nodes[name] = Node.new(name, [], stored, Marks.of(10, 70, 85), policy)
+    nodes[name] = Node.new(name, [], stored, Marks.of(10, 70, 85), policy_of())
   }
 
   lines = [rule(:stay, [0]), rule(:together, [0, 1]), rule(:together, [0, 2]), rule(:apart, [2, 3])]

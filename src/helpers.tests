@@ -1,8 +1,10 @@
-// Short ways for tests to write blocks, volumes and stores.
-import ./ids { BlockId, MoveId, NodeName, VolumeName }
-import ./placement { Kind, Rule }
+// Short ways for tests to write blocks, volumes, stores and policies.
+import ./ids { BlockId, MoveId, NodeName, Tick, VolumeName }
+import ./placement { Kind, Rule, Rules }
 import ./protocol { Reply, Room }
+import ./source { Policy }
 import ./store { Layout, Store, Volume }
+import ./window { Window }
 
 pub fn blocks(numbers: [Int]) -> List<BlockId> { numbers.map(number => BlockId(number)) }
 
@@ -42,6 +44,17 @@ pub fn store_of(layouts: [List<Int>]) -> Store {
 }
 
 pub fn rule(kind: Kind, numbers: [Int]) -> Rule { Rule { kind, names: volumes(numbers) } }
+
+// One with no minimum yield, and batches of 8.
+pub fn policy_of(rules: [Rule] = [], closes_at: Tick? = none, timeout: Tick = 10) -> Policy {
+  Policy {
+    min_yield: 0,
+    batch_size: 8,
+    timeout,
+    rules: Frozen.of(Rules.of(rules)),
+    window: Window { closes_at },
+  }
+}
 
 // Rules about the volumes of a small store.
 pub type SmallNumber = Int where 0 <= it <= 5

@@ -1,44 +1,54 @@
 import ./changes { Action }
-import ./helpers { SmallBlock, blocks, layout_of, room_for, rule, store_of, volume, volume_of }
-import ./placement { Rule, Rules }
+import ./helpers {
+  SmallBlock, blocks, layout_of, policy_of, room_for, rule, store_of, volume, volume_of,
+}
 import ./protocol { Reply }
-import ./window { Window }
 
-// Node a is over its target, with v0 and v1. Node b has v2, and just enough room for v0.
 type Pair { a: Node, b: Node, now: Tick = 0 }
 
-fn Pair.new(rules: [Rule] = [], closes_at: Tick? = none) -> Pair {
-  marks = Marks { target: 3, full: 9, capacity: 10 }
-  policy = Policy {
-    min_yield: 0,
-    batch_size: 8,
-    timeout: 10,
-    rules: Frozen.of(Rules.of(rules)),
-    window: Window { closes_at },
-  }
+fn node_with(name: Str, peer: Str, take store: Store, marks: Marks, policy: Policy) -> Node {
+  Node.new(NodeName(name), [NodeName(peer)], store, marks, policy)
+}
 
-  var small = Store.new()
-  small.add_volume(volume(2), volume_of([1]))
+// Node a has these volumes, and b is empty.
+fn Pair.new(
+  layouts: [List<Int>],
+  marks: Marks,
+  marks_of_b: Marks = Marks.of(100, 70, 85),
+  policy: Policy = policy_of(),
+) -> Pair {
   Pair {
-    a: Node.new(NodeName("a"), [NodeName("b")], store_of([[1, 2, 3], [4, 5, 6, 7]]), marks, policy),
-    b: Node.new(NodeName("b"), [NodeName("a")], small, marks, policy),
+    a: node_with("a", "b", store_of(layouts), marks, policy),
+    b: node_with("b", "a", Store.new(), marks_of_b, policy),
   }
+}
+
+// Node a is over its target, with v0 and v1. Node b has v2, and just enough room for v0.
+fn Pair.small(policy: Policy = policy_of()) -> Pair {
+  marks = Marks { target: 3, full: 9, capacity: 10 }
+  var pair = Pair.new([[1, 2, 3], [4, 5, 6, 7]], marks, marks, policy)
+  pair.b.store.add_volume(volume(2), volume_of([1]))
+  pair
+}
+
+// Passes a request to its peer, and any reply back. It may lose a reply that tells of a commit.
+fn Node.exchange(
+  edit self,
+  edit peer: Node,
+  request: Message,
+  now: Tick,
+  loses_news: Bool = false,
+) {
+  reply = peer.receive(request, now) else return
+  if not (loses_news and reply is :reply(_, _, :ended(:committed))) { _ = @receive(reply, now) }
 }
 
 // Passes messages both ways for a while. It may lose each reply that tells a about a commit.
 fn Pair.talk(edit self, loses_news: Bool = false) {
   for _ in 0..100 {
     @now += 1
-    for request in @a.tick(@now) {
-      reply = @b.receive(request, @now) else continue
-      if not (loses_news and reply is :reply(_, _, :ended(:committed))) {
-        _ = @a.receive(reply, @now)
-      }
-    }
-
-    for request in @b.tick(@now) {
-      if @a.receive(request, @now) is some(reply) { _ = @b.receive(reply, @now) }
-    }
+    for request in @a.tick(@now) { @a.exchange(edit @b, request, @now, loses_news) }
+    for request in @b.tick(@now) { @b.exchange(edit @a, request, @now) }
   }
 }
 
@@ -47,7 +57,7 @@ fn first_change(number: Int, action: Action) -> Change {
 }
 
 test "a write waits during the handover, and is then sent to the new owner" {
-  var pair = Pair.new()
+  var pair = Pair.small()
   write = first_change(0, :write(0, BlockId(9)))
   pair.a.start_move(0)
   pair.talk(loses_news: true)
@@ -59,7 +69,7 @@ test "a write waits during the handover, and is then sent to the new owner" {
 }
 
 test "a volume that moves back before its first move is confirmed isn't lost" {
-  var pair = Pair.new()
+  var pair = Pair.small()
   pair.a.start_move(0)
   pair.talk(loses_news: true)
   expect pair.a.serve(first_change(1, :delete_volume)) == :done
@@ -77,17 +87,16 @@ test "a volume that moves back before its first move is confirmed isn't lost" {
 }
 
 test "a repeated deletion is answered again" {
-  var pair = Pair.new()
+  var pair = Pair.small()
   for _ in 0..2 {
     expect pair.a.serve(first_change(0, :delete_volume)) == :done
   }
 }
 
 test "only a full node starts moves, and less often while it stays full" {
-  policy = Policy { min_yield: 0, batch_size: 8, timeout: 1 }
   full = each(2, 3)
   marks = Marks { target: 1, full, capacity: 3 }
-  var node = Node.new(NodeName("a"), [NodeName("b")], store_of([[1, 2]]), marks, policy)
+  var node = node_with("a", "b", store_of([[1, 2]]), marks, policy_of(timeout: 1))
   var surveys = List<Tick>()
   for now in 0..400 {
     node.watch_space(now)
@@ -125,10 +134,9 @@ test "a full node rests only after a try that made no move, and longer for each 
   tries: Tries,
 ) {
   timeout = 4
-  policy = Policy { min_yield: 0, batch_size: 8, timeout }
   store = store_of(List.filled_by(20, block => span(block, block)))
   marks = Marks { target: 1, full: 2, capacity: 20 }
-  var node = Node.new(NodeName("z"), [NodeName("b")], store, marks, policy)
+  var node = node_with("z", "b", store, marks, policy_of(timeout: timeout))
   var now = 0, due = 0, failures = 0
   for attempt in tries {
     while node.source.is_idle() and now <= due {
@@ -161,9 +169,8 @@ test "a full node rests only after a try that made no move, and longer for each 
 
 test "a busy node gives way for a late comparison just if that move was canceled" {
   (ending, is_busy) = (each(Request.cancel, Request.commit(Map())), each(true, false))
-  policy = Policy { min_yield: 0, batch_size: 8, timeout: 1 }
   marks = Marks { target: 1, full: 2, capacity: 3 }
-  var node = Node.new(NodeName("z"), [NodeName("b")], store_of([[1, 2]]), marks, policy)
+  var node = node_with("z", "b", store_of([[1, 2]]), marks, policy_of(timeout: 1))
   answer = node.ask(1, ending)
   if is_busy { node.start_move(0) }
   expect node.ask(1, :compare([])) == answer
@@ -190,18 +197,9 @@ fn Node.space_freed(self) -> List<Int> {
 
 fn span(first: Int, last: Int) -> List<Int> { List.filled_by(last - first + 1, at => first + at) }
 
-// Node a has these volumes, and b is empty.
-fn Pair.of(layouts: [List<Int>], marks: Marks) -> Pair {
-  policy = Policy { min_yield: 0, batch_size: 8, timeout: 10 }
-  Pair {
-    a: Node.new(NodeName("a"), [NodeName("b")], store_of(layouts), marks, policy),
-    b: Node.new(NodeName("b"), [NodeName("a")], Store.new(), Marks.of(100, 70, 85), policy),
-  }
-}
-
 // While a hands over v0, with blocks 1 to 30, v1 is deleted and a comparison pins those blocks.
 fn Pair.after_pinned_move() -> Pair {
-  var pair = Pair.of([span(1, 30), span(101, 160)], Marks.of(100, 70, 85))
+  var pair = Pair.new([span(1, 30), span(101, 160)], Marks.of(100, 70, 85))
   pair.a.start_move(0)
   pair.talk(loses_news: true)
   pair.a.change(volume(1), :delete_volume)
@@ -238,7 +236,7 @@ test "pinned blocks that an arriving volume uses don't count, even if it's then 
 
 // Both nodes are full, and b has every block of a's one volume.
 fn Pair.twins() -> Pair {
-  var pair = Pair.of([span(1, 90)], Marks.of(100, 70, 85))
+  var pair = Pair.new([span(1, 90)], Marks.of(100, 70, 85))
   pair.b.store.add_volume(volume(1), volume_of(span(1, 90)))
   pair
 }
@@ -258,10 +256,7 @@ test "a full node turns moves away from its own comparison until its move has en
 test "a move to a full node is canceled if a write gives the group a block that it lacks" {
   var pair = Pair.twins()
   pair.a.start_move(0)
-  for request in pair.a.tick(0) {
-    if pair.b.receive(request, 0) is some(reply) { _ = pair.a.receive(reply, 0) }
-  }
-
+  for request in pair.a.tick(0) { pair.a.exchange(edit pair.b, request, 0) }
   pair.a.change(volume(0), :write(0, BlockId(500)))
   pair.talk()
   expect pair.a.moves() is [record] and record.result == :canceled(:no_room)
@@ -320,7 +315,7 @@ fn blocks_in_use(store: Store) -> Set<BlockId> {
 
 test "a block that goes counts for a move just if that took its last user" (events: List<Event>) {
   layouts: List<List<Int>> = [[0, 1, 2, 3, 20], [3, 4, 5, 6, 21], [6, 7, 8, 9, 22]]
-  var pair = Pair.of(layouts, Marks { target: each(0, 9), full: 40, capacity: 1000 })
+  var pair = Pair.new(layouts, Marks { target: each(0, 9), full: 40, capacity: 1000 })
   var taken_by = Map<BlockId, Int>(), freed = List<Int>()
 
   // Drawn events alone would seldom pin a group during its handover.
@@ -344,7 +339,7 @@ test "a block that goes counts for a move just if that took its last user" (even
 }
 
 test "a volume counts on its source until the copy there is dropped, even if it has been deleted" {
-  var pair = Pair.new([rule(:apart, [0, 9])])
+  var pair = Pair.small(policy_of([rule(:apart, [0, 9])]))
   rival = Request.reserve(0, :target, Set.of([volume(9)]))
   pair.a.start_move(0)
   pair.talk(loses_news: true)
@@ -361,12 +356,12 @@ fn Pair.talk_until_commit(edit self) -> Message {
   loop {
     [request] = @a.tick(@now) else panic("expected one request")
     if request is :request(_, _, :commit(_)) { return request }
-    if @b.receive(request, @now) is some(reply) { _ = @a.receive(reply, @now) }
+    @a.exchange(edit @b, request, @now)
   }
 }
 
 test "a commit that arrives as the window closes stands, however late its source hears" {
-  var pair = Pair.new(closes_at: 5)
+  var pair = Pair.small(policy_of(closes_at: 5))
   write = first_change(0, :write(0, BlockId(9)))
   commit = pair.talk_until_commit()
   pair.now = 5
@@ -379,7 +374,7 @@ test "a commit that arrives as the window closes stands, however late its source
 }
 
 test "a commit that's lost or misses the window is canceled, and a waiting write goes ahead" {
-  var pair = Pair.new(closes_at: 5)
+  var pair = Pair.small(policy_of(closes_at: 5))
   write = first_change(0, :write(0, BlockId(9)))
   commit = pair.talk_until_commit()
   pair.now = 6
@@ -387,7 +382,7 @@ test "a commit that's lost or misses the window is canceled, and a waiting write
   expect is_lost or pair.b.receive(commit, 6) is some(:reply(_, _, :ended(:canceled)))
   expect pair.a.serve(write) is none
   pair.talk()
-  expect pair.a.serve(write) == :done and pair.b.store == Pair.new().b.store
+  expect pair.a.serve(write) == :done and pair.b.store == Pair.small().b.store
   expect pair.a.moves() is [record]
     and record.result == :canceled(:out_of_time)
     and record.reported_at == 5

@@ -1,4 +1,4 @@
-import ./helpers { blocks, pinned, room_for, store_of, volume, volume_of, volumes }
+import ./helpers { blocks, pinned, policy_of, room_for, store_of, volume, volume_of, volumes }
 
 // A full source that has started a survey of b and c. Its volumes are clones.
 type Rig { source: Source, store: Store, now: Tick = 0, tags: Map<Text, Tag> = Map() }
@@ -7,8 +7,7 @@ fn clones() -> Set<VolumeName> { Set.of(volumes([0, 1])) }
 
 fn Rig.new(closes_at: Tick? = none) -> Rig {
   marks = Marks { target: 1, full: 3, capacity: 4 }
-  policy = Policy { min_yield: 0, batch_size: 8, timeout: 10, window: Window { closes_at } }
-  source = Source.new(NodeName("a"), marks, policy)
+  source = Source.new(NodeName("a"), marks, policy_of(closes_at: closes_at))
   var rig = Rig { source, store: store_of([[1, 2], [1, 3]]) }
   rig.source.start([NodeName("b"), NodeName("c")], 0)
   expect rig.sent() == [("b", :compare(blocks([1, 2, 3]))), ("c", :compare(blocks([1, 2, 3])))]
