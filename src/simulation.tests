@@ -6,48 +6,16 @@ import ./report
 import ./samples { late_freeing, replicated, rivals, twins }
 import ./savings
 
-// Watches every message, and checks the rules about what happens during a run.
-type Wiretap {
-  claimed: Map<(NodeName, MoveId), Set<BlockId>> = Map(),  // until the node says the move ended
-  asked: Map<Tag, Request> = Map(),                        // apart from cancels and commits
-  lacked: Set<(NodeName, MoveId, BlockId)> = Set(),        // and not sent since
-  used: Map<NodeName, Int> = Map(),
-  blocks_sent: Map<MoveId, Int> = Map(),
-  lacked_room: Map<(NodeName, MoveId), Bool> = Map(),  // when the node first said the move ended
-  holding: Set<NodeName> = Set(),                      // the nodes that are making writes wait
+// Each of these watches sees every message of a run, and keeps the books for one rule.
 
-  // When each was last seen to have stopped. That's exact for a canceled move, which sends a
-  // cancel.
-  released_at: Map<NodeName, Tick> = Map(),
-}
+// A node keeps each block that it has claimed, until it says that the move has ended.
+type PinWatch { claimed: Map<(NodeName, MoveId), Set<BlockId>> = Map() }
 
-fn Wiretap.see(edit self, simulation: Simulation, message: Message) {
-  if message is :request(_, tag, request) and request is not :cancel | :commit(_) {
-    @asked[tag] = request
-  }
-
+fn PinWatch.see(edit self, simulation: Simulation, message: Message) {
   match message {
-    :request(node, tag, :store(blocks)) => for block in blocks {
-      @blocks_sent.increment(tag.move)
-      was_lacked = @lacked.swap_remove((node, tag.move, block))
-      expect was_lacked and simulation.nodes[tag.move.source].store.has(block)
-    }
-    :reply(name, tag, :pinned(blocks, _, _)) => {
+    :reply(name, tag, :pinned(blocks, _, _)) =>
       @claimed.get_or_insert((name, tag.move), Set()).extend(blocks)
-      if @asked.get(tag) is some(:compare(asked)) {
-        for block in Set.of(asked).difference(Set.of(blocks)) {
-          @lacked.add((name, tag.move, block))
-        }
-      }
-
-      node = simulation.nodes[name]
-      expect not node.is_full() or node.store.used() <= @used[name]
-    }
-    :reply(name, tag, :ended(_)) => {
-      @claimed.swap_remove((name, tag.move))
-      lacks_room = @lacks_room(simulation.nodes[name], tag)
-      _ = @lacked_room.get_or_insert((name, tag.move), lacks_room)
-    }
+    :reply(name, tag, :ended(_)) => _ = @claimed.swap_remove((name, tag.move))
     else => {}
   }
 
@@ -55,20 +23,64 @@ fn Wiretap.see(edit self, simulation: Simulation, message: Message) {
     store = simulation.nodes[node].store
     expect blocks.all(block => store.has(block))
   }
+}
+
+// A source sends only blocks that it has and that its peer has said it lacks, and counts them all.
+type SendWatch {
+  compared: Map<Tag, List<BlockId>> = Map(),
+  lacked: Set<(NodeName, MoveId, BlockId)> = Set(),  // and not sent since
+  blocks_sent: Map<MoveId, Int> = Map(),
+}
+
+fn SendWatch.see(edit self, simulation: Simulation, message: Message) {
+  match message {
+    :request(_, tag, :compare(blocks)) => @compared[tag] = blocks
+    :reply(name, tag, :pinned(blocks, _, _)) => if @compared.get(tag) is some(asked) {
+      for block in Set.of(asked).difference(Set.of(blocks)) { @lacked.add((name, tag.move, block)) }
+    }
+    :request(node, tag, :store(blocks)) => for block in blocks {
+      @blocks_sent.increment(tag.move)
+      was_lacked = @lacked.swap_remove((node, tag.move, block))
+      expect was_lacked and simulation.nodes[tag.move.source].store.has(block)
+    }
+    else => {}
+  }
+}
+
+fn SendWatch.check_moves(self, simulation: Simulation) {
+  senders = simulation.moves().filter(record => record.blocks_sent > 0)
+  expect Map.of(senders, record => (record.move, record.blocks_sent)) == @blocks_sent
+}
+
+// No node is overfilled, and a move runs out of room only if it asked for more than there was.
+type RoomWatch {
+  used: Map<NodeName, Int> = Map(),
+  asked: Map<Tag, Request> = Map(),                    // just those that need room
+  lacked_room: Map<(NodeName, MoveId), Bool> = Map(),  // when the node first said the move ended
+}
+
+fn RoomWatch.see(edit self, simulation: Simulation, message: Message) {
+  match message {
+    :request(_, tag, request) if request is :reserve(_, _, _) | :store(_) => @asked[tag] = request
+    :reply(name, _, :pinned(_, _, _)) => {
+      node = simulation.nodes[name]
+      expect not node.is_full() or node.store.used() <= @used[name]
+    }
+    :reply(name, tag, :ended(_)) => {
+      lacks_room = @lacks_room(simulation.nodes[name], tag)
+      _ = @lacked_room.get_or_insert((name, tag.move), lacks_room)
+    }
+    else => {}
+  }
 
   for name, node in simulation.nodes {
     expect node.store.used() <= node.marks.capacity
     @used[name] = node.store.used()
-    if node.store.volumes.any((stored, _) => node.source.holds(stored)) {
-      @holding.add(name)
-    } else if @holding.swap_remove(name) {
-      @released_at[name] = simulation.now
-    }
   }
 }
 
 // Whether the request asked for more room than the node had when it was last seen.
-fn Wiretap.lacks_room(self, node: Node, tag: Tag) -> Bool {
+fn RoomWatch.lacks_room(self, node: Node, tag: Tag) -> Bool {
   (wanted, limit) = match @asked.get(tag) {
     some(:reserve(count, :target, _)) => (count, node.marks.target)
     some(:reserve(count, :last_resort, _)) => (count, node.marks.full - 1)
@@ -80,9 +92,34 @@ fn Wiretap.lacks_room(self, node: Node, tag: Tag) -> Bool {
   wanted > 0 and @used[node.name] + promised + wanted > limit
 }
 
+fn RoomWatch.check_moves(self, simulation: Simulation) {
+  for record in simulation.moves() {
+    expect record.result != :canceled(:no_room)
+      or @lacked_room[(record.plan.destination, record.move)]
+  }
+}
+
 // Writes that waited past the window show in the report: by the tick of a move that was made, or
 // else by a line of their own.
-fn Wiretap.check_waits(self, simulation: Simulation, stop: Tick) {
+type HoldWatch {
+  holding: Set<NodeName> = Set(),  // the nodes that are making writes wait
+
+  // When each was last seen to have stopped. That's exact for a canceled move, which sends a
+  // cancel.
+  released_at: Map<NodeName, Tick> = Map(),
+}
+
+fn HoldWatch.see(edit self, simulation: Simulation) {
+  for name, node in simulation.nodes {
+    if node.store.volumes.any((stored, _) => node.source.holds(stored)) {
+      @holding.add(name)
+    } else if @holding.swap_remove(name) {
+      @released_at[name] = simulation.now
+    }
+  }
+}
+
+fn HoldWatch.check_report(self, simulation: Simulation, stop: Tick) {
   var expected = List<Text>()
   for record in simulation.moves() {
     last = simulation.nodes[record.move.source].source.history.last()
@@ -154,23 +191,25 @@ fn PlainRules.allow_a_move(self, from: Node, to: Node, min_yield: Percent) -> Bo
 
 fn watched_run(cluster_text: Str, settings: Settings) -> Simulation {
   rules = PlainRules.of(cluster_text)
-  var simulation = Simulation.new(cluster.parse(cluster_text), settings), wiretap = Wiretap {}
+  var simulation = Simulation.new(cluster.parse(cluster_text), settings)
+  var pins = PinWatch {}, sends = SendWatch {}, room = RoomWatch {}, holds = HoldWatch {}
   simulation.run((state, message) => {
-    wiretap.see(state, message)
+    pins.see(state, message)
+    sends.see(state, message)
+    room.see(state, message)
+    holds.see(state)
     rules.see(state, message)
   })
 
   expect simulation.findings() == []
-  if settings.window.closes_at is some(stop) { wiretap.check_waits(simulation, stop) }
+  sends.check_moves(simulation)
+  room.check_moves(simulation)
+  if settings.window.closes_at is some(stop) { holds.check_report(simulation, stop) }
 
-  senders = simulation.moves().filter(record => record.blocks_sent > 0)
-  expect Map.of(senders, record => (record.move, record.blocks_sent)) == wiretap.blocks_sent
-  expect senders.all(record => record.result != :canceled(:breaks_rule))
   for record in simulation.moves() {
     plan = record.plan
     expect plan.savings > 0 and plan.savings * 100 >= plan.to_send * settings.min_yield
-    expect record.result != :canceled(:no_room)
-      or wiretap.lacked_room[(plan.destination, record.move)]
+    expect record.result != :canceled(:breaks_rule) or record.blocks_sent == 0
   }
 
   for name, node in simulation.nodes {
