@@ -228,15 +228,27 @@ fn watched_run(cluster_text: Str, settings: Settings) -> Simulation {
 
 const defaults = Settings { full: 85, target: 70, min_yield: 10 }
 
+// A run in small batches, with many repeated and late messages.
+fn storm(seed: Int, loss: Percent, changes: Int, deletions: Int) -> Settings {
+  Settings {
+    ..defaults,
+    batch_size: 2,
+    seed,
+    ticks: 600,
+    workload: Workload { changes: u32(changes), deletions: u32(deletions) },
+    faults: Faults { max_delay: 3, loss, duplicates: 20, late: 10, outages: 2 },
+  }
+}
+
 // Generated inputs seldom make runs that are this busy, so it also checks that the hard cases
 // arose.
 test "the rules hold through storms of faults and changes" {
   set_time_limit(120s)
   var seen = Set<Text>()
   for seed in 0..150 {
-    faults = Faults { max_delay: 2, loss: seed % 5 * 10, duplicates: 20, late: 10, outages: 3 }
-    workload = Workload { changes: 200, deletions: u32(seed % 7) }
-    settings = Settings { ..defaults, full: 78, batch_size: 3, seed, ticks: 800, workload, faults }
+    usual = storm(seed, loss: seed % 5 * 10, changes: 200, deletions: seed % 7)
+    faults = Faults { ..usual.faults, max_delay: 2, outages: 3 }
+    settings = Settings { ..usual, full: 78, batch_size: 3, ticks: 800, faults }
     simulation =
       watched_run(generator.generate(Shape { nodes: 4, volumes: 6, blocks: 12, seed }), settings)
 
@@ -387,18 +399,8 @@ test "the rules hold through storms when several sources need a last resort at o
   set_time_limit(120s)
   var seen = Set<Text>()
   for seed in 0..100 {
-    faults = Faults { max_delay: 3, loss: seed % 4 * 10, duplicates: 20, late: 10, outages: 2 }
-    workload = Workload { changes: u32(seed % 5 * 10), deletions: u32(seed % 3) }
-    simulation = watched_run(three_full_nodes, Settings {
-      ..defaults,
-      batch_size: 2,
-      seed,
-      ticks: 600,
-      workload,
-      faults,
-    })
-
-    for record in simulation.moves() {
+    settings = storm(seed, loss: seed % 4 * 10, changes: seed % 5 * 10, deletions: seed % 3)
+    for record in watched_run(three_full_nodes, settings).moves() {
       if record.plan.limit is :target { continue }
       match record.result {
         :canceled(reason) => seen.add(reason.name)
@@ -455,9 +457,7 @@ test "placement rules hold through storms, with several sources moving at once" 
       three_full_nodes + "\nnode f 40"
     }
 
-    faults = Faults { max_delay: 3, loss: seed % 5 * 10, duplicates: 20, late: 10, outages: 2 }
-    workload = Workload { changes: u32(seed % 4 * 30), deletions: u32(seed % 7) }
-    settings = Settings { ..defaults, batch_size: 2, seed, ticks: 600, workload, faults }
+    settings = storm(seed, loss: seed % 5 * 10, changes: seed % 4 * 30, deletions: seed % 7)
     simulation = watched_run(with_rules(text, seed), settings)
     for record in simulation.moves() {
       if record.result == :canceled(:breaks_rule) { seen.add("clash") }
@@ -541,9 +541,8 @@ test "the rules hold through storms, wherever the window closes" {
   var seen = Set<Text>()
   for seed in 0..60 {
     text = with_rules(three_full_nodes + "\nnode f 40", seed)
-    faults = Faults { max_delay: 3, loss: seed % 5 * 10, duplicates: 20, late: 10, outages: 2 }
-    workload = Workload { changes: u32(seed % 4 * 30), deletions: u32(seed % 3) }
-    settings = Settings { ..defaults, batch_size: 2, seed, ticks: 300, workload, faults }
+    usual = storm(seed, loss: seed % 5 * 10, changes: seed % 4 * 30, deletions: seed % 3)
+    settings = Settings { ..usual, ticks: 300 }
     unstopped = messages_of(text, settings)
     commits = unstopped.filter(((_, message)) => message is :request(_, _, :commit(_)))
 
