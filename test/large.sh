@@ -32,6 +32,13 @@ check() {
       exit 1
     fi
   done
+
+  "$PROGRAM" run cluster.txt --stop-at 40 > stopped.txt
+  if ! grep -q 'still full: out of time$' stopped.txt; then
+    echo "generate $*: expected a node that's out of time:"
+    cat stopped.txt
+    exit 1
+  fi
 }
 
 check --nodes 12 --volumes 100 --blocks 10000
