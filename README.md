@@ -127,22 +127,36 @@ hears only after N that the move was canceled, a fourth line says when, whether 
 
 ## Time and memory
 
-A cluster of several million blocks takes a few seconds, and up to about 250 bytes of memory for
-each block, if it has few nodes and volumes. Many of either cost more:
+A cluster with millions of blocks takes about a second if it has few nodes and volumes. Many of
+either cost more. These figures are from a 4-core AMD EPYC server, and a slower machine has taken
+more than twice as long. To repeat one, run `stet build` and then `slow/times.sh NAME`. That script
+has each input in full.
+
+| Name | Command | Cluster | Moves | Time | Memory |
+|-|-|-|-:|-:|-:|
+| many-blocks | `plan` | `generate --nodes 12 --volumes 100 --blocks 10000`, which stores 1.6 million blocks | 4 | 1 s | 240 MiB |
+| many-volumes | `plan` | `generate --nodes 6 --volumes 2000 --blocks 100` | 2 | 1.5 s | 65 MiB |
+| many-volumes-30 | `plan` | The same, with `--nodes 30` | 10 | 33 s | 210 MiB |
+| scattered | `plan` | One node of 500 volumes that each draw 1,000 blocks from 100,000, and an empty peer | 1 | 2 s | 50 MiB |
+| many-moves | `plan` | One node at 90%, of 1,000 volumes that each have 10 common blocks and 100 of their own, and 60 empty peers of 500 blocks | 19 | 15 s | 60 MiB |
+| joined | `plan` | A joined set of 100,000 volumes of one block each, and an empty peer | 1 | 6.5 s | 135 MiB |
+| all-full | `plan` | 300 nodes of 1,000 blocks, each with a volume of 900 that no other has | 0 | 1 s | 50 MiB |
+| all-alike | `plan` | 300 nodes, each `node nI 1000` with `volume vI 1-900` | 299 | 22 s | 70 MiB |
+| nodes-600 | `run` | `generate --nodes 600` | 29 | 4 s | 1.1 GiB |
+| nodes-1200 | `run` | `generate --nodes 1200` | 46 | 13 s | 3.4 GiB |
+| outages | `run --ticks 20000000 --changes 4000000 --outages 20000` | examples/clones.txt | 3 | 2.5 s | 5 MiB |
+| losses | The same, with `--outages 0 --loss 14` | examples/clones.txt | 3 | 2.5 s | 2 MiB |
 
 - Each plan takes time for every peer, and that grows with the square of the volumes on the node.
-  With 2,000 on each full node, 6 nodes take about 4 s, and 30 take 70 s. Scattered sharing is slower
-  still: 12 s for one node of 500 volumes that each have 1,000 blocks drawn at random.
-- A plan whose steps find no move searches a second time, with `--min-yield 0`.
-- Every full node compares with every peer, so in `run`, 600 nodes need 1 GB, and 1,200 need 3.5 GB.
-  That includes full peers, so `plan` takes about 4 s for 300 nodes that are all full, or
-  about 18 s if they all have the same 900 blocks.
-- With rules, the report makes one more plan for each node that ends full. Moving a joined set of
-  100,000 volumes takes about 20 s.
-- If `--stop-at` is reached, that too costs one more plan for each node that ends full.
-
-A run with outages, even 65535 of them, takes about as long as one that sends and loses as many
-messages without any.
+  A plan whose steps find no move searches a second time, with `--min-yield 0`.
+- A node may make many plans, since it makes one for every try. If its peers are small, it needs many
+  moves and pays for a whole plan each time, as in many-moves.
+- Every full node compares with every peer, even a full one. In `run` they all do so at once, which
+  is what takes the memory.
+- The report makes one more plan for each node that ends full if there are placement rules, and
+  another if `--stop-at` is reached.
+- A run with outages, even 65535 of them, takes about as long as one that sends and loses as many
+  messages without any.
 
 ## How a move works
 
