@@ -32,17 +32,17 @@
 These are the ones that neither SPEC.md nor README.md gives.
 
 ### Moves
-- A node makes one move at a time, but can receive several. It starts one only while it's at or above
-  `--full`, so it may stop short of `--target`. Once it has started, it goes through with its choice,
-  even a last resort, though deletions may have taken it below `--full`.
+- A node makes one move at a time, but can receive several. It starts one only while it's at or
+  above `--full`, so it may stop short of `--target`. Once it has started, it goes through with its
+  choice, even a last resort, though deletions may have taken it below `--full`.
 - In every search, the best destination is the one that lets most of the needed space be freed. Ties
   go to fewer blocks sent, then to more room, and then to the first name.
 - Reserved room holds off other moves, but not clients. A move that writes have made larger than its
-  reservation may use room that no other has reserved, and is canceled if that isn't enough. On a full
-  destination, one new block is enough to cancel it.
-- Two moves to one node may both send the same block, and both copies count as bytes sent. A canceled
-  move's blocks are dropped, unless a later move has pinned them by then. Those count as blocks that
-  the destination already had.
+  reservation may use room that no other has reserved, and is canceled if that isn't enough. On a
+  full destination, one new block is enough to cancel it.
+- Two moves to one node may both send the same block, and both copies count as bytes sent. A
+  canceled move's blocks are dropped, unless a later move has pinned them by then. Those count as
+  blocks that the destination already had.
 - A source gives up on a peer after eight unanswered requests in a row, but repeats a commit or a
   cancel until it's answered. Pins never expire.
 - From the `--stop-at` tick on, a source sends only cancels, even in place of repeating a commit.

@@ -4,6 +4,10 @@ Storage nodes keep identical blocks only once, so moving one volume off a full n
 nothing. `volmove` simulates nodes that work out which volumes to move together and where, and then
 move them while clients write and delete and the network loses, repeats and reorders messages.
 
+It's for storage engineers who need to know what to move when a machine fills. You describe a
+cluster's nodes and their volumes, or virtual disks, in a text file. The report gives each move, the
+space that it freed, the bytes that it sent and the sharing that it lost.
+
 ## Running it
 
 Build it with `stet build`, which writes the program to tmp/main. `plan` shows the moves that a
@@ -112,11 +116,12 @@ nodes that are still comparing give up, and no other move starts. Clients and fa
 mark, if it would find a move that keeps the placement rules in the final cluster. That includes a
 node that filled only after tick N.
 
-One kind of move can't be canceled: if the destination committed by tick N, the volumes are already
-its own. That move is reported as made, at the tick when its source heard, which may be after N. So
-with `--stop-at 17`, the move above still ends at tick 18. A commit that's lost, or arrives after N,
-is canceled. Either way, writes to those volumes wait until the source has heard which it was. If it
-hears only after N that the move was canceled, a fourth line says when, whether or not a write came:
+One kind of move can't be canceled. A move's last request, its commit, asks the destination to take
+over the volumes. If the destination did so by tick N, they're already its own. That move is
+reported as made, at the tick when its source heard, which may be after N. So with `--stop-at 17`,
+the move above still ends at tick 18. A commit that's lost, or arrives after N, is canceled. Either
+way, writes to those volumes wait until the source has heard which it was. If it hears only after N
+that the move was canceled, a fourth line says when, whether or not a write came:
 
     $ tmp/main run examples/clones.txt --loss 30 --seed 178 --stop-at 225
     alpha -> gamma at tick 225: web-1, web-2, web-3
@@ -149,8 +154,8 @@ has each input in full.
 
 - Each plan takes time for every peer, and that grows with the square of the volumes on the node.
   A plan whose steps find no move searches a second time, with `--min-yield 0`.
-- A node may make many plans, since it makes one for every try. If its peers are small, it needs many
-  moves and pays for a whole plan each time, as in many-moves.
+- A node may make many plans, since it makes one for every try. If its peers are small, it needs
+  many moves and pays for a whole plan each time, as in many-moves.
 - Every full node compares with every peer, even a full one. In `run` they all do so at once, which
   is what takes the memory.
 - The report makes one more plan for each node that ends full if there are placement rules, and
@@ -160,26 +165,24 @@ has each input in full.
 
 ## How a move works
 
-1. **Compare.** A node that's 85% full sends its block identifiers to every peer. Each pins the ones
-   that it has, and answers with those, its room, and its volumes that an `apart` rule names
-   (src/source.stet, src/destination.stet). A full peer turns a new move away while it's busy with
-   its own, from its comparison until it has found no move or the move has ended. It never turns
-   away one that it has already compared for.
-2. **Choose.** For each peer, the source greedily builds a group that would bring it down to 70%.
-   Each step adds a volume along with its closest relatives, whichever frees most for each block
-   sent (src/planner.stet). It first tries the peers that aren't full, with room up to 70%. If that
-   finds no move, its last resort is to try them all, with room up to one block short of full. Room
-   that's reserved for another move never counts. A full peer has none, so it can take only a group
-   whose blocks it already has. Only groups and peers that keep the rules are considered
-   (src/placement.stet). The best peer reserves room, and the others release their pins. The group
-   counts as being on that peer from then on, so a later move that would clash with it is canceled
-   before it sends a block.
+1. **Compare.** A node that's 85% full (`--full`) becomes a source, and sends its block identifiers
+   to every peer. Each pins the ones that it has, which keeps them there until the move ends. It
+   answers with those, its room, and its volumes that an `apart` rule names. A full peer turns a new
+   move away while it's busy with its own, from its comparison until it has found no move or the
+   move has ended. It never turns away one that it has already compared for.
+2. **Choose.** For each peer, the source greedily builds a group that would bring it down to 70%
+   (`--target`). Each step adds a volume along with its closest relatives, whichever frees most for
+   each block sent. It first tries the peers that aren't full, with room up to 70%. If that finds no
+   move, its last resort is to try them all, with room up to one block short of full. Room that's
+   reserved for another move never counts. A full peer has none, so it can take only a group whose
+   blocks it already has. Only groups and peers that keep the rules are considered. The best peer
+   reserves room, and the others release their pins. The group counts as being on that peer from
+   then on, so a later move that would clash with it is canceled before it sends a block.
 3. **Copy.** Each batch is compared again, and what's lacking is sent and pinned. Later passes catch
-   up with writes (src/transfer.stet). A timeout, a lack of room or the window's closing
-   (src/window.stet) cancels the move.
+   up with writes. A timeout, a lack of room or the window's closing cancels the move.
 4. **Commit.** Changes to the group wait during the last pass. The destination takes over the
    volumes and drops its pins. Only when the source hears that does it free its copies, and send
-   clients to the new node (src/node.stet).
+   clients to the new node.
 
 Each step of a choice has to free `--min-yield` percent of what it sends. Where that finds no move,
 even as a last resort, the source chooses as it would with `--min-yield 0`, and makes that move if
@@ -193,112 +196,88 @@ so on up to 128. A move that's made begins these waits afresh. A timeout is twic
 one tick. A node that has turned away one with an earlier name gives way to it, and waits two
 timeouts more, so that full nodes which start together don't keep refusing each other. A busy node
 does the same if a comparison from an earlier name comes late, for a move that it has already
-canceled (src/waits.stet). Once the clients have finished, and throughout `plan`, the full nodes take
-turns instead, one try at a time.
+canceled. Once the clients have finished, and throughout `plan`, the full nodes take turns instead,
+one try at a time.
 
 ## What's proved, and what's tested
 
-The proofs cover every call that returns. They don't show that a run ends, or that it never panics.
+These guarantees are proved, however messages are lost, repeated or delayed:
 
-Proved of the whole cluster, however its messages are lost, repeated or delayed
-(src/simulation.stet, with the reasons in src/agreement.stet, src/ownership.stet and
-src/cohesion.stet):
+- **No volume is lost or doubled.** Each has exactly one owner until it's deleted, and never comes
+  back. A move doesn't alter its blocks. A client's change is made at most once, and a new one is
+  answered "done" if and only if it was made.
+- **Nothing is left behind.** Once moves have settled, every reference count equals the block's uses
+  in its node's volumes, and no node keeps a block, room or an old copy for a move.
+- **A destination keeps its word.** It claims exactly the blocks that it has, of those that it's
+  asked about, and keeps them until the move ends. A source sends a block only after the destination
+  has said that it lacks it, though another move or a write may bring it there in between.
+- **No node is overfilled.** One that starts within its capacity stays within it, and no move fills
+  its destination or adds a block to a full one. A write is refused only if its block is new to a
+  node that's at its capacity.
+- **Placement rules and the window are kept.** Volumes that are kept apart never share a node, a
+  joined set has one owner, and a volume that has to stay never gets another. No move starts and no
+  block is sent from the `--stop-at` tick on, and no volume changes owner after it.
+- **The figures count the right blocks.** Predicted savings are exactly the group's blocks that no
+  remaining volume uses and no incoming move is keeping, when the plan is made. Just those are
+  freed, unless the source's volumes or kept blocks have changed since. Blocks sent, sharing lost
+  and "counting each alone" are exact too, and no block counts as freed for two moves at once.
 
-- Once moves have settled, no pin or reserved room is left, and every reference count equals the
-  block's uses in its node's volumes.
-- Each volume has exactly one owner until it's deleted, and never comes back after that. In a move,
-  the source is the owner until the destination commits. Once moves have settled, no other node has
-  a copy.
-- A move doesn't alter which blocks make up a volume. Only its client's changes do, and each at most
-  once. A new change is answered "done" if and only if it was made. A repeat gets the same answer or
-  none, or is redirected.
-- No node ever has two volumes that are kept apart, counting old copies and reservations.
-- The remaining volumes of a joined set always have the same owner, and a volume that a `stay` rule
-  names never changes owner. This rests on two checks that are made on every run (see below).
-- From the `--stop-at` tick on, a source sends nothing but cancels, and so no block. After that tick,
-  no volume changes owner.
+The proofs have limits. They cover every call that returns, so they don't show that a run ends, or
+that it never panics. They take the cluster's blocks, capacities, levels and rules as given. A move
+is proved to get the room that's reserved for it only while clients' writes have taken none of that
+node's reserved room. They also rest on these checks, which are made on every run and not proved:
 
-Proved of each node:
-
-- Each block's reference count equals its uses in the node's volumes plus its pins, and a block is
-  stored exactly when a volume uses it or a move has pinned it.
-- Of the blocks that it's asked about, a node claims exactly those that it has. It declines to
-  compare in exactly two cases: the move has ended, or the node is full and busy with its own move,
-  and has neither compared nor reserved for this one.
-- Once a node has accepted a move's comparison, it cancels that move only if it's told to, the
-  commit misses the window, a placement rule forbids it, or there's no room for its reservation or
-  its blocks.
-- A node says truly whether it's full. It offers and reserves exactly the room that's neither used
-  nor reserved, up to its target or, for a last resort, to one block short of full.
-- A node cancels a move for a placement rule exactly when reserving for it, or committing it within
-  the window, would bring together two volumes that are kept apart. It gives that answer to every
-  later request of the move.
-- A source starts no move from the `--stop-at` tick on. At that tick it gives up any comparison or
-  move, unless it has already sent the commit.
-- A block that a node claims to have is pinned. No message or timeout releases that pin, except as
-  the node answers that the move has been committed or canceled.
-- A move that has ended at a node has no pins or reservation there, so it keeps no volume away, and
-  no late request can revive it.
-- A source sends a block only after it has asked about it, and the answer to that very request has
-  left it out. It has to ask again before it sends again. The block may reach the destination some
-  other way in between.
-- When a destination first answers "committed", it holds the volumes as they were sent. The source
-  frees just those, and only on that answer.
-- A node that starts within its capacity stays within it, and no move fills its destination or adds
-  a block to a full one. A write is refused only if its block is new to a node that's at its
-  capacity.
-- As long as clients' writes have taken none of a node's reserved room, no move takes the room that's
-  reserved for another, and blocks that are within a move's reservation are accepted. That a
-  reservation shrinks only by the blocks that arrive for it is only tested.
-
-Proved of the figures:
-
-- A plan's predicted savings are exactly the group's blocks that no remaining volume uses and no
-  incoming move has pinned, when the plan is made. "Counting each alone" adds up the same for each
-  volume by itself.
-- Removing a group frees exactly the blocks that would be predicted at that moment, and those count
-  at once. They differ from the plan only if the source's volumes or pins have changed.
-- A moved block that stays on its source only because it's pinned counts for that move when it's
-  freed, unless a volume has used it again. No other block counts late, and none for two moves at
-  once. Once moves have settled, no block is still waiting to count. Adding these late blocks to the
-  move's figure is only tested.
-- A transfer counts each block that it sends. Its sharing lost is the blocks that it sent, and that
-  both a moved and a remaining volume use.
-
-Only tested, by examples and by simulations with generated clusters and faults:
-
-- Full nodes do make moves, those settle once the faults stop, and every change gets an answer.
-- When writers start to wait, all that's left to copy is one batch, or blocks that were written
-  during the move.
-- A file's blocks and capacities are loaded as they're written, and a node that starts over its
-  capacity is refused. `--full` and `--target` become the right numbers of blocks for each node. The
-  proofs take all of these numbers as given.
-- A file's rules are read as they're written, bad ones are refused, and `together` lines join into
-  the right sets.
-- The report says that a move "ran out of room" only when its destination canceled it for that.
-- A source avoids a peer that would break an `apart` rule, and a move that a rule cancels has sent
-  nothing.
-- Unless time runs out, no node ends full while one volume or set could make an allowed move. Each
-  that does end full gets the right mark.
-- Before the `--stop-at` tick, a run is the same as without the option. A move that runs out of time
-  is reported at that tick, along with any wait of its volumes past it, and one that was committed
-  by then is reported as made.
-- The simulated clients number and repeat their changes, follow their volumes, and keep a true
-  record.
-- The choice of group and destination, which is greedy and so not always the best, when a source
-  turns to the last resort or to `--min-yield 0`, and how many blocks it expects to send, which is
-  the room that it asks for.
-- The waits between a node's tries, and that full nodes which start together come to take turns.
-- Each option has its effect, and the figures reach the report and are added up and printed
-  correctly.
-
-Checked on every run, and not proved:
-
-- A destination has pinned every block of a commit, or the program panics. This check is what shows
-  that a moved volume's blocks have all arrived, and so that the commit takes no more space.
+- All of a moved volume's blocks have arrived before the destination takes it over, or the program
+  panics. That's also what shows that taking it over needs no more space.
 - The search chooses no volume that has to stay, and no joined set starts on two nodes, or the
-  program panics. These are the two checks that the proof of `stay` and `together` rests on.
-- A plan's predicted savings are above zero, and at least `--min-yield` percent of the blocks that
-  it expects to send, or it's dropped. It's proved that no plan gets past this check.
-- The closing audit counts all references again, compares each volume with its client's own record,
-  and checks the placement rules.
+  program panics. The proof of `stay` and `together` depends on both.
+- A plan is dropped unless it frees something, and at least `--min-yield` percent of what it expects
+  to send. It's proved that no plan gets past this check.
+
+Every run also ends with an audit, which counts all references again, compares each volume with its
+client's own record, and checks the placement rules.
+
+The rest is only tested, by examples and by simulations with generated clusters and faults:
+
+- **Progress.** Full nodes make moves, wait between tries and come to take turns. Moves settle once
+  the faults stop, and every change gets an answer. Unless time runs out, no node ends full while
+  one volume or set could make an allowed move. When writers start to wait, all that's left to copy
+  is one batch, or blocks that were written during the move.
+- **The choice of move.** That covers the group and its destination, which aren't always the best,
+  the two fallbacks, and avoiding a peer that would break an `apart` rule. It also covers how much
+  room a move asks for, that this shrinks only by the blocks that arrive for it, and that a move
+  which a rule cancels has sent nothing.
+- **The input.** A file's blocks, capacities and rules are read as they're written, and `together`
+  lines join into the right sets. Bad rules and overfull nodes are refused. Each option has its
+  effect, and `--full` and `--target` become the right numbers of blocks.
+- **The report.** Its figures are added up and printed correctly, including space that's freed after
+  its move has finished. Each node that ends full gets the right mark, and a move "ran out of room"
+  only if its destination canceled it for that.
+- **The window.** Before the `--stop-at` tick, a run is the same as without the option. A move that
+  runs out of time is reported at that tick, along with any wait of its volumes past it, and one
+  that the destination had taken over by then is reported as made.
+- **The simulated clients.** They number and repeat their changes, follow their volumes, and keep a
+  true record.
+
+`stet prove --list-claims` lists all that's proved, including the finer rules of each node, such as
+when it may refuse or cancel a move.
+
+## Where the code is
+
+| Files in src/ | What they do |
+|-|-|
+| main.stet, cluster.stet, generator.stet | They read the command line and a cluster's file, or make up a cluster. |
+| simulation.stet, network.stet, clients.stet | They run the nodes tick by tick, with faults, writes and deletions. |
+| node.stet, waits.stet, marks.stet | A node handles its messages, and decides when it's full and when to try a move. |
+| source.stet, transfer.stet | A source compares with its peers, and copies a group. |
+| destination.stet, protocol.stet, ids.stet | A destination answers it, in the messages and names that all nodes share. |
+| planner.stet, sharing.stet, savings.stet | They choose a group and its destination, and predict what it frees. |
+| store.stet, counts.stet, changes.stet | A node stores volumes, counts references, and makes its clients' changes. |
+| placement.stet, window.stet | They hold the placement rules and the maintenance window. |
+| report.stet, transcript.stet, audit.stet | They word the report and the trace, and make the closing audit. |
+| agreement.stet, ownership.stet, cohesion.stet | They give the reasons for the proofs about the whole cluster, and never run. |
+
+Each module's tests are beside it, and src/main.tests runs whole commands. The scripts in test/ run
+the built program on large inputs. To check everything, run `stet prove --thorough` and then
+`stet test --thorough --scripts`. NOTES.md has the rules that must always hold, and the smaller ones
+that this page leaves out.
